@@ -1,0 +1,26 @@
+test "every draft uses just the shafts that it's given" {
+  (draft, count) = (Draft.all[each(0..Draft.all.size)], each(4, 6, 8))
+  shafts = draft.threading(count).shafts
+  for shaft in 0..max_shafts { expect shafts.has(shaft) == (shaft < count) }
+}
+
+test "the traditional drafts are threaded as in the books" {
+  expect Draft.straight.threading(4).shafts[..6] == [0, 1, 2, 3, 0, 1]
+  expect Draft.point.threading(4).shafts[48..56] == [0, 1, 2, 3, 2, 1, 0, 1]
+  expect Draft.summer_winter.threading(8).shafts[48..56] == [0, 2, 1, 2, 0, 3, 1, 3]
+}
+
+test "the mirror draft repeats three times, and is mirrored about the middle" {
+  shafts = Draft.mirror.threading(8).shafts
+  expect shafts[..64] == shafts[32..]
+  for offset in 0..48 { expect shafts[48 - offset] == shafts[48 + offset] }
+}
+
+test "a lift raises the threads of its shafts" {
+  shed = Draft.straight.threading(4).shed(Lift { bits: 0b0110 })
+  expect shed[..6] == [false, true, true, false, false, true]
+}
+
+test "a threading that can't weave tabby is refused" {
+  expect Threading.of([0; thread_count], Lift { bits: 1 }) is none
+}

@@ -1,0 +1,43 @@
+// Which shaft each warp thread is tied to, and so which threads a lift raises.
+
+pub const thread_count = 96
+pub const max_shafts = 8
+
+pub type Thread = Int where 0 <= it < thread_count
+pub type Shaft = Int where 0 <= it < max_shafts
+
+// Whether each thread is raised for a pass. A raised thread shows, and the weft hides the others.
+pub type Shed = [Bool; thread_count]
+
+// The shafts that are raised for one pass, with a bit for each.
+pub data Lift { bits: u8 }
+
+pub fn Lift.raises(self, shaft: Shaft) -> Bool { (@bits >> shaft) & 1 == 1 }
+
+pub fn Lift.opposite(self) -> Lift {
+  claim every shaft: Shaft { result.raises(shaft) != @raises(shaft) }
+
+  Lift { bits: ~@bits }
+}
+
+// `tabby` is the lift for plain weave, which raises every other thread. Each threading has one, so
+// each can be woven under any limit on floats.
+pub type Threading { pub readonly shafts: [Shaft; thread_count], pub readonly tabby: Lift }
+  claim every thread in 0..thread_count { @tabby.raises(@shafts[thread]) == (thread % 2 == 0) }
+
+// This is none if `tabby` doesn't raise exactly the even threads.
+pub fn Threading.of(shafts: [Shaft; thread_count], tabby: Lift) -> Threading? {
+  for thread in 0..thread_count {
+    if tabby.raises(shafts[thread]) != (thread % 2 == 0) { return none }
+  }
+
+  Threading { shafts, tabby }
+}
+
+pub fn Threading.shed(self, lift: Lift) -> Shed {
+  claim every thread in 0..thread_count { result[thread] == lift.raises(@shafts[thread]) }
+
+  var shed = [false; thread_count]
+  for thread in 0..thread_count { shed[thread] = lift.raises(@shafts[thread]) }
+  shed
+}

@@ -1,0 +1,121 @@
+// Choosing the lift for one pass: the sound one that comes closest to the paint.
+import ./cloth { Cloth, PaintRow, longest_limit }
+import ./threading { Lift, Shed, thread_count }
+
+// What it costs to hide a painted thread, to show a bare one, and to show a bare one again. A
+// thread that's up for one pass is only a speck, but at the second it floats and catches the eye.
+const hidden_paint = 5
+const stray_speck = 1
+const stray_float = 3
+
+// Where the picture wants one thread, and what it loses if the thread goes the other way.
+pub data Wish { is_up: Bool, weight: Weight }
+pub type Weight = Int where 1 <= it <= hidden_paint * (thread_count + 1)
+pub type Wishes = [Wish; thread_count]
+
+// Painted threads want to show, and bare ones want to hide. Each side is weighted by the size of
+// the other, or a small motif would always be outvoted by the bare threads that share its shafts.
+pub fn wishes_for(cloth: Cloth, paint: PaintRow) -> Wishes {
+  claim every thread in 0..thread_count { result[thread].is_up == (paint[thread] is not none) }
+
+  painted = paint.count(dye => dye is not none)
+  bare = thread_count - painted
+  var wishes = [Wish { is_up: true, weight: hidden_paint * (bare + 1) }; thread_count]
+  for thread in 0..thread_count {
+    if paint[thread] is none {
+      was_up = cloth.rows.last() is some(row) and row.shed[thread]
+      cost = if was_up { stray_float } else { stray_speck }
+      wishes[thread] = Wish { is_up: false, weight: cost * (painted + 1) }
+    }
+  }
+
+  wishes
+}
+
+// The total weight of the wishes that this shed goes against.
+pub fn mismatch(shed: Shed, wishes: Wishes) -> Int {
+  claim result == range_list(0, thread_count)
+    .sum(k => if shed[k] == wishes[k].is_up { 0 } else { wishes[k].weight })
+  claim result >= 0
+  claim (result == 0) == (every thread in 0..thread_count { shed[thread] == wishes[thread].is_up })
+
+  var total = 0
+  for thread in 0..thread_count {
+    if shed[thread] != wishes[thread].is_up { total += wishes[thread].weight }
+  }
+
+  total
+}
+
+// No lift that keeps the cloth sound comes closer to the paint than this shed does.
+pub spec fn is_closest(cloth: Cloth, paint: PaintRow, shed: Shed) -> Bool {
+  wishes = wishes_for(cloth, paint)
+  every bits: u8 {
+    other = cloth.setup().threading.shed(Lift { bits })
+    if cloth.allows(other) { mismatch(shed, wishes) <= mismatch(other, wishes) }
+  }
+}
+
+// There are only 256 lifts, so this tries them all. `fallback` is any that's known to be sound.
+pub fn best_lift(cloth: Cloth, paint: PaintRow, fallback: Lift) -> Lift {
+  proved require cloth.allows(cloth.setup().threading.shed(fallback))
+  claim cloth.allows(cloth.setup().threading.shed(result))
+  claim is_closest(cloth, paint, cloth.setup().threading.shed(result))
+
+  threaded = cloth.setup().threading
+  (wishes, floats) = (wishes_for(cloth, paint), warp_floats(cloth))
+  var best = fallback, least = mismatch(threaded.shed(fallback), wishes)
+  for bits in 0..256 {
+    invariant cloth.allows(threaded.shed(best)) and least == mismatch(threaded.shed(best), wishes)
+    invariant every tried: u8 {
+      other = threaded.shed(Lift { bits: tried })
+      if tried < bits and cloth.allows(other) { least <= mismatch(other, wishes) }
+    }
+
+    lift = Lift { bits: u8(bits) }
+    shed = threaded.shed(lift)
+    cost = mismatch(shed, wishes)
+    is_better =
+      cost < least or (cost == least and relief(shed, floats) > relief(threaded.shed(best), floats))
+    if is_better and cloth.allows(shed) { (best, least) = (lift, cost) }
+  }
+
+  best
+}
+
+// Which face a warp thread is on, and for how many rows it has been there.
+data WarpFloat { is_up: Bool = false, length: Int = 0 }
+
+fn warp_floats(cloth: Cloth) -> [WarpFloat; thread_count] {
+  var floats = [WarpFloat {}; thread_count]
+  for row in cloth.rows[max(cloth.rows.size - longest_limit, 0)..] {
+    for thread, is_up in row.shed {
+      length = if is_up == floats[thread].is_up { floats[thread].length + 1 } else { 1 }
+      floats[thread] = WarpFloat { is_up, length }
+    }
+  }
+
+  floats
+}
+
+// Of two lifts that match equally well, the better ends the longer floats. That makes the shafts
+// take turns, so that unpainted cloth settles into a regular ground.
+fn relief(shed: Shed, floats: [WarpFloat; thread_count]) -> Int {
+  var total = 0
+  for thread, float in floats {
+    if shed[thread] != float.is_up { total += float.length * float.length }
+  }
+
+  total
+}
+
+// The picture only suffers when it has to. If some sound lift shows just the painted threads, then
+// so does the closest, whatever the weights are.
+pub proof fn weaves_what_it_can(cloth: Cloth, paint: PaintRow, bits: u8, chosen: Shed) {
+  spec exact = cloth.setup().threading.shed(Lift { bits })
+
+  require cloth.allows(exact) and is_closest(cloth, paint, chosen)
+  require every thread in 0..thread_count { exact[thread] == (paint[thread] is not none) }
+
+  claim every thread in 0..thread_count { chosen[thread] == (paint[thread] is not none) }
+}

@@ -1,0 +1,40 @@
+import ./cloth { FloatLimit, Setup, bare_row }
+import ./drafts { Draft }
+
+fn painted(threads: [threading.Thread]) -> PaintRow {
+  var paint = bare_row
+  for thread in threads { paint[thread] = :madder }
+  paint
+}
+
+// The lifts that are chosen for the same paint on each of several passes.
+fn lifts_for(paint: PaintRow, limit: FloatLimit, passes: Size) -> List<u8> {
+  straight = Draft.straight.threading(8)
+  var woven = Cloth(Setup { threading: straight, limit }), fallback = straight.tabby
+  for _ in 0..passes {
+    if not woven.allows(woven.setup().threading.shed(fallback)) { panic("the fallback is sound") }
+    lift = best_lift(woven, paint, fallback)
+    woven.add_row(lift, paint, :indigo)
+    fallback = lift.opposite()
+  }
+
+  woven.rows.map(row => row.lift.bits)
+}
+
+test "two painted threads raise their shafts, although many more on those shafts are bare" {
+  expect lifts_for(painted([10, 46]), 5, 1) == [0b0100_0100]
+}
+
+test "a painted stripe shows for as long as the limit lets it, and is then tied down once" {
+  shows = lifts_for(painted([10]), 4, 10).map(bits => Lift { bits }.raises(2))
+  expect shows == [true, true, true, true, false, true, true, true, true, false]
+}
+
+test "bare warp is tied by one shaft at a time, and they all take a turn" {
+  expect lifts_for(bare_row, 9, 8).sorted() == [1, 2, 4, 8, 16, 32, 64, 128]
+}
+
+test "the tightest limit still ties a row that's painted all over" {
+  all_over: PaintRow = [:woad; thread_count]
+  expect lifts_for(all_over, 2, 1)[0].count_ones() == 5
+}

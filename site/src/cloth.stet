@@ -120,6 +120,31 @@ pub fn Cloth.start_panel(edit self, setup: Setup) {
   @panels.push(setup)
 }
 
+// The opposite of a row has the same floats in the weft, and ends all of those in the warp.
+pub proof fn allows_opposite(cloth: Cloth) {
+  require cloth.rows.size > 0
+
+  spec last = cloth.rows[cloth.rows.size - 1]
+
+  require last.panel == cloth.panels.size - 1
+
+  spec opposite = cloth.setup().threading.shed(last.lift.opposite())
+  claim cloth.allows(opposite)
+  claim every thread in 0..thread_count { opposite[thread] != last.shed[thread] }
+}
+
+// After two opposite rows, any threading can weave tabby under any limit.
+pub proof fn allows_tabby(cloth: Cloth) {
+  spec size = cloth.rows.size
+
+  require size >= 2
+  require every thread in 0..thread_count {
+    cloth.rows[size - 1].shed[thread] != cloth.rows[size - 2].shed[thread]
+  }
+
+  claim cloth.allows(cloth.setup().threading.shed(cloth.setup().threading.tabby))
+}
+
 // The rules above are worded for the loom. This is what someone who inspects the cloth relies on.
 pub proof fn passes_inspection(
   cloth: Cloth,

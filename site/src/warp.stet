@@ -1,0 +1,40 @@
+// The paint on the warp that hasn't been woven yet. Woven rows aren't kept here, so no brush can
+// reach them.
+//
+// A place on the warp is measured in threads: x from the first unwoven row, and y from the edge.
+import shading { Vec2, saturate, vec2 }
+import ./cloth { PaintRow, bare_row }
+import ./dyes { Dye }
+import ./threading { thread_count }
+
+pub const rows_ahead = 240
+
+// A brush with no dye washes paint off.
+pub data Brush { dye: Dye?, radius: F32 }
+
+pub type Warp { pub readonly rows: List<PaintRow> } where rows.size == rows_ahead
+
+pub fn Warp.new() -> Warp { Warp { rows: List.filled(rows_ahead, bare_row) } }
+
+// Gives up the row that's next to be woven, and lets a bare one off the beam.
+pub fn Warp.advance(edit self) -> PaintRow {
+  next = replace(edit @rows[0], bare_row)
+  @rows.rotate_left(1)
+  next
+}
+
+pub fn Warp.stroke(edit self, from: Vec2, to: Vec2, brush: Brush) {
+  first = (min(from.x, to.x) - brush.radius).to_int_clamped(0, rows_ahead)
+  end = (max(from.x, to.x) + brush.radius + 1).to_int_clamped(0, rows_ahead)
+  for row in first..end {
+    for thread in 0..thread_count {
+      crossing = vec2(F32(row), F32(thread)) + 0.5
+      if distance_to_line(crossing, from, to) <= brush.radius { @rows[row][thread] = brush.dye }
+    }
+  }
+}
+
+pub fn distance_to_line(at: Vec2, from: Vec2, to: Vec2) -> F32 {
+  along = saturate((at - from).dot(to - from) / max((to - from).length_squared(), 0.0001))
+  (at - from.mix(to, along)).length()
+}

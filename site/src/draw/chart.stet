@@ -1,0 +1,80 @@
+// The rows that are in view, both woven and unwoven, copied to where a shader can read them.
+import gpu
+import shading { Rgb }
+import ../cloth { PaintRow, bare_row }
+import ../layout { Layout }
+import ../threading { Shed, thread_count }
+import ../world { World }
+import ./palette
+
+data Line { weft: Rgb = palette.linen, is_woven: Bool = false }
+
+// There's a line for each row, and the first starts at `left` in the scene. `grain` is its row
+// number, which keeps the yarn's irregularities with their rows.
+//
+// The crossings are sent at every frame, so each is packed into a number. The lowest bit says
+// whether the warp is raised, and the next three are the palette's code for its paint.
+pub type Chart {
+  lines: gpu.Buffer<Line>,
+  crossings: gpu.Buffer<u32>,
+  pub readonly left: F32,
+  pub readonly grain: F32,
+}
+
+// The grain wraps round long before an F32 would lose precision.
+pub const grain_period = 1024
+
+// Shaders look a little way past the edges of the view.
+const margin = 3
+const closed_shed: Shed = [false; thread_count]
+
+pub fn Chart.new(world: World, layout: Layout) -> Chart {
+  first = world.row_at(layout.left()) - margin
+  var lines = List<Line>(), crossings = List<u32>()
+  for number in first..=world.row_at(layout.right()) + margin {
+    if world.loom.cloth.rows.get(number) is some(row) {
+      lines.push(Line { weft: palette.weft_color(row.yarn), is_woven: true })
+      add_crossings(edit crossings, row.paint, row.shed)
+    } else {
+      // The warp is bare before the start of the cloth, and beyond the reach of a brush.
+      paint = world.warp.rows.get(number - world.row_count()) else bare_row
+      lines.push(Line {})
+      add_crossings(edit crossings, paint, closed_shed)
+    }
+  }
+
+  Chart {
+    lines: gpu.Buffer.of(lines),
+    crossings: gpu.Buffer.of(crossings),
+    left: world.x_of(first),
+    grain: F32(first.floor_mod(grain_period)),
+  }
+}
+
+fn add_crossings(edit crossings: List<u32>, paint: PaintRow, shed: Shed) {
+  for thread in 0..thread_count {
+    crossings.push((palette.code_of(paint[thread]) << 1) | (if shed[thread] { 1 } else { 0 }))
+  }
+}
+
+// ## For shaders, which have the numbers of lines and threads as F32s
+
+inline fn Chart.line(self, line: F32) -> Line {
+  @lines.items()[line.to_int_clamped(0, @lines.size - 1)]
+}
+
+inline fn Chart.crossing(self, line: F32, thread: F32) -> u32 {
+  if thread < 0 or thread >= thread_count { return 0 }
+  @crossings.items()[(line * thread_count + thread).to_int_clamped(0, @crossings.size - 1)]
+}
+
+pub fn Chart.is_woven(self, line: F32) -> Bool { @line(line).is_woven }
+
+pub fn Chart.weft(self, line: F32) -> Rgb { @line(line).weft }
+
+// 1.0 where the warp is on top, and 0.0 where the weft is.
+pub fn Chart.raised(self, line: F32, thread: F32) -> F32 { F32(@crossing(line, thread) & 1) }
+
+pub fn Chart.paint(self, line: F32, thread: F32) -> palette.Code {
+  (@crossing(line, thread) >> 1) & 7
+}

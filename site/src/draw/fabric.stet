@@ -1,0 +1,85 @@
+// The threads themselves: woven cloth behind the fell, and bare warp ahead of it.
+import shading {
+  Rgb, Rgba, Vec2, abs, floor, fract, mix, modulo, noise, saturate, sign, sin, smoothstep, vec2,
+}
+import ../layout { warp_width }
+import ./chart { Chart, grain_period }
+import ./palette
+import ./shapes { box_distance, coverage, roundness }
+
+// The color at a place in the scene, where a pixel is `blur` wide.
+pub fn color_at(chart: Chart, at: Vec2, blur: F32) -> Rgba {
+  on_chart = vec2(at.x - chart.left, at.y)
+  if chart.is_woven(floor(on_chart.x)) {
+    cloth(chart, on_chart, blur)
+  } else {
+    bare_warp(chart, on_chart, blur)
+  }
+}
+
+fn bare_warp(chart: Chart, at: Vec2, blur: F32) -> Rgba {
+  (line, thread) = (floor(at.x), floor(at.y))
+  paint = chart.paint(line, thread)
+  along = modulo(at.x + chart.grain, grain_period)
+
+  // Wet paint swells a thread.
+  radius: F32 = if paint == palette.bare { 0.17 } else { 0.43 }
+  across = fract(at.y) - 0.5
+  light = (0.6 + 0.45 * roundness(across / (radius + blur))) * fiber(along, across, thread, blur)
+  cover = coverage(abs(across) - radius, blur) * coverage(distance_to_edge(at.y), blur)
+  (palette.warp_color(paint) * light).with_alpha(
+    if paint == palette.bare { cover * 0.62 } else { cover }
+  )
+}
+
+fn cloth(chart: Chart, at: Vec2, blur: F32) -> Rgba {
+  // A float spreads a little way over the thread next to it.
+  thread = floor(at.y)
+  neighbor = thread + sign(fract(at.y) - 0.5)
+  color =
+    lay_warp(chart, lay_warp(chart, weft(chart, at, blur), at, neighbor, blur), at, thread, blur)
+
+  // The weft turns back at each edge in turn, which scallops the selvedge.
+  turn = modulo(at.x + chart.grain + (if at.y < warp_width / 2 { 1 } else { 0 }), 2) - 1
+  color.with_alpha(coverage(distance_to_edge(at.y) - roundness(turn) * 0.8, blur))
+}
+
+fn distance_to_edge(y: F32) -> F32 { abs(y - warp_width / 2) - warp_width / 2 }
+
+fn weft(chart: Chart, at: Vec2, blur: F32) -> Rgb {
+  (line, across) = (floor(at.x), fract(at.x) - 0.5)
+  ridge = roundness((across + 0.06) / (0.52 + blur * 0.35))
+  chart.weft(line) * (
+    (0.2 + ridge * ridge * 0.95)
+      * fiber(at.y, across, modulo(line + chart.grain, grain_period), blur)
+  )
+}
+
+// Lays one warp thread over `under`, if it's raised here. A float lies plump on the surface, while
+// a thread that's up for a single row is pulled down between the rows on each side, as in satin.
+fn lay_warp(chart: Chart, under: Rgb, at: Vec2, thread: F32, blur: F32) -> Rgb {
+  line = floor(at.x)
+  if chart.raised(line, thread) == 0 { return under }
+  (before, after) = (chart.raised(line - 1, thread), chart.raised(line + 1, thread))
+  floats = max(before, after)
+
+  offset = at - vec2(line + 0.5 + (after - before) * 0.5, thread + 0.5)
+  reach = vec2(0.42, 0.22).mix(vec2(0.5 + (before + after) * 0.5, 0.58), floats)
+  distance = box_distance(offset, reach, reach.y)
+  dive = smoothstep(0, 0.9, reach.x - abs(offset.x))
+  ridge = roundness((offset.y + 0.08) / (reach.y + 0.06 + blur * 0.3))
+  light = (0.3 + 0.8 * ridge * ridge) * mix(0.5, 1, dive)
+    * fiber(modulo(at.x + chart.grain, grain_period), offset.y, thread, blur)
+
+  // A sunken thread is lit mostly by way of the weft around it.
+  tint = (chart.weft(line) * 1.6 + 0.26).mix(shading.white, floats)
+  shaded = under * mix(1, smoothstep(-0.35, 0.3, distance), 0.4 + floats * 0.5)
+  shaded.mix(palette.warp_color(chart.paint(line, thread)) * tint * light, coverage(distance, blur))
+}
+
+// How a handspun strand varies in brightness. Its twist fades out where it's too fine to draw.
+pub fn fiber(along: F32, across: F32, strand: F32, blur: F32) -> F32 {
+  slubs = noise(vec2(along * 0.13, strand * 7.3))
+  twist = sin(along * 11 + across * 13 + strand * 2.1) * saturate(1 - blur * 4.5)
+  0.82 + slubs * 0.32 + twist * 0.16
+}

@@ -1,0 +1,20 @@
+// The colors of the yarns, as amounts of light.
+import shading { Rgb, srgb }
+import ../dyes { Dye, Yarn }
+
+pub const linen = srgb(0xf3e6c8)
+
+// A warp thread's paint, in three bits.
+pub type Code = u32 where it < 8
+pub const bare: Code = 0
+
+const warp_colors =
+  List.filled_by(8, code => Dye.all.get(code - 1).map(dye => srgb(dye.hex)) else linen)
+
+const weft_colors = Yarn.all.map(yarn => srgb(yarn.hex))
+
+pub fn code_of(paint: Dye?) -> Code { u32(Int(paint else return bare) + 1) }
+
+pub fn warp_color(code: Code) -> Rgb { warp_colors[code] }
+
+pub fn weft_color(yarn: Yarn) -> Rgb { weft_colors[Int(yarn)] }

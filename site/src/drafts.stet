@@ -1,7 +1,5 @@
 // The named ways to thread the loom.
-import ./threading { Lift, Shaft, Thread, Threading, max_shafts, thread_count }
-
-pub type ShaftCount = Int where 4 <= it <= max_shafts and it % 2 == 0
+import ./threading { Lift, Shaft, ShaftCount, Thread, Threading, thread_count }
 
 pub table Draft | title: Str          | effect: Str {
   mirror        | "Mirror"            | "Three mirrored repeats"
@@ -18,7 +16,7 @@ pub fn Draft.threading(self, shaft_count: ShaftCount) -> Threading {
   for thread in 0..thread_count { shafts[thread] = @shaft_for(thread, shaft_count) }
 
   tabby = Lift { bits: if self == :summer_winter { 0b0000_0011 } else { 0b0101_0101 } }
-  Threading.of(shafts, tabby) else panic("every draft can weave tabby")
+  Threading.of(shaft_count, shafts, tabby) else panic("every draft can weave tabby")
 }
 
 fn Draft.shaft_for(self, thread: Thread, count: ShaftCount) -> Shaft {

@@ -1,7 +1,7 @@
 test "every draft uses just the shafts that it's given" {
   (draft, count) = (Draft.all[each(0..Draft.all.size)], each(4, 6, 8))
   shafts = draft.threading(count).shafts
-  for shaft in 0..max_shafts { expect shafts.has(shaft) == (shaft < count) }
+  for shaft in 0..8 { expect shafts.has(shaft) == (shaft < count) }
 }
 
 test "the traditional drafts are threaded as in the books" {
@@ -22,5 +22,5 @@ test "a lift raises the threads of its shafts" {
 }
 
 test "a threading that can't weave tabby is refused" {
-  expect Threading.of([0; thread_count], Lift { bits: 1 }) is none
+  expect Threading.of(4, [0; thread_count], Lift { bits: 1 }) is none
 }

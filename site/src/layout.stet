@@ -7,6 +7,13 @@ import ./threading { thread_count }
 
 pub const warp_width: F32 = F32(thread_count)
 
+// The shuttle flies between the fell and the reed, and the shafts stand behind the reed.
+pub const race_x: F32 = 5.5
+pub const reed_x: F32 = 11
+pub const shaft_pitch: F32 = 2.6
+
+pub fn shaft_x(shaft: Int) -> F32 { 16 + F32(shaft) * shaft_pitch }
+
 // This much of the scene always shows, from `least_top` down.
 const least_size = vec2(210, 150)
 const least_top: F32 = -16

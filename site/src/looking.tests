@@ -57,3 +57,5 @@ pub fn Visit.count(self, x: F32, middle: Int, is_wanted: fn(TestColor) -> Bool) 
 pub fn is_red(color: TestColor) -> Bool { color.r > 110 and color.r > 2 * max(color.g, color.b) }
 pub fn is_blue(color: TestColor) -> Bool { color.b > color.r + 25 and color.b > color.g + 15 }
 pub fn is_linen(color: TestColor) -> Bool { color.r > color.b > 125 }
+pub fn is_wood(color: TestColor) -> Bool { color.r > 100 and color.r > color.g > color.b + 10 }
+pub fn is_brass(color: TestColor) -> Bool { color.r > color.g > 125 and color.g > color.b + 30 }

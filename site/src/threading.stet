@@ -5,6 +5,7 @@ pub const max_shafts = 8
 
 pub type Thread = Int where 0 <= it < thread_count
 pub type Shaft = Int where 0 <= it < max_shafts
+pub type ShaftCount = Int where 4 <= it <= max_shafts and it % 2 == 0
 
 // Whether each thread is raised for a pass. A raised thread shows, and the weft hides the others.
 pub type Shed = [Bool; thread_count]
@@ -22,16 +23,26 @@ pub fn Lift.opposite(self) -> Lift {
 
 // `tabby` is the lift for plain weave, which raises every other thread. Each threading has one, so
 // each can be woven under any limit on floats.
-pub type Threading { pub readonly shafts: [Shaft; thread_count], pub readonly tabby: Lift }
+pub type Threading {
+  pub readonly shaft_count: ShaftCount,
+  pub readonly shafts: [Shaft; thread_count],
+  pub readonly tabby: Lift,
+}
+  claim every thread in 0..thread_count { @shafts[thread] < @shaft_count }
   claim every thread in 0..thread_count { @tabby.raises(@shafts[thread]) == (thread % 2 == 0) }
 
-// This is none if `tabby` doesn't raise exactly the even threads.
-pub fn Threading.of(shafts: [Shaft; thread_count], tabby: Lift) -> Threading? {
+// This is none if a thread has no shaft, or if `tabby` doesn't raise exactly the even threads.
+pub fn Threading.of(
+  shaft_count: ShaftCount,
+  shafts: [Shaft; thread_count],
+  tabby: Lift,
+) -> Threading? {
   for thread in 0..thread_count {
+    if shafts[thread] >= shaft_count { return none }
     if tabby.raises(shafts[thread]) != (thread % 2 == 0) { return none }
   }
 
-  Threading { shafts, tabby }
+  Threading { shaft_count, shafts, tabby }
 }
 
 pub fn Threading.shed(self, lift: Lift) -> Shed {

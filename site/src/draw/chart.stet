@@ -3,6 +3,7 @@ import gpu
 import shading { Rgb }
 import ../cloth { PaintRow, bare_row }
 import ../layout { Layout }
+import ../pose { Pose }
 import ../threading { Shed, thread_count }
 import ../world { World }
 import ./palette
@@ -28,12 +29,13 @@ pub const grain_period = 1024
 const margin = 3
 const closed_shed: Shed = [false; thread_count]
 
-pub fn Chart.new(world: World, layout: Layout) -> Chart {
+pub fn Chart.new(world: World, layout: Layout, pose: Pose) -> Chart {
   first = world.row_at(layout.left()) - margin
   var lines = List<Line>(), crossings = List<u32>()
   for number in first..=world.row_at(layout.right()) + margin {
     if world.loom.cloth.rows.get(number) is some(row) {
-      lines.push(Line { weft: palette.weft_color(row.yarn), is_woven: true })
+      is_woven = number < world.row_count() - 1 or pose.is_beaten
+      lines.push(Line { weft: palette.weft_color(row.yarn), is_woven })
       add_crossings(edit crossings, row.paint, row.shed)
     } else {
       // The warp is bare before the start of the cloth, and beyond the reach of a brush.

@@ -1,6 +1,7 @@
 // The threads themselves: woven cloth behind the fell, and bare warp ahead of it.
 import shading {
-  Rgb, Rgba, Vec2, abs, floor, fract, mix, modulo, noise, saturate, sign, sin, smoothstep, vec2,
+  Rgb, Rgba, Vec2, abs, floor, fract, mix, modulo, noise, rgb, saturate, sign, sin, smoothstep,
+  vec2,
 }
 import ../layout { warp_width }
 import ./chart { Chart, grain_period }
@@ -22,14 +23,13 @@ fn bare_warp(chart: Chart, at: Vec2, blur: F32) -> Rgba {
   paint = chart.paint(line, thread)
   along = modulo(at.x + chart.grain, grain_period)
 
-  // Wet paint swells a thread.
-  radius: F32 = if paint == palette.bare { 0.17 } else { 0.43 }
+  // Wet paint swells a thread. A haze of loose fibers softens the gaps, which would dazzle.
+  radius: F32 = if paint == palette.bare { 0.3 } else { 0.42 }
   across = fract(at.y) - 0.5
-  light = (0.6 + 0.45 * roundness(across / (radius + blur))) * fiber(along, across, thread, blur)
-  cover = coverage(abs(across) - radius, blur) * coverage(distance_to_edge(at.y), blur)
-  (palette.warp_color(paint) * light).with_alpha(
-    if paint == palette.bare { cover * 0.62 } else { cover }
-  )
+  core = coverage(abs(across) - radius, blur * 1.5)
+  light = rgb(0.62, 0.52, 0.4).mix(rgb(0.88, 0.85, 0.8), core) * fiber(along, across, thread, blur)
+  cover = mix(0.55, 1, core) * coverage(distance_to_edge(at.y), blur)
+  (palette.warp_color(paint) * light).with_alpha(cover)
 }
 
 fn cloth(chart: Chart, at: Vec2, blur: F32) -> Rgba {

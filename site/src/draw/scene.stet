@@ -3,19 +3,27 @@ import browser
 import graphics { Frame }
 import shading { Camera2d, Vec2, black, vec2 }
 import ../layout { Layout }
+import ../pose { Pose }
 import ../world { World }
 import ./chart { Chart }
 import ./fabric
+import ./harness
 import ./room
+import ./weft
+import ./woodwork
 
 pub fn draw(canvas: HTMLCanvasElement, world: World, layout: Layout) {
   frame = Frame.new(canvas)
   blur = layout.size.x / F32(max(frame.width, frame.height))
-  rows = Chart(world, layout)
+  posed = Pose(world)
+  rows = Chart(world, layout, posed)
   frame.render_to_screen(black, (edit pass) => {
     pass.camera = Camera2d { top_left: Vec2.zero(), size: vec2(1, 1) }
     pass.fill(pixel => room.floor_at(layout.to_scene(pixel.uv)))
     pass.fill_with_alpha(:alpha, pixel => fabric.color_at(rows, layout.to_scene(pixel.uv), blur))
+    woodwork.draw(edit pass, layout, blur)
+    weft.draw(edit pass, layout, blur, world.loom.shuttle, posed, rows)
+    harness.draw(edit pass, layout, blur, world.loom.cloth.setup().threading, posed)
     pass.fill_with_alpha(:multiply, pixel => room.daylight(pixel.uv).opaque())
   })
 }

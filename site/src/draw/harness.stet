@@ -1,0 +1,72 @@
+// The shafts and the reed. Each thread has a brass eye on its own shaft, so the eyes spell out the
+// threading as a weaver's draft does.
+import gpu
+import graphics { RenderPass }
+import shading { Rgba, Vec2, abs, fract, mix, smoothstep, srgb, vec2 }
+import ../layout { Layout, shaft_x, warp_width }
+import ../pose { Pose }
+import ../threading { Threading }
+import ./shapes { box_distance, coverage, over_shadow }
+import ./woodwork { Timber, brass, cherry, walnut }
+
+const steel = srgb(0xc4ccd4)
+
+data Eye { at: Vec2, height: F32 }
+
+pub fn draw(edit pass: RenderPass, layout: Layout, blur: F32, threading: Threading, pose: Pose) {
+  var timbers =
+    List.filled_by(threading.shaft_count, shaft => shaft_bar(shaft, pose.heights[shaft]))
+  reed = vec2(pose.reed, warp_width / 2)
+  timbers.push(Timber {
+    center: reed,
+    reach: vec2(1.6, warp_width / 2 + 2),
+    color: cherry,
+    bevel: 0.5,
+    height: 1.4,
+  })
+
+  woodwork.draw_timbers(edit pass, layout, blur, timbers)
+
+  var eyes = List<Eye>()
+  for thread, shaft in threading.shafts {
+    eyes.push(Eye { at: vec2(shaft_x(shaft), F32(thread) + 0.5), height: pose.heights[shaft] })
+  }
+
+  pass.draw_quads(
+    gpu.Buffer.of(eyes),
+    :alpha,
+    eye => layout.quad(eye.at, vec2(1.2, 1)),
+    (pixel, eye) => eye.color_at(layout.to_scene(pixel.position_2d()), blur),
+  )
+  pass.draw_quads(
+    gpu.Buffer.of([reed]),
+    :alpha,
+    center => layout.quad(center, vec2(0.8, warp_width / 2)),
+    (pixel, _) => reed_wires(layout.to_scene(pixel.position_2d()), blur),
+  )
+}
+
+// A raised shaft is nearer to the eye and to the light, so it's longer and paler.
+fn shaft_bar(shaft: Int, height: F32) -> Timber {
+  Timber {
+    center: vec2(shaft_x(shaft), warp_width / 2),
+    reach: vec2(0.85 + height * 0.2, warp_width / 2 + 10 + height * 2.5),
+    color: (walnut * 0.7).mix(cherry * 1.15, height),
+    bevel: 0.5,
+    height: 0.2 + height * 0.9,
+  }
+}
+
+fn Eye.color_at(self, at: Vec2, blur: F32) -> Rgba {
+  distance = box_distance(at - @at, vec2(0.7, 0.46), 0.46)
+  over_shadow(
+    brass * mix(0.42, 1.2, @height),
+    coverage(distance, blur),
+    smoothstep(0.4, 0, distance) * 0.6,
+  )
+}
+
+// There's a wire between each thread and the next.
+fn reed_wires(at: Vec2, blur: F32) -> Rgba {
+  (steel * mix(0.04, 0.7, coverage(0.33 - abs(fract(at.y) - 0.5), blur * 1.5))).opaque()
+}

@@ -1,0 +1,48 @@
+// Where the loom's moving parts are. In each pass the shafts open the shed, the shuttle flies
+// through it, and the reed beats the new row into the cloth.
+import shading { Vec2, mix, smoothstep, vec2 }
+import ./layout { race_x, reed_x, warp_width }
+import ./threading { max_shafts }
+import ./world { World }
+
+const shed_opens: F32 = 0.2
+const shuttle_lands: F32 = 0.72
+const reed_strikes: F32 = 0.85
+
+// Between passes, the middle of the shuttle rests this far beyond the warp.
+const overshoot: F32 = 7
+
+// Each shaft's height runs from 0.0 to 1.0. The loose weft runs from `selvedge` to the shuttle.
+pub data Pose {
+  heights: [F32; max_shafts],
+  shuttle: Vec2,
+  selvedge: Vec2,
+  reed: F32,
+  is_beaten: Bool,
+}
+
+pub fn Pose.new(world: World) -> Pose {
+  (phase, newest) = (F32(world.phase), world.row_count() - 1)
+  start: F32 = if newest % 2 == 0 { 0 } else { 1 }
+  flown = mix(start, 1 - start, smoothstep(shed_opens * 0.6, shuttle_lands, phase))
+  swing = smoothstep(shuttle_lands, reed_strikes, phase) * smoothstep(1, reed_strikes, phase)
+  Pose {
+    heights: shaft_heights(world, smoothstep(0, shed_opens, phase)),
+    shuttle: vec2(race_x, mix(-overshoot, warp_width + overshoot, flown)),
+    selvedge: vec2(world.x_of(newest) + 0.5, start * warp_width),
+    reed: mix(reed_x, 1.6, swing),
+    is_beaten: phase >= reed_strikes,
+  }
+}
+
+fn shaft_heights(world: World, opening: F32) -> [F32; max_shafts] {
+  rows = world.loom.cloth.rows
+  (before, now) = (rows[max(rows.size - 2, 0)].lift, rows[rows.size - 1].lift)
+  var heights: [F32; max_shafts] = [0; max_shafts]
+  for shaft in 0..max_shafts {
+    if before.raises(shaft) { heights[shaft] += 1 - opening }
+    if now.raises(shaft) { heights[shaft] += opening }
+  }
+
+  heights
+}

@@ -2,15 +2,16 @@
 import ./cloth { Cloth, PaintRow, longest_limit }
 import ./threading { Lift, Shed, thread_count }
 
-// What it costs to hide a painted thread, to show a bare one, and to show a bare one again. A
-// thread that's up for one pass is only a speck, but at the second it floats and catches the eye.
-const hidden_paint = 5
-const stray_speck = 1
-const stray_float = 3
+// Hiding paint is this many times worse than showing bare thread.
+const paint_weight = 3
+
+// A thread that's up for one pass is only a speck, but at the second it floats and catches the eye.
+// So a thread that's up already matters this many times more.
+const float_weight = 3
 
 // Where the picture wants one thread, and what it loses if the thread goes the other way.
 pub data Wish { is_up: Bool, weight: Weight }
-pub type Weight = Int where 1 <= it <= hidden_paint * (thread_count + 1)
+pub type Weight = Int where 1 <= it <= paint_weight * float_weight * (thread_count + 1)
 pub type Wishes = [Wish; thread_count]
 
 // Painted threads want to show, and bare ones want to hide. Each side is weighted by the size of
@@ -20,13 +21,12 @@ pub fn wishes_for(cloth: Cloth, paint: PaintRow) -> Wishes {
 
   painted = paint.count(dye => dye is not none)
   bare = thread_count - painted
-  var wishes = [Wish { is_up: true, weight: hidden_paint * (bare + 1) }; thread_count]
+  var wishes = [Wish { is_up: false, weight: 1 }; thread_count]
   for thread in 0..thread_count {
-    if paint[thread] is none {
-      was_up = cloth.rows.last() is some(row) and row.shed[thread]
-      cost = if was_up { stray_float } else { stray_speck }
-      wishes[thread] = Wish { is_up: false, weight: cost * (painted + 1) }
-    }
+    is_up = paint[thread] is not none
+    weight = if is_up { paint_weight * (bare + 1) } else { painted + 1 }
+    was_up = cloth.rows.last() is some(row) and row.shed[thread]
+    wishes[thread] = Wish { is_up, weight: if was_up { weight * float_weight } else { weight } }
   }
 
   wishes

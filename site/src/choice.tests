@@ -38,3 +38,8 @@ test "the tightest limit still ties a row that's painted all over" {
   all_over: PaintRow = [:woad; thread_count]
   expect lifts_for(all_over, 2, 1)[0].count_ones() == 5
 }
+
+test "a stripe that's too wide to float shows as lines, and isn't lost in plain weave" {
+  lifts = lifts_for(painted([8, 9, 10, 11]), 3, 3)
+  expect (lifts[0] & lifts[1] & lifts[2] & 0b1111).count_ones() == 3
+}

@@ -4,8 +4,43 @@
 :root { --font-size: 14px; --font-heading: "Iowan Old Style", Palatino, Georgia, serif; }
 
 body { margin: 0; }
-main { display: flex; flex-direction: column; height: 100dvh; }
+main { display: flex; flex-direction: column; height: 100dvh; background: #17110e; }
 
 .stage { position: relative; flex: 1; min-height: 14rem; overflow: hidden; }
 .stage canvas { position: absolute; inset: 0; width: 100%; height: 100%; touch-action: none; }
 .notice { position: absolute; inset: 40% 1rem auto; text-align: center; }
+
+.heading { display: flex; align-items: center; gap: 0.25rem 1.5rem; padding: 0.5rem 1.25rem; }
+.heading hgroup { flex: 1; min-width: 0; }
+.heading h1 { margin: 0; font-size: 1.45rem; font-weight: 400; color: #f3e6c8; white-space: nowrap; }
+.heading p { margin: 0; font-size: 0.85rem; color: var(--muted-foreground); }
+
+.figures { display: flex; gap: 1.25rem; margin: 0; white-space: nowrap; }
+.figures div { display: block; min-width: 4.2rem; }
+.figures dd { margin: 0; font-variant-numeric: tabular-nums; color: #f3e6c8; }
+.figures dt, .toolbar legend { font-size: 0.75rem; font-weight: 400; color: var(--muted-foreground); }
+
+.toolbar { display: flex; flex-wrap: wrap; justify-content: center; gap: 0.35rem 1.5vw; padding: 0.5rem 0.75rem 0.7rem; }
+.toolbar fieldset { display: block; margin: 0; padding: 0; border: 0; }
+.toolbar legend { margin: 0 0 0.15rem; padding: 0 0.25rem; }
+.toolbar input { width: 7rem; }
+
+.choices { display: flex; align-items: center; gap: 1px; height: 2rem; }
+.choice { display: grid; place-items: center; width: clamp(1.65rem, 2.5vw, 2rem); height: 2rem; min-height: 0; padding: 0; border-radius: 0.5rem; color: #cdbfa3; }
+.choice:hover { background: #ffffff14; }
+.choice[aria-pressed="true"] { color: #ffd98a; background: #e0a64e26; box-shadow: inset 0 0 0 1.5px #e0a64e; }
+.choice .picture { width: 1.4rem; height: 1.4rem; }
+
+@media (max-width: 720px) {
+  .heading { flex-wrap: wrap; padding: 0.4rem 0.75rem; }
+  .heading hgroup { flex-basis: 100%; }
+  .heading h1 { font-size: 1.15rem; }
+  .toolbar { column-gap: 0.6rem; padding-inline: 0.25rem; }
+  .choice { width: 1.85rem; }
+}
+
+@media (max-height: 520px) {
+  .heading p { display: none; }
+  .toolbar { flex-wrap: nowrap; justify-content: safe center; overflow-x: auto; }
+  .toolbar fieldset { flex: none; }
+}

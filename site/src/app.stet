@@ -2,8 +2,11 @@
 import browser
 import gpu
 import graphics
+import widgets/tooltips
 import ./draw/scene
+import ./heading { Heading }
 import ./studio
+import ./toolbar { Toolbar }
 
 var screen: HTMLCanvasElement? = none
 var has_gpu: Bool? = none
@@ -39,6 +42,7 @@ task play {
 
 view Page() {
   <main class="dark">
+    <Heading/>
     <div class="stage">
       <canvas
         role="img"
@@ -53,5 +57,7 @@ view Page() {
         <p class="notice">"This loom needs a browser with WebGPU."</p>
       }
     </div>
+    <Toolbar/>
+    <tooltips.Tooltips/>
   </main>
 }

@@ -1,5 +1,5 @@
-import test_tabs { wait }
-import ./looking { Visit, is_blue, is_brass, is_linen, is_red, is_wood }
+import test_tabs { css, wait }
+import ./looking { Visit, is_blue, is_brass, is_claret, is_linen, is_red, is_wood }
 
 with test_tabs
 
@@ -28,4 +28,58 @@ test "the frame, the reed and the shuttle are drawn, and the shafts spell out th
   // The middle thread is on the first shaft, and thread 33 is on the last.
   expect is_brass(page.color(16, 48.5)) and not is_brass(page.color(16, 32.5))
   expect is_brass(page.color(34.2, 33.5)) and not is_brass(page.color(34.2, 48.5))
+}
+
+// The cloth's length, the last pass and what's on the shuttle, in millimeters.
+fn figures(page: Visit) -> List<Int> {
+  page.tab.texts(css(".figures dd")).map(text => {
+    text.replace(".", "").replace(" m", "").to_int() else panic("{text} isn't a length")
+  })
+}
+
+test "each pass adds a row to the cloth, and takes its own length from the shuttle" {
+  set_time_limit(120s)
+  page = Visit()
+  before = figures(page)
+  wait(250ms)
+  after = figures(page)
+  expect after[0] == before[0] + 5 and after[2] == before[2] - after[1]
+  expect 485 < after[1] <= 580
+}
+
+test "the loom can be paused, and hurried" {
+  set_time_limit(120s)
+  page = Visit()
+  page.tab.click("Pause")
+  before = figures(page)
+  wait(1s)
+  expect figures(page) == before
+
+  page.tab.click("Brisk")
+  wait(1s)
+  expect figures(page)[0] == before[0] + 14 * 5
+}
+
+test "the controls change the paint, the weft and the threading" {
+  set_time_limit(120s)
+  page = Visit()
+  for control in ["Woad", "Broad brush", "Claret", "Straight", "4 shafts"] {
+    page.tab.click(control)
+  }
+
+  page.tab.type("Longest float", "3")
+  wait(2s)
+  page.drag(60, 30.5, 70, 30.5)
+  page.look()
+  expect page.count(64, 32, is_blue) == 5
+
+  // So tight a limit makes a twill, in which the weft may go over two threads and under two.
+  expect page.count(-4.5, 40, is_claret) >= 2 and page.count(-4.5, 40, is_blue) == 0
+  expect is_brass(page.color(23.8, 3.5)) and is_linen(page.color(34.2, 3.5))
+  expect page.tab.is_visible("Threading: Straight") and page.tab.is_visible("Longest float: 3")
+
+  page.tab.click("Wash paint off")
+  page.drag(55, 30.5, 75, 30.5)
+  page.look()
+  expect page.count(63, 32, is_linen) == 5
 }

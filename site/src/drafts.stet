@@ -19,6 +19,11 @@ pub fn Draft.threading(self, shaft_count: ShaftCount) -> Threading {
   Threading.of(shaft_count, shafts, tabby) else panic("every draft can weave tabby")
 }
 
+// The draft that gives this threading, if any does.
+pub fn Draft.of(threaded: Threading) -> Draft? {
+  Draft.all.first_where(draft => draft.threading(threaded.shaft_count) == threaded)
+}
+
 fn Draft.shaft_for(self, thread: Thread, count: ShaftCount) -> Shaft {
   from_middle = F64(thread - thread_count / 2)
   match self {

@@ -24,3 +24,8 @@ test "a lift raises the threads of its shafts" {
 test "a threading that can't weave tabby is refused" {
   expect Threading.of(4, [0; thread_count], Lift { bits: 1 }) is none
 }
+
+test "each draft can be told from the others by its threading" {
+  draft = Draft.all[each(0..Draft.all.size)]
+  expect Draft.of(draft.threading(each(4, 6, 8))) == draft
+}

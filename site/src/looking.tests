@@ -9,7 +9,7 @@ const frame = 250ms
 pub data Visit { tab: BrowserTab, width: F64, height: F64 }
 
 // Drawing is slow without a real GPU, so it's off except in `look`.
-pub fn Visit.new(width: Int = 1100, height: Int = 640) -> Visit {
+pub fn Visit.new(width: Int = 1100, height: Int = 740) -> Visit {
   tab = open_blank_tab()
   tab.add_gpu()
   tab.resize(width, height)
@@ -59,3 +59,4 @@ pub fn is_blue(color: TestColor) -> Bool { color.b > color.r + 25 and color.b > 
 pub fn is_linen(color: TestColor) -> Bool { color.r > color.b > 125 }
 pub fn is_wood(color: TestColor) -> Bool { color.r > 100 and color.r > color.g > color.b + 10 }
 pub fn is_brass(color: TestColor) -> Bool { color.r > color.g > 125 and color.g > color.b + 30 }
+pub fn is_claret(color: TestColor) -> Bool { color.r > 2 * color.g and color.r > color.b > color.g }

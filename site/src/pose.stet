@@ -26,11 +26,14 @@ pub fn Pose.new(world: World) -> Pose {
   start: F32 = if newest % 2 == 0 { 0 } else { 1 }
   flown = mix(start, 1 - start, smoothstep(shed_opens * 0.6, shuttle_lands, phase))
   swing = smoothstep(shuttle_lands, reed_strikes, phase) * smoothstep(1, reed_strikes, phase)
+
+  // At a brisk tempo, a full swing of the reed would only be a flicker.
+  strike_x: F32 = if world.tempo == :brisk { reed_x - 1 } else { 1.6 }
   Pose {
     heights: shaft_heights(world, smoothstep(0, shed_opens, phase)),
     shuttle: vec2(race_x, mix(-overshoot, warp_width + overshoot, flown)),
     selvedge: vec2(world.x_of(newest) + 0.5, start * warp_width),
-    reed: mix(reed_x, 1.6, swing),
+    reed: mix(reed_x, strike_x, swing),
     is_beaten: phase >= reed_strikes,
   }
 }

@@ -1,12 +1,17 @@
 // The loom at work, with the painted warp moving through it.
 import shading { Vec2, vec2 }
-import ./cloth { Setup }
+import ./cloth { FloatLimit, Setup }
 import ./drafts { Draft }
 import ./dyes { Yarn }
 import ./loom { Loom }
+import ./threading { Threading }
 import ./warp { Brush, Warp }
 
-const passes_a_second = 4.0
+pub table Tempo | title: Str | passes_a_second: F64 {
+  slow          | "Slow"     | 0.6
+  steady        | "Steady"   | 4.0
+  brisk         | "Brisk"    | 14.0
+}
 
 // A row is woven at the very start of its pass, and then acted out as `phase` goes from 0.0 to 1.0.
 pub type World {
@@ -14,6 +19,8 @@ pub type World {
   pub readonly warp: Warp = Warp(),
   pub readonly phase: F64 = 0.0,
   pub yarn: Yarn = :indigo,
+  pub tempo: Tempo = :steady,
+  pub is_paused: Bool = false,
 }
 
 pub fn World.new() -> World {
@@ -26,7 +33,8 @@ pub fn World.new() -> World {
 }
 
 pub fn World.step(edit self, seconds: F64) {
-  @phase += seconds * passes_a_second
+  if @is_paused { return }
+  @phase += seconds * @tempo.passes_a_second
   while @phase >= 1.0 {
     @phase -= 1.0
     @start_pass()
@@ -34,6 +42,17 @@ pub fn World.step(edit self, seconds: F64) {
 }
 
 fn World.start_pass(edit self) { @loom.weave(@warp.advance(), @yarn) }
+
+// The setup that was last chosen, which may still be waiting for a hem.
+pub fn World.setup(self) -> Setup { @loom.next_setup else @loom.cloth.setup() }
+
+pub fn World.rethread(edit self, threading: Threading) {
+  @loom.rethread(Setup { ..@setup(), threading })
+}
+
+pub fn World.limit_floats(edit self, limit: FloatLimit) {
+  @loom.rethread(Setup { ..@setup(), limit })
+}
 
 pub fn World.row_count(self) -> Size { @loom.cloth.rows.size }
 

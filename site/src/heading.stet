@@ -1,0 +1,28 @@
+// The title, and the loom's running figures.
+import ./shuttle { pass_length, spacing }
+import ./studio
+
+pub view Heading() {
+  rows = studio.world.loom.cloth.rows
+
+  <header class="heading">
+    <hgroup>
+      <h1>"Paint Ahead of the Loom"</h1>
+      <p>
+        "Paint on the bare threads. Threads that share a shaft rise together, so every mark is echoed."
+      </p>
+    </hgroup>
+    <dl class="figures">
+      <Length title="Cloth" millimeters={rows.size * spacing}/>
+      <Length
+        title="Last pass"
+        millimeters={rows.last().map(row => Int(pass_length(row.shed))) else 0}
+      />
+      <Length title="On the shuttle" millimeters={studio.world.loom.shuttle.remaining}/>
+    </dl>
+  </header>
+}
+
+view Length(title: Str, millimeters: Int) {
+  <div><dt>{title}</dt><dd>"{millimeters / 1000}.{(millimeters % 1000).zero_pad(3)} m"</dd></div>
+}

@@ -11,6 +11,8 @@ import ./toolbar { Toolbar }
 var screen: HTMLCanvasElement? = none
 var has_gpu: Bool? = none
 
+task open_studio { studio.open() }
+
 // A browser may take its GPU away, as after a long sleep, and then have none for a while.
 task find_gpu {
   loop {
@@ -35,7 +37,8 @@ task play {
     seconds = min(now - last_frame, 250.0) / 1000.0
     last_frame = now
     graphics.resize_to_display(canvas)
-    studio.step(seconds, F32(max(canvas.width, 1)) / F32(max(canvas.height, 1)))
+    studio.resize(canvas.width, canvas.height)
+    studio.step(seconds)
     scene.draw(canvas, studio.world, studio.layout)
   }
 }

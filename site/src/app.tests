@@ -5,7 +5,7 @@ with test_tabs
 
 test "paint shows on the warp, and then in the cloth with an echo on each side" {
   set_time_limit(120s)
-  page = Visit()
+  page = Visit.alone()
   page.drag(4, 48.5, 12, 48.5)
   page.look()
   expect page.count(6, 48, is_red) == 5 and page.count(6, 16, is_red) == 0
@@ -19,7 +19,7 @@ test "paint shows on the warp, and then in the cloth with an echo on each side" 
 
 test "the frame, the reed and the shuttle are drawn, and the shafts spell out the threading" {
   set_time_limit(120s)
-  page = Visit()
+  page = Visit.alone()
   page.look()
   expect is_wood(page.color(-40, -6.5)) and not is_wood(page.color(-40, -13))
   expect is_wood(page.color(11, -1)) and not is_wood(page.color(1, -2))
@@ -39,7 +39,7 @@ fn figures(page: Visit) -> List<Int> {
 
 test "each pass adds a row to the cloth, and takes its own length from the shuttle" {
   set_time_limit(120s)
-  page = Visit()
+  page = Visit.alone()
   before = figures(page)
   wait(250ms)
   after = figures(page)
@@ -49,7 +49,7 @@ test "each pass adds a row to the cloth, and takes its own length from the shutt
 
 test "the loom can be paused, and hurried" {
   set_time_limit(120s)
-  page = Visit()
+  page = Visit.alone()
   page.tab.click("Pause")
   before = figures(page)
   wait(1s)
@@ -62,7 +62,7 @@ test "the loom can be paused, and hurried" {
 
 test "the controls change the paint, the weft and the threading" {
   set_time_limit(120s)
-  page = Visit()
+  page = Visit.alone()
   for control in ["Woad", "Broad brush", "Claret", "Straight", "4 shafts"] {
     page.tab.click(control)
   }

@@ -1,6 +1,8 @@
 // The title, and the loom's running figures.
+import icons { Icon }
 import ./shuttle { pass_length, spacing }
 import ./studio
+import ./toolbar { Choice }
 
 pub view Heading() {
   rows = studio.world.loom.cloth.rows
@@ -20,6 +22,16 @@ pub view Heading() {
       />
       <Length title="On the shuttle" millimeters={studio.world.loom.shuttle.remaining}/>
     </dl>
+    <div class="choices">
+      <Choice
+        title="Apprentice"
+        tip="He paints while you watch"
+        is_chosen={studio.apprentice.is_hired}
+        on.click={studio.toggle_apprentice()}
+      >
+        <Icon name={icons.paintbrush}/>
+      </Choice>
+    </div>
   </header>
 }
 

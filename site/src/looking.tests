@@ -21,6 +21,14 @@ pub fn Visit.new(width: Int = 1100, height: Int = 740) -> Visit {
   Visit { tab, width: box.width, height: box.height }
 }
 
+// The page without the apprentice or his paint.
+pub fn Visit.alone() -> Visit {
+  page = Visit()
+  page.tab.click("Apprentice")
+  page.tab.click("Rinse the whole warp")
+  page
+}
+
 pub fn Visit.look(self) {
   @tab.set_gpu_drawing(true)
   wait(frame)

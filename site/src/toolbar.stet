@@ -44,6 +44,9 @@ view Paints() {
     >
       <Icon name={icons.eraser}/>
     </Choice>
+    <Choice title="Rinse the whole warp" on.click={studio.rinse()}>
+      <Icon name={icons.droplets}/>
+    </Choice>
   </Group>
 }
 
@@ -140,7 +143,13 @@ view Group(title: Str, children: view()) {
   </fieldset>
 }
 
-view Choice(title: Str, is_chosen: Bool, tip: Str? = none, children: view(), ...button) {
+pub view Choice(
+  title: Str,
+  is_chosen: Bool? = none,
+  tip: Str? = none,
+  children: view(),
+  ...button,
+) {
   <button
     class="plain choice"
     aria-label={title}

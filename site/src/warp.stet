@@ -23,6 +23,8 @@ pub fn Warp.advance(edit self) -> PaintRow {
   next
 }
 
+pub fn Warp.is_bare_from(self, first: Size) -> Bool { @rows[first..].all(row => row == bare_row) }
+
 pub fn Warp.stroke(edit self, from: Vec2, to: Vec2, brush: Brush) {
   first = (min(from.x, to.x) - brush.radius).to_int_clamped(0, rows_ahead)
   end = (max(from.x, to.x) + brush.radius + 1).to_int_clamped(0, rows_ahead)

@@ -32,9 +32,12 @@ pub fn World.new() -> World {
   world
 }
 
+pub fn World.passes_in(self, seconds: F64) -> F64 {
+  if @is_paused { 0.0 } else { seconds * @tempo.passes_a_second }
+}
+
 pub fn World.step(edit self, seconds: F64) {
-  if @is_paused { return }
-  @phase += seconds * @tempo.passes_a_second
+  @phase += @passes_in(seconds)
   while @phase >= 1.0 {
     @phase -= 1.0
     @start_pass()
@@ -69,3 +72,5 @@ pub fn World.paint(edit self, from: Vec2, to: Vec2, brush: Brush) {
   origin = vec2(@x_of(@row_count()), 0)
   @warp.stroke(from - origin, to - origin, brush)
 }
+
+pub fn World.rinse(edit self) { @warp = Warp() }

@@ -1,0 +1,147 @@
+// The apprentice, who paints motifs and rethreads the loom while the weaver only watches.
+import random
+import shading { Vec2, vec2 }
+import ./drafts { Draft }
+import ./dyes { Dye, Yarn }
+import ./motifs { Motif, figure_reach, motif_length }
+import ./warp { Brush }
+import ./world { World }
+
+// A motif is begun this many rows ahead of the loom, and mostly done before it reaches the shafts.
+const lead = 66
+const gap = 4
+const threads_a_pass: F32 = 7
+const motifs_a_panel = 4
+
+// After the weaver paints, he leaves the warp to her for this many rows.
+const patience = 120
+
+// A figure comes out best if it's centered on one of a draft's `middles`, and stays within `reach`.
+data Exercise { draft: Draft, middles: List<F32>, reach: F32 }
+
+const exercises: List<Exercise> = [
+  Exercise { draft: :summer_winter, middles: [24.5, 48.5, 72.5], reach: 17 },
+  Exercise { draft: :ripple, middles: [48.5], reach: 15 },
+  Exercise { draft: :rosepath, middles: [36.5, 60.5], reach: 10 },
+  Exercise { draft: :mirror, middles: [16.5, 48.5, 80.5], reach: 13 },
+  Exercise { draft: :point, middles: [34.5, 48.5, 62.5], reach: 6.5 },
+  Exercise { draft: :procession, middles: [24, 40, 56, 72], reach: 7 },
+]
+
+const yarns: List<Yarn> = [:logwood, :spruce, :claret, :indigo, :charcoal]
+
+// A place to take the brush to. With no brush, it's carried there without touching the warp.
+data Move { to: Vec2, brush: Brush? }
+
+// A panel that he has begun to paint, and will rethread for when it reaches the loom.
+data Panel { draft: Draft, yarn: Yarn, first_row: Int }
+
+// His `tip` and his `moves` are measured from the row `origin`, so that they travel with the warp.
+pub type Apprentice {
+  pub readonly is_hired: Bool = true,
+  may_rethread: Bool = true,
+  rng: random.Rng,
+  deck: List<Motif> = [],
+  motifs_begun: Size = 0,
+  next_start: Int = 0,
+  origin: Int = 0,
+  tip: Vec2 = Vec2.zero(),
+  moves: Deque<Move> = Deque(),
+  panel: Panel? = none,
+}
+
+pub fn Apprentice.new(seed: Int) -> Apprentice { Apprentice { rng: random.new(seed) } }
+
+// Hiring him again also gives him back the loom.
+pub fn Apprentice.set_hired(edit self, is_hired: Bool) {
+  (@is_hired, @may_rethread, @next_start) = (is_hired, true, 0)
+  @put_down_brush()
+}
+
+pub fn Apprentice.stand_back(edit self, world: World) {
+  @next_start = world.row_count() + patience
+  @put_down_brush()
+}
+
+// Once the weaver has chosen a threading or a weft, he keeps to hers.
+pub fn Apprentice.leave_loom_alone(edit self) { (@may_rethread, @panel) = (false, none) }
+
+fn Apprentice.put_down_brush(edit self) { (@moves, @panel) = (Deque(), none) }
+
+// He keeps pace with the loom, so his time is counted in passes.
+pub fn Apprentice.work(edit self, edit world: World, passes: F64) {
+  if not @is_hired { return }
+  if @panel is some(panel) and world.row_count() >= panel.first_row {
+    world.rethread(panel.draft.threading(world.setup().threading.shaft_count))
+    world.yarn = panel.yarn
+    @panel = none
+  }
+
+  is_ready = @moves.is_empty() and world.row_count() >= @next_start
+  if is_ready and world.warp.is_bare_from(lead - gap / 2) { @begin_motif(world) }
+  @move_brush(edit world, F32(passes) * threads_a_pass)
+}
+
+fn Apprentice.begin_motif(edit self, world: World) {
+  origin = world.row_count() + lead
+  @tip.x = max(@tip.x + F32(@origin - origin), -20)
+  (@origin, @next_start) = (origin, world.row_count() + motif_length + gap)
+
+  exercise = @next_exercise(world)
+  motif = @next_motif()
+  middle = if motif.is_figure { @rng.choice(exercise.middles) else 48.5 } else { 48.5 }
+  scale = vec2(1, exercise.reach / figure_reach)
+  @plan_moves(motif, middle, if motif.is_figure { scale } else { vec2(1, min(scale.y, 1)) })
+}
+
+fn Apprentice.next_exercise(edit self, world: World) -> Exercise {
+  if @may_rethread and @motifs_begun % motifs_a_panel == 0 {
+    number = @motifs_begun / motifs_a_panel
+    @panel = Panel {
+      draft: exercises[number % exercises.size].draft,
+      yarn: yarns[number % yarns.size],
+      first_row: @origin - gap,
+    }
+  }
+
+  @motifs_begun += 1
+  draft = @panel?.draft else (Draft.of(world.setup().threading) else :mirror)
+  exercises.first_where(exercise => exercise.draft == draft) else exercises[0]
+}
+
+// He goes through all of his motifs before he repeats one.
+fn Apprentice.next_motif(edit self) -> Motif {
+  if @deck.is_empty() {
+    @deck.extend(Motif.all)
+    @rng.shuffle(edit @deck)
+  }
+
+  @deck.pop() else panic("the deck has just been filled")
+}
+
+fn Apprentice.plan_moves(edit self, motif: Motif, middle: F32, scale: Vec2) {
+  colors = @rng.sample(Dye.all, 2)
+  for stroke in motif.strokes() {
+    dye = colors[if stroke.is_accent { 1 } else { 0 }]
+    brush = Brush { dye, radius: stroke.radius * scale.y.sqrt() }
+    for k, point in stroke.points {
+      @moves.push_back(Move {
+        to: point * scale + vec2(0, middle),
+        brush: if k == 0 { none } else { brush },
+      })
+    }
+  }
+}
+
+fn Apprentice.move_brush(edit self, edit world: World, distance: F32) {
+  offset = vec2(world.x_of(@origin), 0)
+  var left = distance
+  while left > 0 and @moves.pop_front() is some(move) {
+    needed = (move.to - @tip).length()
+    reached = if needed <= left { move.to } else { @tip.mix(move.to, left / needed) }
+    if move.brush is some(brush) { world.paint(@tip + offset, reached + offset, brush) }
+    if needed > left { @moves.push_front(move) }
+    @tip = reached
+    left -= needed
+  }
+}

@@ -1,0 +1,42 @@
+fn run(edit helper: Apprentice, edit running: World, passes: Size) {
+  for _ in 0..passes {
+    running.step(0.25)
+    helper.work(edit running, 1.0)
+  }
+}
+
+test "left alone, he paints and starts new panels" {
+  var helper = Apprentice(1), running = World()
+  run(edit helper, edit running, 300)
+  woven = running.loom.cloth
+  expect woven.panels.map(panel => Draft.of(panel.threading)) == [:mirror, :summer_winter, :ripple]
+  expect woven.rows.count(row => row.paint.any(dye => dye is not none)) > 180
+}
+
+test "he keeps to the weaver's threading and weft" {
+  var helper = Apprentice(1), running = World()
+  run(edit helper, edit running, 10)
+  helper.leave_loom_alone()
+  run(edit helper, edit running, 290)
+  expect running.loom.cloth.panels.size == 1 and running.yarn == :indigo
+  expect not running.warp.is_bare_from(0)
+}
+
+test "he stands back for a while after she paints" {
+  var helper = Apprentice(1), running = World()
+  helper.stand_back(running)
+  run(edit helper, edit running, patience - 1)
+  expect running.warp.is_bare_from(0)
+  run(edit helper, edit running, 30)
+  expect not running.warp.is_bare_from(0)
+}
+
+test "he never paints over her paint" {
+  var helper = Apprentice(each(1, 2, 3, 4)), running = World()
+  running.paint(vec2(40, 48), vec2(40, 49), Brush { dye: :woad, radius: 70 })
+  hers = copy running.warp.rows
+  run(edit helper, edit running, 120)
+  for at, row in running.loom.cloth.rows[1..] {
+    for thread, dye in hers[at] { expect dye is none or row.paint[thread] == dye }
+  }
+}

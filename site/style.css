@@ -3,11 +3,12 @@
 
 :root { --font-size: 14px; --font-heading: "Iowan Old Style", Palatino, Georgia, serif; }
 
-body { margin: 0; }
+html, body { margin: 0; overscroll-behavior: none; }
 main { display: flex; flex-direction: column; height: 100dvh; background: #17110e; }
 
 .stage { position: relative; flex: 1; min-height: 14rem; overflow: hidden; }
 .stage canvas { position: absolute; inset: 0; width: 100%; height: 100%; touch-action: none; }
+.return { position: absolute; top: 0.6rem; right: 2.5rem; }
 .notice { position: absolute; inset: 40% 1rem auto; text-align: center; }
 
 .heading { display: flex; align-items: center; gap: 0.25rem 1.5rem; padding: 0.5rem 1.25rem; }

@@ -4,6 +4,7 @@ import gpu
 import graphics
 import widgets/tooltips
 import ./draw/scene
+import ./draw/yardage { Yardage }
 import ./heading { Heading }
 import ./studio
 import ./toolbar { Toolbar }
@@ -29,6 +30,8 @@ task find_gpu {
 task play {
   run while @has_gpu == true and @screen is some(canvas)
 
+  // Only this is kept on the GPU, so losing the GPU loses no cloth.
+  var pieces = Yardage()
   var last_frame = await Window.next_frame()
   loop {
     now = await Window.next_frame()
@@ -39,7 +42,7 @@ task play {
     graphics.resize_to_display(canvas)
     studio.resize(canvas.width, canvas.height)
     studio.step(seconds)
-    scene.draw(canvas, studio.world, studio.layout)
+    scene.draw(canvas, edit pieces, studio.world, studio.layout)
   }
 }
 
@@ -53,9 +56,15 @@ view Page() {
         on.mount={@screen = element}
         on.pointerdown={studio.press(event)}
         on.pointermove={studio.move(event)}
-        on.pointerup={studio.release()}
-        on.pointercancel={studio.release()}
+        on.pointerup={studio.release(event)}
+        on.pointercancel={studio.release(event)}
+        on.wheel={studio.scroll(event)}
       ></canvas>
+      if studio.gaze.is_looking_back() {
+        <button class="primary return" on.click={studio.return_to_loom()}>
+          "Back to the loom"
+        </button>
+      }
       if @has_gpu == false {
         <p class="notice">"This loom needs a browser with WebGPU."</p>
       }

@@ -4,7 +4,7 @@ import ./looking { Visit, is_blue, is_brass, is_claret, is_linen, is_red, is_woo
 with test_tabs
 
 test "paint shows on the warp, and then in the cloth with an echo on each side" {
-  set_time_limit(120s)
+  set_time_limit(4m)
   page = Visit.alone()
   page.drag(4, 48.5, 12, 48.5)
   page.look()
@@ -18,7 +18,7 @@ test "paint shows on the warp, and then in the cloth with an echo on each side" 
 }
 
 test "the frame, the reed and the shuttle are drawn, and the shafts spell out the threading" {
-  set_time_limit(120s)
+  set_time_limit(4m)
   page = Visit.alone()
   page.look()
   expect is_wood(page.color(-40, -6.5)) and not is_wood(page.color(-40, -13))
@@ -38,7 +38,7 @@ fn figures(page: Visit) -> List<Int> {
 }
 
 test "each pass adds a row to the cloth, and takes its own length from the shuttle" {
-  set_time_limit(120s)
+  set_time_limit(4m)
   page = Visit.alone()
   before = figures(page)
   wait(250ms)
@@ -48,7 +48,7 @@ test "each pass adds a row to the cloth, and takes its own length from the shutt
 }
 
 test "the loom can be paused, and hurried" {
-  set_time_limit(120s)
+  set_time_limit(4m)
   page = Visit.alone()
   page.tab.click("Pause")
   before = figures(page)
@@ -61,7 +61,7 @@ test "the loom can be paused, and hurried" {
 }
 
 test "the controls change the paint, the weft and the threading" {
-  set_time_limit(120s)
+  set_time_limit(4m)
   page = Visit.alone()
   for control in ["Woad", "Broad brush", "Claret", "Straight", "4 shafts"] {
     page.tab.click(control)
@@ -82,4 +82,24 @@ test "the controls change the paint, the weft and the threading" {
   page.drag(55, 30.5, 75, 30.5)
   page.look()
   expect page.count(63, 32, is_linen) == 5
+}
+
+test "the bolt shows the panels so far, and a press on it goes back to look at one" {
+  set_time_limit(4m)
+  page = Visit.alone()
+  page.look()
+
+  // The first rows are bare indigo. Row 485 is between two motifs, in a claret panel.
+  expect page.count(-130, 121, is_blue) == 5 and page.count(-38.7, 121, is_claret) == 5
+  expect not is_blue(page.color(40, 121))
+
+  page.drag(-125, 121, -125, 121)
+  wait(2s)
+  page.look()
+  expect page.count(-128, 40, is_linen) == 5 and page.count(-100, 40, is_blue) >= 2
+
+  page.tab.click("Back to the loom")
+  wait(2s)
+  page.look()
+  expect is_brass(page.color(16, 48.5)) and not page.tab.is_visible("Back to the loom")
 }

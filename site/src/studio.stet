@@ -1,11 +1,12 @@
 // The page's state, and the ways in which the weaver can change it.
 import shading { Vec2, vec2 }
+import extra/gestures
 import ./apprentice { Apprentice }
 import ./cloth { FloatLimit }
 import ./drafts { Draft }
 import ./dyes { Dye, Yarn }
+import ./gaze { Gaze }
 import ./hand { Hand }
-import ./layout { Layout }
 import ./threading { ShaftCount }
 import ./world { Tempo, World }
 
@@ -15,9 +16,13 @@ const head_start_seconds = 164
 pub var world = World()
 pub var hand = Hand()
 pub var apprentice = Apprentice(seed: 1)
-var aspect: F32 = 1.6
+pub var gaze = Gaze()
 
-pub live layout = Layout(@aspect)
+// This runs from (0, 0) to (1, 1) across the canvas.
+var pointer: Vec2? = none
+var finger = 0
+
+pub live layout = @gaze.layout()
 pub live setup = @world.setup()
 pub live draft = Draft.of(@setup.threading)
 
@@ -25,12 +30,14 @@ pub fn open() {
   for _ in 0..head_start_seconds * 4 { step(0.25) }
 }
 
-pub fn resize(width: Int, height: Int) { @aspect = F32(max(width, 1)) / F32(max(height, 1)) }
+pub fn resize(width: Int, height: Int) { @gaze.resize(width, height) }
 
 pub fn step(seconds: F64) {
   @world.step(seconds)
-  @hand.rest(edit @world)
-  if @hand.grip == :painting { @apprentice.stand_back(@world) }
+  @gaze.step(@world, seconds)
+
+  // A brush that's held still goes on painting the warp that slides under it.
+  follow_pointer()
   passes = @world.passes_in(seconds)
   @apprentice.work(edit @world, passes)
 }
@@ -38,21 +45,44 @@ pub fn step(seconds: F64) {
 // ## The pointer
 
 fn place_of(event: PointerEvent) -> Vec2 {
-  @layout.to_scene(
-    vec2(F32(event.x / max(event.width, 1.0)), F32(event.y / max(event.height, 1.0)))
+  vec2(F32(event.x / max(event.width, 1.0)), F32(event.y / max(event.height, 1.0)))
+}
+
+fn follow_pointer() {
+  uv = @pointer else return
+  @hand.move(edit @world, edit @gaze, uv)
+  if @hand.held == :warp { @apprentice.stand_back(@world) }
+}
+
+// While one finger is down, the others are ignored, or the brush would leap between them.
+fn is_ignored(event: PointerEvent) -> Bool { @hand.held is not none and event.id != @finger }
+
+pub fn press(event: PointerEvent) {
+  if event.button != 0 or is_ignored(event) { return }
+  @finger = event.id
+  @hand.press(@layout.to_scene(place_of(event)))
+  move(event)
+}
+
+pub fn move(event: PointerEvent) {
+  if is_ignored(event) { return }
+  @pointer = place_of(event)
+  follow_pointer()
+}
+
+pub fn release(event: PointerEvent) {
+  if not is_ignored(event) { @hand.release() }
+}
+
+pub fn scroll(event: PointerEvent) {
+  motion = gestures.wheel(event)
+  @gaze.pull(
+    @world,
+    F32(motion.dx - motion.dy) * @layout.size.x / F32(max(event.width, event.height)),
   )
 }
 
-pub fn press(event: PointerEvent) {
-  if event.button == 0 { @hand.press(edit @world, place_of(event)) }
-}
-
-pub fn move(event: PointerEvent) { @hand.move(edit @world, place_of(event)) }
-
-pub fn release() {
-  if @hand.grip == :painting { @apprentice.stand_back(@world) }
-  @hand.release()
-}
+pub fn return_to_loom() { @gaze.return_to_loom() }
 
 // ## The controls
 

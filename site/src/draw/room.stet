@@ -18,5 +18,5 @@ pub fn floor_at(at: Vec2) -> Rgb {
 // A warm pool of light, which is brightest over the fell. `uv` is a place on the canvas.
 pub fn daylight(uv: Vec2) -> Rgb {
   rgb(1, 0.98, 0.95)
-    .mix(rgb(0.6, 0.56, 0.6), smoothstep(0.25, 0.85, (uv - vec2(0.42, 0.4)).length()))
+    .mix(rgb(0.74, 0.7, 0.72), smoothstep(0.25, 0.85, (uv - vec2(0.42, 0.4)).length()))
 }

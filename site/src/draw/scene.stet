@@ -2,6 +2,7 @@
 import browser
 import graphics { Frame }
 import shading { Camera2d, Vec2, black, vec2 }
+import ../bolt { Bolt }
 import ../layout { Layout }
 import ../pose { Pose }
 import ../world { World }
@@ -11,15 +12,20 @@ import ./harness
 import ./room
 import ./weft
 import ./woodwork
+import ./yardage { Yardage }
 
-pub fn draw(canvas: HTMLCanvasElement, world: World, layout: Layout) {
+pub fn draw(canvas: HTMLCanvasElement, edit pieces: Yardage, world: World, layout: Layout) {
+  lying = Bolt(world, layout)
+  pieces.update(world.loom.cloth.rows, lying, layout)
+
   frame = Frame.new(canvas)
   blur = layout.size.x / F32(max(frame.width, frame.height))
   posed = Pose(world)
   rows = Chart(world, layout, posed)
   frame.render_to_screen(black, (edit pass) => {
     pass.camera = Camera2d { top_left: Vec2.zero(), size: vec2(1, 1) }
-    pass.fill(pixel => room.floor_at(layout.to_scene(pixel.uv)))
+    pass.fill(pixel => room.floor_at(layout.to_scene(pixel.uv) - vec2(layout.left(), 0)))
+    pieces.draw(edit pass, layout, blur, world.loom.cloth.rows, lying)
     pass.fill_with_alpha(:alpha, pixel => fabric.color_at(rows, layout.to_scene(pixel.uv), blur))
     woodwork.draw(edit pass, layout, blur)
     weft.draw(edit pass, layout, blur, world.loom.shuttle, posed, rows)

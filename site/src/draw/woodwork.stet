@@ -53,7 +53,7 @@ fn Timber.distance(self, at: Vec2) -> F32 { box_distance(at - @center, @reach, @
 
 fn Timber.color_at(self, at: Vec2, blur: F32) -> Rgba {
   offset = at - @center
-  on_grain = if @reach.x > @reach.y { at } else { vec2(offset.y, offset.x) }
+  on_grain = if @reach.x > @reach.y { offset } else { vec2(offset.y, offset.x) }
   facing_light = roundness(max(1 + @distance(at + shadow_slant * (@bevel * 0.2)) / @bevel, 0))
   color = @color * (grain(on_grain) * mix(0.3, 1, facing_light * facing_light))
   shadow = soft_shadow(@distance(at - shadow_slant * @height), @height + 0.3)

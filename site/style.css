@@ -11,6 +11,15 @@ main { display: flex; flex-direction: column; height: 100dvh; background: #17110
 .return { position: absolute; top: 0.6rem; right: 2.5rem; }
 .notice { position: absolute; inset: 40% 1rem auto; text-align: center; }
 
+.tags { position: absolute; inset: 0; pointer-events: none; user-select: none; }
+.tags.upright { writing-mode: sideways-lr; }
+.tag {
+  position: absolute; margin-block-start: -0.7em; padding-inline: 0.5em; border-radius: 2px;
+  overflow: hidden; white-space: nowrap; text-overflow: ellipsis;
+  font: clamp(10px, 1.6vmin, 14px) / 1.4 var(--font-heading);
+  color: #33200f; background: #f3e6c8; box-shadow: 1px 1px 3px #0009;
+}
+
 .heading { display: flex; align-items: center; gap: 0.25rem 1.5rem; padding: 0.5rem 1.25rem; }
 .heading hgroup { flex: 1; min-width: 0; }
 .heading h1 { margin: 0; font-size: 1.45rem; font-weight: 400; color: #f3e6c8; white-space: nowrap; }

@@ -7,6 +7,7 @@ import ./draw/scene
 import ./draw/yardage { Yardage }
 import ./heading { Heading }
 import ./studio
+import ./tags { Tags }
 import ./toolbar { Toolbar }
 
 var screen: HTMLCanvasElement? = none
@@ -60,6 +61,7 @@ view Page() {
         on.pointercancel={studio.release(event)}
         on.wheel={studio.scroll(event)}
       ></canvas>
+      if @has_gpu == true { <Tags/> }
       if studio.gaze.is_looking_back() {
         <button class="primary return" on.click={studio.return_to_loom()}>
           "Back to the loom"

@@ -103,3 +103,15 @@ test "the bolt shows the panels so far, and a press on it goes back to look at o
   page.look()
   expect is_brass(page.color(16, 48.5)) and not page.tab.is_visible("Back to the loom")
 }
+
+test "each panel in view has a tag, and rethreading adds one" {
+  set_time_limit(4m)
+  page = Visit.alone()
+  mirror = "5. Mirror, 8 shafts, floats to 7"
+  expect page.tab.texts(css(".tag")) == ["4. Rosepath, 8 shafts, floats to 7", mirror]
+
+  for control in ["Point", "6 shafts"] { page.tab.click(control) }
+  page.tab.type("Longest float", "4")
+  wait(2s)
+  expect page.tab.texts(css(".tag"))[1..] == [mirror, "6. Point, 6 shafts, floats to 4"]
+}

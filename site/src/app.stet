@@ -43,7 +43,7 @@ task play {
     graphics.resize_to_display(canvas)
     studio.resize(canvas.width, canvas.height)
     studio.step(seconds)
-    scene.draw(canvas, edit pieces, studio.world, studio.layout)
+    scene.draw(canvas, edit pieces, studio.layout, studio.world, studio.hand)
   }
 }
 

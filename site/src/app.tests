@@ -115,3 +115,13 @@ test "each panel in view has a tag, and rethreading adds one" {
   wait(2s)
   expect page.tab.texts(css(".tag"))[1..] == [mirror, "6. Point, 6 shafts, floats to 4"]
 }
+
+test "a drag over the shafts threads them by hand, and starts one panel" {
+  set_time_limit(4m)
+  page = Visit.alone()
+  page.drag(33, 40, 33, 56)
+  wait(2s)
+  page.look()
+  expect is_brass(page.color(31.6, 48.5)) and not is_brass(page.color(16, 48.5))
+  expect page.tab.texts(css(".tag")).last() == "6. By hand, 8 shafts, floats to 7"
+}

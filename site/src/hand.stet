@@ -1,28 +1,35 @@
 // What the weaver is doing with the pointer, which depends on where she presses.
-import shading { Vec2 }
+import shading { Vec2, mix, saturate }
 import ./bolt { Bolt }
 import ./gaze { Gaze }
+import ./layout { shaft_at }
+import ./threading { Threading, thread_count }
 import ./warp { Brush }
 import ./world { World }
 
-pub type Part = warp | cloth | bolt
+pub type Part = warp | shafts | cloth | bolt
 
-pub fn part_at(at: Vec2) -> Part {
+pub fn part_at(world: World, at: Vec2) -> Part {
   if bolt.is_beside(at) { return :bolt }
+  if -0.6 < shaft_at(at.x) < F32(world.setup().threading.shaft_count) - 0.4 { return :shafts }
   if at.x < 0 { :cloth } else { :warp }
 }
 
 // `at` is a place in the scene, or none while the pointer is elsewhere. `held` is the part that she
-// pressed on, until she lets go.
+// pressed on, until she lets go. `sketch` is a threading that she hasn't finished drawing.
 pub type Hand {
   pub readonly at: Vec2? = none,
   pub readonly held: Part? = none,
+  pub readonly sketch: Threading? = none,
   pub brush: Brush = Brush { dye: :madder, radius: 2.6 },
 }
 
 pub fn Hand.new() -> Hand { Hand {} }
 
-pub fn Hand.press(edit self, at: Vec2) { (@at, @held) = (at, part_at(at)) }
+pub fn Hand.press(edit self, world: World, at: Vec2) {
+  (@at, @held) = (at, part_at(world, at))
+  @sketch = if @held == :shafts { world.setup().threading } else { none }
+}
 
 // `uv` is where the pointer is on the canvas.
 pub fn Hand.move(edit self, edit world: World, edit gaze: Gaze, uv: Vec2) {
@@ -30,6 +37,7 @@ pub fn Hand.move(edit self, edit world: World, edit gaze: Gaze, uv: Vec2) {
   from = @at else to
   match @held {
     some(:warp) => world.paint(from, to, @brush)
+    some(:shafts) => if edit @sketch is some(sketch) { thread_along(edit sketch, from, to) }
     some(:cloth) => gaze.pull(world, to.x - from.x)
     some(:bolt) => gaze.center_on(world, world.x_of(0) + Bolt(world, gaze.layout()).row_at(to.x))
     none => {}
@@ -38,4 +46,17 @@ pub fn Hand.move(edit self, edit world: World, edit gaze: Gaze, uv: Vec2) {
   @at = gaze.layout().to_scene(uv)
 }
 
-pub fn Hand.release(edit self) { @held = none }
+// Moves the threads that a line crosses to the shafts where it crosses them.
+fn thread_along(edit sketch: Threading, from: Vec2, to: Vec2) {
+  for thread in 0..thread_count {
+    y = F32(thread) + 0.5
+    if y < min(from.y, to.y) - 1 or y > max(from.y, to.y) + 1 { continue }
+    along = if from.y == to.y { 1 } else { saturate((y - from.y) / (to.y - from.y)) }
+    sketch.move_thread(thread, shaft_at(mix(from.x, to.x, along)))
+  }
+}
+
+pub fn Hand.release(edit self, edit world: World) {
+  if @sketch.take() is some(sketch) { world.rethread(sketch) }
+  @held = none
+}

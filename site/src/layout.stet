@@ -10,9 +10,12 @@ pub const warp_width: F32 = F32(thread_count)
 // The shuttle flies between the fell and the reed, and the shafts stand behind the reed.
 pub const race_x: F32 = 5.5
 pub const reed_x: F32 = 11
-pub const shaft_pitch: F32 = 2.6
+const shaft_pitch: F32 = 2.6
 
 pub fn shaft_x(shaft: Int) -> F32 { 16 + F32(shaft) * shaft_pitch }
+
+// The reverse of `shaft_x`, with a fraction for a place between two shafts.
+pub fn shaft_at(x: F32) -> F32 { (x - shaft_x(0)) / shaft_pitch }
 
 // This much of the scene always shows, from `least_top` down.
 const least_size = vec2(210, 150)

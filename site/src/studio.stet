@@ -52,6 +52,7 @@ fn follow_pointer() {
   uv = @pointer else return
   @hand.move(edit @world, edit @gaze, uv)
   if @hand.held == :warp { @apprentice.stand_back(@world) }
+  if @hand.held == :shafts { @apprentice.leave_loom_alone() }
 }
 
 // While one finger is down, the others are ignored, or the brush would leap between them.
@@ -60,7 +61,7 @@ fn is_ignored(event: PointerEvent) -> Bool { @hand.held is not none and event.id
 pub fn press(event: PointerEvent) {
   if event.button != 0 or is_ignored(event) { return }
   @finger = event.id
-  @hand.press(@layout.to_scene(place_of(event)))
+  @hand.press(@world, @layout.to_scene(place_of(event)))
   move(event)
 }
 
@@ -71,7 +72,7 @@ pub fn move(event: PointerEvent) {
 }
 
 pub fn release(event: PointerEvent) {
-  if not is_ignored(event) { @hand.release() }
+  if not is_ignored(event) { @hand.release(edit @world) }
 }
 
 pub fn scroll(event: PointerEvent) {

@@ -52,3 +52,16 @@ pub fn Threading.shed(self, lift: Lift) -> Shed {
   for thread in 0..thread_count { shed[thread] = lift.raises(@shafts[thread]) }
   shed
 }
+
+// Moves one thread to the shaft that's nearest to `place`, of those that leave tabby as it is.
+pub fn Threading.move_thread(edit self, thread: Thread, place: F32) {
+  claim every other in 0..thread_count { other == thread or @shafts[other] == (old @shafts)[other] }
+
+  var nearest = @shafts[thread]
+  for shaft in 0..@shaft_count {
+    is_nearer = (F32(shaft) - place).abs() < (F32(nearest) - place).abs()
+    if is_nearer and @tabby.raises(shaft) == (thread % 2 == 0) { nearest = shaft }
+  }
+
+  @shafts[thread] = nearest
+}

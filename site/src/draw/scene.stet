@@ -3,6 +3,7 @@ import browser
 import graphics { Frame }
 import shading { Camera2d, Vec2, black, vec2 }
 import ../bolt { Bolt }
+import ../hand { Hand }
 import ../layout { Layout }
 import ../pose { Pose }
 import ../world { World }
@@ -14,12 +15,19 @@ import ./weft
 import ./woodwork
 import ./yardage { Yardage }
 
-pub fn draw(canvas: HTMLCanvasElement, edit pieces: Yardage, world: World, layout: Layout) {
+pub fn draw(
+  canvas: HTMLCanvasElement,
+  edit pieces: Yardage,
+  layout: Layout,
+  world: World,
+  hand: Hand,
+) {
   lying = Bolt(world, layout)
   pieces.update(world.loom.cloth.rows, lying, layout)
 
   frame = Frame.new(canvas)
   blur = layout.size.x / F32(max(frame.width, frame.height))
+  threaded = hand.sketch else world.setup().threading
   posed = Pose(world)
   rows = Chart(world, layout, posed)
   frame.render_to_screen(black, (edit pass) => {
@@ -29,7 +37,7 @@ pub fn draw(canvas: HTMLCanvasElement, edit pieces: Yardage, world: World, layou
     pass.fill_with_alpha(:alpha, pixel => fabric.color_at(rows, layout.to_scene(pixel.uv), blur))
     woodwork.draw(edit pass, layout, blur)
     weft.draw(edit pass, layout, blur, world.loom.shuttle, posed, rows)
-    harness.draw(edit pass, layout, blur, world.loom.cloth.setup().threading, posed)
+    harness.draw(edit pass, layout, blur, threaded, posed)
     pass.fill_with_alpha(:multiply, pixel => room.daylight(pixel.uv).opaque())
   })
 }

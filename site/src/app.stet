@@ -43,7 +43,7 @@ task play {
     graphics.resize_to_display(canvas)
     studio.resize(canvas.width, canvas.height)
     studio.step(seconds)
-    scene.draw(canvas, edit pieces, studio.layout, studio.world, studio.hand)
+    scene.draw(canvas, edit pieces, studio.layout, studio.world, studio.hand, studio.apprentice)
   }
 }
 
@@ -59,6 +59,7 @@ view Page() {
         on.pointermove={studio.move(event)}
         on.pointerup={studio.release(event)}
         on.pointercancel={studio.release(event)}
+        on.pointerleave={studio.leave()}
         on.wheel={studio.scroll(event)}
       ></canvas>
       if @has_gpu == true { <Tags/> }

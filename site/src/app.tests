@@ -1,5 +1,5 @@
 import test_tabs { css, wait }
-import ./looking { Visit, is_blue, is_brass, is_claret, is_linen, is_red, is_wood }
+import ./looking { Visit, is_blue, is_brass, is_claret, is_dark, is_linen, is_red, is_wood }
 
 with test_tabs
 
@@ -124,4 +124,19 @@ test "a drag over the shafts threads them by hand, and starts one panel" {
   page.look()
   expect is_brass(page.color(31.6, 48.5)) and not is_brass(page.color(16, 48.5))
   expect page.tab.texts(css(".tag")).last() == "6. By hand, 8 shafts, floats to 7"
+}
+
+test "her brush is drawn, with a bead on each thread of its shaft, and its paint has a faint echo" {
+  set_time_limit(4m)
+  page = Visit.alone()
+  page.drag(50, 48.5, 60, 48.5)
+  page.point_at(80, 48.5)
+  page.look()
+  expect is_red(page.color(80, 16.5)) and is_linen(page.color(80, 32.5))
+  expect is_red(page.color(82.4, 46.7)) and is_dark(page.color(92.4, 39.5))
+  expect page.color(55, 80.5).g < page.color(55, 64.5).g - 12
+
+  page.tab.hover("Pause")
+  page.look()
+  expect is_linen(page.color(80, 16.5)) and is_linen(page.color(92.4, 39.5))
 }

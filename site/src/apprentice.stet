@@ -4,7 +4,7 @@ import shading { Vec2, vec2 }
 import ./drafts { Draft }
 import ./dyes { Dye, Yarn }
 import ./motifs { Motif, figure_reach, motif_length }
-import ./warp { Brush }
+import ./warp { Brush, HeldBrush }
 import ./world { World }
 
 // A motif is begun this many rows ahead of the loom, and mostly done before it reaches the shafts.
@@ -30,8 +30,7 @@ const exercises: List<Exercise> = [
 
 const yarns: List<Yarn> = [:logwood, :spruce, :claret, :indigo, :charcoal]
 
-// A place to take the brush to. With no brush, it's carried there without touching the warp.
-data Move { to: Vec2, brush: Brush? }
+data Move { to: Vec2, brush: Brush, is_down: Bool }
 
 // A panel that he has begun to paint, and will rethread for when it reaches the loom.
 data Panel { draft: Draft, yarn: Yarn, first_row: Int }
@@ -47,6 +46,7 @@ pub type Apprentice {
   origin: Int = 0,
   tip: Vec2 = Vec2.zero(),
   moves: Deque<Move> = Deque(),
+  last_move: Move? = none,
   panel: Panel? = none,
 }
 
@@ -66,7 +66,12 @@ pub fn Apprentice.stand_back(edit self, world: World) {
 // Once the weaver has chosen a threading or a weft, he keeps to hers.
 pub fn Apprentice.leave_loom_alone(edit self) { (@may_rethread, @panel) = (false, none) }
 
-fn Apprentice.put_down_brush(edit self) { (@moves, @panel) = (Deque(), none) }
+fn Apprentice.put_down_brush(edit self) { (@moves, @last_move, @panel) = (Deque(), none, none) }
+
+pub fn Apprentice.held_brush(self, world: World) -> HeldBrush? {
+  move = try @last_move
+  HeldBrush { brush: move.brush, tip: @tip + vec2(world.x_of(@origin), 0), is_down: move.is_down }
+}
 
 // He keeps pace with the loom, so his time is counted in passes.
 pub fn Apprentice.work(edit self, edit world: World, passes: F64) {
@@ -125,12 +130,13 @@ fn Apprentice.plan_moves(edit self, motif: Motif, middle: F32, scale: Vec2) {
     dye = colors[if stroke.is_accent { 1 } else { 0 }]
     brush = Brush { dye, radius: stroke.radius * scale.y.sqrt() }
     for k, point in stroke.points {
-      @moves.push_back(Move {
-        to: point * scale + vec2(0, middle),
-        brush: if k == 0 { none } else { brush },
-      })
+      @moves.push_back(Move { to: point * scale + vec2(0, middle), brush, is_down: k > 0 })
     }
   }
+
+  // He waits for his next turn with a clean brush.
+  rest = vec2(motif_length + 12, middle)
+  @moves.push_back(Move { to: rest, brush: Brush { dye: none, radius: 2 }, is_down: false })
 }
 
 fn Apprentice.move_brush(edit self, edit world: World, distance: F32) {
@@ -139,9 +145,9 @@ fn Apprentice.move_brush(edit self, edit world: World, distance: F32) {
   while left > 0 and @moves.pop_front() is some(move) {
     needed = (move.to - @tip).length()
     reached = if needed <= left { move.to } else { @tip.mix(move.to, left / needed) }
-    if move.brush is some(brush) { world.paint(@tip + offset, reached + offset, brush) }
+    if move.is_down { world.paint(@tip + offset, reached + offset, move.brush) }
     if needed > left { @moves.push_front(move) }
-    @tip = reached
+    (@tip, @last_move) = (reached, move)
     left -= needed
   }
 }

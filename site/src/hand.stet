@@ -4,7 +4,7 @@ import ./bolt { Bolt }
 import ./gaze { Gaze }
 import ./layout { shaft_at }
 import ./threading { Threading, thread_count }
-import ./warp { Brush }
+import ./warp { Brush, HeldBrush }
 import ./world { World }
 
 pub type Part = warp | shafts | cloth | bolt
@@ -25,6 +25,14 @@ pub type Hand {
 }
 
 pub fn Hand.new() -> Hand { Hand {} }
+
+// The part that she's holding, or else pointing at.
+pub fn Hand.part(self, world: World) -> Part? { @held else part_at(world, try @at) }
+
+pub fn Hand.held_brush(self, world: World) -> HeldBrush? {
+  if @part(world) != :warp { return none }
+  HeldBrush { brush: @brush, tip: try @at, is_down: @held is not none }
+}
 
 pub fn Hand.press(edit self, world: World, at: Vec2) {
   (@at, @held) = (at, part_at(world, at))
@@ -60,3 +68,5 @@ pub fn Hand.release(edit self, edit world: World) {
   if @sketch.take() is some(sketch) { world.rethread(sketch) }
   @held = none
 }
+
+pub fn Hand.leave(edit self) { @at = none }

@@ -3,7 +3,7 @@
 // Places in the scene are measured in threads. x runs along the warp, from 0 at the fell, which is
 // the edge where warp becomes cloth. So the cloth is at negative x. y runs across the threads.
 import shading { Quad, Vec2, vec2 }
-import ./threading { thread_count }
+import ./threading { Thread, thread_count }
 
 pub const warp_width: F32 = F32(thread_count)
 
@@ -16,6 +16,8 @@ pub fn shaft_x(shaft: Int) -> F32 { 16 + F32(shaft) * shaft_pitch }
 
 // The reverse of `shaft_x`, with a fraction for a place between two shafts.
 pub fn shaft_at(x: F32) -> F32 { (x - shaft_x(0)) / shaft_pitch }
+
+pub fn thread_at(y: F32) -> Thread? { Thread.of(try y.floor().to_int()) }
 
 // This much of the scene always shows, from `least_top` down.
 const least_size = vec2(210, 150)

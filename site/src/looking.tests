@@ -68,3 +68,4 @@ pub fn is_linen(color: TestColor) -> Bool { color.r > color.b > 125 }
 pub fn is_wood(color: TestColor) -> Bool { color.r > 100 and color.r > color.g > color.b + 10 }
 pub fn is_brass(color: TestColor) -> Bool { color.r > color.g > 125 and color.g > color.b + 30 }
 pub fn is_claret(color: TestColor) -> Bool { color.r > 2 * color.g and color.r > color.b > color.g }
+pub fn is_dark(color: TestColor) -> Bool { max(color.r, max(color.g, color.b)) < 90 }

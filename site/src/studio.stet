@@ -75,6 +75,12 @@ pub fn release(event: PointerEvent) {
   if not is_ignored(event) { @hand.release(edit @world) }
 }
 
+pub fn leave() {
+  if @hand.held is not none { return }
+  @pointer = none
+  @hand.leave()
+}
+
 pub fn scroll(event: PointerEvent) {
   motion = gestures.wheel(event)
   @gaze.pull(

@@ -12,6 +12,9 @@ pub const rows_ahead = 240
 // A brush with no dye washes paint off.
 pub data Brush { dye: Dye?, radius: F32 }
 
+// A brush in someone's hand, with its tip at a place in the scene.
+pub data HeldBrush { brush: Brush, tip: Vec2, is_down: Bool }
+
 pub type Warp { pub readonly rows: List<PaintRow> } where rows.size == rows_ahead
 
 pub fn Warp.new() -> Warp { Warp { rows: List.filled(rows_ahead, bare_row) } }

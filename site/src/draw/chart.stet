@@ -4,7 +4,7 @@ import shading { Rgb }
 import ../cloth { PaintRow, bare_row }
 import ../layout { Layout }
 import ../pose { Pose }
-import ../threading { Shed, thread_count }
+import ../threading { Shed, Threading, max_shafts, thread_count }
 import ../world { World }
 import ./palette
 
@@ -14,7 +14,8 @@ data Line { weft: Rgb = palette.linen, is_woven: Bool = false }
 // number, which keeps the yarn's irregularities with their rows.
 //
 // The crossings are sent at every frame, so each is packed into a number. The lowest bit says
-// whether the warp is raised, and the next three are the palette's code for its paint.
+// whether the warp is raised. The next three are the palette's code for its paint, and the three
+// after those are the code for any paint that it shares a shaft with.
 pub type Chart {
   lines: gpu.Buffer<Line>,
   crossings: gpu.Buffer<u32>,
@@ -29,19 +30,24 @@ pub const grain_period = 1024
 const margin = 3
 const closed_shed: Shed = [false; thread_count]
 
-pub fn Chart.new(world: World, layout: Layout, pose: Pose) -> Chart {
+pub fn Chart.new(world: World, layout: Layout, pose: Pose, threading: Threading) -> Chart {
   first = world.row_at(layout.left()) - margin
   var lines = List<Line>(), crossings = List<u32>()
   for number in first..=world.row_at(layout.right()) + margin {
     if world.loom.cloth.rows.get(number) is some(row) {
       is_woven = number < world.row_count() - 1 or pose.is_beaten
       lines.push(Line { weft: palette.weft_color(row.yarn), is_woven })
-      add_crossings(edit crossings, row.paint, row.shed)
+      add_crossings(
+        edit crossings,
+        row.paint,
+        row.shed,
+        world.loom.cloth.panels[row.panel].threading,
+      )
     } else {
       // The warp is bare before the start of the cloth, and beyond the reach of a brush.
       paint = world.warp.rows.get(number - world.row_count()) else bare_row
       lines.push(Line {})
-      add_crossings(edit crossings, paint, closed_shed)
+      add_crossings(edit crossings, paint, closed_shed, threading)
     }
   }
 
@@ -53,9 +59,15 @@ pub fn Chart.new(world: World, layout: Layout, pose: Pose) -> Chart {
   }
 }
 
-fn add_crossings(edit crossings: List<u32>, paint: PaintRow, shed: Shed) {
-  for thread in 0..thread_count {
-    crossings.push((palette.code_of(paint[thread]) << 1) | (if shed[thread] { 1 } else { 0 }))
+fn add_crossings(edit crossings: List<u32>, paint: PaintRow, shed: Shed, threading: Threading) {
+  var on_shaft = [palette.bare; max_shafts]
+  for thread, shaft in threading.shafts {
+    if paint[thread] is not none { on_shaft[shaft] = palette.code_of(paint[thread]) }
+  }
+
+  for thread, shaft in threading.shafts {
+    raised: u32 = if shed[thread] { 1 } else { 0 }
+    crossings.push((on_shaft[shaft] << 4) | (palette.code_of(paint[thread]) << 1) | raised)
   }
 }
 
@@ -79,4 +91,8 @@ pub fn Chart.raised(self, line: F32, thread: F32) -> F32 { F32(@crossing(line, t
 
 pub fn Chart.paint(self, line: F32, thread: F32) -> palette.Code {
   (@crossing(line, thread) >> 1) & 7
+}
+
+pub fn Chart.echo(self, line: F32, thread: F32) -> palette.Code {
+  (@crossing(line, thread) >> 4) & 7
 }

@@ -29,7 +29,11 @@ fn bare_warp(chart: Chart, at: Vec2, blur: F32) -> Rgba {
   core = coverage(abs(across) - radius, blur * 1.5)
   light = rgb(0.62, 0.52, 0.4).mix(rgb(0.88, 0.85, 0.8), core) * fiber(along, across, thread, blur)
   cover = mix(0.55, 1, core) * coverage(distance_to_edge(at.y), blur)
-  (palette.warp_color(paint) * light).with_alpha(cover)
+
+  // A faint blush shows where paint may be echoed.
+  blush = palette.linen.mix(palette.warp_color(chart.echo(line, thread)), 0.27)
+  color = if paint == palette.bare { blush } else { palette.warp_color(paint) }
+  (color * light).with_alpha(cover)
 }
 
 fn cloth(chart: Chart, at: Vec2, blur: F32) -> Rgba {

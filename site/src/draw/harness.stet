@@ -53,7 +53,7 @@ fn shaft_bar(shaft: Int, height: F32) -> Timber {
     reach: vec2(0.85 + height * 0.2, warp_width / 2 + 10 + height * 2.5),
     color: (walnut * 0.7).mix(cherry * 1.15, height),
     bevel: 0.5,
-    height: 0.2 + height * 0.9,
+    height: 1.1 + height * 0.7,
   }
 }
 

@@ -2,11 +2,13 @@
 import browser
 import graphics { Frame }
 import shading { Camera2d, Vec2, black, vec2 }
+import ../apprentice { Apprentice }
 import ../bolt { Bolt }
 import ../hand { Hand }
 import ../layout { Layout }
 import ../pose { Pose }
 import ../world { World }
+import ./brushes
 import ./chart { Chart }
 import ./fabric
 import ./harness
@@ -21,6 +23,7 @@ pub fn draw(
   layout: Layout,
   world: World,
   hand: Hand,
+  apprentice: Apprentice,
 ) {
   lying = Bolt(world, layout)
   pieces.update(world.loom.cloth.rows, lying, layout)
@@ -29,7 +32,7 @@ pub fn draw(
   blur = layout.size.x / F32(max(frame.width, frame.height))
   threaded = hand.sketch else world.setup().threading
   posed = Pose(world)
-  rows = Chart(world, layout, posed)
+  rows = Chart(world, layout, posed, threaded)
   frame.render_to_screen(black, (edit pass) => {
     pass.camera = Camera2d { top_left: Vec2.zero(), size: vec2(1, 1) }
     pass.fill(pixel => room.floor_at(layout.to_scene(pixel.uv) - vec2(layout.left(), 0)))
@@ -38,6 +41,12 @@ pub fn draw(
     woodwork.draw(edit pass, layout, blur)
     weft.draw(edit pass, layout, blur, world.loom.shuttle, posed, rows)
     harness.draw(edit pass, layout, blur, threaded, posed)
+    if apprentice.held_brush(world) is some(his) { brushes.draw(edit pass, layout, blur, his) }
+    if hand.held_brush(world) is some(hers) {
+      brushes.draw_partners(edit pass, layout, blur, hers, threaded)
+      brushes.draw(edit pass, layout, blur, hers)
+    }
+
     pass.fill_with_alpha(:multiply, pixel => room.daylight(pixel.uv).opaque())
   })
 }

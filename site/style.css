@@ -8,6 +8,10 @@ main { display: flex; flex-direction: column; height: 100dvh; background: #17110
 
 .stage { position: relative; flex: 1; min-height: 14rem; overflow: hidden; }
 .stage canvas { position: absolute; inset: 0; width: 100%; height: 100%; touch-action: none; }
+.stage canvas[data-part="warp"] { cursor: crosshair; }
+.stage canvas[data-part="shafts"] { cursor: cell; }
+.stage canvas[data-part="cloth"] { cursor: grab; }
+.stage canvas[data-part="bolt"] { cursor: pointer; }
 .return { position: absolute; top: 0.6rem; right: 2.5rem; }
 .notice { position: absolute; inset: 40% 1rem auto; text-align: center; }
 
@@ -23,7 +27,9 @@ main { display: flex; flex-direction: column; height: 100dvh; background: #17110
 .heading { display: flex; align-items: center; gap: 0.25rem 1.5rem; padding: 0.5rem 1.25rem; }
 .heading hgroup { flex: 1; min-width: 0; }
 .heading h1 { margin: 0; font-size: 1.45rem; font-weight: 400; color: #f3e6c8; white-space: nowrap; }
-.heading p { margin: 0; font-size: 0.85rem; color: var(--muted-foreground); }
+
+/* The caption's height is fixed, so that the loom doesn't move when its words change. */
+.heading .caption { margin: 0; height: 1lh; overflow: hidden; font-size: 0.9rem; color: #d8c9ab; }
 
 .figures { display: flex; gap: 1.25rem; margin: 0; white-space: nowrap; }
 .figures div { display: block; min-width: 4.2rem; }
@@ -41,6 +47,10 @@ main { display: flex; flex-direction: column; height: 100dvh; background: #17110
 .choice[aria-pressed="true"] { color: #ffd98a; background: #e0a64e26; box-shadow: inset 0 0 0 1.5px #e0a64e; }
 .choice .picture { width: 1.4rem; height: 1.4rem; }
 
+@media (max-width: 1080px) {
+  .heading .caption { height: 2lh; font-size: 0.85rem; line-height: 1.3; }
+}
+
 @media (max-width: 720px) {
   .heading { flex-wrap: wrap; padding: 0.4rem 0.75rem; }
   .heading hgroup { flex-basis: 100%; }
@@ -50,7 +60,7 @@ main { display: flex; flex-direction: column; height: 100dvh; background: #17110
 }
 
 @media (max-height: 520px) {
-  .heading p { display: none; }
+  .heading h1 { display: none; }
   .toolbar { flex-wrap: nowrap; justify-content: safe center; overflow-x: auto; }
   .toolbar fieldset { flex: none; }
 }

@@ -53,13 +53,14 @@ view Page() {
     <div class="stage">
       <canvas
         role="img"
+        data-part={studio.hand.part(studio.world)?.name}
         aria-label="A loom seen from above. Paint on its bare threads, and it weaves the paint into cloth."
         on.mount={@screen = element}
         on.pointerdown={studio.press(event)}
         on.pointermove={studio.move(event)}
         on.pointerup={studio.release(event)}
         on.pointercancel={studio.release(event)}
-        on.pointerleave={studio.leave()}
+        on.pointerleave={studio.leave(event)}
         on.wheel={studio.scroll(event)}
       ></canvas>
       if @has_gpu == true { <Tags/> }

@@ -140,3 +140,18 @@ test "her brush is drawn, with a bead on each thread of its shaft, and its paint
   page.look()
   expect is_linen(page.color(80, 16.5)) and is_linen(page.color(92.4, 39.5))
 }
+
+test "the glass magnifies the cloth, explains a crossing, and travels with it" {
+  set_time_limit(4m)
+  page = Visit.alone()
+  page.drag(4, 48.5, 12, 48.5)
+  wait(4s)
+  page.point_at(-9.5, 16.5)
+  wait(750ms)
+  page.look()
+  expect page.tab.texts(css(".caption"))
+    == ["Thread 17 is an echo. It shares shaft 1 with thread 47, which is painted."]
+
+  // The echo is five threads wide, and looks three times that.
+  expect is_brass(page.color(-13.5, -4.5)) and is_linen(page.color(-13.5, 22.9))
+}

@@ -2,7 +2,8 @@
 import shading { Vec2, mix, saturate }
 import ./bolt { Bolt }
 import ./gaze { Gaze }
-import ./layout { shaft_at }
+import ./layout { Layout, shaft_at }
+import ./reasons { Crossing }
 import ./threading { Threading, thread_count }
 import ./warp { Brush, HeldBrush }
 import ./world { World }
@@ -21,6 +22,7 @@ pub type Hand {
   pub readonly at: Vec2? = none,
   pub readonly held: Part? = none,
   pub readonly sketch: Threading? = none,
+  glass: Crossing? = none,
   pub brush: Brush = Brush { dye: :madder, radius: 2.6 },
 }
 
@@ -70,3 +72,20 @@ pub fn Hand.release(edit self, edit world: World) {
 }
 
 pub fn Hand.leave(edit self) { @at = none }
+
+// She sets her magnifying glass down on the cloth, and it travels with it. That gives her time to
+// read about one crossing.
+pub fn Hand.set_glass_down(edit self, world: World) {
+  @glass = if @part(world) == :cloth and @at is some(at) {
+    world.woven_crossing_at(at)
+  } else {
+    none
+  }
+}
+
+pub fn Hand.put_glass_away(edit self) { @glass = none }
+
+pub fn Hand.glass_in_view(self, world: World, layout: Layout) -> Crossing? {
+  crossing = try @glass
+  if layout.left() < world.x_of(crossing.row) < layout.right() { crossing } else { none }
+}

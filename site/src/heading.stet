@@ -1,8 +1,21 @@
-// The title, and the loom's running figures.
+// The title, a caption for whatever is under the pointer, and the loom's running figures.
 import icons { Icon }
+import ./hand { Part }
+import ./reasons
 import ./shuttle { pass_length, spacing }
 import ./studio
 import ./toolbar { Choice }
+
+table advice(part: Part) -> Str {
+  :shafts => "Drag along the shafts to thread them your own way. That starts a new panel."
+  :bolt   => "This is the whole bolt so far. Press on it to look back at an earlier panel."
+  else    => "Paint on the bare threads. Threads that share a shaft rise together, so your marks are echoed."
+}
+
+live caption = match studio.hand.glass_in_view(studio.world, studio.layout) {
+  some(crossing) => reasons.explain(studio.world.loom.cloth, crossing)
+  none => "{advice(studio.hand.part(studio.world) else :warp)}"
+}
 
 pub view Heading() {
   rows = studio.world.loom.cloth.rows
@@ -10,9 +23,7 @@ pub view Heading() {
   <header class="heading">
     <hgroup>
       <h1>"Paint Ahead of the Loom"</h1>
-      <p>
-        "Paint on the bare threads. Threads that share a shaft rise together, so every mark is echoed."
-      </p>
+      <p class="caption">{@caption}</p>
     </hgroup>
     <dl class="figures">
       <Length title="Cloth" millimeters={rows.size * spacing}/>

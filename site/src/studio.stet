@@ -69,16 +69,20 @@ pub fn move(event: PointerEvent) {
   if is_ignored(event) { return }
   @pointer = place_of(event)
   follow_pointer()
+  @hand.set_glass_down(@world)
 }
 
 pub fn release(event: PointerEvent) {
   if not is_ignored(event) { @hand.release(edit @world) }
 }
 
-pub fn leave() {
+pub fn leave(event: PointerEvent) {
   if @hand.held is not none { return }
   @pointer = none
   @hand.leave()
+
+  // A finger has to lift before she can see what's under it.
+  if not event.touch { @hand.put_glass_away() }
 }
 
 pub fn scroll(event: PointerEvent) {

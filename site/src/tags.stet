@@ -16,7 +16,7 @@ fn tags_in_view(world: World, layout: Layout) -> List<Tag> {
     panel = rows[row].panel
     end = rows.partition_point(woven => woven.panel <= panel)
     from = max(world.x_of(row), layout.left() + 6)
-    to = min(world.x_of(end), layout.right() - 6)
+    to = min(world.x_of(end) - 1, layout.right() - 6)
     percent = 100 / layout.size.x
     if to - from > 5 {
       tags.push(Tag {

@@ -3,7 +3,9 @@ import shading { Vec2, vec2 }
 import ./cloth { FloatLimit, Setup }
 import ./drafts { Draft }
 import ./dyes { Yarn }
+import ./layout { thread_at }
 import ./loom { Loom }
+import ./reasons { Crossing }
 import ./threading { Threading }
 import ./warp { Brush, Warp }
 
@@ -65,6 +67,15 @@ pub fn World.x_of(self, row: Int) -> F32 { F32(F64(row - @row_count() + 1) - @ph
 
 pub fn World.row_at(self, x: F32) -> Int {
   @row_count() - 1 + (F64(x) + @phase).floor().to_int_clamped()
+}
+
+pub fn World.woven_crossing_at(self, at: Vec2) -> Crossing? {
+  row = try Size.of(@row_at(at.x))
+  if row < @row_count() { Crossing { row, thread: try thread_at(at.y) } } else { none }
+}
+
+pub fn World.middle_of(self, crossing: Crossing) -> Vec2 {
+  vec2(@x_of(crossing.row), F32(crossing.thread)) + 0.5
 }
 
 // Paints from one place in the scene to another.

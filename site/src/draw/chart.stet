@@ -26,8 +26,8 @@ pub type Chart {
 // The grain wraps round long before an F32 would lose precision.
 pub const grain_period = 1024
 
-// Shaders look a little way past the edges of the view.
-const margin = 3
+// The magnifying glass can see a little way past the edges of the view.
+const margin = 8
 const closed_shed: Shed = [false; thread_count]
 
 pub fn Chart.new(world: World, layout: Layout, pose: Pose, threading: Threading) -> Chart {

@@ -11,6 +11,7 @@ import ../world { World }
 import ./brushes
 import ./chart { Chart }
 import ./fabric
+import ./glass
 import ./harness
 import ./room
 import ./weft
@@ -45,6 +46,10 @@ pub fn draw(
     if hand.held_brush(world) is some(hers) {
       brushes.draw_partners(edit pass, layout, blur, hers, threaded)
       brushes.draw(edit pass, layout, blur, hers)
+    }
+
+    if hand.glass_in_view(world, layout) is some(crossing) {
+      glass.draw(edit pass, layout, blur, rows, world.middle_of(crossing))
     }
 
     pass.fill_with_alpha(:multiply, pixel => room.daylight(pixel.uv).opaque())

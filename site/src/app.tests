@@ -155,3 +155,13 @@ test "the glass magnifies the cloth, explains a crossing, and travels with it" {
   // The echo is five threads wide, and looks three times that.
   expect is_brass(page.color(-13.5, -4.5)) and is_linen(page.color(-13.5, 22.9))
 }
+
+test "the sound starts off, and plays without a fault" {
+  set_time_limit(4m)
+  page = Visit()
+  expect page.tab.attribute("Sound", "aria-pressed") == "false"
+  page.tab.click("Sound")
+  wait(2s)
+  expect page.tab.attribute("Sound", "aria-pressed") == "true"
+  expect page.tab.browser_messages().is_empty()
+}

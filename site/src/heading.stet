@@ -3,6 +3,7 @@ import icons { Icon }
 import ./hand { Part }
 import ./reasons
 import ./shuttle { pass_length, spacing }
+import ./sound
 import ./studio
 import ./toolbar { Choice }
 
@@ -41,6 +42,14 @@ pub view Heading() {
         on.click={studio.toggle_apprentice()}
       >
         <Icon name={icons.paintbrush}/>
+      </Choice>
+      <Choice
+        title="Sound"
+        tip="Each shaft has a note"
+        is_chosen={sound.is_on}
+        on.click={sound.toggle()}
+      >
+        <Icon name={icons.music}/>
       </Choice>
     </div>
   </header>

@@ -47,6 +47,10 @@ main { display: flex; flex-direction: column; height: 100dvh; background: #17110
 .choice[aria-pressed="true"] { color: #ffd98a; background: #e0a64e26; box-shadow: inset 0 0 0 1.5px #e0a64e; }
 .choice .picture { width: 1.4rem; height: 1.4rem; }
 
+dialog.help { width: min(38rem, 100vw - 2rem); }
+dialog.help h2 { font-size: 1.35rem; font-weight: 400; outline: none; }
+dialog.help b { color: #ffd98a; }
+
 @media (max-width: 1080px) {
   .heading .caption { height: 2lh; font-size: 0.85rem; line-height: 1.3; }
 }
@@ -55,6 +59,7 @@ main { display: flex; flex-direction: column; height: 100dvh; background: #17110
   .heading { flex-wrap: wrap; padding: 0.4rem 0.75rem; }
   .heading hgroup { flex-basis: 100%; }
   .heading h1 { font-size: 1.15rem; }
+  .figures { flex: 1; gap: 0.25rem; }
   .toolbar { column-gap: 0.6rem; padding-inline: 0.25rem; }
   .choice { width: 1.85rem; }
 }

@@ -6,6 +6,7 @@ import widgets/tooltips
 import ./draw/scene
 import ./draw/yardage { Yardage }
 import ./heading { Heading }
+import ./help { Help }
 import ./studio
 import ./tags { Tags }
 import ./toolbar { Toolbar }
@@ -48,7 +49,7 @@ task play {
 }
 
 view Page() {
-  <main class="dark">
+  <main class="dark" on.keydown={help.press_key(event)}>
     <Heading/>
     <div class="stage">
       <canvas
@@ -74,6 +75,7 @@ view Page() {
       }
     </div>
     <Toolbar/>
+    <Help/>
     <tooltips.Tooltips/>
   </main>
 }

@@ -165,3 +165,21 @@ test "the sound starts off, and plays without a fault" {
   expect page.tab.attribute("Sound", "aria-pressed") == "true"
   expect page.tab.browser_messages().is_empty()
 }
+
+test "the help explains the loom, and the keys that it lists work" {
+  set_time_limit(4m)
+  page = Visit.alone()
+  page.tab.click("How it works")
+  expect page.tab.is_visible("Why a picture becomes a pattern")
+    and page.tab.is_visible("Next threading")
+  page.tab.click("Back to weaving")
+
+  for key in ["t", "c", "p", "b"] { page.tab.press(key) }
+  for control in ["Rosepath", "Marigold", "Pause"] {
+    expect page.tab.attribute(control, "aria-pressed") == "true"
+  }
+
+  expect page.tab.is_visible("Back to the loom")
+  page.tab.press("l")
+  expect not page.tab.is_visible("Back to the loom")
+}

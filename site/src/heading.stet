@@ -1,6 +1,7 @@
 // The title, a caption for whatever is under the pointer, and the loom's running figures.
 import icons { Icon }
 import ./hand { Part }
+import ./help
 import ./reasons
 import ./shuttle { pass_length, spacing }
 import ./sound
@@ -51,6 +52,7 @@ pub view Heading() {
       >
         <Icon name={icons.music}/>
       </Choice>
+      <Choice title="How it works" on.click={help.open()}><Icon name={icons.info}/></Choice>
     </div>
   </header>
 }

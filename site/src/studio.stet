@@ -93,6 +93,8 @@ pub fn scroll(event: PointerEvent) {
   )
 }
 
+pub fn look_back() { @gaze.center_on(@world, @layout.left()) }
+
 pub fn return_to_loom() { @gaze.return_to_loom() }
 
 // ## The controls

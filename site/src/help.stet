@@ -1,0 +1,65 @@
+// The page that explains the loom, and the keyboard's shortcuts.
+import widgets/dialog
+import widgets/shortcuts { Command }
+import ./drafts { Draft }
+import ./dyes { Dye }
+import ./studio
+
+type Shortcut = pause | next_dye | next_draft | look_back | return_to_loom | help
+
+const commands: List<Command<Shortcut>> = [
+  Command { id: :pause, label: "Pause or go on", keys: "p" },
+  Command { id: :next_dye, label: "Next color of paint", keys: "c" },
+  Command { id: :next_draft, label: "Next threading", keys: "t" },
+  Command { id: :look_back, label: "Look back along the cloth", keys: "b" },
+  Command { id: :return_to_loom, label: "Return to the loom", keys: "l" },
+  Command { id: :help, label: "Show this page", keys: "?" },
+]
+
+var listener = shortcuts.Listener()
+var is_open = false
+
+pub fn open() { @is_open = true }
+
+pub fn press_key(event: KeyEvent) {
+  shortcut = @listener.press(event, commands) else return
+  match shortcut {
+    :pause => studio.toggle_pause()
+    :next_dye => studio.choose_dye(following(Dye.all, studio.hand.brush.dye))
+    :next_draft => studio.choose_draft(following(Draft.all, studio.draft))
+    :look_back => studio.look_back()
+    :return_to_loom => studio.return_to_loom()
+    :help => open()
+  }
+}
+
+fn following<T: Equal + Copy>(choices: [T], current: T?) -> T {
+  position = choices.find_where(choice => current == choice) else -1
+  choices[(position + 1) % choices.size]
+}
+
+pub view Help() {
+  if not @is_open { return }
+  <dialog.Dialog class="help" aria-label="How the loom works" on.close={@is_open = false}>
+    <h2 tabindex="-1" autofocus>"Why a picture becomes a pattern"</h2>
+    <p>
+      "The pale threads are the "
+      <b>"warp"</b>
+      ". For each pass the loom raises some of them, and the shuttle carries the dark "
+      <b>"weft"</b> " underneath. Only the raised threads show."
+    </p>
+    <p>
+      "But the loom can't raise one thread by itself. All 96 hang from a few " <b>"shafts"</b>
+      ", and the brass eyes show which is on which. To show a thread that you've painted, it has to raise all the others on that shaft. Those are the echoes."
+    </p>
+    <p>
+      "A thread that skips over several crossings is a " <b>"float"</b>
+      ", and long floats snag. So the loom ties every thread down in time, even through the middle of your picture."
+    </p>
+    <p>
+      "Try one small mark with each threading. Then shorten the longest float, and see what's left of it."
+    </p>
+    <shortcuts.Sheet commands={commands}/>
+    <button class="primary" on.click={@is_open = false}>"Back to weaving"</button>
+  </dialog.Dialog>
+}

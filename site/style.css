@@ -48,7 +48,8 @@ main { display: flex; flex-direction: column; height: 100dvh; background: #17110
 .choice .picture { width: 1.4rem; height: 1.4rem; }
 
 dialog.help { width: min(38rem, 100vw - 2rem); }
-dialog.help h2 { font-size: 1.35rem; font-weight: 400; outline: none; }
+dialog.help h2 { font: 1.45rem var(--font-heading); outline: none; }
+dialog.help p { color: inherit; }
 dialog.help b { color: #ffd98a; }
 
 @media (max-width: 1080px) {

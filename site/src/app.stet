@@ -14,7 +14,10 @@ import ./toolbar { Toolbar }
 var screen: HTMLCanvasElement? = none
 var has_gpu: Bool? = none
 
-task open_studio { studio.open() }
+task open_studio {
+  studio.open()
+  if Window.matches_media("(prefers-reduced-motion: reduce)") { studio.toggle_pause() }
+}
 
 // A browser may take its GPU away, as after a long sleep, and then have none for a while.
 task find_gpu {

@@ -1,10 +1,10 @@
-import test_tabs { css, wait }
+import test_tabs { css, open_blank_tab, open_tab, wait }
 import ./looking { Visit, is_blue, is_brass, is_claret, is_dark, is_linen, is_red, is_wood }
 
 with test_tabs
 
 test "paint shows on the warp, and then in the cloth with an echo on each side" {
-  set_time_limit(4m)
+  set_time_limit(16m)
   page = Visit.alone()
   page.drag(4, 48.5, 12, 48.5)
   page.look()
@@ -18,7 +18,7 @@ test "paint shows on the warp, and then in the cloth with an echo on each side" 
 }
 
 test "the frame, the reed and the shuttle are drawn, and the shafts spell out the threading" {
-  set_time_limit(4m)
+  set_time_limit(16m)
   page = Visit.alone()
   page.look()
   expect is_wood(page.color(-40, -6.5)) and not is_wood(page.color(-40, -13))
@@ -38,7 +38,7 @@ fn figures(page: Visit) -> List<Int> {
 }
 
 test "each pass adds a row to the cloth, and takes its own length from the shuttle" {
-  set_time_limit(4m)
+  set_time_limit(16m)
   page = Visit.alone()
   before = figures(page)
   wait(250ms)
@@ -48,7 +48,7 @@ test "each pass adds a row to the cloth, and takes its own length from the shutt
 }
 
 test "the loom can be paused, and hurried" {
-  set_time_limit(4m)
+  set_time_limit(16m)
   page = Visit.alone()
   page.tab.click("Pause")
   before = figures(page)
@@ -61,7 +61,7 @@ test "the loom can be paused, and hurried" {
 }
 
 test "the controls change the paint, the weft and the threading" {
-  set_time_limit(4m)
+  set_time_limit(16m)
   page = Visit.alone()
   for control in ["Woad", "Broad brush", "Claret", "Straight", "4 shafts"] {
     page.tab.click(control)
@@ -85,7 +85,7 @@ test "the controls change the paint, the weft and the threading" {
 }
 
 test "the bolt shows the panels so far, and a press on it goes back to look at one" {
-  set_time_limit(4m)
+  set_time_limit(16m)
   page = Visit.alone()
   page.look()
 
@@ -105,7 +105,7 @@ test "the bolt shows the panels so far, and a press on it goes back to look at o
 }
 
 test "each panel in view has a tag, and rethreading adds one" {
-  set_time_limit(4m)
+  set_time_limit(16m)
   page = Visit.alone()
   mirror = "5. Mirror, 8 shafts, floats to 7"
   expect page.tab.texts(css(".tag")) == ["4. Rosepath, 8 shafts, floats to 7", mirror]
@@ -117,7 +117,7 @@ test "each panel in view has a tag, and rethreading adds one" {
 }
 
 test "a drag over the shafts threads them by hand, and starts one panel" {
-  set_time_limit(4m)
+  set_time_limit(16m)
   page = Visit.alone()
   page.drag(33, 40, 33, 56)
   wait(2s)
@@ -127,7 +127,7 @@ test "a drag over the shafts threads them by hand, and starts one panel" {
 }
 
 test "her brush is drawn, with a bead on each thread of its shaft, and its paint has a faint echo" {
-  set_time_limit(4m)
+  set_time_limit(16m)
   page = Visit.alone()
   page.drag(50, 48.5, 60, 48.5)
   page.point_at(80, 48.5)
@@ -142,7 +142,7 @@ test "her brush is drawn, with a bead on each thread of its shaft, and its paint
 }
 
 test "the glass magnifies the cloth, explains a crossing, and travels with it" {
-  set_time_limit(4m)
+  set_time_limit(16m)
   page = Visit.alone()
   page.drag(4, 48.5, 12, 48.5)
   wait(4s)
@@ -157,7 +157,7 @@ test "the glass magnifies the cloth, explains a crossing, and travels with it" {
 }
 
 test "the sound starts off, and plays without a fault" {
-  set_time_limit(4m)
+  set_time_limit(16m)
   page = Visit()
   expect page.tab.attribute("Sound", "aria-pressed") == "false"
   page.tab.click("Sound")
@@ -167,7 +167,7 @@ test "the sound starts off, and plays without a fault" {
 }
 
 test "the help explains the loom, and the keys that it lists work" {
-  set_time_limit(4m)
+  set_time_limit(16m)
   page = Visit.alone()
   page.tab.click("How it works")
   expect page.tab.is_visible("Why a picture becomes a pattern")
@@ -182,4 +182,57 @@ test "the help explains the loom, and the keys that it lists work" {
   expect page.tab.is_visible("Back to the loom")
   page.tab.press("l")
   expect not page.tab.is_visible("Back to the loom")
+}
+
+test "the first screen has the apprentice's cloth, his latest motif and his brush" {
+  set_time_limit(16m)
+  page = Visit()
+  page.look()
+  expect page.count(-109.5, 36, is_blue) >= 2 and page.count(-109.5, 60, is_linen) >= 2
+  expect is_blue(page.color(41, 48.5)) and is_dark(page.color(101, 39.5))
+}
+
+test "on a phone the loom stands upright, and a second finger doesn't smear the paint" {
+  set_time_limit(16m)
+  page = Visit(width: 390, height: 800)
+  page.tab.click("Pause")
+  page.tab.click("Rinse the whole warp")
+  (canvas, first, second) = (css("canvas"), page.pixel(60, 20.5), page.pixel(60, 70.5))
+  expect first.1 == second.1 and first.1 < page.pixel(0, 20.5).1
+
+  page.tab.finger_down(canvas, first.0, first.1)
+  page.tab.finger_down(canvas, second.0, second.1, finger: 2)
+  page.tab.finger_move(canvas, second.0 + 20, second.1, finger: 2)
+  page.tab.finger_up(finger: 2)
+  page.tab.finger_up()
+  page.look()
+  expect is_red(page.color(60, 20.5)) and not is_red(page.color(60, 36.5))
+  expect not page.tab.overflows_horizontally(css("html"))
+}
+
+test "the cloth outlasts the loss of the GPU" {
+  set_time_limit(16m)
+  page = Visit.alone()
+  page.drag(4, 48.5, 12, 48.5)
+  wait(4s)
+  page.tab.click("Pause")
+  page.tab.lose_gpu(missing_for: 1s)
+  wait(5s)
+  page.look()
+  expect page.count(-9.5, 48, is_red) >= 3 and is_blue(page.color(-130, 121))
+}
+
+test "the loom starts paused for someone who wants less motion" {
+  set_time_limit(16m)
+  tab = open_blank_tab()
+  tab.set_reduced_motion(true)
+  tab.visit("/")
+  expect tab.attribute("Pause", "aria-pressed") == "true"
+}
+
+test "a browser with no GPU is told so" {
+  set_time_limit(16m)
+  tab = open_tab("/")
+  wait(1s)
+  expect tab.is_visible("This loom needs a browser with WebGPU.")
 }

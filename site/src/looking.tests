@@ -35,7 +35,7 @@ pub fn Visit.look(self) {
   @tab.set_gpu_drawing(false)
 }
 
-fn Visit.pixel(self, x: F32, y: F32) -> (F64, F64) {
+pub fn Visit.pixel(self, x: F32, y: F32) -> (F64, F64) {
   uv = Layout(F32(@width / @height)).to_canvas(vec2(x, y))
   (F64(uv.x) * @width, F64(uv.y) * @height)
 }

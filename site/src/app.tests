@@ -30,6 +30,18 @@ test "the frame, the reed and the shuttle are drawn, and the shafts spell out th
   expect is_brass(page.color(34.2, 33.5)) and not is_brass(page.color(34.2, 48.5))
 }
 
+test "at the slow tempo, the shuttle is seen in flight with its weft behind it" {
+  set_time_limit(16m)
+  page = Visit.alone()
+  page.tab.click("Slow")
+  wait(500ms)
+  page.look()
+  expect is_blue(page.color(2.8, 28)) and is_linen(page.color(5.5, 80.5))
+
+  // A sixth of the bobbin is left, so it's too thin to fill its hollow.
+  expect is_blue(page.color(5.5, 56)) and is_dark(page.color(6.7, 56))
+}
+
 // The cloth's length, the last pass and what's on the shuttle, in millimeters.
 fn figures(page: Visit) -> List<Int> {
   page.tab.texts(css(".figures dd")).map(text => {
@@ -102,6 +114,13 @@ test "the bolt shows the panels so far, and a press on it goes back to look at o
   wait(2s)
   page.look()
   expect is_brass(page.color(16, 48.5)) and not page.tab.is_visible("Back to the loom")
+}
+
+test "the wheel scrolls back along the cloth" {
+  set_time_limit(16m)
+  page = Visit.alone()
+  page.tab.scroll_by(css("canvas"), 0.0, 2000.0)
+  expect page.tab.texts(css(".tag")).has("2. Summer and winter, 8 shafts, floats to 7")
 }
 
 test "each panel in view has a tag, and rethreading adds one" {

@@ -9,9 +9,14 @@ import ./world { World }
 
 // A motif is begun this many rows ahead of the loom, and mostly done before it reaches the shafts.
 const lead = 66
+
+// This many rows are left bare between two motifs.
 const gap = 4
-const threads_a_pass: F32 = 7
 const motifs_a_panel = 4
+const warp_middle: F32 = 48.5
+
+// His brush moves this far during one pass.
+const threads_a_pass: F32 = 7
 
 // After the weaver paints, he leaves the warp to her for this many rows.
 const patience = 120
@@ -94,9 +99,13 @@ fn Apprentice.begin_motif(edit self, world: World) {
 
   exercise = @next_exercise(world)
   motif = @next_motif()
-  middle = if motif.is_figure { @rng.choice(exercise.middles) else 48.5 } else { 48.5 }
-  scale = vec2(1, exercise.reach / figure_reach)
-  @plan_moves(motif, middle, if motif.is_figure { scale } else { vec2(1, min(scale.y, 1)) })
+  stretch = exercise.reach / figure_reach
+  if motif.is_figure {
+    middle = exercise.middles[@rng.below(exercise.middles.size)]
+    @plan_moves(motif, middle, stretch)
+  } else {
+    @plan_moves(motif, warp_middle, min(stretch, 1))
+  }
 }
 
 fn Apprentice.next_exercise(edit self, world: World) -> Exercise {
@@ -124,13 +133,17 @@ fn Apprentice.next_motif(edit self) -> Motif {
   @deck.pop() else panic("the deck has just been filled")
 }
 
-fn Apprentice.plan_moves(edit self, motif: Motif, middle: F32, scale: Vec2) {
+fn Apprentice.plan_moves(edit self, motif: Motif, middle: F32, stretch: F32) {
   colors = @rng.sample(Dye.all, 2)
   for stroke in motif.strokes() {
     dye = colors[if stroke.is_accent { 1 } else { 0 }]
-    brush = Brush { dye, radius: stroke.radius * scale.y.sqrt() }
+    brush = Brush { dye, radius: stroke.radius * stretch.sqrt() }
     for k, point in stroke.points {
-      @moves.push_back(Move { to: point * scale + vec2(0, middle), brush, is_down: k > 0 })
+      @moves.push_back(Move {
+        to: vec2(point.x, middle + point.y * stretch),
+        brush,
+        is_down: k > 0,
+      })
     }
   }
 

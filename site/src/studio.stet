@@ -87,10 +87,8 @@ pub fn leave(event: PointerEvent) {
 
 pub fn scroll(event: PointerEvent) {
   motion = gestures.wheel(event)
-  @gaze.pull(
-    @world,
-    F32(motion.dx - motion.dy) * @layout.size.x / F32(max(event.width, event.height)),
-  )
+  rows_a_pixel = @layout.size.x / F32(max(max(event.width, event.height), 1.0))
+  @gaze.pull(@world, F32(motion.dx - motion.dy) * rows_a_pixel)
 }
 
 pub fn look_back() { @gaze.center_on(@world, @layout.left()) }

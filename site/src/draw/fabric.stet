@@ -40,8 +40,8 @@ fn cloth(chart: Chart, at: Vec2, blur: F32) -> Rgba {
   // A float spreads a little way over the thread next to it.
   thread = floor(at.y)
   neighbor = thread + sign(fract(at.y) - 0.5)
-  color =
-    lay_warp(chart, lay_warp(chart, weft(chart, at, blur), at, neighbor, blur), at, thread, blur)
+  beneath = lay_warp(chart, weft(chart, at, blur), at, neighbor, blur)
+  color = lay_warp(chart, beneath, at, thread, blur)
 
   // The weft turns back at each edge in turn, which scallops the selvedge.
   turn = modulo(at.x + chart.grain + (if at.y < warp_width / 2 { 1 } else { 0 }), 2) - 1
@@ -53,10 +53,8 @@ fn distance_to_edge(y: F32) -> F32 { abs(y - warp_width / 2) - warp_width / 2 }
 fn weft(chart: Chart, at: Vec2, blur: F32) -> Rgb {
   (line, across) = (floor(at.x), fract(at.x) - 0.5)
   ridge = roundness((across + 0.06) / (0.52 + blur * 0.35))
-  chart.weft(line) * (
-    (0.2 + ridge * ridge * 0.95)
-      * fiber(at.y, across, modulo(line + chart.grain, grain_period), blur)
-  )
+  strand = modulo(line + chart.grain, grain_period)
+  chart.weft(line) * (0.2 + ridge * ridge * 0.95) * fiber(at.y, across, strand, blur)
 }
 
 // Lays one warp thread over `under`, if it's raised here. A float lies plump on the surface, while
@@ -82,7 +80,7 @@ fn lay_warp(chart: Chart, under: Rgb, at: Vec2, thread: F32, blur: F32) -> Rgb {
 }
 
 // How a handspun strand varies in brightness. Its twist fades out where it's too fine to draw.
-pub fn fiber(along: F32, across: F32, strand: F32, blur: F32) -> F32 {
+fn fiber(along: F32, across: F32, strand: F32, blur: F32) -> F32 {
   slubs = noise(vec2(along * 0.13, strand * 7.3))
   twist = sin(along * 11 + across * 13 + strand * 2.1) * saturate(1 - blur * 4.5)
   0.82 + slubs * 0.32 + twist * 0.16

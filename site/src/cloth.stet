@@ -76,9 +76,6 @@ fn ties_weft(shed: Shed, limit: FloatLimit) -> Bool {
     invariant 0 <= float_start < thread
     invariant every k in float_start..thread { shed[k] == shed[thread - 1] }
     invariant float_start == 0 or shed[float_start - 1] != shed[thread - 1]
-    invariant every k in limit..thread {
-      any earlier in k - limit..k { shed[earlier] != shed[k] }
-    }
 
     if shed[thread] != shed[thread - 1] { float_start = thread }
     if thread - float_start >= limit { return false }

@@ -42,6 +42,17 @@ test "at the slow tempo, the shuttle is seen in flight with its weft behind it" 
   expect is_blue(page.color(5.5, 56)) and is_dark(page.color(6.7, 56))
 }
 
+test "a shaft that rises for paint is drawn longer than one that stays down" {
+  set_time_limit(16m)
+  page = Visit.alone()
+  page.drag(4, 48.5, 12, 48.5)
+  wait(1500ms)
+  page.tab.click("Slow")
+  wait(500ms)
+  page.look()
+  expect is_wood(page.color(16, -11.3)) and is_dark(page.color(23.8, -11.3))
+}
+
 // The cloth's length, the last pass and what's on the shuttle, in millimeters.
 fn figures(page: Visit) -> List<Int> {
   page.tab.texts(css(".figures dd")).map(text => {

@@ -47,21 +47,29 @@ pub fn Loom.rethread(edit self, setup: Setup) {
 // to the other face. That ends every float, so that any threading and any limit can follow.
 pub fn Loom.weave(edit self, paint: PaintRow, yarn: Yarn) {
   spec is_hem = old @next_setup is not none and has_begun_panel(old @cloth)
+  spec on_bobbin = if old @shuttle.yarn == yarn { old @shuttle.remaining } else { 0 }
 
   // It adds one row, and what's already woven doesn't change.
   claim @cloth.rows.size > 0 and @cloth.rows == old @cloth.rows + [newest_row(@cloth)]
   claim newest_row(@cloth).paint == paint and newest_row(@cloth).yarn == yarn
   claim newest_row(@cloth).panel == old @cloth.panels.size - 1
+
+  // The row is the closest to the paint, unless it's a hem, and only a hem ends a panel.
   claim is_hem or choice.is_closest(old @cloth, paint, newest_row(@cloth).shed)
+  claim if is_hem {
+    newest_row(@cloth).lift == newest_row(old @cloth).lift.opposite()
+  }
+
   claim if is_hem and old @next_setup is some(setup) {
     @cloth.panels == old @cloth.panels + [setup] and @next_setup is none
   } else {
     @cloth.panels == old @cloth.panels and @next_setup == old @next_setup
   }
 
-  // The pass takes its own length from the bobbin that was in the shuttle, or else from a new one.
-  claim if @shuttle.bobbins == old @shuttle.bobbins {
-    @shuttle.remaining == old @shuttle.remaining - pass_length(newest_row(@cloth).shed)
+  // The pass takes its own length from the shuttle's bobbin, or from a full one if that can't give
+  // it.
+  claim if on_bobbin >= pass_length(newest_row(@cloth).shed) {
+    @shuttle.remaining == on_bobbin - pass_length(newest_row(@cloth).shed)
   } else {
     @shuttle.remaining == full_bobbin - pass_length(newest_row(@cloth).shed)
   }

@@ -1,8 +1,8 @@
 // Choosing the lift for one pass: the sound one that comes closest to the paint.
 import ./cloth { Cloth, PaintRow, longest_limit }
-import ./threading { Lift, Shed, thread_count }
+import ./threading { Lift, Shed, Thread, thread_count }
 
-// Hiding paint is this many times worse than showing bare thread.
+// In a row that's half painted, hiding paint is this many times worse than showing bare thread.
 const paint_weight = 3
 
 // A thread that's up for one pass is only a speck, but at the second it floats and catches the eye.
@@ -14,22 +14,40 @@ pub data Wish { is_up: Bool, weight: Weight }
 pub type Weight = Int where 1 <= it <= paint_weight * float_weight * (thread_count + 1)
 pub type Wishes = [Wish; thread_count]
 
-// Painted threads want to show, and bare ones want to hide. Each side is weighted by the size of
-// the other, or a small motif would always be outvoted by the bare threads that share its shafts.
+// Painted threads want to show, and bare ones want to hide.
 pub fn wishes_for(cloth: Cloth, paint: PaintRow) -> Wishes {
   claim every thread in 0..thread_count { result[thread].is_up == (paint[thread] is not none) }
+  claim every thread in 0..thread_count {
+    result[thread].weight
+      == weight_for(painted_count(paint), paint[thread] is not none, is_up_already(cloth, thread))
+  }
 
-  painted = paint.count(dye => dye is not none)
-  bare = thread_count - painted
+  painted = painted_count(paint)
   var wishes = [Wish { is_up: false, weight: 1 }; thread_count]
   for thread in 0..thread_count {
     is_up = paint[thread] is not none
-    weight = if is_up { paint_weight * (bare + 1) } else { painted + 1 }
     was_up = cloth.rows.last() is some(row) and row.shed[thread]
-    wishes[thread] = Wish { is_up, weight: if was_up { weight * float_weight } else { weight } }
+    wishes[thread] = Wish { is_up, weight: weight_for(painted, is_up, was_up) }
   }
 
   wishes
+}
+
+type PaintedCount = Int where 0 <= it <= thread_count
+
+fn painted_count(paint: PaintRow) -> PaintedCount { paint.count(dye => dye is not none) }
+
+// Each side is weighted by the size of the other, or a small motif would always be outvoted by the
+// bare threads that share its shafts. But paint stays the heavier, even where there's more of it.
+fn weight_for(painted: PaintedCount, is_painted: Bool, was_up: Bool) -> Weight {
+  if_bare = painted + 1
+  if_painted = max(paint_weight * (thread_count - painted + 1), if_bare + 1)
+  weight = if is_painted { if_painted } else { if_bare }
+  if was_up { weight * float_weight } else { weight }
+}
+
+spec fn is_up_already(cloth: Cloth, thread: Thread) -> Bool {
+  cloth.rows.size > 0 and cloth.rows[cloth.rows.size - 1].shed[thread]
 }
 
 // The total weight of the wishes that this shed goes against.
@@ -118,4 +136,45 @@ pub proof fn weaves_what_it_can(cloth: Cloth, paint: PaintRow, bits: u8, chosen:
   require every thread in 0..thread_count { exact[thread] == (paint[thread] is not none) }
 
   claim every thread in 0..thread_count { chosen[thread] == (paint[thread] is not none) }
+}
+
+// Nor does it give up a thread for nothing. If a sound lift gets right all that the closest does,
+// then it gets no more right, whatever the weights are.
+pub proof fn wastes_no_thread(cloth: Cloth, paint: PaintRow, bits: u8, chosen: Shed) {
+  spec other = cloth.setup().threading.shed(Lift { bits })
+
+  require cloth.allows(other) and is_closest(cloth, paint, chosen)
+  require every thread in 0..thread_count {
+    other[thread] == chosen[thread] or other[thread] == (paint[thread] is not none)
+  }
+
+  claim every thread in 0..thread_count { other[thread] == chosen[thread] }
+}
+
+// How the weights of any two threads compare, however much of the row is painted.
+pub proof fn weighs_fairly(cloth: Cloth, paint: PaintRow, one: Thread, other: Thread) {
+  spec wishes = wishes_for(cloth, paint)
+  spec same_paint = (paint[one] is none) == (paint[other] is none)
+  spec same_face = is_up_already(cloth, one) == is_up_already(cloth, other)
+
+  // Hiding paint counts for more than showing a bare thread.
+  claim if same_face and paint[one] is not none and paint[other] is none {
+    wishes[one].weight > wishes[other].weight
+  }
+
+  // A float counts for more than a speck.
+  claim if same_paint and is_up_already(cloth, one) and not is_up_already(cloth, other) {
+    wishes[one].weight > wishes[other].weight
+  }
+
+  // Nothing else counts, such as a thread's place or the color of its paint.
+  claim if same_paint and same_face { wishes[one].weight == wishes[other].weight }
+}
+
+// However small a motif is, it outweighs all the bare threads of its row together.
+pub proof fn paint_is_never_outvoted(painted: PaintedCount, was_up: Bool) {
+  require painted > 0
+
+  spec bare = thread_count - painted
+  claim painted * weight_for(painted, true, was_up) > bare * weight_for(painted, false, was_up)
 }

@@ -43,3 +43,30 @@ test "a stripe that's too wide to float shows as lines, and isn't lost in plain 
   lifts = lifts_for(painted([8, 9, 10, 11]), 3, 3)
   expect (lifts[0] & lifts[1] & lifts[2] & 0b1111).count_ones() == 3
 }
+
+// What the first thread and the last weigh, if this many from the first are painted.
+fn end_weights(count: PaintedCount) -> (Weight, Weight) {
+  var paint = bare_row
+  paint[..count].fill(:madder)
+  wishes = wishes_for(Cloth(Setup { threading: Draft.straight.threading(8), limit: 7 }), paint)
+  (wishes[0].weight, wishes[thread_count - 1].weight)
+}
+
+test end_weights {
+  1  => (288, 2)
+  48 => (147, 49)
+  72 => (75, 73)
+  73 => (75, 74)
+  80 => (82, 81)
+  95 => (97, 96)
+}
+
+test "in a row that's mostly painted, a shaft with as much paint as bare thread still rises" {
+  // The first shaft is bare, and so is half of the fifth. That leaves 78 threads painted.
+  var paint: PaintRow = [:woad; thread_count]
+  for thread in 0..thread_count {
+    if thread % 8 == 0 or thread % 16 == 4 { paint[thread] = none }
+  }
+
+  expect lifts_for(paint, 7, 1) == [0b1111_1110]
+}

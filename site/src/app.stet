@@ -10,6 +10,10 @@ import ./help { Help }
 import ./studio
 import ./tags { Tags }
 import ./toolbar { Toolbar }
+import ./world { World }
+
+// The page has one world for as long as it's open.
+claim never uses World.new except [studio.first_world]
 
 var screen: HTMLCanvasElement? = none
 var has_gpu: Bool? = none

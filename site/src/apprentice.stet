@@ -80,6 +80,8 @@ pub fn Apprentice.held_brush(self, world: World) -> HeldBrush? {
 
 // He keeps pace with the loom, so his time is counted in passes.
 pub fn Apprentice.work(edit self, edit world: World, passes: F64) {
+  claim world.loom.has_rested_since(old world.loom)
+
   if not @is_hired { return }
   if @panel is some(panel) and world.row_count() >= panel.first_row {
     world.rethread(panel.draft.threading(world.setup().threading.shaft_count))
@@ -153,6 +155,8 @@ fn Apprentice.plan_moves(edit self, motif: Motif, middle: F32, stretch: F32) {
 }
 
 fn Apprentice.move_brush(edit self, edit world: World, distance: F32) {
+  claim identical(world.loom, old world.loom)
+
   offset = vec2(world.x_of(@origin), 0)
   var left = distance
   while left > 0 and @moves.pop_front() is some(move) {

@@ -60,6 +60,11 @@ pub fn Cloth.new(setup: Setup) -> Cloth { Cloth { panels: [setup] } }
 // The setup of the panel that's being woven.
 pub fn Cloth.setup(self) -> read Setup { @panels[@panels.size - 1] }
 
+// This cloth has all of an earlier one's rows and panels, as they were and in the same places.
+pub spec fn Cloth.continues(self, earlier: Cloth) -> Bool {
+  @rows.starts_with(earlier.rows) and @panels.starts_with(earlier.panels)
+}
+
 // Whether the cloth would still be sound if its next row had this shed.
 pub fn Cloth.allows(self, shed: Shed) -> Bool {
   spec limit = @setup().limit

@@ -43,6 +43,8 @@ pub fn Hand.press(edit self, world: World, at: Vec2) {
 
 // `uv` is where the pointer is on the canvas.
 pub fn Hand.move(edit self, edit world: World, edit gaze: Gaze, uv: Vec2) {
+  claim identical(world.loom, old world.loom)
+
   to = gaze.layout().to_scene(uv)
   from = @at else to
   match @held {
@@ -67,6 +69,8 @@ fn thread_along(edit sketch: Threading, from: Vec2, to: Vec2) {
 }
 
 pub fn Hand.release(edit self, edit world: World) {
+  claim world.loom.has_rested_since(old world.loom)
+
   if @sketch.take() is some(sketch) { world.rethread(sketch) }
   @held = none
 }

@@ -19,6 +19,8 @@ pub type Loom {
   claim if has_begun_panel(@cloth) { @safe_lift == newest_row(@cloth).lift.opposite() }
   // All the yarn that has left the shuttle is in the cloth.
   claim @shuttle.spent == @cloth.rows.sum(row => pass_length(row.shed))
+  // Woven rows never change, and nor does the setup that they were woven with.
+  claim every method { @cloth.continues(old @cloth) }
 
 fn has_begun_panel(cloth: Cloth) -> Bool {
   cloth.rows.last() is some(row) and row.panel == cloth.panels.size - 1
@@ -28,6 +30,11 @@ spec fn newest_row(cloth: Cloth) -> Row {
   require cloth.rows.size > 0
 
   cloth.rows[cloth.rows.size - 1]
+}
+
+// Nothing has been woven, and no yarn used, though a new panel may have been asked for.
+pub spec fn Loom.has_rested_since(self, earlier: Loom) -> Bool {
+  identical(@cloth, earlier.cloth) and identical(@shuttle, earlier.shuttle)
 }
 
 pub fn Loom.new(setup: Setup, yarn: Yarn) -> Loom {

@@ -13,7 +13,8 @@ import ./world { Tempo, World }
 // The apprentice has been at work for this long when the page opens, so that there's cloth to see.
 const head_start_seconds = 164
 
-pub var world = World()
+// Only this file can change the world. Each pub function that does so claims to keep what's woven.
+pub var world = first_world()
 pub var hand = Hand()
 pub var apprentice = Apprentice(seed: 1)
 pub var gaze = Gaze()
@@ -26,13 +27,19 @@ pub live layout = @gaze.layout()
 pub live setup = @world.setup()
 pub live draft = Draft.of(@setup.threading)
 
+fn first_world() -> World { World() }
+
 pub fn open() {
+  claim @world.loom.cloth.continues(old @world.loom.cloth)
+
   for _ in 0..head_start_seconds * 4 { step(0.25) }
 }
 
 pub fn resize(width: Int, height: Int) { @gaze.resize(width, height) }
 
 pub fn step(seconds: F64) {
+  claim @world.loom.cloth.continues(old @world.loom.cloth)
+
   @world.step(seconds)
   @gaze.step(@world, seconds)
 
@@ -59,6 +66,8 @@ fn follow_pointer() {
 fn is_ignored(event: PointerEvent) -> Bool { @hand.held is not none and event.id != @finger }
 
 pub fn press(event: PointerEvent) {
+  claim @world.loom.has_rested_since(old @world.loom)
+
   if event.button != 0 or is_ignored(event) { return }
   @finger = event.id
   @hand.press(@world, @layout.to_scene(place_of(event)))
@@ -66,6 +75,8 @@ pub fn press(event: PointerEvent) {
 }
 
 pub fn move(event: PointerEvent) {
+  claim @world.loom.has_rested_since(old @world.loom)
+
   if is_ignored(event) { return }
   @pointer = place_of(event)
   follow_pointer()
@@ -73,6 +84,8 @@ pub fn move(event: PointerEvent) {
 }
 
 pub fn release(event: PointerEvent) {
+  claim @world.loom.has_rested_since(old @world.loom)
+
   if not is_ignored(event) { @hand.release(edit @world) }
 }
 
@@ -102,28 +115,52 @@ pub fn choose_dye(dye: Dye?) { @hand.brush.dye = dye }
 pub fn choose_brush(radius: F32) { @hand.brush.radius = radius }
 
 pub fn rinse() {
+  claim @world.loom.has_rested_since(old @world.loom)
+
   @apprentice.stand_back(@world)
   @world.rinse()
 }
 
 pub fn choose_yarn(yarn: Yarn) {
+  claim @world.loom.has_rested_since(old @world.loom)
+
   @apprentice.leave_loom_alone()
   @world.yarn = yarn
 }
 
-pub fn choose_draft(chosen: Draft) { rethread(chosen, @setup.threading.shaft_count) }
+pub fn choose_draft(chosen: Draft) {
+  claim @world.loom.has_rested_since(old @world.loom)
 
-pub fn choose_shafts(count: ShaftCount) { rethread(@draft else :mirror, count) }
+  rethread(chosen, @setup.threading.shaft_count)
+}
+
+pub fn choose_shafts(count: ShaftCount) {
+  claim @world.loom.has_rested_since(old @world.loom)
+
+  rethread(@draft else :mirror, count)
+}
 
 fn rethread(chosen: Draft, count: ShaftCount) {
   @apprentice.leave_loom_alone()
   @world.rethread(chosen.threading(count))
 }
 
-pub fn choose_limit(limit: FloatLimit) { @world.limit_floats(limit) }
+pub fn choose_limit(limit: FloatLimit) {
+  claim @world.loom.has_rested_since(old @world.loom)
 
-pub fn choose_tempo(tempo: Tempo) { (@world.tempo, @world.is_paused) = (tempo, false) }
+  @world.limit_floats(limit)
+}
 
-pub fn toggle_pause() { @world.is_paused = not @world.is_paused }
+pub fn choose_tempo(tempo: Tempo) {
+  claim @world.loom.has_rested_since(old @world.loom)
+
+  (@world.tempo, @world.is_paused) = (tempo, false)
+}
+
+pub fn toggle_pause() {
+  claim @world.loom.has_rested_since(old @world.loom)
+
+  @world.is_paused = not @world.is_paused
+}
 
 pub fn toggle_apprentice() { @apprentice.set_hired(not @apprentice.is_hired) }

@@ -24,6 +24,10 @@ pub type World {
   pub tempo: Tempo = :steady,
   pub is_paused: Bool = false,
 }
+  // Woven rows never change.
+  claim every method { @loom.cloth.continues(old @loom.cloth) }
+  // Only the passing of time weaves a row or takes yarn from the shuttle.
+  claim every method except [step, start_pass] { @loom.has_rested_since(old @loom) }
 
 pub fn World.new() -> World {
   var world = World {

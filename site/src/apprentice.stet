@@ -54,6 +54,7 @@ pub type Apprentice {
   last_move: Move? = none,
   panel: Panel? = none,
 }
+  claim @may_rethread or @panel is none
 
 pub fn Apprentice.new(seed: Int) -> Apprentice { Apprentice { rng: random.new(seed) } }
 
@@ -81,6 +82,11 @@ pub fn Apprentice.held_brush(self, world: World) -> HeldBrush? {
 // He keeps pace with the loom, so his time is counted in passes.
 pub fn Apprentice.work(edit self, edit world: World, passes: F64) {
   claim world.loom.has_rested_since(old world.loom)
+
+  // The limit is always the weaver's. So are the threading and the weft, once she has chosen one.
+  claim world.setup().limit == old world.setup().limit
+  claim @may_rethread == old @may_rethread
+  claim @may_rethread or (world.setup() == old world.setup() and world.yarn == old world.yarn)
 
   if not @is_hired { return }
   if @panel is some(panel) and world.row_count() >= panel.first_row {

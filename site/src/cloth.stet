@@ -22,6 +22,8 @@ pub data Row { panel: Size, lift: Lift, shed: Shed, paint: PaintRow, yarn: Yarn 
 pub type Cloth { pub readonly panels: List<Setup>, pub readonly rows: List<Row> = [] }
   claim @panels.size > 0
   claim every row in @rows { row.panel < @panels.size }
+  // Each panel is in one piece.
+  claim every at in 1..@rows.size { @rows[at - 1].panel <= @rows[at].panel }
   // Each thread does what its shaft does.
   claim every row in @rows { follows_shafts(row, @panels[row.panel].threading) }
   // No float is longer than the limit.

@@ -70,6 +70,7 @@ fn thread_along(edit sketch: Threading, from: Vec2, to: Vec2) {
 
 pub fn Hand.release(edit self, edit world: World) {
   claim world.loom.has_rested_since(old world.loom)
+  claim world.setup().limit == old world.setup().limit
 
   if @sketch.take() is some(sketch) { world.rethread(sketch) }
   @held = none

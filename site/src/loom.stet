@@ -4,7 +4,7 @@ import ./choice
 import ./cloth { Cloth, PaintRow, Row, Setup }
 import ./dyes { Yarn }
 import ./shuttle { Shuttle, full_bobbin, pass_length }
-import ./threading { Lift }
+import ./threading { Lift, thread_count }
 
 // `next_setup` is waiting to start the next panel.
 pub type Loom {
@@ -37,7 +37,16 @@ pub spec fn Loom.has_rested_since(self, earlier: Loom) -> Bool {
   identical(@cloth, earlier.cloth) and identical(@shuttle, earlier.shuttle)
 }
 
+// How many more rows the old panel gets before the one that's waiting starts. One that has no row
+// yet needs one to hem.
+pub spec fn Loom.rows_to_seam(self) -> Int {
+  if @next_setup is none { 0 } else if has_begun_panel(@cloth) { 1 } else { 2 }
+}
+
 pub fn Loom.new(setup: Setup, yarn: Yarn) -> Loom {
+  claim result.cloth.panels == [setup] and result.cloth.rows.is_empty()
+  claim result.next_setup is none
+
   Loom { cloth: Cloth(setup), shuttle: Shuttle(yarn), safe_lift: setup.threading.tabby }
 }
 
@@ -67,6 +76,12 @@ pub fn Loom.weave(edit self, paint: PaintRow, yarn: Yarn) {
     newest_row(@cloth).lift == newest_row(old @cloth).lift.opposite()
   }
 
+  claim if is_hem {
+    every thread in 0..thread_count {
+      newest_row(@cloth).shed[thread] != newest_row(old @cloth).shed[thread]
+    }
+  }
+
   claim if is_hem and old @next_setup is some(setup) {
     @cloth.panels == old @cloth.panels + [setup] and @next_setup is none
   } else {
@@ -80,6 +95,8 @@ pub fn Loom.weave(edit self, paint: PaintRow, yarn: Yarn) {
   } else {
     @shuttle.remaining == full_bobbin - pass_length(newest_row(@cloth).shed)
   }
+
+  claim @shuttle.yarn == yarn
 
   following = if has_begun_panel(@cloth) { @next_setup.take() } else { none }
   lift = if following is none { choice.best_lift(@cloth, paint, @safe_lift) } else { @safe_lift }

@@ -13,7 +13,7 @@ pub type PassLength = Int where straight_pass <= it < straight_pass + thread_cou
 // A pass crosses every thread and turns at the edge. It also takes a millimeter each time that it
 // dives from one face to the other, so a tighter weave uses more yarn.
 pub fn pass_length(shed: Shed) -> PassLength {
-  claim result == straight_pass + range_list(1, thread_count).count(k => shed[k] != shed[k - 1])
+  claim result == 485 + range_list(1, thread_count).count(k => shed[k] != shed[k - 1])
 
   var dives = 0
   for thread in 1..thread_count {

@@ -21,6 +21,8 @@ pub fn Warp.new() -> Warp { Warp { rows: List.filled(rows_ahead, bare_row) } }
 
 // Gives up the row that's next to be woven, and lets a bare one off the beam.
 pub fn Warp.advance(edit self) -> PaintRow {
+  claim [result] + @rows == old @rows + [bare_row]
+
   next = replace(edit @rows[0], bare_row)
   @rows.rotate_left(1)
   next

@@ -1,6 +1,6 @@
 // The loom at work, with the painted warp moving through it.
 import shading { Vec2, vec2 }
-import ./cloth { FloatLimit, Setup }
+import ./cloth { FloatLimit, Setup, bare_row }
 import ./drafts { Draft }
 import ./dyes { Yarn }
 import ./layout { thread_at }
@@ -43,23 +43,51 @@ pub fn World.passes_in(self, seconds: F64) -> F64 {
 }
 
 pub fn World.step(edit self, seconds: F64) {
+  // The chosen threading and limit take over within two rows, of which the last is the old panel's
+  // hem.
+  claim @setup() == old @setup()
+  claim every at in old @row_count() + 2..@row_count() { @is_woven_as_chosen(at) }
+
   @phase += @passes_in(seconds)
   while @phase >= 1.0 {
+    invariant @loom.cloth.continues(old @loom.cloth) and @setup() == old @setup()
+    invariant @loom.rows_to_seam() <= max(old @row_count() + 2 - @row_count(), 0)
+    invariant every at in old @row_count() + 2..@row_count() { @is_woven_as_chosen(at) }
+
     @phase -= 1.0
     @start_pass()
   }
 }
 
-fn World.start_pass(edit self) { @loom.weave(@warp.advance(), @yarn) }
+spec fn World.is_woven_as_chosen(self, at: Int) -> Bool {
+  require 0 <= at < @row_count()
+
+  @loom.cloth.panels[@loom.cloth.rows[at].panel] == @setup()
+}
+
+// Weaves the paint that has reached the loom, in the chosen weft.
+fn World.start_pass(edit self) {
+  claim @row_count() == old @row_count() + 1 and @yarn == old @yarn
+  claim @loom.cloth.rows[old @row_count()].yarn == @yarn
+  claim [@loom.cloth.rows[old @row_count()].paint] + @warp.rows == old @warp.rows + [bare_row]
+  claim @setup() == old @setup() and @loom.rows_to_seam() == max(old @loom.rows_to_seam() - 1, 0)
+  claim if old @loom.rows_to_seam() == 0 { @is_woven_as_chosen(old @row_count()) }
+
+  @loom.weave(@warp.advance(), @yarn)
+}
 
 // The setup that was last chosen, which may still be waiting for a hem.
 pub fn World.setup(self) -> Setup { @loom.next_setup else @loom.cloth.setup() }
 
 pub fn World.rethread(edit self, threading: Threading) {
+  claim @setup().threading == threading and @setup().limit == old @setup().limit
+
   @loom.rethread(Setup { ..@setup(), threading })
 }
 
 pub fn World.limit_floats(edit self, limit: FloatLimit) {
+  claim @setup().limit == limit and @setup().threading == old @setup().threading
+
   @loom.rethread(Setup { ..@setup(), limit })
 }
 

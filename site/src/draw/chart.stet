@@ -1,7 +1,7 @@
 // The rows that are in view, both woven and unwoven, copied to where a shader can read them.
 import gpu
 import shading { Rgb }
-import ../cloth { PaintRow, bare_row }
+import ../cloth { PaintRow, Row, bare_row }
 import ../layout { Layout }
 import ../pose { Pose }
 import ../threading { Shed, Threading, max_shafts, thread_count }
@@ -31,9 +31,26 @@ const margin = 8
 const closed_shed: Shed = [false; thread_count]
 
 pub fn Chart.new(world: World, layout: Layout, pose: Pose, threading: Threading) -> Chart {
+  spec from = world.row_at(layout.left()) - margin
+  spec to = world.row_at(layout.right()) + margin
+
+  // Each woven row that's in view is charted in its own place, just as it was woven. The newest
+  // only becomes cloth once the reed has beaten it.
+  claim identical(result.left, world.x_of(from))
+  claim every number in max(from, 0)..min(to + 1, world.row_count()) {
+    is_beaten = pose.is_beaten or number != world.row_count() - 1
+    result.shows(number - from, world.loom.cloth.rows[number], is_beaten)
+  }
+
   first = world.row_at(layout.left()) - margin
   var lines = List<Line>(), crossings = List<u32>()
-  for number in first..=world.row_at(layout.right()) + margin {
+  for number in first..world.row_at(layout.right()) + margin + 1 {
+    invariant lines.size == number - first and crossings.size == lines.size * thread_count
+    invariant every done in max(first, 0)..min(number, world.row_count()) {
+      is_beaten = pose.is_beaten or done != world.row_count() - 1
+      has_row(lines, crossings, done - first, world.loom.cloth.rows[done]) and lines[done - first].is_woven == is_beaten
+    }
+
     if world.loom.cloth.rows.get(number) is some(row) {
       is_woven = number < world.row_count() - 1 or pose.is_beaten
       lines.push(Line { weft: palette.weft_color(row.yarn), is_woven })
@@ -59,7 +76,29 @@ pub fn Chart.new(world: World, layout: Layout, pose: Pose, threading: Threading)
   }
 }
 
+// This line has the row's own weft, and each of its threads has the row's face and paint.
+pub spec fn Chart.shows(self, line: Int, row: Row, is_woven: Bool) -> Bool {
+  has_row(@lines.items(), @crossings.items(), line, row) and @lines.items()[line].is_woven == is_woven
+}
+
+spec fn has_row(lines: [Line], crossings: [u32], line: Int, row: Row) -> Bool {
+  0 <= line < lines.size
+    and crossings.size == lines.size * thread_count
+    and identical(lines[line].weft, palette.weft_color(row.yarn))
+    and every thread in 0..thread_count {
+      crossing = crossings[line * thread_count + thread]
+      is_raised(crossing) == row.shed[thread]
+        and paint_of(crossing) == palette.code_of(row.paint[thread])
+    }
+}
+
 fn add_crossings(edit crossings: List<u32>, paint: PaintRow, shed: Shed, threading: Threading) {
+  claim crossings.size == old crossings.size + thread_count and crossings.starts_with(old crossings)
+  claim every thread in 0..thread_count {
+    crossing = crossings[old crossings.size + thread]
+    is_raised(crossing) == shed[thread] and paint_of(crossing) == palette.code_of(paint[thread])
+  }
+
   var on_shaft = [palette.bare; max_shafts]
   for thread, shaft in threading.shafts {
     if paint[thread] is not none { on_shaft[shaft] = palette.code_of(paint[thread]) }
@@ -70,6 +109,10 @@ fn add_crossings(edit crossings: List<u32>, paint: PaintRow, shed: Shed, threadi
     crossings.push((on_shaft[shaft] << 4) | (palette.code_of(paint[thread]) << 1) | raised)
   }
 }
+
+fn is_raised(crossing: u32) -> Bool { crossing & 1 == 1 }
+
+fn paint_of(crossing: u32) -> palette.Code { (crossing >> 1) & 7 }
 
 // ## For shaders, which have the numbers of lines and threads as F32s
 
@@ -87,10 +130,12 @@ pub fn Chart.is_woven(self, line: F32) -> Bool { @line(line).is_woven }
 pub fn Chart.weft(self, line: F32) -> Rgb { @line(line).weft }
 
 // 1.0 where the warp is on top, and 0.0 where the weft is.
-pub fn Chart.raised(self, line: F32, thread: F32) -> F32 { F32(@crossing(line, thread) & 1) }
+pub fn Chart.raised(self, line: F32, thread: F32) -> F32 {
+  if is_raised(@crossing(line, thread)) { 1 } else { 0 }
+}
 
 pub fn Chart.paint(self, line: F32, thread: F32) -> palette.Code {
-  (@crossing(line, thread) >> 1) & 7
+  paint_of(@crossing(line, thread))
 }
 
 pub fn Chart.echo(self, line: F32, thread: F32) -> palette.Code {

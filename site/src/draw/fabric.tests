@@ -1,0 +1,87 @@
+// These run the shader on the CPU, and read every crossing back from its color.
+import shading { srgb }
+import ../cloth { Row }
+import ../dyes { Dye }
+import ../layout { Layout }
+import ../pose { Pose }
+import ../threading { Thread }
+import ../world { World }
+import ./sampler
+
+// The shader lights a strand unevenly, but keeps the proportions of its red, green and blue.
+fn has_hue(color: Rgb, wanted: Rgb) -> Bool {
+  gap = color / (color.r + color.g + color.b) - wanted / (wanted.r + wanted.g + wanted.b)
+  abs(gap.r) + abs(gap.g) + abs(gap.b) < 0.002
+}
+
+fn thread_color(paint: Dye?) -> Rgb { paint.map(dye => srgb(dye.hex)) else palette.linen }
+
+fn chart_of(world: World, layout: Layout) -> Chart {
+  Chart(world, layout, Pose(world), world.setup().threading)
+}
+
+fn color_of(world: World, chart: Chart, row: Int, thread: Thread) -> Rgb {
+  color = color_at(chart, vec2(world.x_of(row), F32(thread)) + 0.5, 0.05)
+  expect color.a == 1
+  color.rgb()
+}
+
+fn is_up(rows: [Row], at: Int, thread: Thread) -> Bool {
+  rows.get(at) is some(row) and row.shed[thread]
+}
+
+test "each crossing shows its row's own weft, unless its shaft rose, and then its own thread" {
+  var world = sampler.woven(), view = Layout(each(2.0, 0.5))
+  world.step(0.1)
+  view.corner.x -= each(0, 130.3)
+  (chart, rows) = (chart_of(world, view), world.loom.cloth.rows)
+
+  var hidden_paint = 0, echoes = 0
+  for at in max(world.row_at(view.left()), 0)..=min(world.row_at(view.right()), rows.size - 2) {
+    row = rows[at]
+    yarn = srgb(row.yarn.hex)
+    for thread, shaft in world.loom.cloth.panels[row.panel].threading.shafts {
+      (color, paint) = (color_of(world, chart, at, thread), row.paint[thread])
+      expect has_hue(color, yarn) != row.lift.raises(shaft)
+      if not row.lift.raises(shaft) {
+        if paint is not none { hidden_paint += 1 }
+      } else if is_up(rows, at - 1, thread) or is_up(rows, at + 1, thread) {
+        expect has_hue(color, thread_color(paint))
+        if paint is none { echoes += 1 }
+      } else {
+        // A speck is tinted by the weft round it.
+        expect has_hue(color, thread_color(paint) * (yarn * 1.6 + 0.26))
+      }
+    }
+  }
+
+  expect hidden_paint > 100 and echoes > 100
+}
+
+test "the newest row is bare warp until the reed beats it" {
+  var world = sampler.woven()
+  (seconds, is_beaten) = each((0.1, false), (0.23, true))
+  world.step(seconds)
+  (chart, at) = (chart_of(world, Layout(1.6)), world.row_count() - 1)
+  newest = world.loom.cloth.rows[at]
+  for thread, is_raised in newest.shed {
+    shows_weft = has_hue(color_of(world, chart, at, thread), srgb(newest.yarn.hex))
+    expect shows_weft == (is_beaten and not is_raised)
+  }
+}
+
+test "unwoven paint shows where it lies, with a blush on just the threads of its shafts" {
+  world = sampler.woven()
+  (chart, shafts) = (chart_of(world, Layout(1.6)), world.setup().threading.shafts)
+  light = rgb(0.88, 0.85, 0.8)
+  for ahead, paint in world.warp.rows[..60] {
+    for thread, dye in paint {
+      is_echo = dye is none and any other in 0..paint.size {
+        shafts[other] == shafts[thread] and paint[other] is not none
+      }
+
+      color = color_of(world, chart, world.row_count() + ahead, thread)
+      expect has_hue(color, thread_color(dye) * light) != is_echo
+    }
+  }
+}

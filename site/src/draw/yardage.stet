@@ -6,7 +6,7 @@ import ../bolt { Bolt, half_width, middle_y }
 import ../cloth { Row }
 import ../dyes { Yarn }
 import ../layout { Layout }
-import ../threading { thread_count }
+import ../threading { Thread, thread_count }
 import ./palette
 import ./shapes { box_distance, coverage }
 import ./woodwork { Timber, brass, maple }
@@ -23,15 +23,39 @@ pub fn Yardage.new() -> Yardage { Yardage {} }
 
 // Makes the pieces that lie flat, and drops the rest.
 pub fn Yardage.update(edit self, rows: [Row], lying: Bolt, layout: Layout) {
+  claim every number, piece in @pieces { piece.rows_seen == rows_needed(rows.size, number) }
+
   first = lying.first.to_int_clamped(0, rows.size - 1) / rows_a_piece
   last = lying.row_at(layout.right()).to_int_clamped(0, rows.size - 1) / rows_a_piece
   @pieces.retain((number, _) => first <= number <= last)
-  for number in first..=last {
-    rows_seen = min(rows.size, (number + 1) * rows_a_piece + 1)
+  for number in first..last + 1 {
+    invariant every kept, piece in @pieces {
+      number <= kept <= last or piece.rows_seen == rows_needed(rows.size, kept)
+    }
+
+    rows_seen = rows_needed(rows.size, number)
     if @pieces.get(number)?.rows_seen != rows_seen {
       @pieces[number] = Piece { texture: picture_of(rows, number * rows_a_piece), rows_seen }
     }
   }
+}
+
+// How many of the cloth's rows it takes to make a piece.
+fn rows_needed(woven: Size, piece: Int) -> Int { min(woven, (piece + 1) * rows_a_piece + 1) }
+
+// A piece that's kept is never out of date: it would come out the same if it were made again.
+pub proof fn kept_piece_is_current(
+  earlier: [Row],
+  now: [Row],
+  piece: u32,
+  at: Size,
+  thread: Thread,
+) {
+  require now.starts_with(earlier)
+  require rows_needed(now.size, piece) == rows_needed(earlier.size, piece)
+  require at < now.size and at / rows_a_piece == piece
+
+  claim at < earlier.size and pixel_for(now, at, thread) == pixel_for(earlier, at, thread)
 }
 
 const warp_pixels =
@@ -39,8 +63,33 @@ const warp_pixels =
 
 const weft_pixels = Yarn.all.map(yarn => palette.weft_color(yarn).opaque().to_packed())
 
-// From this far away, only the floats show.
-fn picture_of(rows: [Row], first: Int) -> Texture {
+// From this far away, only the warp's floats show, and its specks are lost in the weft.
+spec fn pixel_for(rows: [Row], at: Int, thread: Thread) -> u32 {
+  require 0 <= at < rows.size
+
+  was_up = at > 0 and rows[at - 1].shed[thread]
+  stays_up = at + 1 < rows.size and rows[at + 1].shed[thread]
+  if rows[at].shed[thread] and (was_up or stays_up) {
+    warp_pixels[palette.code_of(rows[at].paint[thread])]
+  } else {
+    weft_pixels[Int(rows[at].yarn)]
+  }
+}
+
+fn picture_of(rows: [Row], first: Size) -> Texture {
+  graphics.create_texture(pixels_of(rows, first), thread_count, Sampler { repeats: false })
+}
+
+fn pixels_of(rows: [Row], first: Size) -> List<u32> {
+  require first <= rows.size
+  spec count = min(rows_a_piece, rows.size - first)
+  claim result.size == count * thread_count
+  claim every line in 0..count {
+    every thread in 0..thread_count {
+      result[line * thread_count + thread] == pixel_for(rows, first + line, thread)
+    }
+  }
+
   var pixels = List<u32>()
   for at in first..min(first + rows_a_piece, rows.size) {
     (before, row, after) = (rows.get(at - 1), rows[at], rows.get(at + 1))
@@ -56,7 +105,7 @@ fn picture_of(rows: [Row], first: Int) -> Texture {
     }
   }
 
-  graphics.create_texture(pixels, thread_count, Sampler { repeats: false })
+  pixels
 }
 
 fn raises(row: read Row?, thread: Int) -> Bool { row is some(woven) and woven.shed[thread] }

@@ -53,19 +53,12 @@ test "a shaft that rises for paint is drawn longer than one that stays down" {
   expect is_wood(page.color(16, -11.3)) and is_dark(page.color(23.8, -11.3))
 }
 
-// The cloth's length, the last pass and what's on the shuttle, in millimeters.
-fn figures(page: Visit) -> List<Int> {
-  page.tab.texts(css(".figures dd")).map(text => {
-    text.replace(".", "").replace(" m", "").to_int() else panic("{text} isn't a length")
-  })
-}
-
 test "each pass adds a row to the cloth, and takes its own length from the shuttle" {
   set_time_limit(16m)
   page = Visit.alone()
-  before = figures(page)
+  before = page.figures()
   wait(250ms)
-  after = figures(page)
+  after = page.figures()
   expect after[0] == before[0] + 5 and after[2] == before[2] - after[1]
   expect 485 < after[1] <= 580
 }
@@ -74,13 +67,13 @@ test "the loom can be paused, and hurried" {
   set_time_limit(16m)
   page = Visit.alone()
   page.tab.click("Pause")
-  before = figures(page)
+  before = page.figures()
   wait(1s)
-  expect figures(page) == before
+  expect page.figures() == before
 
   page.tab.click("Brisk")
   wait(1s)
-  expect figures(page)[0] == before[0] + 14 * 5
+  expect page.figures()[0] == before[0] + 14 * 5
 }
 
 test "the controls change the paint, the weft and the threading" {

@@ -62,6 +62,13 @@ pub fn Visit.count(self, x: F32, middle: Int, is_wanted: fn(TestColor) -> Bool) 
   [-2, -1, 0, 1, 2].count(offset => is_wanted(@color(x, F32(middle + offset) + 0.5)))
 }
 
+// The cloth's length, the last pass and what's on the shuttle, in millimeters.
+pub fn Visit.figures(self) -> List<Int> {
+  @tab.texts(css(".figures dd")).map(text => {
+    text.replace(".", "").replace(" m", "").to_int() else panic("{text} isn't a length")
+  })
+}
+
 pub fn is_red(color: TestColor) -> Bool { color.r > 110 and color.r > 2 * max(color.g, color.b) }
 pub fn is_blue(color: TestColor) -> Bool { color.b > color.r + 25 and color.b > color.g + 15 }
 pub fn is_linen(color: TestColor) -> Bool { color.r > color.b > 125 }

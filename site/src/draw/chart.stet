@@ -48,7 +48,8 @@ pub fn Chart.new(world: World, layout: Layout, pose: Pose, threading: Threading)
     invariant lines.size == number - first and crossings.size == lines.size * thread_count
     invariant every done in max(first, 0)..min(number, world.row_count()) {
       is_beaten = pose.is_beaten or done != world.row_count() - 1
-      has_row(lines, crossings, done - first, world.loom.cloth.rows[done]) and lines[done - first].is_woven == is_beaten
+      has_row(lines, crossings, done - first, world.loom.cloth.rows[done])
+        and lines[done - first].is_woven == is_beaten
     }
 
     if world.loom.cloth.rows.get(number) is some(row) {
@@ -78,7 +79,8 @@ pub fn Chart.new(world: World, layout: Layout, pose: Pose, threading: Threading)
 
 // This line has the row's own weft, and each of its threads has the row's face and paint.
 pub spec fn Chart.shows(self, line: Int, row: Row, is_woven: Bool) -> Bool {
-  has_row(@lines.items(), @crossings.items(), line, row) and @lines.items()[line].is_woven == is_woven
+  has_row(@lines.items(), @crossings.items(), line, row)
+    and @lines.items()[line].is_woven == is_woven
 }
 
 spec fn has_row(lines: [Line], crossings: [u32], line: Int, row: Row) -> Bool {

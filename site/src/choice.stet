@@ -79,6 +79,8 @@ pub fn best_lift(cloth: Cloth, paint: PaintRow, fallback: Lift) -> Lift {
   proved require cloth.allows(cloth.setup().threading.shed(fallback))
   claim cloth.allows(cloth.setup().threading.shed(result))
   claim is_closest(cloth, paint, cloth.setup().threading.shed(result))
+  claim never panics
+  claim terminates
 
   threaded = cloth.setup().threading
   (wishes, floats) = (wishes_for(cloth, paint), warp_floats(cloth))
@@ -102,11 +104,14 @@ pub fn best_lift(cloth: Cloth, paint: PaintRow, fallback: Lift) -> Lift {
 }
 
 // Which face a warp thread is on, and for how many rows it has been there.
-data WarpFloat { is_up: Bool = false, length: Int = 0 }
+data WarpFloat { is_up: Bool = false, length: FloatLength = 0 }
+type FloatLength = Int where 0 <= it <= longest_limit
 
 fn warp_floats(cloth: Cloth) -> [WarpFloat; thread_count] {
   var floats = [WarpFloat {}; thread_count]
-  for row in cloth.rows[max(cloth.rows.size - longest_limit, 0)..] {
+  for seen, row in cloth.rows[max(cloth.rows.size - longest_limit, 0)..] {
+    invariant every float in floats { float.length <= seen }
+
     for thread, is_up in row.shed {
       length = if is_up == floats[thread].is_up { floats[thread].length + 1 } else { 1 }
       floats[thread] = WarpFloat { is_up, length }

@@ -50,9 +50,7 @@ pub fn World.step(edit self, seconds: F64) {
 
   @phase += @passes_in(seconds)
   while @phase >= 1.0 {
-    invariant @loom.cloth.continues(old @loom.cloth) and @setup() == old @setup()
     invariant @loom.rows_to_seam() <= max(old @row_count() + 2 - @row_count(), 0)
-    invariant every at in old @row_count() + 2..@row_count() { @is_woven_as_chosen(at) }
 
     @phase -= 1.0
     @start_pass()

@@ -22,13 +22,35 @@ A *float* is a stretch where a thread skips over or under several crossings. The
 - **Threads on the same shaft always rise together.**
 - **No float is longer than the chosen limit,** in the warp or the weft, on either face. Warp floats are counted across seams, and each row is held to its own panel's limit. Weft floats are counted within a pass, as if the weft were caught at each edge.
 - **Every pass takes exactly its own length from the shuttle.** That's 485 mm, and 1 mm more each time it goes from one face to the other. A bobbin is changed only when it's too short or of another color, and all the yarn is on the shuttle, in the cloth or left on old bobbins.
-- **Woven rows never change.** A pass adds one row, and rethreading touches none.
-- **There's always a sound lift for the next pass,** so no paint can jam the loom.
-- **Each pass is the closest to the paint** of all the sound lifts, and is exact if any of them is. The one exception is a panel's last row, its *hem*, which takes every thread to the other face so that any threading can follow.
+- **Woven rows never change,** and nor does a panel's threading or limit. A pass adds one row, and rethreading touches none.
+- **There's always a sound lift for the next pass,** and choosing one always ends and never panics. So no paint can jam the loom.
+- **Each pass is the closest to the paint** of all the sound lifts, and is exact if any of them is. No other mends one of its wrong threads without spoiling a right one. The one exception is a panel's last row, its *hem*, which takes every thread to the other face so that any threading can follow.
 
-"Closest" is judged a pass at a time, by weights that were chosen by eye and are in choice.stet. Hiding paint counts for more than showing a bare thread, and a float for more than a speck.
+"Closest" is judged a pass at a time, by adding up the weights of the threads that go wrong. The weights were chosen by eye, and are in choice.stet. This much is proved of them, however much of a row is painted:
 
-Everything round the loom is only tested: that a stroke lands on the right threads and reaches the loom, that the controls choose what they say, the drafts, the apprentice, the captions, the tune's notes, and that the picture matches the cloth. The page's tests run the shaders and look at a few pixels of each thing. Nothing checks how the sound comes out, and the page hasn't been tried on a real GPU.
+- Of two threads that were on the same face in the last row, hiding a painted one counts for more than showing a bare one.
+- Of two that are both painted or both bare, one that's up already counts for more, since it would be a float and the other a speck. So a bare float can outweigh a painted speck.
+- Nothing else sets two threads apart, and floats aside, the smallest motif outweighs all the bare threads of its row.
+
+### Proved round the loom
+- **Only time weaves.** The hand, the apprentice and the page's controls that change the world leave the cloth and the shuttle as they were, and a step of time only adds to the cloth. The compiler also limits who can make a new cloth, loom or world.
+- **Choices reach the cloth.** A pass weaves the paint that has reached the loom, in the chosen weft. A chosen threading or limit takes over after at most two more rows, and the apprentice never changes the limit.
+- **The shader is given the cloth as it was woven.** Each row in view is charted in its own place, with its own weft, and with each thread's face and paint.
+- **The bolt's pixels are the cloth's raised floats, over each row's own weft.** A piece of the bolt is made again whenever a new row could change it.
+
+### Where the proofs stop
+- Apart from the choice of a lift, the claims are about calls that return. Indexes and sums that aren't proved safe are checked at run time.
+- Any new method of `Loom` or `World` has to keep the woven rows. In studio.stet the claim is on each function that changes the world today, so another that comes to change it needs its own, or it could put back an earlier world. Those claims rest on Stet's experimental model of a page.
+- The picture's proofs end at the lists that are handed to the GPU. They don't cover the shaders, the colors, or the sums that say which rows are in view and where they lie.
+
+### Only tested
+- **The cloth's picture.** Its shader is run on the CPU, and every crossing of four panels is read back from its color. In a browser, about 12,000 crossings on the canvas are compared with the cloth, and so are patches of the bolt. Woven rows have to keep their pixels while the weft, the threading, the limit and the paint are changed.
+- **That nothing panics** while the weaver and the apprentice work at once, in generated sessions.
+- **The rest:** that a stroke lands on the right threads, that the controls choose what they say, the drafts, how the apprentice paints and stands back, the figures, the captions and the tune's notes. For the shafts, the shuttle, the brushes and the glass, the tests look at a few pixels of each.
+
+Nothing checks how the sound comes out, and the page hasn't been tried on a real GPU.
+
+Two things in the picture may look like broken rules. A speck in the newest row is redrawn as a float if its thread stays up for the next. And the brass eyes show a new threading as soon as it's chosen, while the old panel's last row or two are still woven on the old one.
 
 ## The code
 It's all in site/src.

@@ -149,6 +149,17 @@ test "a drag over the shafts threads them by hand, and starts one panel" {
   expect page.tab.texts(css(".tag")).last() == "6. By hand, 8 shafts, floats to 7"
 }
 
+test "a threading that she drew outlasts a press on any number of shafts" {
+  set_time_limit(16m)
+  page = Visit.alone()
+  page.drag(22, 40, 22, 56)
+  for count in [8, 6, 4] {
+    page.tab.click("{count} shafts")
+    expect page.tab.attribute("{count} shafts", "aria-pressed") == "true"
+    expect page.tab.is_visible("Threading: By hand")
+  }
+}
+
 test "her brush is drawn, with a bead on each thread of its shaft, and its paint has a faint echo" {
   set_time_limit(16m)
   page = Visit.alone()

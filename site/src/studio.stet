@@ -131,18 +131,15 @@ pub fn choose_yarn(yarn: Yarn) {
 pub fn choose_draft(chosen: Draft) {
   claim @world.loom.has_rested_since(old @world.loom)
 
-  rethread(chosen, @setup.threading.shaft_count)
+  @apprentice.leave_loom_alone()
+  @world.rethread(chosen.threading(@setup.threading.shaft_count))
 }
 
 pub fn choose_shafts(count: ShaftCount) {
   claim @world.loom.has_rested_since(old @world.loom)
 
-  rethread(@draft else :mirror, count)
-}
-
-fn rethread(chosen: Draft, count: ShaftCount) {
   @apprentice.leave_loom_alone()
-  @world.rethread(chosen.threading(count))
+  @world.use_shafts(count)
 }
 
 pub fn choose_limit(limit: FloatLimit) {

@@ -6,7 +6,7 @@ import ./dyes { Yarn }
 import ./layout { thread_at }
 import ./loom { Loom }
 import ./reasons { Crossing }
-import ./threading { Threading }
+import ./threading { ShaftCount, Threading, thread_count }
 import ./warp { Brush, Warp }
 
 pub table Tempo | title: Str | passes_a_second: F64 {
@@ -81,6 +81,21 @@ pub fn World.rethread(edit self, threading: Threading) {
   claim @setup().threading == threading and @setup().limit == old @setup().limit
 
   @loom.rethread(Setup { ..@setup(), threading })
+}
+
+pub fn World.use_shafts(edit self, count: ShaftCount) {
+  spec before = old @setup().threading
+  claim @setup().threading.shaft_count == count and @setup().limit == old @setup().limit
+
+  // If she drew the threading herself, a thread only moves when its shaft is taken away.
+  claim if Draft.of(before) is none {
+    every thread in 0..thread_count {
+      before.shafts[thread] >= count or @setup().threading.shafts[thread] == before.shafts[thread]
+    }
+  }
+
+  draft = Draft.of(@setup().threading) else :mirror
+  @rethread(draft.threading(count))
 }
 
 pub fn World.limit_floats(edit self, limit: FloatLimit) {

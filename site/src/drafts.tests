@@ -25,6 +25,21 @@ test "a threading that can't weave tabby is refused" {
   expect Threading.of(4, [0; thread_count], Lift { bits: 1 }) is none
 }
 
+test "a threading that's drawn over any draft fits any number of shafts" (
+  draft: Draft,
+  moves: List<(Thread, Shaft)>,
+) {
+  var drawn = draft.threading(8)
+  for (thread, shaft) in moves { drawn.move_thread(thread, F32(shaft)) }
+
+  expect drawn.on_shafts(8) == drawn
+  (on_six, on_four) = (drawn.on_shafts(6), drawn.on_shafts(4))
+  for thread, shaft in drawn.shafts {
+    expect on_six.shafts[thread] == [0, 1, 2, 3, 4, 5, 4, 5][shaft]
+    expect on_four.shafts[thread] == [0, 1, 2, 3, 2, 3, 2, 3][shaft]
+  }
+}
+
 test "each draft can be told from the others by its threading" {
   draft = Draft.all[each(0..Draft.all.size)]
   expect Draft.of(draft.threading(each(4, 6, 8))) == draft

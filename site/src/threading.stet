@@ -53,6 +53,17 @@ pub fn Threading.shed(self, lift: Lift) -> Shed {
   shed
 }
 
+// This threading on more shafts or fewer. A thread whose shaft has gone moves to one of the last
+// two, and stays odd or even.
+pub fn Threading.on_shafts(self, count: ShaftCount) -> Threading {
+  var shafts = @shafts
+  for thread in 0..thread_count {
+    if shafts[thread] >= count { shafts[thread] = count - 2 + shafts[thread] % 2 }
+  }
+
+  Threading.of(count, shafts, @tabby) else panic("each draft's tabby repeats from its third shaft")
+}
+
 // Moves one thread to the shaft that's nearest to `place`, of those that leave tabby as it is.
 pub fn Threading.move_thread(edit self, thread: Thread, place: F32) {
   claim every other in 0..thread_count { other == thread or @shafts[other] == (old @shafts)[other] }

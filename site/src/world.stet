@@ -94,8 +94,11 @@ pub fn World.use_shafts(edit self, count: ShaftCount) {
     }
   }
 
-  draft = Draft.of(@setup().threading) else :mirror
-  @rethread(draft.threading(count))
+  threaded = @setup().threading
+  match Draft.of(threaded) {
+    some(draft) => @rethread(draft.threading(count))
+    none => @rethread(threaded.on_shafts(count))
+  }
 }
 
 pub fn World.limit_floats(edit self, limit: FloatLimit) {

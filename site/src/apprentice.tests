@@ -22,6 +22,16 @@ test "he keeps to the weaver's threading and weft" {
   expect not running.warp.is_bare_from(0)
 }
 
+test "he still keeps to them after he's been sent away and hired again" {
+  var helper = Apprentice(1), running = World()
+  helper.leave_loom_alone()
+  helper.set_hired(false)
+  helper.set_hired(true)
+  run(edit helper, edit running, 100)
+  expect running.loom.cloth.panels.size == 1 and running.yarn == :indigo
+  expect not running.warp.is_bare_from(0)
+}
+
 test "he stands back for a while after she paints" {
   var helper = Apprentice(1), running = World()
   helper.stand_back(running)

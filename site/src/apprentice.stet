@@ -43,7 +43,7 @@ data Panel { draft: Draft, yarn: Yarn, first_row: Int }
 // His `tip` and his `moves` are measured from the row `origin`, so that they travel with the warp.
 pub type Apprentice {
   pub readonly is_hired: Bool = true,
-  may_rethread: Bool = true,
+  pub readonly may_rethread: Bool = true,
   rng: random.Rng,
   deck: List<Motif> = [],
   motifs_begun: Size = 0,
@@ -55,6 +55,10 @@ pub type Apprentice {
   panel: Panel? = none,
 }
   claim @may_rethread or @panel is none
+  // Once the loom is the weaver's, he never gets it back.
+  claim every method {
+    if @may_rethread { old @may_rethread }
+  }
 
 pub fn Apprentice.new(seed: Int) -> Apprentice { Apprentice { rng: random.new(seed) } }
 

@@ -123,6 +123,7 @@ pub fn rinse() {
 
 pub fn choose_yarn(yarn: Yarn) {
   claim @world.loom.has_rested_since(old @world.loom)
+  claim @world.yarn == yarn and not @apprentice.may_rethread
 
   @apprentice.leave_loom_alone()
   @world.yarn = yarn
@@ -130,6 +131,7 @@ pub fn choose_yarn(yarn: Yarn) {
 
 pub fn choose_draft(chosen: Draft) {
   claim @world.loom.has_rested_since(old @world.loom)
+  claim not @apprentice.may_rethread
 
   @apprentice.leave_loom_alone()
   @world.rethread(chosen.threading(@setup.threading.shaft_count))
@@ -137,6 +139,7 @@ pub fn choose_draft(chosen: Draft) {
 
 pub fn choose_shafts(count: ShaftCount) {
   claim @world.loom.has_rested_since(old @world.loom)
+  claim not @apprentice.may_rethread
 
   @apprentice.leave_loom_alone()
   @world.use_shafts(count)

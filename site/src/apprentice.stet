@@ -62,9 +62,8 @@ pub type Apprentice {
 
 pub fn Apprentice.new(seed: Int) -> Apprentice { Apprentice { rng: random.new(seed) } }
 
-// Hiring him again also gives him back the loom.
 pub fn Apprentice.set_hired(edit self, is_hired: Bool) {
-  (@is_hired, @may_rethread, @next_start) = (is_hired, true, 0)
+  (@is_hired, @next_start) = (is_hired, 0)
   @put_down_brush()
 }
 

@@ -1,3 +1,5 @@
+import ./cloth { bare_row }
+
 fn run(edit helper: Apprentice, edit running: World, passes: Size) {
   for _ in 0..passes {
     running.step(0.25)
@@ -49,4 +51,21 @@ test "he never paints over her paint" {
   for at, row in running.loom.cloth.rows[1..] {
     for thread, dye in hers[at] { expect dye is none or row.paint[thread] == dye }
   }
+}
+
+// Whether all that she has painted is woven on the threading and in the weft that she painted it
+// for, and none of it in a hem.
+fn is_woven_whole(edit helper: Apprentice, edit running: World) -> Bool {
+  ahead = running.warp.rows.find_last_where(row => row != bare_row) else panic("she painted")
+  last = running.row_count() + ahead
+  (panel, yarn) = (running.loom.cloth.panels.size - 1, running.yarn)
+  run(edit helper, edit running, ahead + 2)
+  rows = running.loom.cloth.rows
+  rows[last].yarn == yarn and rows[last + 1].panel == panel
+}
+
+test "he doesn't start a panel before the end of her picture" {
+  var helper = Apprentice(1), running = World()
+  running.paint(vec2(90, 48), vec2(100, 48), Brush { dye: :woad, radius: 3 })
+  expect is_woven_whole(edit helper, edit running)
 }

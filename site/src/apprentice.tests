@@ -1,4 +1,5 @@
 import ./cloth { bare_row }
+import ./threading { Thread }
 
 fn run(edit helper: Apprentice, edit running: World, passes: Size) {
   for _ in 0..passes {
@@ -67,5 +68,21 @@ fn is_woven_whole(edit helper: Apprentice, edit running: World) -> Bool {
 test "he doesn't start a panel before the end of her picture" {
   var helper = Apprentice(1), running = World()
   running.paint(vec2(90, 48), vec2(100, 48), Brush { dye: :woad, radius: 3 })
+  expect is_woven_whole(edit helper, edit running)
+}
+
+type RowAhead = Int where 0 <= it < warp.rows_ahead
+
+test "wherever she paints, it's woven before he changes the threading or the weft" (
+  row: RowAhead,
+  thread: Thread,
+  has_stood_back: Bool,
+  seed: u8,
+) {
+  set_time_limit(120s)
+  var helper = Apprentice(seed), running = World()
+  at = vec2(running.x_of(running.row_count() + row), F32(thread)) + 0.5
+  running.paint(at, at, Brush { dye: :woad, radius: 2.6 })
+  if has_stood_back { helper.stand_back(running) }
   expect is_woven_whole(edit helper, edit running)
 }

@@ -12,6 +12,9 @@ const lead = 66
 
 // This many rows are left bare between two motifs.
 const gap = 4
+
+// The warp has to be bare from this row on before he begins, so his hem can go there.
+const first_free_row = lead - gap / 2
 const motifs_a_panel = 4
 const warp_middle: F32 = 48.5
 
@@ -99,7 +102,7 @@ pub fn Apprentice.work(edit self, edit world: World, passes: F64) {
   }
 
   is_ready = @moves.is_empty() and world.row_count() >= @next_start
-  if is_ready and world.warp.is_bare_from(lead - gap / 2) { @begin_motif(world) }
+  if is_ready and world.warp.is_bare_from(first_free_row) { @begin_motif(world) }
   @move_brush(edit world, F32(passes) * threads_a_pass)
 }
 
@@ -125,7 +128,7 @@ fn Apprentice.next_exercise(edit self, world: World) -> Exercise {
     @panel = Panel {
       draft: exercises[number % exercises.size].draft,
       yarn: yarns[number % yarns.size],
-      first_row: @origin - gap,
+      first_row: world.row_count() + first_free_row,
     }
   }
 

@@ -35,3 +35,45 @@ test "a drag on the cloth pulls it along" {
   drag(edit running, edit looking, vec2(-50, 30), vec2(-20, 30))
   expect (before - looking.layout().left() - 30).abs() < 0.01
 }
+
+const frame = 1.0 / 60.0
+
+// Presses at a place on the canvas, and keeps still for some frames.
+fn hold(edit running: World, edit looking: Gaze, uv: Vec2, frames: Int) {
+  var pointer = Hand()
+  pointer.press(running, looking.layout().to_scene(uv))
+  pointer.move(edit running, edit looking, uv)
+  for _ in 0..frames {
+    running.step(frame)
+    looking.step(running, frame)
+    pointer.move(edit running, edit looking, uv)
+  }
+
+  pointer.release(edit running)
+}
+
+fn row_under(running: World, looking: Gaze, uv: Vec2) -> Int {
+  running.row_at(looking.layout().to_scene(uv).x)
+}
+
+// This has 2,000 rows, which are too many to lie flat beside the loom.
+fn with_long_bolt() -> World {
+  var running = World()
+  running.step(500.0)
+  running.is_paused = true
+  running
+}
+
+fn place_on_bolt(running: World, looking: Gaze, row: Int) -> Vec2 {
+  x = Bolt(running, looking.layout()).x_of(F32(row) + 0.5)
+  looking.layout().to_canvas(vec2(x, bolt.middle_y))
+}
+
+test "a click on a long bolt goes to the row that she clicked" {
+  var running = with_long_bolt(), looking = Gaze()
+  looking.pull(running, 1700)
+  uv = place_on_bolt(running, looking, 700)
+  hold(edit running, edit looking, uv, frames: 6)
+  looking.step(running, 3.0)
+  expect row_under(running, looking, vec2(0.5, 0.5)) == 700
+}

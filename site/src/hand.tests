@@ -77,3 +77,30 @@ test "a click on a long bolt goes to the row that she clicked" {
   looking.step(running, 3.0)
   expect row_under(running, looking, vec2(0.5, 0.5)) == 700
 }
+
+test "so does a press anywhere on it, from any view and for however long" {
+  var running = with_long_bolt()
+  frames = each(0, 1, 6, 60)
+  for distance in 0..2000 by 250 {
+    var start = Gaze()
+    start.pull(running, F32(distance))
+    lying = Bolt(running, start.layout())
+
+    // Rows that are nearer to either end can't be brought to the middle.
+    for row in 120..1980 by 60 {
+      uv = place_on_bolt(running, start, row)
+      if F32(row) < lying.first or uv.x > 1 { continue }
+      var looking = copy start
+      hold(edit running, edit looking, uv, frames)
+      looking.step(running, 3.0)
+      expect row_under(running, looking, vec2(0.5, 0.5)) == row
+    }
+  }
+}
+
+test "holding the roll keeps unwinding it" {
+  var running = with_long_bolt(), looking = Gaze()
+  uv = looking.layout().to_canvas(vec2(Bolt(running, looking.layout()).left - 1, bolt.middle_y))
+  hold(edit running, edit looking, uv, frames: 180)
+  expect row_under(running, looking, vec2(0, 0.5)) < 0
+}

@@ -18,10 +18,12 @@ pub fn part_at(world: World, at: Vec2) -> Part {
 
 // `at` is a place in the scene, or none while the pointer is elsewhere. `held` is the part that she
 // pressed on, until she lets go. `sketch` is a threading that she hasn't finished drawing.
+// `wound` is how many rows were on the bolt's roll when she pressed.
 pub type Hand {
   pub readonly at: Vec2? = none,
   pub readonly held: Part? = none,
   pub readonly sketch: Threading? = none,
+  wound: F32? = none,
   glass: Crossing? = none,
   pub brush: Brush = Brush { dye: :madder, radius: 2.6 },
 }
@@ -37,7 +39,7 @@ pub fn Hand.held_brush(self, world: World) -> HeldBrush? {
 }
 
 pub fn Hand.press(edit self, world: World, at: Vec2) {
-  (@at, @held) = (at, part_at(world, at))
+  (@at, @held, @wound) = (at, part_at(world, at), none)
   @sketch = if @held == :shafts { world.setup().threading } else { none }
 }
 
@@ -51,11 +53,20 @@ pub fn Hand.move(edit self, edit world: World, edit gaze: Gaze, uv: Vec2) {
     some(:warp) => world.paint(from, to, @brush)
     some(:shafts) => if edit @sketch is some(sketch) { thread_along(edit sketch, from, to) }
     some(:cloth) => gaze.pull(world, to.x - from.x)
-    some(:bolt) => gaze.center_on(world, world.x_of(0) + Bolt(world, gaze.layout()).row_at(to.x))
+    some(:bolt) => @look_along_bolt(world, edit gaze, to.x)
     none => {}
   }
 
   @at = gaze.layout().to_scene(uv)
+}
+
+// A long bolt slides as the view moves, so this goes by where it lay when she pressed, or the view
+// would chase it. But holding the far side of the roll goes on unwinding it.
+fn Hand.look_along_bolt(edit self, world: World, edit gaze: Gaze, x: F32) {
+  var lying = Bolt(world, gaze.layout())
+  if x > lying.left and @wound is some(rows) { lying.first = rows }
+  @wound = lying.first
+  gaze.center_on(world, world.x_of(0) + lying.row_at(x))
 }
 
 // Moves the threads that a line crosses to the shafts where it crosses them.

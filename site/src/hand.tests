@@ -36,11 +36,10 @@ test "a drag on the cloth pulls it along" {
   expect (before - looking.layout().left() - 30).abs() < 0.01
 }
 
-const frame = 1.0 / 60.0
-
-// Presses at a place on the canvas, and keeps still for some frames.
-fn hold(edit running: World, edit looking: Gaze, uv: Vec2, frames: Int) {
+// Presses at a place on the canvas, with the fine brush, and keeps still for some frames.
+fn hold(edit running: World, edit looking: Gaze, uv: Vec2, frames: Int, frame: F64 = 1.0 / 60.0) {
   var pointer = Hand()
+  pointer.brush.radius = 1.4
   pointer.press(running, looking.layout().to_scene(uv))
   pointer.move(edit running, edit looking, uv)
   for _ in 0..frames {
@@ -103,4 +102,21 @@ test "holding the roll keeps unwinding it" {
   uv = looking.layout().to_canvas(vec2(Bolt(running, looking.layout()).left - 1, bolt.middle_y))
   hold(edit running, edit looking, uv, frames: 180)
   expect row_under(running, looking, vec2(0, 0.5)) < 0
+}
+
+test "cloth that she has gone back to stays still while she holds it" {
+  var running = World(), looking = Gaze()
+  running.step(100.0)
+  looking.pull(running, 200.5)
+  row = row_under(running, looking, vec2(0.5, 0.5))
+  hold(edit running, edit looking, vec2(0.5, 0.5), frames: 300)
+  expect row_under(running, looking, vec2(0.5, 0.5)) == row
+}
+
+test "a fine brush that's held still paints an unbroken line, even when frames are slow" {
+  var running = World(), looking = Gaze()
+  running.tempo = :brisk
+  uv = looking.layout().to_canvas(vec2(80, 30.5))
+  hold(edit running, edit looking, uv, frames: 8, frame: 0.25)
+  expect running.warp.rows[51..80].all(row => row[30] == :madder)
 }

@@ -1,5 +1,6 @@
 import shading { vec2 }
 import ./layout { shaft_x }
+import ./world { Tempo }
 
 fn drag(edit running: World, edit looking: Gaze, from: Vec2, to: Vec2) {
   var pointer = Hand()
@@ -119,4 +120,40 @@ test "a fine brush that's held still paints an unbroken line, even when frames a
   uv = looking.layout().to_canvas(vec2(80, 30.5))
   hold(edit running, edit looking, uv, frames: 8, frame: 0.25)
   expect running.warp.rows[51..80].all(row => row[30] == :madder)
+}
+
+// The page never moves on by more than a quarter of a second at once.
+type FrameRate = Int where 4 <= it <= 144
+
+test "holding the cloth still never moves the view" (tempo: Tempo, rate: FrameRate, distance: u8) {
+  set_time_limit(120s)
+  var running = World(), held = Gaze()
+  running.step(80.0)
+  running.tempo = tempo
+  held.pull(running, F32(distance))
+
+  var left_alone = copy held
+  left_alone.step(running, 1.0)
+  hold(edit running, edit held, vec2(0.2, 0.5), frames: rate, frame: 1.0 / F64(rate))
+  expect (held.layout().left() - left_alone.layout().left()).abs() < 0.05
+  expect held.is_looking_back() == left_alone.is_looking_back()
+}
+
+test "a brush that's held still paints just the rows that pass under it" (
+  tempo: Tempo,
+  rate: FrameRate,
+) {
+  var running = World(), looking = Gaze()
+  running.tempo = tempo
+  uv = looking.layout().to_canvas(vec2(80.5, 30.5))
+  first = row_under(running, looking, uv)
+  hold(edit running, edit looking, uv, frames: rate, frame: 1.0 / F64(rate))
+  last = row_under(running, looking, uv)
+
+  // The brush's own width may add a row or two at each end.
+  for ahead, paint in running.warp.rows {
+    row = running.row_count() + ahead
+    if first <= row <= last { expect paint[30] == :madder }
+    if row < first - 2 or row > last + 2 { expect paint[30] is none }
+  }
 }

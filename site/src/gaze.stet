@@ -20,6 +20,9 @@ pub fn Gaze.layout(self) -> Layout {
 
 pub fn Gaze.is_looking_back(self) -> Bool { @goal > 0 }
 
+// With the loom out of sight, she stays with the rows that she's looking at.
+pub fn Gaze.follows_cloth(self) -> Bool { @goal > Layout(@aspect).right() }
+
 pub fn Gaze.return_to_loom(edit self) { @goal = 0 }
 
 // Glides until this place in the scene is in the middle.
@@ -38,8 +41,7 @@ fn Gaze.within_cloth(self, world: World, distance: F32) -> F32 {
 }
 
 pub fn Gaze.step(edit self, world: World, seconds: F64) {
-  // With the loom out of sight, she stays with the rows that she's looking at.
-  if @goal > Layout(@aspect).right() {
+  if @follows_cloth() {
     @goal += F32(world.passes_in(seconds))
     @distance += F32(world.passes_in(seconds))
   }

@@ -1,5 +1,5 @@
 // What the weaver is doing with the pointer, which depends on where she presses.
-import shading { Vec2, mix, saturate }
+import shading { Vec2, mix, saturate, vec2 }
 import ./bolt { Bolt }
 import ./gaze { Gaze }
 import ./layout { Layout, shaft_at }
@@ -18,12 +18,14 @@ pub fn part_at(world: World, at: Vec2) -> Part {
 
 // `at` is a place in the scene, or none while the pointer is elsewhere. `held` is the part that she
 // pressed on, until she lets go. `sketch` is a threading that she hasn't finished drawing.
-// `wound` is how many rows were on the bolt's roll when she pressed.
+// `wound` is how many rows were on the bolt's roll when she pressed, and `travel` is the world's
+// when the hand was last placed.
 pub type Hand {
   pub readonly at: Vec2? = none,
   pub readonly held: Part? = none,
   pub readonly sketch: Threading? = none,
   wound: F32? = none,
+  travel: F64 = 0.0,
   glass: Crossing? = none,
   pub brush: Brush = Brush { dye: :madder, radius: 2.6 },
 }
@@ -39,7 +41,8 @@ pub fn Hand.held_brush(self, world: World) -> HeldBrush? {
 }
 
 pub fn Hand.press(edit self, world: World, at: Vec2) {
-  (@at, @held, @wound) = (at, part_at(world, at), none)
+  (@at, @travel) = (at, world.travel())
+  (@held, @wound) = (part_at(world, at), none)
   @sketch = if @held == :shafts { world.setup().threading } else { none }
 }
 
@@ -49,15 +52,19 @@ pub fn Hand.move(edit self, edit world: World, edit gaze: Gaze, uv: Vec2) {
 
   to = gaze.layout().to_scene(uv)
   from = @at else to
+
+  // The row that was under her hand has since moved on to here.
+  carried = from - vec2(F32(world.travel() - @travel), 0)
   match @held {
-    some(:warp) => world.paint(from, to, @brush)
+    some(:warp) => world.paint(carried, to, @brush)
     some(:shafts) => if edit @sketch is some(sketch) { thread_along(edit sketch, from, to) }
+    some(:cloth) if gaze.follows_cloth() => gaze.pull(world, to.x - carried.x)
     some(:cloth) => gaze.pull(world, to.x - from.x)
     some(:bolt) => @look_along_bolt(world, edit gaze, to.x)
     none => {}
   }
 
-  @at = gaze.layout().to_scene(uv)
+  (@at, @travel) = (gaze.layout().to_scene(uv), world.travel())
 }
 
 // A long bolt slides as the view moves, so this goes by where it lay when she pressed, or the view

@@ -109,6 +109,9 @@ pub fn World.limit_floats(edit self, limit: FloatLimit) {
 
 pub fn World.row_count(self) -> Size { @loom.cloth.rows.size }
 
+// How many rows the warp and the cloth have moved since the start.
+pub fn World.travel(self) -> F64 { F64(@row_count() - 1) + @phase }
+
 // Where a row starts in the scene. Rows are counted from the start of the cloth, and go on along
 // the unwoven warp.
 pub fn World.x_of(self, row: Int) -> F32 { F32(F64(row - @row_count() + 1) - @phase) }

@@ -149,6 +149,21 @@ test "a drag over the shafts threads them by hand, and starts one panel" {
   expect page.tab.texts(css(".tag")).last() == "6. By hand, 8 shafts, floats to 7"
 }
 
+test "the eyes stay on their shafts until a row is woven on the new threading" {
+  set_time_limit(16m)
+  page = Visit.alone()
+  for control in ["Pause", "Straight"] { page.tab.click(control) }
+  page.look()
+
+  // Thread 33 is to move from the last shaft to the second.
+  expect is_brass(page.color(34.2, 33.5)) and not is_brass(page.color(18.6, 33.5))
+
+  page.tab.click("Steady")
+  wait(500ms)
+  page.look()
+  expect is_brass(page.color(18.6, 33.5)) and not is_brass(page.color(34.2, 33.5))
+}
+
 test "a threading that she drew outlasts a press on any number of shafts" {
   set_time_limit(16m)
   page = Visit.alone()

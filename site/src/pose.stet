@@ -2,7 +2,7 @@
 // through it, and the reed beats the new row into the cloth.
 import shading { Vec2, mix, smoothstep, vec2 }
 import ./layout { race_x, reed_x, warp_width }
-import ./threading { max_shafts }
+import ./threading { Threading, max_shafts, thread_count }
 import ./world { World }
 
 const shed_opens: F32 = 0.2
@@ -14,6 +14,7 @@ const overshoot: F32 = 7
 
 // Each shaft's height runs from 0.0 to 1.0. The loose weft runs from `selvedge` to the shuttle.
 pub data Pose {
+  threading: Threading,
   heights: [F32; max_shafts],
   shuttle: Vec2,
   selvedge: Vec2,
@@ -22,6 +23,15 @@ pub data Pose {
 }
 
 pub fn Pose.new(world: World) -> Pose {
+  spec rows = world.loom.cloth.rows
+
+  // The threads that are up for this pass are just those whose eyes are on the shafts that rose.
+  claim if rows.last() is some(row) {
+    every thread in 0..thread_count {
+      row.shed[thread] == row.lift.raises(result.threading.shafts[thread])
+    }
+  }
+
   (phase, newest) = (F32(world.phase), world.row_count() - 1)
   start: F32 = if newest % 2 == 0 { 0 } else { 1 }
   flown = mix(start, 1 - start, smoothstep(shed_opens * 0.6, shuttle_lands, phase))
@@ -30,6 +40,7 @@ pub fn Pose.new(world: World) -> Pose {
   // At a brisk tempo, a full swing of the reed would only be a flicker.
   strike_x: F32 = if world.tempo == :brisk { reed_x - 1 } else { 1.6 }
   Pose {
+    threading: world.setup().threading,
     heights: shaft_heights(world, smoothstep(0, shed_opens, phase)),
     shuttle: vec2(race_x, mix(-overshoot, warp_width + overshoot, flown)),
     selvedge: vec2(world.x_of(newest) + 0.5, start * warp_width),

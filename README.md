@@ -35,6 +35,7 @@ A *float* is a stretch where a thread skips over or under several crossings. The
 ### Proved round the loom
 - **Only time weaves.** The hand, the apprentice and the page's controls that change the world leave the cloth and the shuttle as they were, and a step of time only adds to the cloth. The compiler also limits who can make a new cloth, loom or world.
 - **Choices reach the cloth.** A pass weaves the paint that has reached the loom, in the chosen weft. A chosen threading or limit takes over after at most two more rows, and the apprentice never changes the limit.
+- **The brass eyes are those of the pass that's being woven,** so threads that are shown on one shaft rise together. A threading that hasn't taken over yet is chalked on the shafts in blue.
 - **The shader is given the cloth as it was woven.** Each row in view is charted in its own place, with its own weft, and with each thread's face and paint.
 - **The bolt's pixels are the cloth's raised floats, over each row's own weft.** A piece of the bolt is made again whenever a new row could change it.
 
@@ -50,7 +51,7 @@ A *float* is a stretch where a thread skips over or under several crossings. The
 
 Nothing checks how the sound comes out, and the page hasn't been tried on a real GPU.
 
-Two things in the picture may look like broken rules. A speck in the newest row is redrawn as a float if its thread stays up for the next. And the brass eyes show a new threading as soon as it's chosen, while the old panel's last row or two are still woven on the old one.
+One thing in the picture may look like a broken rule: a speck in the newest row is redrawn as a float if its thread stays up for the next. It's still on the same face.
 
 ## The code
 It's all in site/src.

@@ -155,8 +155,8 @@ test "the eyes stay on their shafts until a row is woven on the new threading" {
   for control in ["Pause", "Straight"] { page.tab.click(control) }
   page.look()
 
-  // Thread 33 is to move from the last shaft to the second.
-  expect is_brass(page.color(34.2, 33.5)) and not is_brass(page.color(18.6, 33.5))
+  // Thread 33 is to move from the last shaft to the second, where it's chalked in.
+  expect is_brass(page.color(34.2, 33.5)) and is_blue(page.color(18.6, 33.5))
 
   page.tab.click("Steady")
   wait(500ms)

@@ -57,7 +57,7 @@ pub view Help() {
       ", and long floats snag. So the loom ties every thread down in time, even through the middle of your picture."
     </p>
     <p>
-      "Try one small mark with each threading. Then shorten the longest float, and see what's left of it."
+      "Try one small mark with each threading, which is chalked on the shafts until its panel starts. Then shorten the longest float, and see what's left of it."
     </p>
     <shortcuts.Sheet commands={commands}/>
     <button class="primary" on.click={@is_open = false}>"Back to weaving"</button>

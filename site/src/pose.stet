@@ -1,8 +1,9 @@
 // Where the loom's moving parts are. In each pass the shafts open the shed, the shuttle flies
 // through it, and the reed beats the new row into the cloth.
 import shading { Vec2, mix, smoothstep, vec2 }
+import ./cloth { Cloth }
 import ./layout { race_x, reed_x, warp_width }
-import ./threading { Threading, max_shafts, thread_count }
+import ./threading { Shaft, Threading, max_shafts, thread_count }
 import ./world { World }
 
 const shed_opens: F32 = 0.2
@@ -12,7 +13,8 @@ const reed_strikes: F32 = 0.85
 // Between passes, the middle of the shuttle rests this far beyond the warp.
 const overshoot: F32 = 7
 
-// Each shaft's height runs from 0.0 to 1.0. The loose weft runs from `selvedge` to the shuttle.
+// `threading` is the one that this pass is woven on. Each shaft's height runs from 0.0 to 1.0. The
+// loose weft runs from `selvedge` to the shuttle.
 pub data Pose {
   threading: Threading,
   heights: [F32; max_shafts],
@@ -40,8 +42,8 @@ pub fn Pose.new(world: World) -> Pose {
   // At a brisk tempo, a full swing of the reed would only be a flicker.
   strike_x: F32 = if world.tempo == :brisk { reed_x - 1 } else { 1.6 }
   Pose {
-    threading: world.setup().threading,
-    heights: shaft_heights(world, smoothstep(0, shed_opens, phase)),
+    threading: threading_of(world.loom.cloth, newest),
+    heights: shaft_heights(world.loom.cloth, smoothstep(0, shed_opens, phase)),
     shuttle: vec2(race_x, mix(-overshoot, warp_width + overshoot, flown)),
     selvedge: vec2(world.x_of(newest) + 0.5, start * warp_width),
     reed: mix(reed_x, strike_x, swing),
@@ -49,13 +51,21 @@ pub fn Pose.new(world: World) -> Pose {
   }
 }
 
-fn shaft_heights(world: World, opening: F32) -> [F32; max_shafts] {
-  rows = world.loom.cloth.rows
-  (before, now) = (rows[max(rows.size - 2, 0)].lift, rows[rows.size - 1].lift)
+fn threading_of(cloth: Cloth, row: Int) -> read Threading {
+  cloth.panels[cloth.rows[row].panel].threading
+}
+
+// A lift has bits for all eight shafts, even if the row was woven on fewer.
+fn rose_for(cloth: Cloth, row: Int, shaft: Shaft) -> Bool {
+  shaft < threading_of(cloth, row).shaft_count and cloth.rows[row].lift.raises(shaft)
+}
+
+fn shaft_heights(cloth: Cloth, opening: F32) -> [F32; max_shafts] {
+  (before, now) = (max(cloth.rows.size - 2, 0), cloth.rows.size - 1)
   var heights: [F32; max_shafts] = [0; max_shafts]
   for shaft in 0..max_shafts {
-    if before.raises(shaft) { heights[shaft] += 1 - opening }
-    if now.raises(shaft) { heights[shaft] += opening }
+    if rose_for(cloth, before, shaft) { heights[shaft] += 1 - opening }
+    if rose_for(cloth, now, shaft) { heights[shaft] += opening }
   }
 
   heights

@@ -16,3 +16,13 @@ test "the shuttle goes there and back, and is clear of the warp before the reed 
   running.step(0.21)
   expect Pose(running).is_beaten and Pose(running).shuttle.y < 0
 }
+
+test "shafts that are waiting to be threaded stay down" {
+  var running = World()
+  running.use_shafts(4)
+  running.step(1.0)
+  running.use_shafts(8)
+  running.step(each(0.125, 0.375))
+  expect Pose(running).threading.shaft_count == 4
+  expect Pose(running).heights[4..].all(height => height == 0)
+}

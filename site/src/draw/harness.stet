@@ -1,8 +1,8 @@
 // The shafts and the reed. Each thread has a brass eye on its own shaft, so the eyes spell out the
-// threading as a weaver's draft does.
+// threading as a weaver's draft does. A threading that's chosen is chalked in until it takes over.
 import gpu
 import graphics { RenderPass }
-import shading { Rgba, Vec2, abs, fract, mix, smoothstep, srgb, vec2 }
+import shading { Rgb, Rgba, Vec2, abs, fract, mix, smoothstep, srgb, vec2 }
 import ../layout { Layout, shaft_x, warp_width }
 import ../pose { Pose }
 import ../threading { Threading }
@@ -10,12 +10,13 @@ import ./shapes { box_distance, coverage, over_shadow }
 import ./woodwork { Timber, brass, cherry, walnut }
 
 const steel = srgb(0xc4ccd4)
+const chalk = srgb(0x8fd3ff)
 
-data Eye { at: Vec2, height: F32 }
+data Eye { at: Vec2, color: Rgb, reach: F32 }
 
-pub fn draw(edit pass: RenderPass, layout: Layout, blur: F32, threading: Threading, pose: Pose) {
-  var timbers =
-    List.filled_by(threading.shaft_count, shaft => shaft_bar(shaft, pose.heights[shaft]))
+pub fn draw(edit pass: RenderPass, layout: Layout, blur: F32, chosen: Threading, pose: Pose) {
+  shaft_count = max(pose.threading.shaft_count, chosen.shaft_count)
+  var timbers = List.filled_by(shaft_count, shaft => shaft_bar(shaft, pose.heights[shaft]))
   reed = vec2(pose.reed, warp_width / 2)
   timbers.push(Timber {
     center: reed,
@@ -26,14 +27,8 @@ pub fn draw(edit pass: RenderPass, layout: Layout, blur: F32, threading: Threadi
   })
 
   woodwork.draw_timbers(edit pass, layout, blur, timbers)
-
-  var eyes = List<Eye>()
-  for thread, shaft in threading.shafts {
-    eyes.push(Eye { at: vec2(shaft_x(shaft), F32(thread) + 0.5), height: pose.heights[shaft] })
-  }
-
   pass.draw_quads(
-    gpu.Buffer.of(eyes),
+    gpu.Buffer.of(eyes_for(pose, chosen)),
     :alpha,
     eye => layout.quad(eye.at, vec2(1.2, 1)),
     (pixel, eye) => eye.color_at(layout.to_scene(pixel.position_2d()), blur),
@@ -57,13 +52,26 @@ fn shaft_bar(shaft: Int, height: F32) -> Timber {
   }
 }
 
+fn eyes_for(pose: Pose, chosen: Threading) -> List<Eye> {
+  var eyes = List<Eye>()
+  for thread, shaft in pose.threading.shafts {
+    color = brass * mix(0.42, 1.2, pose.heights[shaft])
+    eyes.push(Eye { at: place_of(thread, shaft), color, reach: 0.7 })
+  }
+
+  if chosen == pose.threading { return eyes }
+  for thread, shaft in chosen.shafts {
+    eyes.push(Eye { at: place_of(thread, shaft), color: chalk, reach: 0.46 })
+  }
+
+  eyes
+}
+
+fn place_of(thread: Int, shaft: Int) -> Vec2 { vec2(shaft_x(shaft), F32(thread) + 0.5) }
+
 fn Eye.color_at(self, at: Vec2, blur: F32) -> Rgba {
-  distance = box_distance(at - @at, vec2(0.7, 0.46), 0.46)
-  over_shadow(
-    brass * mix(0.42, 1.2, @height),
-    coverage(distance, blur),
-    smoothstep(0.4, 0, distance) * 0.6,
-  )
+  distance = box_distance(at - @at, vec2(@reach, 0.46), 0.46)
+  over_shadow(@color, coverage(distance, blur), smoothstep(0.4, 0, distance) * 0.6)
 }
 
 // There's a wire between each thread and the next.

@@ -31,8 +31,8 @@ pub fn draw(
 
   frame = Frame.new(canvas)
   blur = layout.size.x / F32(max(frame.width, frame.height))
+  threaded = hand.sketch else world.setup().threading
   posed = Pose(world)
-  threaded = hand.sketch else posed.threading
   rows = Chart(world, layout, posed, threaded)
   frame.render_to_screen(black, (edit pass) => {
     pass.camera = Camera2d { top_left: Vec2.zero(), size: vec2(1, 1) }

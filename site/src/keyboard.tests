@@ -1,5 +1,6 @@
 // Tests that the keys can do all that a pointer can.
 import test_tabs { css, wait }
+import ./hand { Part }
 import ./looking { Visit, is_red }
 
 with test_tabs
@@ -27,4 +28,42 @@ test "she can paint with the keys" {
   page.look()
   expect page.count(62, 48, is_red) == 5 and page.count(78, 48, is_red) == 5
   expect page.count(80, 54, is_red) == 0
+}
+
+// Each of these moves is ten rows or threads.
+fn stride(page: Visit, direction: Str, times: Int) {
+  for _ in 0..times { page.tab.press("shift+{direction}") }
+}
+
+test "she can use every part of the scene with the keys" {
+  set_time_limit(16m)
+  part = Part.all[each(0..Part.all.size)]
+  page = at_the_loom()
+  match part {
+    :warp => {
+      drag_with(page, ["up"])
+      stride(page, "down", 3)
+      page.look()
+      expect page.count(60, 47, is_red) == 5
+    }
+    :shafts => {
+      stride(page, "left", 3)
+      drag_with(page, ["shift+down"])
+      expect page.tab.is_visible("Threading: By hand")
+    }
+    :cloth => {
+      stride(page, "left", 7)
+      page.tab.press("down")
+      expect page.tab.texts(css(".caption"))[0].starts_with("Thread 50 is ")
+    }
+    :bolt => {
+      stride(page, "down", 7)
+      stride(page, "left", 16)
+      page.tab.press("space")
+      wait(1s)
+      expect page.tab.texts(css(".tag")).has("2. Summer and winter, 8 shafts, floats to 7")
+    }
+  }
+
+  expect page.tab.attribute(css("canvas"), "data-part") == part.name
 }

@@ -12,6 +12,7 @@ Paint on the 96 bare warp threads of a loom that has only a few shafts, and it w
 - **Point at the cloth** to magnify it, and read why that crossing came out as it did.
 - **Look back** by dragging the cloth, scrolling, or pressing on the bolt that grows beside the loom.
 - **Change the weft or the tempo,** or turn on the sound, which gives each shaft a note.
+- **Use the keys.** Tab to the loom, and the arrows move your hand, ten threads at a time with Shift. Hold Space to press. `?` lists the shortcuts.
 - **Just watch.** An apprentice paints and rethreads. He stands back while you paint, and keeps to your threading and weft once you've chosen either.
 
 The bolt lasts until the page is closed or reloaded.

@@ -12,6 +12,16 @@ main { display: flex; flex-direction: column; height: 100dvh; background: #17110
 .stage canvas[data-part="shafts"] { cursor: cell; }
 .stage canvas[data-part="cloth"] { cursor: grab; }
 .stage canvas[data-part="bolt"] { cursor: pointer; }
+.stage canvas:focus-visible { outline: 2px solid #e0a64e; outline-offset: -2px; }
+.key-hint {
+  display: none; position: absolute; top: 0.3rem; left: 0.5rem; margin: 0; padding: 0 0.5em;
+  border-radius: 2px; font-size: 0.85rem; color: #33200f; background: #f3e6c8; pointer-events: none;
+}
+canvas:focus-visible ~ .key-hint { display: block; }
+.key-cursor {
+  position: absolute; width: 1.1rem; height: 1.1rem; translate: -50% -50%; pointer-events: none;
+  border: 2px solid #fff; border-radius: 50%; box-shadow: 0 0 0 1.5px #000, inset 0 0 0 1px #000;
+}
 .return { position: absolute; top: 0.6rem; right: 2.5rem; }
 .notice { position: absolute; inset: 40% 1rem auto; text-align: center; }
 

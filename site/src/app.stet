@@ -7,6 +7,7 @@ import ./draw/scene
 import ./draw/yardage { Yardage }
 import ./heading { Heading }
 import ./help { Help }
+import ./keyboard { KeyGuide }
 import ./studio
 import ./tags { Tags }
 import ./toolbar { Toolbar }
@@ -60,7 +61,9 @@ view Page() {
     <Heading/>
     <div class="stage">
       <canvas
-        role="img"
+        role="application"
+        tabindex="0"
+        aria-describedby="key-hint"
         data-part={studio.hand.part(studio.world)?.name}
         aria-label="A loom seen from above. Paint on its bare threads, and it weaves the paint into cloth."
         on.mount={@screen = element}
@@ -70,7 +73,11 @@ view Page() {
         on.pointercancel={studio.release(event)}
         on.pointerleave={studio.leave(event)}
         on.wheel={studio.scroll(event)}
+        on.keydown={keyboard.press(event)}
+        on.keyup={keyboard.release(event)}
+        on.blur={studio.lose_focus()}
       ></canvas>
+      <KeyGuide/>
       if @has_gpu == true { <Tags/> }
       if studio.gaze.is_looking_back() {
         <button class="primary return" on.click={studio.return_to_loom()}>

@@ -67,3 +67,29 @@ test "she can use every part of the scene with the keys" {
 
   expect page.tab.attribute(css("canvas"), "data-part") == part.name
 }
+
+test "her hand is marked, follows the arrows on an upright screen too, and stays on the canvas" {
+  set_time_limit(16m)
+  page = at_the_loom(width: 390, height: 800)
+  for key in ["shift+up", "shift+left"] { page.tab.press(key) }
+  (canvas, mark) = (page.tab.bounding_box(css("canvas")), page.tab.bounding_box(css(".key-cursor")))
+  (x, y) = page.pixel(70, 38.5)
+  expect (mark.x + mark.width / 2 - canvas.x - x).abs() < 1
+  expect (mark.y + mark.height / 2 - canvas.y - y).abs() < 1
+
+  stride(page, "left", 9)
+  expect page.tab.bounding_box(css(".key-cursor")).overlaps(canvas)
+}
+
+test "the brush lifts if she tabs away while it's down" {
+  set_time_limit(16m)
+  page = at_the_loom()
+  page.tab.key_down("space")
+  page.tab.press("tab")
+  page.tab.key_up("space")
+  page.tab.press("p")
+  wait(3s)
+  page.look()
+  expect page.count(47, 48, is_red) == 5 and page.count(56, 48, is_red) == 0
+  expect page.tab.count(css(".key-cursor")) == 0
+}

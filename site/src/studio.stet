@@ -1,5 +1,5 @@
 // The page's state, and the ways in which the weaver can change it.
-import shading { Vec2, vec2 }
+import shading { Vec2, saturate, vec2 }
 import extra/gestures
 import ./apprentice { Apprentice }
 import ./cloth { FloatLimit }
@@ -21,7 +21,12 @@ pub var gaze = Gaze()
 
 // This runs from (0, 0) to (1, 1) across the canvas.
 var pointer: Vec2? = none
-var finger = 0
+
+// The pointer that last moved the hand, or none if the keys did.
+var finger: Int? = 0
+
+// Where the keys have put the hand, which has no cursor of its own.
+pub live key_cursor = if @finger is none { @pointer } else { none }
 
 pub live layout = @gaze.layout()
 pub live setup = @world.setup()
@@ -78,7 +83,12 @@ pub fn move(event: PointerEvent) {
   claim @world.loom.has_rested_since(old @world.loom)
 
   if is_ignored(event) { return }
-  @pointer = place_of(event)
+  @finger = event.id
+  point_at(place_of(event))
+}
+
+fn point_at(uv: Vec2) {
+  @pointer = uv
   follow_pointer()
   @hand.set_glass_down(@world)
 }
@@ -107,6 +117,48 @@ pub fn scroll(event: PointerEvent) {
 pub fn look_back() { @gaze.center_on(@world, @layout.left()) }
 
 pub fn return_to_loom() { @gaze.return_to_loom() }
+
+// ## The keys, which stand in for a pointer
+
+// The hand starts on the middle thread, a little way ahead of the shafts.
+fn place_for_keys() -> Vec2 { @pointer else @gaze.home().to_canvas(vec2(60, 48.5)) }
+
+fn is_held_by_pointer() -> Bool { @hand.held is not none and @finger is not none }
+
+// `threads` is how far to go across the canvas and down it.
+pub fn nudge(threads: Vec2) {
+  claim @world.loom.has_rested_since(old @world.loom)
+
+  if is_held_by_pointer() { return }
+  @finger = none
+  point_at((place_for_keys() + threads / @layout.canvas_size()).map(saturate))
+}
+
+pub fn press_by_key() {
+  claim @world.loom.has_rested_since(old @world.loom)
+
+  if @hand.held is not none { return }
+  @finger = none
+  @hand.press(@world, @layout.to_scene(place_for_keys()))
+  point_at(place_for_keys())
+}
+
+pub fn release_by_key() {
+  claim @world.loom.has_rested_since(old @world.loom)
+
+  if @finger is none { @hand.release(edit @world) }
+}
+
+// A key that's let go after the focus has moved on is never reported.
+pub fn lose_focus() {
+  claim @world.loom.has_rested_since(old @world.loom)
+
+  if @finger is not none { return }
+  release_by_key()
+  @pointer = none
+  @hand.leave()
+  @hand.put_glass_away()
+}
 
 // ## The controls
 

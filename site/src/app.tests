@@ -271,6 +271,15 @@ test "the cloth outlasts the loss of the GPU" {
   expect page.count(-9.5, 48, is_red) >= 3 and is_blue(page.color(-130, 121))
 }
 
+test "the browser asks before a reload loses her paint or her threading, but not before then" {
+  set_time_limit(16m)
+  (x, has_made_something) = each((60, true), (25, true), (-60, false))
+  page = Visit()
+  page.drag(F32(x), 40, F32(x), 56)
+  page.tab.reload()
+  expect page.tab.browser_messages().has("Leave site?") == has_made_something
+}
+
 test "the loom starts paused for someone who wants less motion" {
   set_time_limit(16m)
   tab = open_blank_tab()

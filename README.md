@@ -15,7 +15,7 @@ Paint on the 96 bare warp threads of a loom that has only a few shafts, and it w
 - **Use the keys.** Tab to the loom, and the arrows move your hand, ten threads at a time with Shift. Hold Space to press. `?` lists the shortcuts.
 - **Just watch.** An apprentice paints and rethreads. He stands back while you paint, and keeps to your threading and weft once you've chosen either.
 
-The bolt lasts until the page is closed or reloaded.
+The bolt lasts until the page is closed or reloaded. Once you've painted or drawn a threading, the browser asks first.
 
 ## The rules
 A *float* is a stretch where a thread skips over or under several crossings. These are proved of `Loom`, for any paint, threading and order of changes:

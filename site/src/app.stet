@@ -2,6 +2,7 @@
 import browser
 import gpu
 import graphics
+import router
 import widgets/tooltips
 import ./draw/scene
 import ./draw/yardage { Yardage }
@@ -22,6 +23,12 @@ var has_gpu: Bool? = none
 task open_studio {
   studio.open()
   if Window.matches_media("(prefers-reduced-motion: reduce)") { studio.toggle_pause() }
+}
+
+task guard_her_work {
+  run while studio.has_own_work
+
+  await router.ask_before_leaving("Leave the loom? Your cloth won't be kept.")
 }
 
 // A browser may take its GPU away, as after a long sleep, and then have none for a while.

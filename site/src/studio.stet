@@ -19,6 +19,9 @@ pub var hand = Hand()
 pub var apprentice = Apprentice(seed: 1)
 pub var gaze = Gaze()
 
+// Whether she has painted or threaded anything herself.
+pub var has_own_work = false
+
 // This runs from (0, 0) to (1, 1) across the canvas.
 var pointer: Vec2? = none
 
@@ -65,6 +68,7 @@ fn follow_pointer() {
   @hand.move(edit @world, edit @gaze, uv)
   if @hand.held == :warp { @apprentice.stand_back(@world) }
   if @hand.held == :shafts { @apprentice.leave_loom_alone() }
+  if @hand.held is some(:warp | :shafts) { @has_own_work = true }
 }
 
 // While one finger is down, the others are ignored, or the brush would leap between them.

@@ -35,6 +35,7 @@ A *float* is a stretch where a thread skips over or under several crossings. The
 
 ### Proved round the loom
 - **Only time weaves.** The hand, the apprentice and the page's controls that change the world leave the cloth and the shuttle as they were, and a step of time only adds to the cloth. The compiler also limits who can make a new cloth, loom or world.
+- **No paint is lost.** Of the world's methods, only a stroke or a rinse changes it, and a step of time carries each row of it along in order.
 - **Choices reach the cloth.** A pass weaves the paint that has reached the loom, in the chosen weft. A chosen threading or limit takes over after at most two more rows, and the apprentice never changes the limit.
 - **The brass eyes are those of the pass that's being woven,** so threads that are shown on one shaft rise together. A threading that hasn't taken over yet is chalked on the shafts in blue.
 - **The shader is given the cloth as it was woven.** Each row in view is charted in its own place, with its own weft, and with each thread's face and paint.

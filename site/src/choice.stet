@@ -177,9 +177,11 @@ pub proof fn weighs_fairly(cloth: Cloth, paint: PaintRow, one: Thread, other: Th
 }
 
 // However small a motif is, it outweighs all the bare threads of its row together.
-pub proof fn paint_is_never_outvoted(painted: PaintedCount, was_up: Bool) {
-  require painted > 0
+pub proof fn paint_is_never_outvoted(cloth: Cloth, paint: PaintRow, painted: Thread, bare: Thread) {
+  require paint[painted] is not none and paint[bare] is none
+  require is_up_already(cloth, painted) == is_up_already(cloth, bare)
 
-  spec bare = thread_count - painted
-  claim painted * weight_for(painted, true, was_up) > bare * weight_for(painted, false, was_up)
+  spec wishes = wishes_for(cloth, paint)
+  spec count = paint.count(dye => dye is not none)
+  claim count * wishes[painted].weight > (thread_count - count) * wishes[bare].weight
 }

@@ -41,7 +41,9 @@ pub fn Layout.left(self) -> F32 { @corner.x }
 pub fn Layout.right(self) -> F32 { @corner.x + @size.x }
 
 // How many threads' widths the canvas shows, across it and down it.
-pub fn Layout.canvas_size(self) -> Vec2 { if @is_upright { vec2(@size.y, @size.x) } else { @size } }
+pub fn Layout.canvas_size(self) -> Vec2 {
+  if @is_upright { vec2(@size.y, @size.x) } else { @size }
+}
 
 // `uv` runs from (0, 0) to (1, 1) across the canvas.
 pub fn Layout.to_scene(self, uv: Vec2) -> Vec2 {

@@ -1,13 +1,13 @@
 // The loom at work, with the painted warp moving through it.
 import shading { Vec2, vec2 }
-import ./cloth { FloatLimit, Setup, bare_row }
+import ./cloth { FloatLimit, PaintRow, Setup, bare_row }
 import ./drafts { Draft }
 import ./dyes { Yarn }
 import ./layout { thread_at }
 import ./loom { Loom }
 import ./reasons { Crossing }
 import ./threading { ShaftCount, Threading, thread_count }
-import ./warp { Brush, Warp }
+import ./warp { Brush, Warp, rows_ahead }
 
 pub table Tempo | title: Str | passes_a_second: F64 {
   slow          | "Slow"     | 0.6
@@ -28,6 +28,8 @@ pub type World {
   claim every method { @loom.cloth.continues(old @loom.cloth) }
   // Only the passing of time weaves a row or takes yarn from the shuttle.
   claim every method except [step, start_pass] { @loom.has_rested_since(old @loom) }
+  // Only a brush or a rinse changes the paint, which time just moves along.
+  claim every method except [step, start_pass, paint, rinse] { identical(@warp, old @warp) }
 
 pub fn World.new() -> World {
   var world = World {
@@ -48,9 +50,18 @@ pub fn World.step(edit self, seconds: F64) {
   claim @setup() == old @setup()
   claim every at in old @row_count() + 2..@row_count() { @is_woven_as_chosen(at) }
 
+  // No paint is lost or moved. Each row of it has been woven, or is still on its way.
+  claim every ahead in 0..rows_ahead {
+    @paint_on(old @row_count() + ahead) == old @warp.rows[ahead]
+  }
+
   @phase += @passes_in(seconds)
   while @phase >= 1.0 {
     invariant @loom.rows_to_seam() <= max(old @row_count() + 2 - @row_count(), 0)
+    invariant @row_count() >= old @row_count()
+    invariant every ahead in 0..rows_ahead {
+      @paint_on(old @row_count() + ahead) == old @warp.rows[ahead]
+    }
 
     @phase -= 1.0
     @start_pass()
@@ -61,6 +72,12 @@ spec fn World.is_woven_as_chosen(self, at: Int) -> Bool {
   require 0 <= at < @row_count()
 
   @loom.cloth.panels[@loom.cloth.rows[at].panel] == @setup()
+}
+
+spec fn World.paint_on(self, row: Int) -> PaintRow {
+  require 0 <= row < @row_count() + rows_ahead
+
+  if row < @row_count() { @loom.cloth.rows[row].paint } else { @warp.rows[row - @row_count()] }
 }
 
 // Weaves the paint that has reached the loom, in the chosen weft.

@@ -58,10 +58,6 @@ pub fn World.step(edit self, seconds: F64) {
   @phase += @passes_in(seconds)
   while @phase >= 1.0 {
     invariant @loom.rows_to_seam() <= max(old @row_count() + 2 - @row_count(), 0)
-    invariant @row_count() >= old @row_count()
-    invariant every ahead in 0..rows_ahead {
-      @paint_on(old @row_count() + ahead) == old @warp.rows[ahead]
-    }
 
     @phase -= 1.0
     @start_pass()

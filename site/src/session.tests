@@ -24,6 +24,7 @@ type Event =
   | move(Place)
   | release
   | rethread(Draft, ShaftCount)
+  | shafts(ShaftCount)
   | limit(FloatLimit)
   | weft(Yarn)
   | tempo(Tempo)
@@ -60,6 +61,7 @@ fn Session.handle(edit self, event: Event) {
     :move(place) => @move(place)
     :release => @hand.release(edit @world)
     :rethread(draft, count) => @world.rethread(draft.threading(count))
+    :shafts(count) => @world.use_shafts(count)
     :limit(limit) => @world.limit_floats(limit)
     :weft(yarn) => @world.yarn = yarn
     :tempo(tempo) => @world.tempo = tempo

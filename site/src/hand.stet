@@ -3,6 +3,7 @@ import shading { Vec2, mix, saturate, vec2 }
 import ./bolt { Bolt }
 import ./gaze { Gaze }
 import ./layout { Layout, shaft_at }
+import ./pose { Pose }
 import ./reasons { Crossing }
 import ./threading { Threading, thread_count }
 import ./warp { Brush, HeldBrush }
@@ -12,7 +13,7 @@ pub type Part = warp | shafts | cloth | bolt
 
 pub fn part_at(world: World, at: Vec2) -> Part {
   if bolt.is_beside(at) { return :bolt }
-  if -0.6 < shaft_at(at.x) < F32(world.setup().threading.shaft_count) - 0.4 { return :shafts }
+  if -0.6 < shaft_at(at.x) < F32(Pose(world).shaft_count) - 0.4 { return :shafts }
   if at.x < 0 { :cloth } else { :warp }
 }
 

@@ -21,6 +21,14 @@ test "a drag over the shafts moves the threads that it crosses, and paints nothi
   expect running.warp.is_bare_from(0)
 }
 
+test "a shaft that's to be taken away can't be painted through until it has gone" {
+  var running = World()
+  running.use_shafts(4)
+  expect part_at(running, vec2(shaft_x(7), 30)) == :shafts
+  running.step(0.5)
+  expect part_at(running, vec2(shaft_x(7), 30)) == :warp
+}
+
 test "a drag from the warp that runs on over the shafts and the cloth only paints the warp" {
   var running = World(), looking = Gaze()
   running.step(10.0)

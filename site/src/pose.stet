@@ -13,10 +13,12 @@ const reed_strikes: F32 = 0.85
 // Between passes, the middle of the shuttle rests this far beyond the warp.
 const overshoot: F32 = 7
 
-// `threading` is the one that this pass is woven on. Each shaft's height runs from 0.0 to 1.0. The
-// loose weft runs from `selvedge` to the shuttle.
+// `threading` is the one that this pass is woven on, and `shaft_count` includes any that have been
+// added for the next. Each shaft's height runs from 0.0 to 1.0. The loose weft runs from
+// `selvedge` to the shuttle.
 pub data Pose {
   threading: Threading,
+  shaft_count: Int,
   heights: [F32; max_shafts],
   shuttle: Vec2,
   selvedge: Vec2,
@@ -41,8 +43,10 @@ pub fn Pose.new(world: World) -> Pose {
 
   // At a brisk tempo, a full swing of the reed would only be a flicker.
   strike_x: F32 = if world.tempo == :brisk { reed_x - 1 } else { 1.6 }
+  threaded = threading_of(world.loom.cloth, newest)
   Pose {
-    threading: threading_of(world.loom.cloth, newest),
+    threading: threaded,
+    shaft_count: max(threaded.shaft_count, world.setup().threading.shaft_count),
     heights: shaft_heights(world.loom.cloth, smoothstep(0, shed_opens, phase)),
     shuttle: vec2(race_x, mix(-overshoot, warp_width + overshoot, flown)),
     selvedge: vec2(world.x_of(newest) + 0.5, start * warp_width),

@@ -15,8 +15,7 @@ const chalk = srgb(0x8fd3ff)
 data Eye { at: Vec2, color: Rgb, reach: F32 }
 
 pub fn draw(edit pass: RenderPass, layout: Layout, blur: F32, chosen: Threading, pose: Pose) {
-  shaft_count = max(pose.threading.shaft_count, chosen.shaft_count)
-  var timbers = List.filled_by(shaft_count, shaft => shaft_bar(shaft, pose.heights[shaft]))
+  var timbers = List.filled_by(pose.shaft_count, shaft => shaft_bar(shaft, pose.heights[shaft]))
   reed = vec2(pose.reed, warp_width / 2)
   timbers.push(Timber {
     center: reed,

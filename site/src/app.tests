@@ -175,6 +175,16 @@ test "a threading that she drew outlasts a press on any number of shafts" {
   }
 }
 
+test "the apprentice doesn't replace a threading that she drew" {
+  set_time_limit(16m)
+  has_drawn = each(true, false)
+  page = Visit(width: 800, height: 500)
+  if has_drawn { page.drag(22, 40, 22, 56) }
+  page.tab.click("Brisk")
+  wait(9s)
+  expect page.tab.is_visible(if has_drawn { "Threading: By hand" } else { "Threading: Point" })
+}
+
 test "her brush is drawn, with a bead on each thread of its shaft, and its paint has a faint echo" {
   set_time_limit(16m)
   page = Visit.alone()

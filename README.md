@@ -6,6 +6,14 @@ Paint on the 96 bare warp threads of a loom that has only a few shafts, and it w
     stet prove   # proves the rules
     stet test    # takes a few minutes, since the page's tests draw in software
 
+## Questions for the owner
+1. **Should a weft float be counted round the turn at an edge?** It's counted within a pass, as on a loom with an extra thread at each edge to catch the weft, though none is drawn. Without one, about half of the turns miss the edge thread, and paint at an edge can leave the weft over or under 14 crossings at a limit of 7. Catching it every time would tie the edge threads' shafts to plain weave, right across the picture.
+2. **May a hem ignore the paint?** The spec asks for the best match on each pass. But with no hem, a new threading sometimes has no sound first row. It could be woven only then, which would make seams less regular.
+3. **May a new limit wait for up to two rows?** It starts a panel, so after a change from 9 to 2, those rows can still have floats of 9.
+4. **Should her work be saved, or be undoable?** Nothing outlasts a reload. A rinse can't be undone, and choosing a draft replaces a threading that she drew.
+5. **Should there be a control that gives the loom back to the apprentice?** Once she has chosen a threading or a weft, he only paints.
+6. **Should a stripe that's washed out of a fully painted warp show?** A narrow one hardly does, since the paint on its shafts outweighs it.
+
 ## What you can do
 - **Paint** on the warp. A faint blush shows which threads share a shaft with your paint.
 - **Rethread** with one of seven drafts on 4, 6 or 8 shafts, or drag along the shafts to draw your own. That starts a new panel, and so does changing the longest float. A thread can only go to a shaft that leaves plain weave possible. Your own threading outlasts a change of shafts, though threads whose shafts are taken away move to the last two.
@@ -36,10 +44,10 @@ A *float* is a stretch where a thread skips over or under several crossings. The
 ### Proved round the loom
 - **Only time weaves.** The hand, the apprentice and the page's controls that change the world leave the cloth and the shuttle as they were, and a step of time only adds to the cloth. The compiler also limits who can make a new cloth, loom or world.
 - **No paint is lost.** Of the world's methods, only a stroke or a rinse changes it, and a step of time carries each row of it along in order.
-- **Choices reach the cloth.** A pass weaves the paint that has reached the loom, in the chosen weft. A chosen threading or limit takes over after at most two more rows, and the apprentice never changes the limit.
+- **Choices reach the cloth.** A pass weaves the paint that has reached the loom, in the chosen weft. A chosen threading or limit takes over after at most two more rows, and the apprentice never changes the limit. Once a control has chosen a threading or a weft, he never changes those either. A change of shafts leaves each thread of a drawn threading where it was, unless its shaft has gone.
 - **The brass eyes are those of the pass that's being woven,** so threads that are shown on one shaft rise together. A threading that hasn't taken over yet is chalked on the shafts in blue.
 - **The shader is given the cloth as it was woven.** Each row in view is charted in its own place, with its own weft, and with each thread's face and paint.
-- **The bolt's pixels are the cloth's raised floats, over each row's own weft.** A piece of the bolt is made again whenever a new row could change it.
+- **The bolt's pixels are the cloth's raised floats, over each row's own weft.** A piece of the bolt is counted as out of date whenever a new row could change it. That each piece is then made from the right rows is only tested.
 
 ### Where the proofs stop
 - Apart from the choice of a lift, the claims are about calls that return. Indexes and sums that aren't proved safe are checked at run time.
@@ -49,7 +57,7 @@ A *float* is a stretch where a thread skips over or under several crossings. The
 ### Only tested
 - **The cloth's picture.** Its shader is run on the CPU, and every crossing of four panels is read back from its color. In a browser, about 12,000 crossings on the canvas are compared with the cloth, and so are patches of the bolt. Woven rows have to keep their pixels while the weft, the threading, the limit and the paint are changed.
 - **That nothing panics** while the weaver and the apprentice work at once, in generated sessions.
-- **The rest:** that a stroke lands on the right threads, that the controls choose what they say, the drafts, how the apprentice paints and stands back, the figures, the captions and the tune's notes. For the shafts, the shuttle, the brushes and the glass, the tests look at a few pixels of each.
+- **The rest:** that a stroke lands on the right threads, that a press on the bolt goes to the right row, that the keys reach each part of the scene, that the controls choose what they say, the warning before a reload, the drafts, how the apprentice paints and stands back, that he waits for her paint to be woven before he rethreads, that he keeps to a threading that she draws, the figures, the captions and the tune's notes. For the shafts, their eyes, the shuttle, the brushes and the glass, the tests look at a few pixels of each.
 
 Nothing checks how the sound comes out, and the page hasn't been tried on a real GPU.
 
@@ -63,6 +71,6 @@ It's all in site/src.
 | The rules | loom.stet is the place to start. It's built from threading, cloth, choice and shuttle |
 | The world round them | world, warp, pose, hand, gaze, bolt, apprentice and motifs. layout.stet says where things are |
 | The picture | draw/, starting with scene.stet. There are no images, since shaders cut out every shape |
-| The page | app, studio (its state), toolbar, heading, tags, help and sound |
+| The page | app, studio (its state), toolbar, heading, tags, keyboard, help and sound |
 
 The page uses Stet's look, icons, tooltips, dialog and shortcuts, and extra/gestures for the wheel. It leaves out extra/zoomable, which pans a picture of a fixed size: the bolt keeps growing, and a drag here may paint or rethread instead.

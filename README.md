@@ -6,24 +6,16 @@ Paint on the 96 bare warp threads of a loom that has only a few shafts, and it w
     stet prove   # proves the rules
     stet test    # takes a few minutes, since the page's tests draw in software
 
-## Questions for the owner
-1. **Should a weft float be counted round the turn at an edge?** It's counted within a pass, as on a loom with an extra thread at each edge to catch the weft, though none is drawn. Without one, about half of the turns miss the edge thread, and paint at an edge can leave the weft over or under 14 crossings at a limit of 7. Catching it every time would tie the edge threads' shafts to plain weave, right across the picture.
-2. **May a hem ignore the paint?** The spec asks for the best match on each pass. But with no hem, a new threading sometimes has no sound first row. It could be woven only then, which would make seams less regular.
-3. **May a new limit wait for up to two rows?** It starts a panel, so after a change from 9 to 2, those rows can still have floats of 9.
-4. **Should her work be saved, or be undoable?** Nothing outlasts a reload. A rinse can't be undone, and choosing a draft replaces a threading that she drew.
-5. **Should there be a control that gives the loom back to the apprentice?** Once she has chosen a threading or a weft, he only paints.
-6. **Should a stripe that's washed out of a fully painted warp show?** A narrow one hardly does, since the paint on its shafts outweighs it.
-
 ## What you can do
 - **Paint** on the warp. A faint blush shows which threads share a shaft with your paint.
-- **Rethread** with one of seven drafts on 4, 6 or 8 shafts, or drag along the shafts to draw your own. That starts a new panel, and so does changing the longest float. A thread can only go to a shaft that leaves plain weave possible. Your own threading outlasts a change of shafts, though threads whose shafts are taken away move to the last two.
+- **Rethread** with one of seven drafts on 4, 6 or 8 shafts, or drag along the shafts to draw your own. That starts a new panel, and so does changing the longest float. Choosing a draft replaces a threading that you drew. A thread can only go to a shaft that leaves plain weave possible. Your own threading outlasts a change of shafts, though threads whose shafts are taken away move to the last two.
 - **Point at the cloth** to magnify it, and read why that crossing came out as it did.
 - **Look back** by dragging the cloth, scrolling, or pressing on the bolt that grows beside the loom.
 - **Change the weft or the tempo,** or turn on the sound, which gives each shaft a note.
 - **Use the keys.** Tab to the loom, and the arrows move your hand, ten threads at a time with Shift. Hold Space to press. `?` lists the shortcuts.
-- **Just watch.** An apprentice paints and rethreads. He stands back while you paint, and keeps to your threading and weft once you've chosen either.
+- **Just watch.** An apprentice paints and rethreads. He stands back while you paint, and keeps to your threading and weft once you've chosen either. No control gives the loom back to him.
 
-The bolt lasts until the page is closed or reloaded. Once you've painted or drawn a threading, the browser asks first.
+Nothing is saved, and nothing can be undone. The bolt lasts until the page is closed or reloaded. Once you've painted or drawn a threading, the browser asks first.
 
 ## The rules
 A *float* is a stretch where a thread skips over or under several crossings. These are proved of `Loom`, for any paint, threading and order of changes:
@@ -33,7 +25,7 @@ A *float* is a stretch where a thread skips over or under several crossings. The
 - **Every pass takes exactly its own length from the shuttle.** That's 485 mm, and 1 mm more each time it goes from one face to the other. A bobbin is changed only when it's too short or of another color, and all the yarn is on the shuttle, in the cloth or left on old bobbins.
 - **Woven rows never change,** and nor does a panel's threading or limit. A pass adds one row, and rethreading touches none.
 - **There's always a sound lift for the next pass,** and choosing one always ends and never panics. So no paint can jam the loom.
-- **Each pass is the closest to the paint** of all the sound lifts, and is exact if any of them is. No other mends one of its wrong threads without spoiling a right one. The one exception is a panel's last row, its *hem*, which takes every thread to the other face so that any threading can follow.
+- **Each pass is the closest to the paint** of all the sound lifts, and is exact if any of them is. No other mends one of its wrong threads without spoiling a right one. The one exception is the *hem* that ends every panel. It ignores the paint, and takes every thread to the other face so that any threading can follow.
 
 "Closest" is judged a pass at a time, by adding up the weights of the threads that go wrong. The weights were chosen by eye, and are in choice.stet. This much is proved of them, however much of a row is painted:
 
@@ -41,10 +33,12 @@ A *float* is a stretch where a thread skips over or under several crossings. The
 - Of two that are both painted or both bare, one that's up already counts for more, since it would be a float and the other a speck. So a bare float can outweigh a painted speck.
 - Nothing else sets two threads apart, and floats aside, the smallest motif outweighs all the bare threads of its row.
 
+So a narrow stripe that's washed out of a fully painted warp hardly shows, since the paint on its shafts outweighs it.
+
 ### Proved round the loom
 - **Only time weaves.** The hand, the apprentice and the page's controls that change the world leave the cloth and the shuttle as they were, and a step of time only adds to the cloth. The compiler also limits who can make a new cloth, loom or world.
 - **No paint is lost.** Of the world's methods, only a stroke or a rinse changes it, and a step of time carries each row of it along in order.
-- **Choices reach the cloth.** A pass weaves the paint that has reached the loom, in the chosen weft. A chosen threading or limit takes over after at most two more rows, and the apprentice never changes the limit. Once a control has chosen a threading or a weft, he never changes those either. A change of shafts leaves each thread of a drawn threading where it was, unless its shaft has gone.
+- **Choices reach the cloth.** A pass weaves the paint that has reached the loom, in the chosen weft. A chosen threading or limit takes over after at most two more rows, which keep their own panel's limit. The apprentice never changes the limit. Once a control has chosen a threading or a weft, he never changes those either. A change of shafts leaves each thread of a drawn threading where it was, unless its shaft has gone.
 - **The brass eyes are those of the pass that's being woven,** so threads that are shown on one shaft rise together. A threading that hasn't taken over yet is chalked on the shafts in blue.
 - **The shader is given the cloth as it was woven.** Each row in view is charted in its own place, with its own weft, and with each thread's face and paint.
 - **The bolt's pixels are the cloth's raised floats, over each row's own weft.** A piece of the bolt is counted as out of date whenever a new row could change it. That each piece is then made from the right rows is only tested.

@@ -3,22 +3,11 @@ import shading { srgb }
 import ../cloth { Row }
 import ../dyes { Dye }
 import ../layout { Layout }
-import ../pose { Pose }
 import ../threading { Thread }
 import ../world { World }
-import ./sampler
-
-// The shader lights a strand unevenly, but keeps the proportions of its red, green and blue.
-fn has_hue(color: Rgb, wanted: Rgb) -> Bool {
-  gap = color / (color.r + color.g + color.b) - wanted / (wanted.r + wanted.g + wanted.b)
-  abs(gap.r) + abs(gap.g) + abs(gap.b) < 0.002
-}
+import ./sampler { chart_of, has_hue }
 
 fn thread_color(paint: Dye?) -> Rgb { paint.map(dye => srgb(dye.hex)) else palette.linen }
-
-fn chart_of(world: World, layout: Layout) -> Chart {
-  Chart(world, layout, Pose(world), world.setup().threading)
-}
 
 fn color_of(world: World, chart: Chart, row: Int, thread: Thread) -> Rgb {
   color = color_at(chart, vec2(world.x_of(row), F32(thread)) + 0.5, 0.05)

@@ -1,11 +1,14 @@
-// Cloth for the tests of the picture to look at.
-import shading { vec2 }
+// Cloth for the tests of the picture to look at, and ways to look at it.
+import shading { Rgb, abs, vec2 }
 import ../cloth { FloatLimit }
 import ../drafts { Draft }
 import ../dyes { Dye, Yarn }
+import ../layout { Layout }
+import ../pose { Pose }
 import ../threading { ShaftCount }
 import ../warp { Brush }
 import ../world { World }
+import ./chart { Chart }
 
 const panels: List<(Draft, ShaftCount, FloatLimit, Yarn)> = [
   (:summer_winter, 8, 9, :claret),
@@ -38,4 +41,14 @@ fn paint_bands(edit world: World) {
     start = vec2(F32(number) * 5, F32(number) * 17)
     world.paint(start, start + vec2(12, 9), Brush { dye, radius: 5 })
   }
+}
+
+pub fn chart_of(world: World, layout: Layout) -> Chart {
+  Chart(world, layout, Pose(world), world.setup().threading)
+}
+
+// The shader lights a strand unevenly, but keeps the proportions of its red, green and blue.
+pub fn has_hue(color: Rgb, wanted: Rgb) -> Bool {
+  gap = color / (color.r + color.g + color.b) - wanted / (wanted.r + wanted.g + wanted.b)
+  abs(gap.r) + abs(gap.g) + abs(gap.b) < 0.002
 }

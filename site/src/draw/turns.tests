@@ -1,0 +1,61 @@
+// These run the shader on the CPU, and follow the weft through its picture, round each turn.
+import shading { Rgba, srgb, vec2 }
+import ../drafts { Draft }
+import ../layout { Layout }
+import ../pose { Pose }
+import ../warp { Brush }
+import ../world { World }
+import ./chart { Chart }
+import ./fabric
+import ./sampler { chart_of, has_hue }
+
+// A loom that's being watched. `landings` has the shuttle's y at the end of each row.
+type Watch { world: World, landings: List<F32> }
+
+// Each step ends just after the reed has beaten.
+fn Watch.new() -> Watch {
+  var world = World()
+  world.step(0.23)
+  Watch { landings: [Pose(world).shuttle.y], world }
+}
+
+fn Watch.weave(edit self, rows: Int) {
+  for _ in 0..rows {
+    @world.step(0.25)
+    @landings.push(Pose(@world).shuttle.y)
+  }
+}
+
+// `along` is how far across the row to look, from 0.0 to 1.0.
+fn Watch.color(self, chart: Chart, row: Int, y: F32, along: F32 = 0.5) -> Rgba {
+  fabric.color_at(chart, vec2(@world.x_of(row) + along, y), 0.05)
+}
+
+fn Watch.shows_weft(self, chart: Chart, row: Int, y: F32, along: F32 = 0.5) -> Bool {
+  color = @color(chart, row, y, along)
+  color.a == 1 and has_hue(color.rgb(), srgb(@world.loom.cloth.rows[row].yarn.hex))
+}
+
+// Threads 1 to 7 are painted for 30 rows, in which the weft and then the threading change.
+fn painted_at_the_edge() -> Watch {
+  var watch = Watch()
+  watch.world.rethread(Draft.straight.threading(8))
+  watch.weave(2)
+  watch.world.paint(vec2(-2, 3.5), vec2(28, 3.5), Brush { dye: :madder, radius: 3.4 })
+  watch.weave(9)
+  watch.world.yarn = :claret
+  watch.weave(10)
+  watch.world.rethread(Draft.point.threading(8))
+  watch.weave(15)
+  watch
+}
+
+test "with threads 1 to 7 painted, the weft goes under and back over a thread at each turn" {
+  watch = painted_at_the_edge()
+  (chart, rows) = (chart_of(watch.world, Layout(1.6)), watch.world.loom.cloth.rows)
+  expect any at in 1..rows.size { rows[at].lift == rows[at - 1].lift }
+  for at in 1..rows.size {
+    outside: F32 = if watch.landings[at - 1] < 0 { -0.5 } else { 96.5 }
+    expect not watch.shows_weft(chart, at - 1, outside) and watch.shows_weft(chart, at, outside)
+  }
+}

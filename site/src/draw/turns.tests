@@ -1,8 +1,11 @@
 // These run the shader on the CPU, and follow the weft through its picture, round each turn.
 import shading { Rgba, srgb, vec2 }
+import ../cloth { FloatLimit }
 import ../drafts { Draft }
+import ../dyes { Yarn }
 import ../layout { Layout }
 import ../pose { Pose }
+import ../threading { ShaftCount, Thread, thread_count }
 import ../warp { Brush }
 import ../world { World }
 import ./chart { Chart }
@@ -59,3 +62,55 @@ test "with threads 1 to 7 painted, the weft goes under and back over a thread at
     expect not watch.shows_weft(chart, at - 1, outside) and watch.shows_weft(chart, at, outside)
   }
 }
+
+// The y of each thread that's drawn on the unwoven warp.
+fn Watch.threads_seen(self, chart: Chart) -> List<F32> {
+  List
+    .filled_by(thread_count + 6, k => F32(k) - 2.5)
+    .filter(y => @color(chart, @world.row_count() + 1, y).a == 1)
+}
+
+// A float goes on for as long as the weft stays on one face, whichever row it's in. It skips each
+// of the 96 threads that it crosses.
+fn Watch.expect_short_floats(self) {
+  (chart, woven) = (chart_of(@world, Layout(1.6)), @world.loom.cloth)
+  threads = @threads_seen(chart)
+  var was_on_top = true, skipped = 0
+  for at, row in woven.rows {
+    crossed = if @landings[at] < 0 { threads.reversed() } else { threads }
+    for y in crossed {
+      is_on_top = @shows_weft(chart, at, y)
+      if is_on_top != was_on_top { (was_on_top, skipped) = (is_on_top, 0) }
+      if 0 < y < thread_count { skipped += 1 }
+      expect skipped <= woven.panels[row.panel].limit
+    }
+  }
+}
+
+type Change = paint(Thread) | rethread(Draft, ShaftCount) | limit(FloatLimit) | weft(Yarn)
+
+type Rows = Int where 0 <= it <= 8
+
+test "whatever is painted or chosen, the weft never skips more than the limit, even round a turn" (
+  steps: [(Change, Rows); 5],
+) {
+  set_time_limit(120s)
+  var watch = Watch()
+  for (change, rows) in steps {
+    match change {
+      :paint(thread) => watch.world.paint(vec2(0, F32(thread)), vec2(12, F32(thread)), Brush {
+        dye: :fern,
+        radius: 5,
+      })
+      :rethread(draft, count) => watch.world.rethread(draft.threading(count))
+      :limit(limit) => watch.world.limit_floats(limit)
+      :weft(yarn) => watch.world.yarn = yarn
+    }
+
+    watch.weave(rows)
+  }
+
+  watch.expect_short_floats()
+}
+
+test "nor does it with threads 1 to 7 painted" { painted_at_the_edge().expect_short_floats() }

@@ -72,6 +72,7 @@ pub fn Visit.figures(self) -> List<Int> {
 pub fn is_red(color: TestColor) -> Bool { color.r > 110 and color.r > 2 * max(color.g, color.b) }
 pub fn is_blue(color: TestColor) -> Bool { color.b > color.r + 25 and color.b > color.g + 15 }
 pub fn is_linen(color: TestColor) -> Bool { color.r > color.b > 125 }
+pub fn is_white(color: TestColor) -> Bool { color.g > 150 and (color.r - color.b).abs() < 12 }
 pub fn is_wood(color: TestColor) -> Bool { color.r > 100 and color.r > color.g > color.b + 10 }
 pub fn is_brass(color: TestColor) -> Bool { color.r > color.g > 125 and color.g > color.b + 30 }
 pub fn is_claret(color: TestColor) -> Bool { color.r > 2 * color.g and color.r > color.b > color.g }

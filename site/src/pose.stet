@@ -3,6 +3,7 @@
 import shading { Vec2, mix, smoothstep, vec2 }
 import ./cloth { Cloth }
 import ./layout { race_x, reed_x, warp_width }
+import ./selvedge { turning_thread }
 import ./threading { Shaft, Threading, max_shafts, thread_count }
 import ./world { World }
 
@@ -12,6 +13,9 @@ const reed_strikes: F32 = 0.85
 
 // Between passes, the middle of the shuttle rests this far beyond the warp.
 const overshoot: F32 = 7
+
+// The loose weft starts this far beyond the warp, where it has come round a selvedge thread.
+const turn_reach: F32 = 1.4
 
 // `threading` is the one that this pass is woven on, and `shaft_count` includes any that have been
 // added for the next. Each shaft's height runs from 0.0 to 1.0. The loose weft runs from
@@ -37,7 +41,7 @@ pub fn Pose.new(world: World) -> Pose {
   }
 
   (phase, newest) = (F32(world.phase), world.row_count() - 1)
-  start: F32 = if newest % 2 == 0 { 0 } else { 1 }
+  start: F32 = if turning_thread(newest) == thread_count { 0 } else { 1 }
   flown = mix(start, 1 - start, smoothstep(shed_opens * 0.6, shuttle_lands, phase))
   swing = smoothstep(shuttle_lands, reed_strikes, phase) * smoothstep(1, reed_strikes, phase)
 
@@ -49,7 +53,7 @@ pub fn Pose.new(world: World) -> Pose {
     shaft_count: max(threaded.shaft_count, world.setup().threading.shaft_count),
     heights: shaft_heights(world.loom.cloth, smoothstep(0, shed_opens, phase)),
     shuttle: vec2(race_x, mix(-overshoot, warp_width + overshoot, flown)),
-    selvedge: vec2(world.x_of(newest) + 0.5, start * warp_width),
+    selvedge: vec2(world.x_of(newest) + 0.3, mix(-turn_reach, warp_width + turn_reach, start)),
     reed: mix(reed_x, strike_x, swing),
     is_beaten: phase >= reed_strikes,
   }

@@ -4,11 +4,13 @@ import shading { Rgb }
 import ../cloth { PaintRow, Row, bare_row }
 import ../layout { Layout }
 import ../pose { Pose }
+import ../selvedge { turning_thread }
 import ../threading { Shed, Threading, max_shafts, thread_count }
 import ../world { World }
 import ./palette
 
-data Line { weft: Rgb = palette.linen, is_woven: Bool = false }
+// `turn` is the selvedge thread that the row's weft turns round.
+data Line { turn: i32, weft: Rgb = palette.linen, is_woven: Bool = false }
 
 // There's a line for each row, and the first starts at `left` in the scene. `grain` is its row
 // number, which keeps the yarn's irregularities with their rows.
@@ -52,9 +54,10 @@ pub fn Chart.new(world: World, layout: Layout, pose: Pose, threading: Threading)
         and lines[done - first].is_woven == is_beaten
     }
 
+    turn = i32(turning_thread(number))
     if world.loom.cloth.rows.get(number) is some(row) {
       is_woven = number < world.row_count() - 1 or pose.is_beaten
-      lines.push(Line { weft: palette.weft_color(row.yarn), is_woven })
+      lines.push(Line { turn, weft: palette.weft_color(row.yarn), is_woven })
       add_crossings(
         edit crossings,
         row.paint,
@@ -64,7 +67,7 @@ pub fn Chart.new(world: World, layout: Layout, pose: Pose, threading: Threading)
     } else {
       // The warp is bare before the start of the cloth, and beyond the reach of a brush.
       paint = world.warp.rows.get(number - world.row_count()) else bare_row
-      lines.push(Line {})
+      lines.push(Line { turn })
       add_crossings(edit crossings, paint, closed_shed, threading)
     }
   }
@@ -130,6 +133,8 @@ inline fn Chart.crossing(self, line: F32, thread: F32) -> u32 {
 pub fn Chart.is_woven(self, line: F32) -> Bool { @line(line).is_woven }
 
 pub fn Chart.weft(self, line: F32) -> Rgb { @line(line).weft }
+
+pub fn Chart.turns_round(self, line: F32, thread: F32) -> Bool { F32(@line(line).turn) == thread }
 
 // 1.0 where the warp is on top, and 0.0 where the weft is.
 pub fn Chart.raised(self, line: F32, thread: F32) -> F32 {

@@ -6,16 +6,21 @@ import shading {
 import ../layout { warp_width }
 import ./chart { Chart, grain_period }
 import ./palette
-import ./shapes { box_distance, coverage, roundness }
+import ./shapes { box_distance, coverage, over, roundness }
+
+// A selvedge thread is a stout cord.
+pub const cord_radius: F32 = 0.44
 
 // The color at a place in the scene, where a pixel is `blur` wide.
 pub fn color_at(chart: Chart, at: Vec2, blur: F32) -> Rgba {
   on_chart = vec2(at.x - chart.left, at.y)
-  if chart.is_woven(floor(on_chart.x)) {
+  threads = if chart.is_woven(floor(on_chart.x)) {
     cloth(chart, on_chart, blur)
   } else {
     bare_warp(chart, on_chart, blur)
   }
+
+  if distance_to_edge(at.y) < -blur { threads } else { selvedge(chart, threads, on_chart, blur) }
 }
 
 fn bare_warp(chart: Chart, at: Vec2, blur: F32) -> Rgba {
@@ -28,7 +33,9 @@ fn bare_warp(chart: Chart, at: Vec2, blur: F32) -> Rgba {
   across = fract(at.y) - 0.5
   core = coverage(abs(across) - radius, blur * 1.5)
   light = rgb(0.62, 0.52, 0.4).mix(rgb(0.88, 0.85, 0.8), core) * fiber(along, across, thread, blur)
-  cover = mix(0.55, 1, core) * coverage(distance_to_edge(at.y), blur)
+
+  // The haze stops short of the selvedge threads, so that they stand apart.
+  cover = mix(0.55, 1, core) * coverage(distance_to_edge(at.y) + 0.25, blur)
 
   // A faint blush shows where paint may be echoed.
   blush = palette.linen.mix(palette.warp_color(chart.echo(line, thread)), 0.27)
@@ -41,11 +48,31 @@ fn cloth(chart: Chart, at: Vec2, blur: F32) -> Rgba {
   thread = floor(at.y)
   neighbor = thread + sign(fract(at.y) - 0.5)
   beneath = lay_warp(chart, weft(chart, at, blur), at, neighbor, blur)
-  color = lay_warp(chart, beneath, at, thread, blur)
+  lay_warp(chart, beneath, at, thread, blur).with_alpha(coverage(distance_to_edge(at.y), blur))
+}
 
-  // The weft turns back at each edge in turn, which scallops the selvedge.
-  turn = modulo(at.x + chart.grain + (if at.y < warp_width / 2 { 1 } else { 0 }), 2) - 1
-  color.with_alpha(coverage(distance_to_edge(at.y) - roundness(turn) * 0.8, blur))
+// Adds the nearer selvedge thread to `threads`, and the weft that goes round it.
+fn selvedge(chart: Chart, threads: Rgba, at: Vec2, blur: F32) -> Rgba {
+  (line, beyond) = (floor(at.x), distance_to_edge(at.y))
+  thread: F32 = if at.y < warp_width / 2 { -1 } else { warp_width }
+  across = at.y - thread - 0.5
+  light = (0.6 + roundness(across / (cord_radius + blur)) * 0.5)
+    * fiber(modulo(at.x + chart.grain, grain_period), across, thread, blur)
+  cord = (palette.cord * light).with_alpha(coverage(abs(across) - cord_radius, blur))
+  if not chart.is_woven(line) { return over(cord, threads) }
+
+  // Each row has its own half of a loop, so weaving the next one changes nothing in it.
+  goes_out = chart.turns_round(line, thread)
+  from_middle = vec2(if goes_out { 1 - fract(at.x) } else { fract(at.x) }, max(beyond - 1.05, 0))
+  off_center = from_middle.length() - 0.5
+
+  // As it leaves the cloth, the weft thins and catches more light.
+  freed = smoothstep(0, 1, beyond)
+  radius = mix(0.48, 0.34, freed)
+  yarn =
+    chart.weft(line) * ((0.3 + roundness(off_center / (radius + blur * 0.35))) * (1 + freed * 1.5))
+  half_loop = yarn.with_alpha(coverage(max(abs(off_center) - radius, -beyond), blur))
+  over(if goes_out { over(cord, half_loop) } else { over(half_loop, cord) }, threads)
 }
 
 fn distance_to_edge(y: F32) -> F32 { abs(y - warp_width / 2) - warp_width / 2 }

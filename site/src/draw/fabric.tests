@@ -3,13 +3,15 @@ import shading { srgb }
 import ../cloth { Row }
 import ../dyes { Dye }
 import ../layout { Layout }
+import ../selvedge { AnyThread }
 import ../threading { Thread }
+import ../warp { Brush }
 import ../world { World }
 import ./sampler { chart_of, has_hue }
 
 fn thread_color(paint: Dye?) -> Rgb { paint.map(dye => srgb(dye.hex)) else palette.linen }
 
-fn color_of(world: World, chart: Chart, row: Int, thread: Thread) -> Rgb {
+fn color_of(world: World, chart: Chart, row: Int, thread: AnyThread) -> Rgb {
   color = color_at(chart, vec2(world.x_of(row), F32(thread)) + 0.5, 0.05)
   expect color.a == 1
   color.rgb()
@@ -72,5 +74,23 @@ test "unwoven paint shows where it lies, with a blush on just the threads of its
       color = color_of(world, chart, world.row_count() + ahead, thread)
       expect has_hue(color, thread_color(dye) * light) != is_echo
     }
+  }
+}
+
+test "a stroke beyond both edges paints all 96 threads and neither selvedge thread" {
+  var world = World()
+  world.paint(vec2(10, -20), vec2(10, 116), Brush { dye: :madder, radius: 5 })
+  is_woven = each(false, true)
+  if is_woven { world.step(6.0) }
+  chart = chart_of(world, Layout(1.6))
+  for row in 6..14 {
+    paint = if is_woven { world.loom.cloth.rows[row].paint } else { world.warp.rows[row - 1] }
+    expect paint.all(dye => dye == :madder)
+
+    // In the cloth, the weft hides one of the two.
+    edges = [color_of(world, chart, row, -1), color_of(world, chart, row, 96)]
+    hidden = if is_woven { 1 } else { 0 }
+    expect edges.count(color => has_hue(color, palette.cord)) == 2 - hidden
+    expect edges.count(color => has_hue(color, srgb(world.yarn.hex))) == hidden
   }
 }

@@ -4,6 +4,9 @@ import ../dyes { Dye, Yarn }
 
 pub const linen = srgb(0xf3e6c8)
 
+// The selvedge threads are of a color that no dye or weft has.
+pub const cord = srgb(0xf4f8ff)
+
 // A warp thread's paint, in three bits.
 pub type Code = u32 where it < 8
 pub const bare: Code = 0

@@ -25,3 +25,9 @@ pub fn over_shadow(color: Rgb, cover: F32, shadow: F32) -> Rgba {
   alpha = cover + shadow * (1 - cover)
   (color * (cover / max(alpha, 0.001))).with_alpha(alpha)
 }
+
+// One color laid over another, where each may cover only part of the pixel.
+pub fn over(top: Rgba, under: Rgba) -> Rgba {
+  alpha = top.a + under.a * (1 - top.a)
+  under.rgb().mix(top.rgb(), top.a / max(alpha, 0.001)).with_alpha(alpha)
+}

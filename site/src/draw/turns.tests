@@ -63,6 +63,44 @@ test "with threads 1 to 7 painted, the weft goes under and back over a thread at
   }
 }
 
+test "a loop joins two rows at the edge where the shuttle turned, and not at the other" {
+  // That's long enough to empty a bobbin, or else to bring the row where the grain wraps round.
+  var watch = painted_at_the_edge()
+  watch.weave(each(0, 105, 1050))
+  (chart, end) = (chart_of(watch.world, Layout(1.6)), watch.world.row_count())
+  for at in max(end - 120, 1)..end {
+    turned_at_first = watch.landings[at - 1] < 0
+    expect turned_at_first != (watch.landings[at] < 0)
+    for (row, along) in [(at - 1, F32(0.97)), (at, F32(0.03))] {
+      expect watch.shows_weft(chart, row, -1.5, along) == turned_at_first
+      expect watch.shows_weft(chart, row, 97.5, along) != turned_at_first
+    }
+  }
+}
+
+test "the next row changes nothing at the ends of a woven one, even in another weft" {
+  var watch = Watch()
+  watch.weave(each(1, 2))
+  row = watch.world.row_count() - 1
+  before = watch.ends_of(row)
+  watch.world.yarn = :claret
+  watch.weave(1)
+  expect watch.ends_of(row) == before and before.has(true)
+}
+
+// Where a row's own weft shows, beyond each edge.
+fn Watch.ends_of(self, row: Int) -> List<Bool> {
+  chart = chart_of(@world, Layout(1.6))
+  var shown = List<Bool>()
+  for tenths in 1..25 by 2 {
+    for y in [F32(-tenths) / 10, 96 + F32(tenths) / 10] {
+      for along in 1..10 by 2 { shown.push(@shows_weft(chart, row, y, F32(along) / 10)) }
+    }
+  }
+
+  shown
+}
+
 // The y of each thread that's drawn on the unwoven warp.
 fn Watch.threads_seen(self, chart: Chart) -> List<F32> {
   List

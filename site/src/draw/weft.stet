@@ -7,6 +7,7 @@ import ../pose { Pose }
 import ../shuttle { Shuttle, full_bobbin }
 import ../warp { distance_to_line }
 import ./chart { Chart }
+import ./fabric { cord_radius }
 import ./palette
 import ./shapes { box_distance, coverage, over_shadow, roundness, shadow_slant, soft_shadow }
 import ./woodwork { brass, grain, maple, walnut }
@@ -65,8 +66,10 @@ fn loose_weft(at: Vec2, pose: Pose, blur: F32) -> F32 {
   coverage(distance_to_line(at, pose.selvedge, end) - 0.42, blur)
 }
 
-// The shuttle and its weft pass under the threads that are raised.
+// The shuttle and its weft pass under the threads that are raised, and the far selvedge thread.
 fn raised_warp(at: Vec2, pose: Pose, chart: Chart, blur: F32) -> F32 {
-  chart.raised(floor(pose.selvedge.x - chart.left), floor(at.y))
-    * coverage(abs(fract(at.y) - 0.5) - 0.2, blur)
+  (line, thread) = (floor(pose.selvedge.x - chart.left), floor(at.y))
+  across = abs(fract(at.y) - 0.5)
+  if chart.turns_round(line, thread) { return coverage(across - cord_radius, blur) }
+  chart.raised(line, thread) * coverage(across - 0.2, blur)
 }

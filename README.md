@@ -21,8 +21,9 @@ Nothing is saved, and nothing can be undone. The bolt lasts until the page is cl
 A *float* is a stretch where a thread skips over or under several crossings. These are proved of `Loom`, for any paint, threading and order of changes:
 
 - **Threads on the same shaft always rise together.**
-- **No float is longer than the chosen limit,** in the warp or the weft, on either face. Warp floats are counted across seams, and each row is held to its own panel's limit. Weft floats are counted within a pass, as if the weft were caught at each edge.
-- **Every pass takes exactly its own length from the shuttle.** That's 485 mm, and 1 mm more each time it goes from one face to the other. A bobbin is changed only when it's too short or of another color, and all the yarn is on the shuttle, in the cloth or left on old bobbins.
+- **No float is longer than the chosen limit,** in the warp or the weft, on either face. Warp floats are counted across seams, and each row is held to its own panel's limit.
+- **The weft is caught at every turn,** so it never skips more than the limit, even round an edge. A *floating selvedge*, one extra thread on no shaft, runs just outside each edge. A pass goes in over one and out under the other, and the next comes back over that one, also at a hem or a new bobbin. The weft wraps that thread without skipping it, so only the 96 count toward a float.
+- **Every pass takes exactly its own length from the shuttle.** That's 485 mm from one selvedge thread to the other, and 1 mm more each time it goes from one face to the other. A bobbin is changed only when it's too short or of another color, and all the yarn is on the shuttle, in the cloth or left on old bobbins.
 - **Woven rows never change,** and nor does a panel's threading or limit. A pass adds one row, and rethreading touches none.
 - **There's always a sound lift for the next pass,** and choosing one always ends and never panics. So no paint can jam the loom.
 - **Each pass is the closest to the paint** of all the sound lifts, and is exact if any of them is. No other mends one of its wrong threads without spoiling a right one. The one exception is the *hem* that ends every panel. It ignores the paint, and takes every thread to the other face so that any threading can follow.
@@ -40,7 +41,7 @@ So a narrow stripe that's washed out of a fully painted warp hardly shows, since
 - **No paint is lost.** Of the world's methods, only a stroke or a rinse changes it, and a step of time carries each row of it along in order.
 - **Choices reach the cloth.** A pass weaves the paint that has reached the loom, in the chosen weft. A chosen threading or limit takes over after at most two more rows, which keep their own panel's limit. The apprentice never changes the limit. Once a control has chosen a threading or a weft, he never changes those either. A change of shafts leaves each thread of a drawn threading where it was, unless its shaft has gone.
 - **The brass eyes are those of the pass that's being woven,** so threads that are shown on one shaft rise together. A threading that hasn't taken over yet is chalked on the shafts in blue.
-- **The shader is given the cloth as it was woven.** Each row in view is charted in its own place, with its own weft, and with each thread's face and paint.
+- **The shader is given the cloth as it was woven.** Each row in view is charted in its own place, with its own weft, the selvedge thread that it turns round, and each thread's face and paint.
 - **The bolt's pixels are the cloth's raised floats, over each row's own weft.** A piece of the bolt is counted as out of date whenever a new row could change it. That each piece is then made from the right rows is only tested.
 
 ### Where the proofs stop
@@ -50,6 +51,7 @@ So a narrow stripe that's washed out of a fully painted warp hardly shows, since
 
 ### Only tested
 - **The cloth's picture.** Its shader is run on the CPU, and every crossing of four panels is read back from its color. In a browser, about 12,000 crossings on the canvas are compared with the cloth, and so are patches of the bolt. Woven rows have to keep their pixels while the weft, the threading, the limit and the paint are changed.
+- **The selvedge's picture.** The weft is followed through the picture in generated sessions, the way that the shuttle went. Each loop has to be at the edge where the shuttle turned, and the two white threads have to stay free of paint, blush and eyes.
 - **That nothing panics** while the weaver and the apprentice work at once, in generated sessions.
 - **The rest:** that a stroke lands on the right threads, that a press on the bolt goes to the right row, that the keys reach each part of the scene, that the controls choose what they say, the warning before a reload, the drafts, how the apprentice paints and stands back, that he waits for her paint to be woven before he rethreads, that he keeps to a threading that she draws, the figures, the captions and the tune's notes. For the shafts, their eyes, the shuttle, the brushes and the glass, the tests look at a few pixels of each.
 
@@ -62,7 +64,7 @@ It's all in site/src.
 
 | | |
 |-|-|
-| The rules | loom.stet is the place to start. It's built from threading, cloth, choice and shuttle |
+| The rules | loom.stet is the place to start. It's built from threading, cloth, choice and shuttle. selvedge.stet says how the weft turns |
 | The world round them | world, warp, pose, hand, gaze, bolt, apprentice and motifs. layout.stet says where things are |
 | The picture | draw/, starting with scene.stet. There are no images, since shaders cut out every shape |
 | The page | app, studio (its state), toolbar, heading, tags, keyboard, help and sound |

@@ -42,6 +42,7 @@ pub fn Chart.new(world: World, layout: Layout, pose: Pose, threading: Threading)
   claim every number in max(from, 0)..min(to + 1, world.row_count()) {
     is_beaten = pose.is_beaten or number != world.row_count() - 1
     result.shows(number - from, world.loom.cloth.rows[number], is_beaten)
+      and result.turn_of(number - from) == turning_thread(number)
   }
 
   first = world.row_at(layout.left()) - margin
@@ -52,6 +53,7 @@ pub fn Chart.new(world: World, layout: Layout, pose: Pose, threading: Threading)
       is_beaten = pose.is_beaten or done != world.row_count() - 1
       has_row(lines, crossings, done - first, world.loom.cloth.rows[done])
         and lines[done - first].is_woven == is_beaten
+        and lines[done - first].turn == turning_thread(done)
     }
 
     turn = i32(turning_thread(number))
@@ -85,6 +87,8 @@ pub spec fn Chart.shows(self, line: Int, row: Row, is_woven: Bool) -> Bool {
   has_row(@lines.items(), @crossings.items(), line, row)
     and @lines.items()[line].is_woven == is_woven
 }
+
+pub spec fn Chart.turn_of(self, line: Int) -> Int? { @lines.items().get(line)?.turn }
 
 spec fn has_row(lines: [Line], crossings: [u32], line: Int, row: Row) -> Bool {
   0 <= line < lines.size

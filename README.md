@@ -9,7 +9,7 @@ Paint on the 96 bare warp threads of a loom that has only a few shafts, and it w
 ## What you can do
 - **Paint** on the warp. A faint blush shows which threads share a shaft with your paint.
 - **Rethread** with one of seven drafts on 4, 6 or 8 shafts, or drag along the shafts to draw your own. That starts a new panel, and so does changing the longest float. Choosing a draft replaces a threading that you drew. A thread can only go to a shaft that leaves plain weave possible. Your own threading outlasts a change of shafts, though threads whose shafts are taken away move to the last two.
-- **Point at the cloth** to magnify it, and read why that crossing came out as it did.
+- **Point at the cloth** to magnify it, and read why that crossing came out as it did, or what the white thread at each edge is for.
 - **Look back** by dragging the cloth, scrolling, or pressing on the bolt that grows beside the loom.
 - **Change the weft or the tempo,** or turn on the sound, which gives each shaft a note.
 - **Use the keys.** Tab to the loom, and the arrows move your hand, ten threads at a time with Shift. Hold Space to press. `?` lists the shortcuts.

@@ -27,6 +27,7 @@ canvas:focus-visible ~ .key-hint { display: block; }
 
 .tags { position: absolute; inset: 0; pointer-events: none; user-select: none; }
 .tags.upright { writing-mode: sideways-lr; }
+.tags.faint { opacity: 0.1; }
 .tag {
   position: absolute; margin-block-start: -0.7em; padding-inline: 0.5em; border-radius: 2px;
   overflow: hidden; white-space: nowrap; text-overflow: ellipsis;

@@ -57,6 +57,10 @@ pub view Help() {
       ", and long floats snag. So the loom ties every thread down in time, even through the middle of your picture."
     </p>
     <p>
+      "The white thread at each edge is a " <b>"floating selvedge"</b>
+      ". It's on no shaft, and takes no paint. It catches the weft at each turn, which could otherwise pull out."
+    </p>
+    <p>
       "Try one small mark with each threading, which is chalked on the shafts until its panel starts. Then shorten the longest float, and see what's left of it."
     </p>
     <shortcuts.Sheet commands={commands}/>

@@ -3,6 +3,7 @@
 // Places in the scene are measured in threads. x runs along the warp, from 0 at the fell, which is
 // the edge where warp becomes cloth. So the cloth is at negative x. y runs across the threads.
 import shading { Quad, Vec2, vec2 }
+import ./selvedge { AnyThread }
 import ./threading { Thread, thread_count }
 
 pub const warp_width: F32 = F32(thread_count)
@@ -18,6 +19,15 @@ pub fn shaft_x(shaft: Int) -> F32 { 16 + F32(shaft) * shaft_pitch }
 pub fn shaft_at(x: F32) -> F32 { (x - shaft_x(0)) / shaft_pitch }
 
 pub fn thread_at(y: F32) -> Thread? { Thread.of(try y.floor().to_int()) }
+
+// Pointing this far beyond the warp still finds a selvedge thread, as at the loops round it.
+const selvedge_reach: F32 = 3
+
+pub fn any_thread_at(y: F32) -> AnyThread? {
+  if -selvedge_reach <= y < 0 { return -1 }
+  if warp_width <= y < warp_width + selvedge_reach { return thread_count }
+  try thread_at(y)
+}
 
 // This much of the scene always shows, from `least_top` down.
 const least_size = vec2(210, 150)

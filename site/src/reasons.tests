@@ -13,7 +13,7 @@ fn striped(threads: [Thread]) -> Cloth {
   weaving.cloth
 }
 
-fn reason(woven: Cloth, row: Size, thread: Thread) -> Text {
+fn reason(woven: Cloth, row: Size, thread: AnyThread) -> Text {
   explain(woven, Crossing { row, thread })
 }
 
@@ -33,4 +33,9 @@ test "a stripe that's wider than the limit loses a thread to the weft" {
   woven = striped([0, 1, 2, 3, 4])
   threads: [Thread; 5] = [0, 1, 2, 3, 4]
   expect threads.count(thread => reason(woven, 0, thread).contains("the closest sound lift")) == 1
+}
+
+test "a selvedge thread says what it's for, even in a hem" {
+  expect reason(striped([0, 95]), each(0, 1, 6), each(-1, 96))
+    == "This is a floating selvedge. It's on no shaft, and catches the weft at each turn."
 }

@@ -1,5 +1,5 @@
 // Tests of the floating selvedge on the page. draw/turns.tests follows the weft in more detail.
-import test_tabs { wait }
+import test_tabs { css, wait }
 import ./layout { shaft_x }
 import ./looking { Visit, is_blue, is_brass, is_claret, is_red, is_white, is_wood }
 
@@ -52,5 +52,36 @@ test "on a phone, the two selvedge threads are the only white ones on the warp" 
   page.look()
   for thread in -3..thread_count + 3 {
     expect is_white(page.color(60, F32(thread) + 0.5)) == (thread is -1 | 96)
+  }
+}
+
+test "pointing at a selvedge thread magnifies it, and the caption says what it's for" {
+  set_time_limit(16m)
+  (y, outward, beside) = each((F32(-0.5), F32(-1), "Thread 1 "), (F32(96.5), F32(1), "Thread 96 "))
+  page = Visit.alone()
+  page.tab.click("Pause")
+  page.point_at(-40.5, y)
+  page.look()
+  expect page.tab.has_text(css(".caption"), "on no shaft, and catches the weft at each turn")
+
+  // It shows in one of two rows, and is over three times as wide.
+  for side in [y - 1, y + 1] {
+    expect is_white(page.color(-40.5, side)) != is_white(page.color(-44.5, side))
+  }
+
+  expect is_brass(page.color(-61.5, y))
+  expect page.tab.count(css(".tags.faint")) == (if y < 0 { 0 } else { 1 })
+  page.point_at(-40.5, y - outward)
+  expect page.tab.texts(css(".caption"))[0].starts_with(beside)
+  page.point_at(-40.5, y + outward * 5)
+  expect page.tab.has_text(css(".caption"), "Paint on the bare threads.")
+}
+
+test "the help says what the selvedge is for" {
+  set_time_limit(16m)
+  page = Visit()
+  page.tab.click("How it works")
+  for words in ["floating selvedge", "on no shaft", "catches the weft at each turn"] {
+    expect page.tab.has_text(css("dialog"), words)
   }
 }

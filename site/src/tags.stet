@@ -3,6 +3,7 @@ import ./cloth { Setup }
 import ./drafts { Draft }
 import ./layout { Layout, warp_width }
 import ./studio
+import ./threading { thread_count }
 import ./world { World }
 
 // `start` and `length` are percentages of the way along the canvas.
@@ -35,7 +36,14 @@ fn tags_in_view(world: World, layout: Layout) -> List<Tag> {
 pub view Tags() {
   rail = (warp_width + 6.5 - studio.layout.corner.y) / studio.layout.size.y * 100
 
-  <div class="tags" class.upright={studio.layout.is_upright}>
+  // The tags lie over the glass, and would hide the loops round the selvedge thread beside them.
+  glass = studio.hand.glass_in_view(studio.world, studio.layout)
+
+  <div
+    class="tags"
+    class.upright={studio.layout.is_upright}
+    class.faint={glass?.thread == thread_count}
+  >
     for tag in tags_in_view(studio.world, studio.layout) {
       <span
         class="tag"

@@ -3,7 +3,7 @@ import shading { Vec2, vec2 }
 import ./cloth { FloatLimit, PaintRow, Setup, bare_row }
 import ./drafts { Draft }
 import ./dyes { Yarn }
-import ./layout { thread_at }
+import ./layout { any_thread_at }
 import ./loom { Loom }
 import ./reasons { Crossing }
 import ./threading { ShaftCount, Threading, thread_count }
@@ -135,7 +135,7 @@ pub fn World.row_at(self, x: F32) -> Int {
 
 pub fn World.woven_crossing_at(self, at: Vec2) -> Crossing? {
   row = try Size.of(@row_at(at.x))
-  if row < @row_count() { Crossing { row, thread: try thread_at(at.y) } } else { none }
+  if row < @row_count() { Crossing { row, thread: try any_thread_at(at.y) } } else { none }
 }
 
 pub fn World.middle_of(self, crossing: Crossing) -> Vec2 {

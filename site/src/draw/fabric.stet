@@ -56,7 +56,8 @@ fn selvedge(chart: Chart, threads: Rgba, at: Vec2, blur: F32) -> Rgba {
   (line, beyond) = (floor(at.x), distance_to_edge(at.y))
   thread: F32 = if at.y < warp_width / 2 { -1 } else { warp_width }
   across = at.y - thread - 0.5
-  light = (0.6 + roundness(across / (cord_radius + blur)) * 0.5)
+  ridge = roundness(across / (cord_radius + blur))
+  light = (0.2 + ridge * ridge * 0.8)
     * fiber(modulo(at.x + chart.grain, grain_period), across, thread, blur)
   cord = (palette.cord * light).with_alpha(coverage(abs(across) - cord_radius, blur))
   if not chart.is_woven(line) { return over(cord, threads) }
@@ -71,7 +72,7 @@ fn selvedge(chart: Chart, threads: Rgba, at: Vec2, blur: F32) -> Rgba {
   radius = mix(0.48, 0.34, freed)
   yarn =
     chart.weft(line) * ((0.3 + roundness(off_center / (radius + blur * 0.35))) * (1 + freed * 1.5))
-  half_loop = yarn.with_alpha(coverage(max(abs(off_center) - radius, -beyond), blur))
+  half_loop = yarn.with_alpha(coverage(max(abs(off_center) - radius, -beyond - blur / 2), blur))
   over(if goes_out { over(cord, half_loop) } else { over(half_loop, cord) }, threads)
 }
 

@@ -304,3 +304,16 @@ test "a browser with no GPU is told so" {
   wait(1s)
   expect tab.is_visible("This loom needs a browser with WebGPU.")
 }
+
+test "coming back from a look along the cloth keeps the rows that were woven meanwhile" {
+  set_time_limit(16m)
+  page = Visit()
+  expect page.figures()[0] == 3295
+  page.tab.press_in(css("canvas"), "b")
+  wait(10s)
+  expect page.figures() == [3495, 538, 49_766]
+
+  page.tab.click("Back to the loom")
+  wait(250ms)
+  expect page.figures() == [3500, 532, 49_234]
+}

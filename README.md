@@ -37,7 +37,7 @@ A *float* is a stretch where a thread skips over or under several crossings. The
 So a narrow stripe that's washed out of a fully painted warp hardly shows, since the paint on its shafts outweighs it.
 
 ### Proved round the loom
-- **Only time weaves.** The hand, the apprentice and the page's controls that change the world leave the cloth and the shuttle as they were, and a step of time only adds to the cloth. The compiler also limits who can make a new cloth, loom or world.
+- **Only time weaves.** The apprentice, and all that a control, a key or the pointer reaches, leave the cloth and the shuttle as they were, and a step of time only adds to the cloth. That covers a control that's added later, since the page's world can only be changed through bench.stet. The compiler also limits who can make a new cloth, loom or world.
 - **No paint is lost.** Of the world's methods, only a stroke or a rinse changes it, and a step of time carries each row of it along in order.
 - **Choices reach the cloth.** A pass weaves the paint that has reached the loom, in the chosen weft. A chosen threading or limit takes over after at most two more rows, which keep their own panel's limit. The apprentice never changes the limit. Once a control has chosen a threading or a weft, he never changes those either. A change of shafts leaves each thread of a drawn threading where it was, unless its shaft has gone.
 - **The brass eyes are those of the pass that's being woven,** so threads that are shown on one shaft rise together. A threading that hasn't taken over yet is chalked on the shafts in blue.
@@ -46,7 +46,7 @@ So a narrow stripe that's washed out of a fully painted warp hardly shows, since
 
 ### Where the proofs stop
 - Apart from the choice of a lift, the claims are about calls that return. Indexes and sums that aren't proved safe are checked at run time.
-- Any new method of `Loom` or `World` has to keep the woven rows. In studio.stet the claim is on each function that changes the world today, so another that comes to change it needs its own, or it could put back an earlier world. Those claims rest on Stet's experimental model of a page.
+- Any new method of `Loom` or `World` has to keep the woven rows, and no other file may call a function that's added to bench.stet. But a task that's added to that file could put back an earlier world, so it needs its own claim. The claims there and in studio.stet rest on Stet's experimental model of a page.
 - The picture's proofs end at the lists that are handed to the GPU. They don't cover the shaders, the colors, or the sums that say which rows are in view and where they lie.
 
 ### Only tested
@@ -67,6 +67,6 @@ It's all in site/src.
 | The rules | loom.stet is the place to start. It's built from threading, cloth, choice and shuttle. selvedge.stet says how the weft turns |
 | The world round them | world, warp, pose, hand, gaze, bolt, apprentice and motifs. layout.stet says where things are |
 | The picture | draw/, starting with scene.stet. There are no images, since shaders cut out every shape |
-| The page | app, studio (its state), toolbar, heading, tags, keyboard, help and sound |
+| The page | app, bench (its world), studio (the rest of its state), toolbar, heading, tags, keyboard, help and sound |
 
 The page uses Stet's look, icons, tooltips, dialog and shortcuts, and extra/gestures for the wheel. It leaves out extra/zoomable, which pans a picture of a fixed size: the bolt keeps growing, and a drag here may paint or rethread instead.

@@ -7,6 +7,9 @@ limits site
   // Putting in another cloth, loom or world would change the woven rows, so each has one maker.
   only site/src/loom may use site/src/cloth.Cloth.new
   only site/src/world may use site/src/loom.Loom.new
-  only site/src/studio may use site/src/world.World.new
+  only site/src/bench may use site/src/world.World.new
+
+  // Any other way to change the page's world would go round the claims on `step` and `adjust`.
+  only site/src/bench may use site/src/bench.stet except site/src/bench.world, site/src/bench.step, site/src/bench.adjust
 
 ui site/

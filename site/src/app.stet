@@ -4,6 +4,7 @@ import gpu
 import graphics
 import router
 import widgets/tooltips
+import ./bench
 import ./draw/scene
 import ./draw/yardage { Yardage }
 import ./heading { Heading }
@@ -15,7 +16,7 @@ import ./toolbar { Toolbar }
 import ./world { World }
 
 // The page has one world for as long as it's open.
-claim never uses World.new except [studio.first_world]
+claim never uses World.new except [bench.first_world]
 
 var screen: HTMLCanvasElement? = none
 var has_gpu: Bool? = none
@@ -59,11 +60,14 @@ task play {
     graphics.resize_to_display(canvas)
     studio.resize(canvas.width, canvas.height)
     studio.step(seconds)
-    scene.draw(canvas, edit pieces, studio.layout, studio.world, studio.hand, studio.apprentice)
+    scene.draw(canvas, edit pieces, studio.layout, bench.world, studio.hand, studio.apprentice)
   }
 }
 
 view Page() {
+  // No control, key or pointer weaves a row.
+  claim never uses bench.step
+
   <main class="dark" on.keydown={help.press_key(event)}>
     <Heading/>
     <div class="stage">
@@ -71,7 +75,7 @@ view Page() {
         role="application"
         tabindex="0"
         aria-describedby="key-hint"
-        data-part={studio.hand.part(studio.world)?.name}
+        data-part={studio.hand.part(bench.world)?.name}
         aria-label="A loom seen from above. Paint on its bare threads, and it weaves the paint into cloth."
         on.mount={@screen = element}
         on.pointerdown={studio.press(event)}

@@ -1,5 +1,6 @@
 // The title, a caption for whatever is under the pointer, and the loom's running figures.
 import icons { Icon }
+import ./bench
 import ./hand { Part }
 import ./help
 import ./reasons
@@ -14,13 +15,13 @@ table advice(part: Part) -> Str {
   else    => "Paint on the bare threads. Threads that share a shaft rise together, so your marks are echoed."
 }
 
-live caption = match studio.hand.glass_in_view(studio.world, studio.layout) {
-  some(crossing) => reasons.explain(studio.world.loom.cloth, crossing)
-  none => "{advice(studio.hand.part(studio.world) else :warp)}"
+live caption = match studio.hand.glass_in_view(bench.world, studio.layout) {
+  some(crossing) => reasons.explain(bench.world.loom.cloth, crossing)
+  none => "{advice(studio.hand.part(bench.world) else :warp)}"
 }
 
 pub view Heading() {
-  rows = studio.world.loom.cloth.rows
+  rows = bench.world.loom.cloth.rows
 
   <header class="heading">
     <hgroup>
@@ -33,7 +34,7 @@ pub view Heading() {
         title="Last pass"
         millimeters={rows.last().map(row => Int(pass_length(row.shed))) else 0}
       />
-      <Length title="On the shuttle" millimeters={studio.world.loom.shuttle.remaining}/>
+      <Length title="On the shuttle" millimeters={bench.world.loom.shuttle.remaining}/>
     </dl>
     <div class="choices">
       <Choice

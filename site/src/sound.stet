@@ -1,5 +1,6 @@
 // Plays the loom's tune, with a soft thump for each pass.
 import browser
+import ./bench
 import ./studio
 import ./tune
 
@@ -13,14 +14,14 @@ pub fn toggle() {
   @is_on = not @is_on
 }
 
-live newest_row = studio.world.row_count() - 1
+live newest_row = bench.world.row_count() - 1
 
 task play_pass {
   run while @is_on and @audio is some(context)
   restart on @newest_row
 
   pluck(context, 73.42, volume: 0.16, seconds: 0.12)
-  notes = tune.notes_for(studio.world.loom.cloth, @newest_row)
+  notes = tune.notes_for(bench.world.loom.cloth, @newest_row)
   for note in notes {
     pluck(context, note, volume: 0.11 / F64(notes.size).sqrt(), seconds: 1.6)
   }

@@ -1,20 +1,19 @@
-// The page's state, and the ways in which the weaver can change it.
+// The page's state, and the ways in which the weaver can change it. The world is in bench.stet.
 import shading { Vec2, saturate, vec2 }
 import extra/gestures
 import ./apprentice { Apprentice }
+import ./bench
 import ./cloth { FloatLimit }
 import ./drafts { Draft }
 import ./dyes { Dye, Yarn }
 import ./gaze { Gaze }
 import ./hand { Hand }
 import ./threading { ShaftCount }
-import ./world { Tempo, World }
+import ./world { Tempo }
 
 // The apprentice has been at work for this long when the page opens, so that there's cloth to see.
 const head_start_seconds = 164
 
-// Only this file can change the world. Each pub function that does so claims to keep what's woven.
-pub var world = first_world()
 pub var hand = Hand()
 pub var apprentice = Apprentice(seed: 1)
 pub var gaze = Gaze()
@@ -32,13 +31,11 @@ var finger: Int? = 0
 pub live key_cursor = if @finger is none { @pointer } else { none }
 
 pub live layout = @gaze.layout()
-pub live setup = @world.setup()
+pub live setup = bench.world.setup()
 pub live draft = Draft.of(@setup.threading)
 
-fn first_world() -> World { World() }
-
 pub fn open() {
-  claim @world.loom.cloth.continues(old @world.loom.cloth)
+  claim bench.world.loom.cloth.continues(old bench.world.loom.cloth)
 
   for _ in 0..head_start_seconds * 4 { step(0.25) }
 }
@@ -46,15 +43,15 @@ pub fn open() {
 pub fn resize(width: Int, height: Int) { @gaze.resize(width, height) }
 
 pub fn step(seconds: F64) {
-  claim @world.loom.cloth.continues(old @world.loom.cloth)
+  claim bench.world.loom.cloth.continues(old bench.world.loom.cloth)
 
-  @world.step(seconds)
-  @gaze.step(@world, seconds)
+  bench.step(seconds)
+  @gaze.step(bench.world, seconds)
 
   // A brush that's held still goes on painting the warp that slides under it.
   follow_pointer()
-  passes = @world.passes_in(seconds)
-  @apprentice.work(edit @world, passes)
+  passes = bench.world.passes_in(seconds)
+  bench.adjust((edit world) => @apprentice.work(edit world, passes))
 }
 
 // ## The pointer
@@ -65,8 +62,8 @@ fn place_of(event: PointerEvent) -> Vec2 {
 
 fn follow_pointer() {
   uv = @pointer else return
-  @hand.move(edit @world, edit @gaze, uv)
-  if @hand.held == :warp { @apprentice.stand_back(@world) }
+  bench.adjust((edit world) => @hand.move(edit world, edit @gaze, uv))
+  if @hand.held == :warp { @apprentice.stand_back(bench.world) }
   if @hand.held == :shafts { @apprentice.leave_loom_alone() }
   if @hand.held is some(:warp | :shafts) { @has_own_work = true }
 }
@@ -75,16 +72,16 @@ fn follow_pointer() {
 fn is_ignored(event: PointerEvent) -> Bool { @hand.held is not none and event.id != @finger }
 
 pub fn press(event: PointerEvent) {
-  claim @world.loom.has_rested_since(old @world.loom)
+  claim bench.world.loom.has_rested_since(old bench.world.loom)
 
   if event.button != 0 or is_ignored(event) { return }
   @finger = event.id
-  @hand.press(@world, @layout.to_scene(place_of(event)))
+  @hand.press(bench.world, @layout.to_scene(place_of(event)))
   move(event)
 }
 
 pub fn move(event: PointerEvent) {
-  claim @world.loom.has_rested_since(old @world.loom)
+  claim bench.world.loom.has_rested_since(old bench.world.loom)
 
   if is_ignored(event) { return }
   @finger = event.id
@@ -94,13 +91,13 @@ pub fn move(event: PointerEvent) {
 fn point_at(uv: Vec2) {
   @pointer = uv
   follow_pointer()
-  @hand.set_glass_down(@world)
+  @hand.set_glass_down(bench.world)
 }
 
 pub fn release(event: PointerEvent) {
-  claim @world.loom.has_rested_since(old @world.loom)
+  claim bench.world.loom.has_rested_since(old bench.world.loom)
 
-  if not is_ignored(event) { @hand.release(edit @world) }
+  if not is_ignored(event) { bench.adjust((edit world) => @hand.release(edit world)) }
 }
 
 pub fn leave(event: PointerEvent) {
@@ -115,10 +112,10 @@ pub fn leave(event: PointerEvent) {
 pub fn scroll(event: PointerEvent) {
   motion = gestures.wheel(event)
   rows_a_pixel = @layout.size.x / F32(max(max(event.width, event.height), 1.0))
-  @gaze.pull(@world, F32(motion.dx - motion.dy) * rows_a_pixel)
+  @gaze.pull(bench.world, F32(motion.dx - motion.dy) * rows_a_pixel)
 }
 
-pub fn look_back() { @gaze.center_on(@world, @layout.left()) }
+pub fn look_back() { @gaze.center_on(bench.world, @layout.left()) }
 
 pub fn return_to_loom() { @gaze.return_to_loom() }
 
@@ -131,7 +128,7 @@ fn is_held_by_pointer() -> Bool { @hand.held is not none and @finger is not none
 
 // `threads` is how far to go across the canvas and down it.
 pub fn nudge(threads: Vec2) {
-  claim @world.loom.has_rested_since(old @world.loom)
+  claim bench.world.loom.has_rested_since(old bench.world.loom)
 
   if is_held_by_pointer() { return }
   @finger = none
@@ -139,23 +136,23 @@ pub fn nudge(threads: Vec2) {
 }
 
 pub fn press_by_key() {
-  claim @world.loom.has_rested_since(old @world.loom)
+  claim bench.world.loom.has_rested_since(old bench.world.loom)
 
   if @hand.held is not none { return }
   @finger = none
-  @hand.press(@world, @layout.to_scene(place_for_keys()))
+  @hand.press(bench.world, @layout.to_scene(place_for_keys()))
   point_at(place_for_keys())
 }
 
 pub fn release_by_key() {
-  claim @world.loom.has_rested_since(old @world.loom)
+  claim bench.world.loom.has_rested_since(old bench.world.loom)
 
-  if @finger is none { @hand.release(edit @world) }
+  if @finger is none { bench.adjust((edit world) => @hand.release(edit world)) }
 }
 
 // A key that's let go after the focus has moved on is never reported.
 pub fn lose_focus() {
-  claim @world.loom.has_rested_since(old @world.loom)
+  claim bench.world.loom.has_rested_since(old bench.world.loom)
 
   if @finger is not none { return }
   release_by_key()
@@ -171,52 +168,53 @@ pub fn choose_dye(dye: Dye?) { @hand.brush.dye = dye }
 pub fn choose_brush(radius: F32) { @hand.brush.radius = radius }
 
 pub fn rinse() {
-  claim @world.loom.has_rested_since(old @world.loom)
+  claim bench.world.loom.has_rested_since(old bench.world.loom)
 
-  @apprentice.stand_back(@world)
-  @world.rinse()
+  @apprentice.stand_back(bench.world)
+  bench.adjust((edit world) => world.rinse())
 }
 
 pub fn choose_yarn(yarn: Yarn) {
-  claim @world.loom.has_rested_since(old @world.loom)
-  claim @world.yarn == yarn and not @apprentice.may_rethread
+  claim bench.world.loom.has_rested_since(old bench.world.loom)
+  claim bench.world.yarn == yarn and not @apprentice.may_rethread
 
   @apprentice.leave_loom_alone()
-  @world.yarn = yarn
+  bench.adjust((edit world) => world.yarn = yarn)
 }
 
 pub fn choose_draft(chosen: Draft) {
-  claim @world.loom.has_rested_since(old @world.loom)
+  claim bench.world.loom.has_rested_since(old bench.world.loom)
   claim not @apprentice.may_rethread
 
   @apprentice.leave_loom_alone()
-  @world.rethread(chosen.threading(@setup.threading.shaft_count))
+  threaded = chosen.threading(@setup.threading.shaft_count)
+  bench.adjust((edit world) => world.rethread(threaded))
 }
 
 pub fn choose_shafts(count: ShaftCount) {
-  claim @world.loom.has_rested_since(old @world.loom)
+  claim bench.world.loom.has_rested_since(old bench.world.loom)
   claim not @apprentice.may_rethread
 
   @apprentice.leave_loom_alone()
-  @world.use_shafts(count)
+  bench.adjust((edit world) => world.use_shafts(count))
 }
 
 pub fn choose_limit(limit: FloatLimit) {
-  claim @world.loom.has_rested_since(old @world.loom)
+  claim bench.world.loom.has_rested_since(old bench.world.loom)
 
-  @world.limit_floats(limit)
+  bench.adjust((edit world) => world.limit_floats(limit))
 }
 
 pub fn choose_tempo(tempo: Tempo) {
-  claim @world.loom.has_rested_since(old @world.loom)
+  claim bench.world.loom.has_rested_since(old bench.world.loom)
 
-  (@world.tempo, @world.is_paused) = (tempo, false)
+  bench.adjust((edit world) => (world.tempo, world.is_paused) = (tempo, false))
 }
 
 pub fn toggle_pause() {
-  claim @world.loom.has_rested_since(old @world.loom)
+  claim bench.world.loom.has_rested_since(old bench.world.loom)
 
-  @world.is_paused = not @world.is_paused
+  bench.adjust((edit world) => world.is_paused = not world.is_paused)
 }
 
 pub fn toggle_apprentice() { @apprentice.set_hired(not @apprentice.is_hired) }

@@ -1,4 +1,5 @@
 // The tags on the loom's rail, which say how each panel in view was threaded.
+import ./bench
 import ./cloth { Setup }
 import ./drafts { Draft }
 import ./layout { Layout, warp_width }
@@ -37,21 +38,21 @@ pub view Tags() {
   rail = (warp_width + 6.5 - studio.layout.corner.y) / studio.layout.size.y * 100
 
   // The tags lie over the glass, and would hide the loops round the selvedge thread beside them.
-  glass = studio.hand.glass_in_view(studio.world, studio.layout)
+  glass = studio.hand.glass_in_view(bench.world, studio.layout)
 
   <div
     class="tags"
     class.upright={studio.layout.is_upright}
     class.faint={glass?.thread == thread_count}
   >
-    for tag in tags_in_view(studio.world, studio.layout) {
+    for tag in tags_in_view(bench.world, studio.layout) {
       <span
         class="tag"
         style.inset-inline-start="{tag.start}%"
         style.max-inline-size="{tag.length}%"
         style.inset-block-start="{rail}%"
       >
-        <Wording number={tag.panel + 1} setup={studio.world.loom.cloth.panels[tag.panel]}/>
+        <Wording number={tag.panel + 1} setup={bench.world.loom.cloth.panels[tag.panel]}/>
       </span>
     }
   </div>

@@ -1,5 +1,6 @@
 // The controls for the brush and the loom.
 import icons { Icon }
+import ./bench
 import ./cloth { longest_limit }
 import ./drafts { Draft }
 import ./dyes { Dye, Yarn }
@@ -69,7 +70,7 @@ view Wefts() {
     for yarn in Yarn.all {
       <Choice
         title={yarn.title}
-        is_chosen={studio.world.yarn == yarn}
+        is_chosen={bench.world.yarn == yarn}
         on.click={studio.choose_yarn(yarn)}
       >
         <Swatch hex={yarn.hex}/>
@@ -120,11 +121,11 @@ view Floats() {
 
 view Tempos() {
   <Group title="Tempo">
-    <Choice title="Pause" is_chosen={studio.world.is_paused} on.click={studio.toggle_pause()}>
+    <Choice title="Pause" is_chosen={bench.world.is_paused} on.click={studio.toggle_pause()}>
       <Icon name={icons.pause}/>
     </Choice>
     for tempo in Tempo.all {
-      is_chosen = studio.world.tempo == tempo and not studio.world.is_paused
+      is_chosen = bench.world.tempo == tempo and not bench.world.is_paused
       <Choice title={tempo.title} is_chosen={is_chosen} on.click={studio.choose_tempo(tempo)}>
         match tempo {
           :slow => <Icon name={icons.snail}/>

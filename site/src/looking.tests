@@ -52,9 +52,10 @@ pub fn Visit.drag(self, from_x: F32, from_y: F32, to_x: F32, to_y: F32) {
   @tab.pointer_up()
 }
 
+// This asks for the middle of a pixel, since its corner may be rounded into the one before.
 pub fn Visit.color(self, x: F32, y: F32) -> TestColor {
   (left, top) = @pixel(x, y)
-  @tab.color_at(css("canvas"), left.floor(), top.floor())
+  @tab.color_at(css("canvas"), left.floor() + 0.5, top.floor() + 0.5)
 }
 
 // How many of the five threads around `middle` have such a color at x. Some may be tied down.

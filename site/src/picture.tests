@@ -4,6 +4,7 @@ import test_tabs { TestColor, css, wait }
 import ./apprentice { Apprentice }
 import ./bolt { Bolt }
 import ./cloth { Row }
+import ./drafts { Draft }
 import ./layout { Layout }
 import ./looking { Visit, is_blue }
 import ./threading { thread_count }
@@ -12,12 +13,14 @@ import ./world { World }
 with test_tabs
 
 // The page's world, woven again here. That works for as long as only the apprentice has touched it.
-fn world_of(page: Visit) -> World {
+fn world_of(page: Visit, brisk_from: Int? = none) -> World {
   var world = World(), helper = Apprentice(seed: 1)
   rows = page.figures()[0] / 5
   while world.row_count() < rows {
+    if world.row_count() == brisk_from { world.tempo = :brisk }
     world.step(0.25)
-    helper.work(edit world, 1.0)
+    passes = world.passes_in(0.25)
+    helper.work(edit world, passes)
   }
 
   world
@@ -62,29 +65,71 @@ fn floats_round(rows: [Row], at: Int, thread: Int, reach: Int) -> Int {
   count
 }
 
-test "the bolt has its floats and wefts where the cloth has them, up to rows that are newly woven" {
-  set_time_limit(16m)
-  page = Visit()
-  wait(6s)
-  page.look()
-  (world, view) = (world_of(page), Layout(F32(page.width / page.height)))
+// Compares the bolt on the canvas with the cloth, all along the part that lies flat in this view.
+fn expect_bolt_to_match(page: Visit, world: World, view: Layout) {
   (rows, lying) = (world.loom.cloth.rows, Bolt(world, view))
+  looked_back = Layout(F32(page.width / page.height)).left() - view.left()
+
+  // These rows are clear of the roll and its shadow.
+  first = lying.row_at(lying.left + lying.roll_radius() * 2 + 3.6).round().to_int_clamped()
+  end = min(lying.row_at(view.right()).to_int_clamped(), rows.size)
 
   var floating = 0, plain = 0
-  for at in 30..rows.size - 6 by 3 {
-    is_under_bracket = (at - world.row_at(view.left())).abs() < 4
+  for at in first..end - 6 by 3 {
+    is_under_bracket = [view.left(), view.right()].any(x => (at - world.row_at(x)).abs() < 4)
     if is_under_bracket or rows[at - 3].yarn != rows[at + 3].yarn { continue }
     for thread in 3..thread_count - 3 by 3 {
       // A pixel blends crossings that are up to three away, so this looks only at even patches.
       is_plain = floats_round(rows, at, thread, reach: 3) == 0
       if not is_plain and floats_round(rows, at, thread, reach: 1) < 9 { continue }
+      x = lying.x_of(F32(at) + 0.5) + looked_back
       y = bolt.middle_y - bolt.half_width + (F32(thread) + 0.5) * bolt.scale
-      expect has_hue(page.color(lying.x_of(F32(at) + 0.5), y), rows[at].yarn.hex) == is_plain
+      expect has_hue(page.color(x, y), rows[at].yarn.hex) == is_plain
       if is_plain { plain += 1 } else { floating += 1 }
     }
   }
 
   expect floating > 200 and plain > 200
+}
+
+test "the bolt has its floats and wefts where the cloth has them, up to rows that are newly woven" {
+  set_time_limit(16m)
+  page = Visit()
+  wait(6s)
+  page.look()
+  expect_bolt_to_match(page, world_of(page), Layout(F32(page.width / page.height)))
+}
+
+test "so has a bolt that's wound onto its roll, unwound to the first row, and wound again" {
+  set_time_limit(16m)
+  page = Visit()
+  page.tab.click("Brisk")
+  wait(70s)
+  page.tab.click("Pause")
+  page.look()
+  expect page.figures()[0] == 8195
+
+  (world, home) = (world_of(page, brisk_from: 659), Layout(F32(page.width / page.height)))
+  woven = world.loom.cloth
+  framed = [woven.rows[world.row_at(home.left())], woven.rows[woven.rows.size - 1]]
+  expect framed.map(row => (row.yarn, Draft.of(woven.panels[row.panel].threading)))
+    == [(:indigo, some(:rosepath)), (:charcoal, some(:mirror))]
+
+  // Two whole pieces have gone onto the roll.
+  expect Bolt(world, home).first > 256
+  expect_bolt_to_match(page, world, home)
+
+  // The view stops 20 rows before the first.
+  var start = copy home
+  start.corner.x = world.x_of(0) - 20
+  page.tab.scroll_by(css("canvas"), 0.0, 20_000.0)
+  page.look()
+  expect_bolt_to_match(page, world, start)
+
+  page.tab.click("Back to the loom")
+  wait(3s)
+  page.look()
+  expect_bolt_to_match(page, world, home)
 }
 
 // The colors of every fifth woven row in view, and of a line along the bolt.

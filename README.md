@@ -42,7 +42,7 @@ So a narrow stripe that's washed out of a fully painted warp hardly shows, since
 - **Choices reach the cloth.** A pass weaves the paint that has reached the loom, in the chosen weft. A chosen threading or limit takes over after at most two more rows, which keep their own panel's limit. The apprentice never changes the limit. Once a control has chosen a threading or a weft, he never changes those either. A change of shafts leaves each thread of a drawn threading where it was, unless its shaft has gone.
 - **The brass eyes are those of the pass that's being woven,** so threads that are shown on one shaft rise together. A threading that hasn't taken over yet is chalked on the shafts in blue.
 - **The shader is given the cloth as it was woven.** Each row in view is charted in its own place, with its own weft, the selvedge thread that it turns round, and each thread's face and paint.
-- **The bolt's pixels are the cloth's raised floats, over each row's own weft.** A piece of the bolt is counted as out of date whenever a new row could change it. That each piece is then made from the right rows is only tested.
+- **The bolt's pixels are the cloth's raised floats, over each row's own weft.** Each piece of the bolt is made from the rows that belong in its place, and is made again whenever a new row could change it.
 
 ### Where the proofs stop
 - Apart from the choice of a lift, the claims are about calls that return. Indexes and sums that aren't proved safe are checked at run time.
@@ -50,7 +50,7 @@ So a narrow stripe that's washed out of a fully painted warp hardly shows, since
 - The picture's proofs end at the lists that are handed to the GPU. They don't cover the shaders, the colors, or the sums that say which rows are in view and where they lie.
 
 ### Only tested
-- **The cloth's picture.** Its shader is run on the CPU, and every crossing of four panels is read back from its color. In a browser, about 12,000 crossings on the canvas are compared with the cloth, and so are patches of the bolt. Woven rows have to keep their pixels while the weft, the threading, the limit and the paint are changed.
+- **The cloth's picture.** Its shader is run on the CPU, and every crossing of four panels is read back from its color. In a browser, about 12,000 crossings on the canvas are compared with the cloth, and so are patches of the bolt, also once it has wound onto its roll and back. Woven rows have to keep their pixels while the weft, the threading, the limit and the paint are changed.
 - **The selvedge's picture.** The weft is followed through the picture in generated sessions, the way that the shuttle went. Each loop has to be at the edge where the shuttle turned, and the two white threads have to stay free of paint, blush and eyes.
 - **That nothing panics** while the weaver and the apprentice work at once, in generated sessions.
 - **The rest:** that a stroke lands on the right threads, that a press on the bolt goes to the right row, that the keys reach each part of the scene, that the controls choose what they say, the warning before a reload, the drafts, how the apprentice paints and stands back, that he waits for her paint to be woven before he rethreads, that he keeps to a threading that she draws, the figures, the captions and the tune's notes. For the shafts, their eyes, the shuttle, the brushes and the glass, the tests look at a few pixels of each.

@@ -15,15 +15,18 @@ const rows_a_piece = 128
 
 // A piece is made again as the rows in it are woven, and once more for the row after its last.
 // After that it's kept, since woven rows never change.
-data Piece { texture: Texture, rows_seen: Int }
+data Piece { first_row: Size, texture: Texture, rows_seen: Int }
 
 pub type Yardage { pieces: Map<Int, Piece> = Map() }
+  // Each piece is made from the rows that belong in its place.
+  claim every number, piece in @pieces { piece.first_row == number * rows_a_piece }
 
 pub fn Yardage.new() -> Yardage { Yardage {} }
 
 // Makes the pieces that lie flat, and drops the rest.
 pub fn Yardage.update(edit self, rows: [Row], lying: Bolt, layout: Layout) {
   claim every number, piece in @pieces { piece.rows_seen == rows_needed(rows.size, number) }
+  claim before Piece.new(from, _) { from == rows }
 
   first = lying.first.to_int_clamped(0, rows.size - 1) / rows_a_piece
   last = lying.row_at(layout.right()).to_int_clamped(0, rows.size - 1) / rows_a_piece
@@ -33,9 +36,8 @@ pub fn Yardage.update(edit self, rows: [Row], lying: Bolt, layout: Layout) {
       number <= kept <= last or piece.rows_seen == rows_needed(rows.size, kept)
     }
 
-    rows_seen = rows_needed(rows.size, number)
-    if @pieces.get(number)?.rows_seen != rows_seen {
-      @pieces[number] = Piece { texture: picture_of(rows, number * rows_a_piece), rows_seen }
+    if @pieces.get(number)?.rows_seen != rows_needed(rows.size, number) {
+      @pieces[number] = Piece(rows, number * rows_a_piece)
     }
   }
 }
@@ -76,8 +78,16 @@ spec fn pixel_for(rows: [Row], at: Int, thread: Thread) -> u32 {
   }
 }
 
-fn picture_of(rows: [Row], first: Size) -> Texture {
-  graphics.create_texture(pixels_of(rows, first), thread_count, Sampler { repeats: false })
+fn Piece.new(rows: [Row], first_row: Size) -> Piece {
+  claim any graphics.create_texture(pixels, width, _) returned made {
+    identical(result.texture, made)
+      and width == thread_count
+      and pixels == pixels_of(rows, result.first_row)
+  }
+
+  texture =
+    graphics.create_texture(pixels_of(rows, first_row), thread_count, Sampler { repeats: false })
+  Piece { first_row, texture, rows_seen: rows_needed(rows.size, first_row / rows_a_piece) }
 }
 
 fn pixels_of(rows: [Row], first: Size) -> List<u32> {
@@ -120,8 +130,8 @@ pub fn Yardage.draw(
 ) {
   outer = palette.weft_color(rows[lying.first.to_int_clamped(0, rows.size - 1)].yarn)
   woodwork.draw_timbers(edit pass, layout, blur, [backing(lying)])
-  for number, piece in @pieces {
-    draw_piece(edit pass, layout, lying, F32(number * rows_a_piece), piece.texture)
+  for _, piece in @pieces {
+    draw_piece(edit pass, layout, lying, F32(piece.first_row), piece.texture)
   }
 
   woodwork.draw_timbers(edit pass, layout, blur, roll(lying, outer))

@@ -94,3 +94,24 @@ test "a stroke beyond both edges paints all 96 threads and neither selvedge thre
     expect edges.count(color => has_hue(color, srgb(world.yarn.hex))) == hidden
   }
 }
+
+// The largest jump in any thread's color, from the end of the row before to the start of this one.
+fn jump_at(world: World, chart: Chart, row: Int, threads: [Int]) -> F32 {
+  var largest: F32 = 0
+  for thread in threads {
+    at = vec2(world.x_of(row), F32(thread) + 0.5)
+    (before, after) = (at - vec2(0.001, 0), at + vec2(0.001, 0))
+    largest = max(largest, abs(color_at(chart, after, 0.05).g - color_at(chart, before, 0.05).g))
+  }
+
+  largest
+}
+
+const all_threads = List.filled_by(98, k => k - 1)
+
+test "no line crosses the bare warp at row 1024" {
+  var world = World()
+  world.step(234.75)
+  expect world.row_count() * 5 == 4700
+  expect jump_at(world, chart_of(world, Layout(1.6)), 1024, all_threads) < 0.01
+}

@@ -115,3 +115,24 @@ test "no line crosses the bare warp at row 1024" {
   expect world.row_count() * 5 == 4700
   expect jump_at(world, chart_of(world, Layout(1.6)), 1024, all_threads) < 0.01
 }
+
+test "the grain runs on unbroken at every row, along bare threads and along floats" {
+  set_time_limit(120s)
+  var world = World(), floats = 0
+  while world.row_count() < 2200 {
+    world.paint(vec2(0, 48.5), vec2(110, 48.5), Brush { dye: :fern, radius: 2 })
+    world.step(25.0)
+    (chart, rows) = (chart_of(world, Layout(1.6)), world.loom.cloth.rows)
+    for row in rows.size + 15..rows.size + 115 {
+      expect jump_at(world, chart, row, all_threads) < 0.01
+    }
+
+    for row in max(rows.size - 101, 1)..rows.size - 1 {
+      floating = all_threads[1..97].filter(k => rows[row - 1].shed[k] and rows[row].shed[k])
+      expect jump_at(world, chart, row, floating) < 0.01
+      floats += floating.size
+    }
+  }
+
+  expect floats > 20_000
+}

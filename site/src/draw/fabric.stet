@@ -1,4 +1,5 @@
 // The threads themselves: woven cloth behind the fell, and bare warp ahead of it.
+import math { tau }
 import shading {
   Rgb, Rgba, Vec2, abs, floor, fract, mix, modulo, noise, rgb, saturate, sign, sin, smoothstep,
   vec2,
@@ -26,7 +27,7 @@ pub fn color_at(chart: Chart, at: Vec2, blur: F32) -> Rgba {
 fn bare_warp(chart: Chart, at: Vec2, blur: F32) -> Rgba {
   (line, thread) = (floor(at.x), floor(at.y))
   paint = chart.paint(line, thread)
-  along = modulo(at.x + chart.grain, grain_period)
+  along = at.x + chart.grain
 
   // Wet paint swells a thread. A haze of loose fibers softens the gaps, which would dazzle.
   radius: F32 = if paint == palette.bare { 0.3 } else { 0.42 }
@@ -57,8 +58,7 @@ fn selvedge(chart: Chart, threads: Rgba, at: Vec2, blur: F32) -> Rgba {
   thread: F32 = if at.y < warp_width / 2 { -1 } else { warp_width }
   across = at.y - thread - 0.5
   ridge = roundness(across / (cord_radius + blur))
-  light = (0.2 + ridge * ridge * 0.8)
-    * fiber(modulo(at.x + chart.grain, grain_period), across, thread, blur)
+  light = (0.2 + ridge * ridge * 0.8) * fiber(at.x + chart.grain, across, thread, blur)
   cord = (palette.cord * light).with_alpha(coverage(abs(across) - cord_radius, blur))
   if not chart.is_woven(line) { return over(cord, threads) }
 
@@ -99,7 +99,7 @@ fn lay_warp(chart: Chart, under: Rgb, at: Vec2, thread: F32, blur: F32) -> Rgb {
   dive = smoothstep(0, 0.9, reach.x - abs(offset.x))
   ridge = roundness((offset.y + 0.08) / (reach.y + 0.06 + blur * 0.3))
   light = (0.3 + 0.8 * ridge * ridge) * mix(0.5, 1, dive)
-    * fiber(modulo(at.x + chart.grain, grain_period), offset.y, thread, blur)
+    * fiber(at.x + chart.grain, offset.y, thread, blur)
 
   // A sunken thread is lit mostly by way of the weft around it.
   tint = (chart.weft(line) * 1.6 + 0.26).mix(shading.white, floats)
@@ -109,7 +109,10 @@ fn lay_warp(chart: Chart, under: Rgb, at: Vec2, thread: F32, blur: F32) -> Rgb {
 
 // How a handspun strand varies in brightness. Its twist fades out where it's too fine to draw.
 fn fiber(along: F32, across: F32, strand: F32, blur: F32) -> F32 {
-  slubs = noise(vec2(along * 0.13, strand * 7.3))
-  twist = sin(along * 11 + across * 13 + strand * 2.1) * saturate(1 - blur * 4.5)
+  // Both have to join up where the grain wraps round. So the slubs run there and back, turning at a
+  // different row in each strand, and there are exactly seven twists in four rows.
+  there_and_back = abs(modulo(along + strand * 397, grain_period) - grain_period / 2)
+  slubs = noise(vec2(there_and_back * 0.13, strand * 7.3))
+  twist = sin(fract(along * 1.75) * tau + across * 13 + strand * 2.1) * saturate(1 - blur * 4.5)
   0.82 + slubs * 0.32 + twist * 0.16
 }

@@ -317,3 +317,14 @@ test "coming back from a look along the cloth keeps the rows that were woven mea
   wait(250ms)
   expect page.figures() == [3500, 532, 49_234]
 }
+
+test "the apprentice's button has his name on it, and fits beside the figures on a phone too" {
+  set_time_limit(16m)
+  (width, height) = each((1100, 740), (360, 740))
+  tab = Visit(width: width, height: height).tab
+  expect tab.texts(css(".heading button")).has("Apprentice")
+  (button, figures) = (tab.bounding_box("Apprentice"), tab.bounding_box(css(".figures")))
+  expect button.x >= figures.x + figures.width
+  expect not tab.overflows_horizontally("Apprentice")
+    and not tab.overflows_horizontally(css("html"))
+}

@@ -35,14 +35,14 @@ canvas:focus-visible ~ .key-hint { display: block; }
   color: #33200f; background: #f3e6c8; box-shadow: 1px 1px 3px #0009;
 }
 
-.heading { display: flex; align-items: center; gap: 0.25rem 1.5rem; padding: 0.5rem 1.25rem; }
+.heading { display: flex; align-items: center; gap: 0.25rem 1rem; padding: 0.5rem 1.25rem; }
 .heading hgroup { flex: 1; min-width: 0; }
 .heading h1 { margin: 0; font-size: 1.45rem; font-weight: 400; color: #f3e6c8; white-space: nowrap; }
 
 /* The caption's height is fixed, so that the loom doesn't move when its words change. */
 .heading .caption { margin: 0; height: 1lh; overflow: hidden; font-size: 0.9rem; color: #d8c9ab; }
 
-.figures { display: flex; gap: 1.25rem; margin: 0; white-space: nowrap; }
+.figures { display: flex; gap: 0.5rem; margin: 0; white-space: nowrap; }
 .figures div { display: block; min-width: 4.2rem; }
 .figures dd { margin: 0; font-variant-numeric: tabular-nums; color: #f3e6c8; }
 .figures dt, .toolbar legend { font-size: 0.75rem; font-weight: 400; color: var(--muted-foreground); }
@@ -56,6 +56,8 @@ canvas:focus-visible ~ .key-hint { display: block; }
 .choice { display: grid; place-items: center; width: clamp(1.65rem, 2.5vw, 2rem); height: 2rem; min-height: 0; padding: 0; border-radius: 0.5rem; color: #cdbfa3; }
 .choice:hover { background: #ffffff14; }
 .choice[aria-pressed="true"] { color: #ffd98a; background: #e0a64e26; box-shadow: inset 0 0 0 1.5px #e0a64e; }
+.choice.named { align-content: center; gap: 0; width: auto; height: 2.3rem; padding-inline: 0.35rem; font-size: 0.72rem; line-height: 1.1; }
+.choice.named svg { width: 1rem; height: 1rem; }
 .choice .picture { width: 1.4rem; height: 1.4rem; }
 
 dialog.help { width: min(38rem, 100vw - 2rem); }
@@ -68,10 +70,11 @@ dialog.help b { color: #ffd98a; }
 }
 
 @media (max-width: 720px) {
-  .heading { flex-wrap: wrap; padding: 0.4rem 0.75rem; }
+  .heading { flex-wrap: wrap; column-gap: 0.25rem; padding: 0.4rem 0.75rem; }
   .heading hgroup { flex-basis: 100%; }
   .heading h1 { font-size: 1.15rem; }
   .figures { flex: 1; gap: 0.25rem; }
+  .figures div { flex: 0 1 4.2rem; min-width: auto; }
   .toolbar { column-gap: 0.6rem; padding-inline: 0.25rem; }
   .choice { width: 1.85rem; }
 }

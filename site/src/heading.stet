@@ -38,12 +38,14 @@ pub view Heading() {
     </dl>
     <div class="choices">
       <Choice
+        class="named"
         title="Apprentice"
         tip="He paints while you watch"
         is_chosen={studio.apprentice.is_hired}
         on.click={studio.toggle_apprentice()}
       >
-        <Icon name={icons.paintbrush}/>
+        <Icon name={icons.user_round}/>
+        "Apprentice"
       </Choice>
       <Choice
         title="Sound"

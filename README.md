@@ -47,10 +47,11 @@ So a narrow stripe that's washed out of a fully painted warp hardly shows, since
 ### Where the proofs stop
 - Apart from the choice of a lift, the claims are about calls that return. Indexes and sums that aren't proved safe are checked at run time.
 - Any new method of `Loom` or `World` has to keep the woven rows, and no other file may call a function that's added to bench.stet. But a task that's added to that file could put back an earlier world, so it needs its own claim. The claims there and in studio.stet rest on Stet's experimental model of a page.
+- The selvedge isn't stored in the cloth. Its claims go by which of its two threads each row turns round. That the shuttle goes that way, and that the weft is drawn over and under to match, is only tested.
 - The picture's proofs end at the lists that are handed to the GPU. They don't cover the shaders, the colors, or the sums that say which rows are in view and where they lie.
 
 ### Only tested
-- **The cloth's picture.** Its shader is run on the CPU, and every crossing of four panels is read back from its color. In a browser, about 12,000 crossings on the canvas are compared with the cloth, and so are patches of the bolt, also once it has wound onto its roll and back. Woven rows have to keep their pixels while the weft, the threading, the limit and the paint are changed.
+- **The cloth's picture.** Its shader is run on the CPU, and every crossing of four panels is read back from its color. In a browser, about 12,000 crossings on the canvas are compared with the cloth, and so are patches of the bolt, also once it has wound onto its roll and back. The grain has to run on unbroken for 2,200 rows. Woven rows have to keep their pixels while the weft, the threading, the limit and the paint are changed.
 - **The selvedge's picture.** The weft is followed through the picture in generated sessions, the way that the shuttle went. Each loop has to be at the edge where the shuttle turned, and the two white threads have to stay free of paint, blush and eyes.
 - **That nothing panics** while the weaver and the apprentice work at once, in generated sessions.
 - **The rest:** that a stroke lands on the right threads, that a press on the bolt goes to the right row, that the keys reach each part of the scene, that the controls choose what they say, the warning before a reload, the drafts, how the apprentice paints and stands back, that he waits for her paint to be woven before he rethreads, that he keeps to a threading that she draws, the figures, the captions and the tune's notes. For the shafts, their eyes, the shuttle, the brushes and the glass, the tests look at a few pixels of each.

@@ -2,7 +2,7 @@
 //
 // A pass goes in over one of the two, and out under the other. The next comes back over that one,
 // so the weft wraps it at each turn, whatever the shafts do.
-import ./cloth { Cloth, passes_inspection }
+import ./cloth { Cloth }
 import ./threading { thread_count }
 
 // One of the threads on the shafts, or the selvedge thread just before or after them.
@@ -52,6 +52,7 @@ pub proof fn weft_never_skips_far(cloth: Cloth, from: Int, to: Int) {
     to - from + 1 <= cloth.panels[cloth.rows[to / crossings_a_row].panel].limit
   }
 
+  // A stretch that goes round a turn changes face, and any other is a float of one row.
   row = to / crossings_a_row
   start = row * crossings_a_row
   if from < start {
@@ -65,9 +66,6 @@ pub proof fn weft_never_skips_far(cloth: Cloth, from: Int, to: Int) {
       prove from <= crossing <= to
         and crossing / crossings_a_row == row
         and thread_met(crossing) == thread
-      prove goes_under(cloth, crossing) == goes_under(cloth, to)
     }
-
-    passes_inspection(cloth, row, low, high, row)
   }
 }

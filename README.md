@@ -9,6 +9,7 @@ Paint on the 96 bare warp threads of a loom that has only a few shafts, and it w
 ## What you can do
 - **Paint** on the warp. A faint blush shows which threads share a shaft with your paint.
 - **Rethread** with one of seven drafts on 4, 6 or 8 shafts, or drag along the shafts to draw your own. That starts a new panel, and so does changing the longest float. Choosing a draft replaces a threading that you drew. A thread can only go to a shaft that leaves plain weave possible. Your own threading outlasts a change of shafts, though threads whose shafts are taken away move to the last two.
+- **Trace a motif, and weave a sampler of it,** to compare threadings, shafts or limits. That has its own part, below.
 - **Point at the cloth** to magnify it, and read why that crossing came out as it did, or what the white thread at each edge is for.
 - **Look back** by dragging the cloth, scrolling, or pressing on the bolt that grows beside the loom.
 - **Change the weft or the tempo,** or turn on the sound, which gives each shaft a note.
@@ -16,6 +17,14 @@ Paint on the 96 bare warp threads of a loom that has only a few shafts, and it w
 - **Just watch.** An apprentice paints and rethreads. He stands back while you paint, and keeps to your threading and weft once you've chosen either. No control gives the loom back to him.
 
 Nothing is saved, and nothing can be undone. The bolt lasts until the page is closed or reloaded. Once you've painted or drawn a threading, the browser asks first.
+
+## Tracings and samplers
+- **Trace** makes your next drag along the cloth mark the woven rows from press to release. The tracing is their paint as it was painted, less any bare rows at the ends. If that leaves none, or more than 80, the caption says why for ten seconds and the earlier tracing stays. Either way, the drag after that moves the view again.
+- **A sampler** weaves the tracing once for each threading (yours, if you drew it, and then the seven drafts), for 4, 6 and 8 shafts, or for each limit from 2 to 9. The rest stays as you have it.
+- **Its rows** follow all the paint that's on the warp, even the apprentice's. It opens with four bare rows that end in a hem. Each sample is a panel of its own: four bare rows, the tracing, and four more that end in its hem. Then a new panel starts with your own threading and limit, which the controls show and the chalk marks all along.
+- **On the warp** its rows are tinted blue. They take no blush and no brush changes them, though you can paint before and after. Starting one counts as choosing a threading, and the apprentice paints nothing until it ends.
+- **It ends early** if you press Stop, rinse, or choose a threading, shafts or a limit, even the one that you have. Its unwoven paint goes, and yours stays where it is unless you rinsed. If its opening hem was woven, your own panel starts after at most two more rows. The sample that was on the loom is tagged "cut short", even if it lacked only its hem.
+- **The sheet** shows the latest sampler's tracing and finished samples, so starting another clears it. *Paint shown* and *Bare raised* are the shares of painted and of bare crossings that are raised in the tracing's rows, with halves rounded up. *Lifts* counts those that keep every weft float within the limit, where any that raise the same threads count once. *Look* goes to the panel, and *Use this* chooses its threading, shafts and limit.
 
 ## The rules
 A *float* is a stretch where a thread skips over or under several crossings. These are proved of `Loom`, for any paint, threading and order of changes:

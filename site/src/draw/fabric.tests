@@ -7,7 +7,7 @@ import ../selvedge { AnyThread }
 import ../threading { Thread }
 import ../warp { Brush }
 import ../world { World }
-import ./sampler { chart_of, has_hue }
+import ./specimen { chart_of, has_hue }
 
 fn thread_color(paint: Dye?) -> Rgb { paint.map(dye => srgb(dye.hex)) else palette.linen }
 
@@ -22,7 +22,7 @@ fn is_up(rows: [Row], at: Int, thread: Thread) -> Bool {
 }
 
 test "each crossing shows its row's own weft, unless its shaft rose, and then its own thread" {
-  var world = sampler.woven(), view = Layout(each(2.0, 0.5))
+  var world = specimen.woven(), view = Layout(each(2.0, 0.5))
   world.step(0.1)
   view.corner.x -= each(0, 130.3)
   (chart, rows) = (chart_of(world, view), world.loom.cloth.rows)
@@ -50,7 +50,7 @@ test "each crossing shows its row's own weft, unless its shaft rose, and then it
 }
 
 test "the newest row is bare warp until the reed beats it" {
-  var world = sampler.woven()
+  var world = specimen.woven()
   (seconds, is_beaten) = each((0.1, false), (0.23, true))
   world.step(seconds)
   (chart, at) = (chart_of(world, Layout(1.6)), world.row_count() - 1)
@@ -62,7 +62,7 @@ test "the newest row is bare warp until the reed beats it" {
 }
 
 test "unwoven paint shows where it lies, with a blush on just the threads of its shafts" {
-  world = sampler.woven()
+  world = specimen.woven()
   (chart, shafts) = (chart_of(world, Layout(1.6)), world.setup().threading.shafts)
   light = rgb(0.88, 0.85, 0.8)
   for ahead, paint in world.warp.rows[..60] {

@@ -1,0 +1,26 @@
+// Helpers for the tests of tracings and samplers. "The stripe" is madder on threads 41 to 48.
+import shading { vec2 }
+import ./cloth { PaintRow, bare_row }
+import ./threading { Thread }
+import ./warp { Brush }
+import ./world { World }
+
+// The weaver counts threads from 1.
+pub fn stripe_row() -> PaintRow {
+  var paint = bare_row
+  for thread in 40..48 { paint[thread] = :madder }
+  paint
+}
+
+// Paints from the `first` row ahead to the `last`, where the next to be woven is the 1st.
+pub fn paint_ahead(edit world: World, first: Int, last: Int, paint: PaintRow = stripe_row()) {
+  (from, to) = (world.x_of(world.row_count() + first - 1), world.x_of(world.row_count() + last - 1))
+  for thread, dye in paint {
+    if dye is none { continue }
+    y = F32(thread)
+    world.paint(vec2(from, y) + 0.5, vec2(to, y) + 0.5, Brush { dye, radius: 0.4 })
+  }
+}
+
+// The world has to be at its steady tempo.
+pub fn weave(edit world: World, rows: Int) { world.step(F64(rows) / 4.0) }

@@ -11,10 +11,11 @@ main { display: flex; flex-direction: column; height: 100dvh; background: #17110
 .stage canvas[data-part="warp"] { cursor: crosshair; }
 .stage canvas[data-part="shafts"] { cursor: cell; }
 .stage canvas[data-part="cloth"] { cursor: grab; }
+.stage canvas[data-part="cloth"].tracing { cursor: crosshair; }
 .stage canvas[data-part="bolt"] { cursor: pointer; }
 .stage canvas:focus-visible { outline: 2px solid #e0a64e; outline-offset: -2px; }
 .key-hint {
-  display: none; position: absolute; top: 0.3rem; left: 0.5rem; margin: 0; padding: 0 0.5em;
+  display: none; position: absolute; bottom: 0.1rem; right: 0.5rem; margin: 0; padding: 0 0.5em;
   border-radius: 2px; font-size: 0.85rem; color: #33200f; background: #f3e6c8; pointer-events: none;
 }
 canvas:focus-visible ~ .key-hint { display: block; }
@@ -24,6 +25,14 @@ canvas:focus-visible ~ .key-hint { display: block; }
 }
 .return { position: absolute; top: 0.6rem; right: 2.5rem; }
 .notice { position: absolute; inset: 40% 1rem auto; text-align: center; }
+
+/* The tray lies on the floor and the rail, so that the loom keeps all its room. */
+.tray {
+  position: absolute; top: 0.3rem; left: 1.6rem; display: flex; gap: 1px; padding: 2px;
+  border-radius: 0.6rem; background: #17110ee6; box-shadow: 1px 1px 4px #0009;
+}
+.tray.upright { flex-direction: column; top: 0.2rem; left: 1px; }
+.tray .choice.named { min-width: 2.6rem; padding-inline: 0.15rem; }
 
 .tags { position: absolute; inset: 0; pointer-events: none; user-select: none; }
 .tags.upright { writing-mode: sideways-lr; }

@@ -13,6 +13,7 @@ import ./keyboard { KeyGuide }
 import ./studio
 import ./tags { Tags }
 import ./toolbar { Toolbar }
+import ./tray { Tray }
 import ./world { World }
 
 // The page has one world for as long as it's open.
@@ -72,9 +73,11 @@ view Page() {
     <Heading/>
     <div class="stage">
       <canvas
+        id="loom"
         role="application"
         tabindex="0"
         aria-describedby="key-hint"
+        class.tracing={studio.hand.is_tracing}
         data-part={studio.hand.part(bench.world)?.name}
         aria-label="A loom seen from above. Paint on its bare threads, and it weaves the paint into cloth."
         on.mount={@screen = element}
@@ -89,7 +92,10 @@ view Page() {
         on.blur={studio.lose_focus()}
       ></canvas>
       <KeyGuide/>
-      if @has_gpu == true { <Tags/> }
+      if @has_gpu == true {
+        <Tags/>
+        <Tray/>
+      }
       if studio.gaze.is_looking_back() {
         <button class="primary return" on.click={studio.return_to_loom()}>
           "Back to the loom"

@@ -5,6 +5,7 @@ import ./gaze { Gaze }
 import ./layout { Layout, shaft_at }
 import ./pose { Pose }
 import ./reasons { Crossing }
+import ./span { Span }
 import ./threading { Threading, thread_count }
 import ./warp { Brush, HeldBrush }
 import ./world { World }
@@ -20,11 +21,14 @@ pub fn part_at(world: World, at: Vec2) -> Part {
 // `at` is a place in the scene, or none while the pointer is elsewhere. `held` is the part that she
 // pressed on, until she lets go. `sketch` is a threading that she hasn't finished drawing.
 // `wound` is how many rows were on the bolt's roll when she pressed, and `travel` is the world's
-// when the hand was last placed.
+// when the hand was last placed. While `is_tracing`, a drag along the cloth marks rows, starting
+// with `first_marked`.
 pub type Hand {
   pub readonly at: Vec2? = none,
   pub readonly held: Part? = none,
   pub readonly sketch: Threading? = none,
+  pub readonly is_tracing: Bool = false,
+  first_marked: Int? = none,
   wound: F32? = none,
   travel: F64 = 0.0,
   glass: Crossing? = none,
@@ -45,6 +49,20 @@ pub fn Hand.press(edit self, world: World, at: Vec2) {
   (@at, @travel) = (at, world.travel())
   (@held, @wound) = (part_at(world, at), none)
   @sketch = if @held == :shafts { world.setup().threading } else { none }
+  @first_marked = if @held == :cloth and @is_tracing { world.row_at(at.x) } else { none }
+}
+
+pub fn Hand.toggle_trace(edit self) {
+  (@is_tracing, @first_marked, @glass) = (not @is_tracing, none, none)
+}
+
+// The woven rows from where she pressed to where she is now, while she's tracing.
+pub fn Hand.marked(self, world: World) -> Span? {
+  (from, to) = (try @first_marked, world.row_at((try @at).x))
+  Span {
+    first: min(from, to).clamp(0, world.row_count()),
+    end: (max(from, to) + 1).clamp(0, world.row_count()),
+  }
 }
 
 // `uv` is where the pointer is on the canvas.
@@ -59,6 +77,7 @@ pub fn Hand.move(edit self, edit world: World, edit gaze: Gaze, uv: Vec2) {
   match @held {
     some(:warp) => world.paint(carried, to, @brush)
     some(:shafts) => if edit @sketch is some(sketch) { thread_along(edit sketch, from, to) }
+    some(:cloth) if @first_marked is not none => {}
     some(:cloth) if gaze.follows_cloth() => gaze.pull(world, to.x - carried.x)
     some(:cloth) => gaze.pull(world, to.x - from.x)
     some(:bolt) => @look_along_bolt(world, edit gaze, to.x)
@@ -92,6 +111,7 @@ pub fn Hand.release(edit self, edit world: World) {
   claim world.setup().limit == old world.setup().limit
 
   if @sketch.take() is some(sketch) { world.rethread(sketch) }
+  if @first_marked.take() is not none { @is_tracing = false }
   @held = none
 }
 
@@ -100,7 +120,7 @@ pub fn Hand.leave(edit self) { @at = none }
 // She sets her magnifying glass down on the cloth, and it travels with it. That gives her time to
 // read about one crossing.
 pub fn Hand.set_glass_down(edit self, world: World) {
-  @glass = if @part(world) == :cloth and @at is some(at) {
+  @glass = if @part(world) == :cloth and not @is_tracing and @at is some(at) {
     world.woven_crossing_at(at)
   } else {
     none

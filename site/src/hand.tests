@@ -165,3 +165,46 @@ test "a brush that's held still paints just the rows that pass under it" (
     if row < first - 2 or row > last + 2 { expect paint[30] is none }
   }
 }
+
+test "a trace marks the woven rows from press to release, either way, and doesn't move the view" {
+  var running = World(), looking = Gaze(), pointer = Hand()
+  running.step(25.0)
+  (from, to, first, end) = each(
+    (40, 69, 40, 70),
+    (69, 40, 40, 70),
+    (50, 50, 50, 51),
+    (90, 150, 90, 101),
+    (5, -9, 0, 6),
+    (-3, -9, 0, 0),
+  )
+  pointer.toggle_trace()
+  pointer.press(running, vec2(running.x_of(from) + 0.5, 30))
+  uv = looking.layout().to_canvas(vec2(running.x_of(to) + 0.5, 60))
+  pointer.move(edit running, edit looking, uv)
+  expect pointer.marked(running) == Span { first, end }
+  expect looking == Gaze() and running.warp.is_bare_from(0)
+
+  pointer.release(edit running)
+  expect not pointer.is_tracing and pointer.marked(running) is none
+}
+
+test "the row that she pressed on stays marked as the cloth moves on under her hand" {
+  var running = World(), looking = Gaze(), pointer = Hand()
+  running.step(25.0)
+  at = vec2(running.x_of(60) + 0.5, 30)
+  pointer.toggle_trace()
+  pointer.press(running, at)
+  running.step(2.0)
+  pointer.move(edit running, edit looking, Gaze().layout().to_canvas(at))
+  expect pointer.marked(running) == Span { first: 60, end: 69 }
+}
+
+test "Trace waits for a drag along the cloth, and she can paint meanwhile" {
+  var running = World(), looking = Gaze(), pointer = Hand()
+  pointer.toggle_trace()
+  pointer.press(running, vec2(60, 30))
+  pointer.move(edit running, edit looking, Gaze().layout().to_canvas(vec2(-30, 30)))
+  expect pointer.marked(running) is none
+  pointer.release(edit running)
+  expect pointer.is_tracing and not running.warp.is_bare_from(0)
+}

@@ -15,9 +15,16 @@ table advice(part: Part) -> Str {
   else    => "Paint on the bare threads. Threads that share a shaft rise together, so your marks are echoed."
 }
 
-live caption = match studio.hand.glass_in_view(bench.world, studio.layout) {
-  some(crossing) => reasons.explain(bench.world.loom.cloth, crossing)
-  none => "{advice(studio.hand.part(bench.world) else :warp)}"
+live caption = if studio.refusal is some(refusal) {
+  refusal.reason()
+} else if studio.hand.marked(bench.world) is some(rows) {
+  "You've marked {rows.size().with_noun("row", "rows")}. Let go to trace the paint."
+} else if studio.hand.is_tracing {
+  "Drag along the cloth, from one end of a motif to the other, to trace it."
+} else if studio.hand.glass_in_view(bench.world, studio.layout) is some(crossing) {
+  reasons.explain(bench.world.loom.cloth, crossing)
+} else {
+  "{advice(studio.hand.part(bench.world) else :warp)}"
 }
 
 pub view Heading() {

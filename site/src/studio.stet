@@ -9,6 +9,7 @@ import ./dyes { Dye, Yarn }
 import ./gaze { Gaze }
 import ./hand { Hand }
 import ./threading { ShaftCount }
+import ./tracing { Refusal, Tracing }
 import ./world { Tempo }
 
 // The apprentice has been at work for this long when the page opens, so that there's cloth to see.
@@ -17,6 +18,11 @@ const head_start_seconds = 164
 pub var hand = Hand()
 pub var apprentice = Apprentice(seed: 1)
 pub var gaze = Gaze()
+
+pub var tracing: Tracing? = none
+
+// Why the rows that she has just marked weren't traced.
+pub var refusal: Refusal? = none
 
 // Whether she has painted or threaded anything herself.
 pub var has_own_work = false
@@ -76,8 +82,13 @@ pub fn press(event: PointerEvent) {
 
   if event.button != 0 or is_ignored(event) { return }
   @finger = event.id
-  @hand.press(bench.world, @layout.to_scene(place_of(event)))
-  move(event)
+  press_at(place_of(event))
+}
+
+fn press_at(uv: Vec2) {
+  @refusal = none
+  @hand.press(bench.world, @layout.to_scene(uv))
+  point_at(uv)
 }
 
 pub fn move(event: PointerEvent) {
@@ -97,7 +108,25 @@ fn point_at(uv: Vec2) {
 pub fn release(event: PointerEvent) {
   claim bench.world.loom.has_rested_since(old bench.world.loom)
 
-  if not is_ignored(event) { bench.adjust((edit world) => @hand.release(edit world)) }
+  if not is_ignored(event) { let_go() }
+}
+
+fn let_go() {
+  if @hand.marked(bench.world) is some(rows) {
+    @tracing = Tracing.of(bench.world.loom.cloth.rows[rows.first..rows.end]) catch why {
+      @refusal = why
+      @tracing
+    }
+  }
+
+  bench.adjust((edit world) => @hand.release(edit world))
+}
+
+task forget_refusal {
+  run while @refusal is not none
+
+  await sleep(10s)
+  @refusal = none
 }
 
 pub fn leave(event: PointerEvent) {
@@ -140,14 +169,13 @@ pub fn press_by_key() {
 
   if @hand.held is not none { return }
   @finger = none
-  @hand.press(bench.world, @layout.to_scene(place_for_keys()))
-  point_at(place_for_keys())
+  press_at(place_for_keys())
 }
 
 pub fn release_by_key() {
   claim bench.world.loom.has_rested_since(old bench.world.loom)
 
-  if @finger is none { bench.adjust((edit world) => @hand.release(edit world)) }
+  if @finger is none { let_go() }
 }
 
 // A key that's let go after the focus has moved on is never reported.
@@ -215,6 +243,11 @@ pub fn toggle_pause() {
   claim bench.world.loom.has_rested_since(old bench.world.loom)
 
   bench.adjust((edit world) => world.is_paused = not world.is_paused)
+}
+
+pub fn toggle_trace() {
+  @refusal = none
+  @hand.toggle_trace()
 }
 
 pub fn toggle_apprentice() { @apprentice.set_hired(not @apprentice.is_hired) }

@@ -13,6 +13,7 @@ import ./chart { Chart }
 import ./fabric
 import ./glass
 import ./harness
+import ./paper
 import ./room
 import ./weft
 import ./woodwork
@@ -39,6 +40,10 @@ pub fn draw(
     pass.fill(pixel => room.floor_at(layout.to_scene(pixel.uv) - vec2(layout.left(), 0)))
     pieces.draw(edit pass, layout, blur, world.loom.cloth.rows, lying)
     pass.fill_with_alpha(:alpha, pixel => fabric.color_at(rows, layout.to_scene(pixel.uv), blur))
+    if hand.marked(world) is some(span) {
+      paper.draw(edit pass, layout, blur, world.x_of(span.first), world.x_of(span.end))
+    }
+
     woodwork.draw(edit pass, layout, blur)
     weft.draw(edit pass, layout, blur, world.loom.shuttle, posed, rows)
     harness.draw(edit pass, layout, blur, threaded, posed)

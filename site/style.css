@@ -7,13 +7,13 @@ html, body { margin: 0; overscroll-behavior: none; }
 main { display: flex; flex-direction: column; height: 100dvh; background: #17110e; }
 
 .stage { position: relative; flex: 1; min-height: 14rem; overflow: hidden; }
-.stage canvas { position: absolute; inset: 0; width: 100%; height: 100%; touch-action: none; }
-.stage canvas[data-part="warp"] { cursor: crosshair; }
-.stage canvas[data-part="shafts"] { cursor: cell; }
-.stage canvas[data-part="cloth"] { cursor: grab; }
-.stage canvas[data-part="cloth"].tracing { cursor: crosshair; }
-.stage canvas[data-part="bolt"] { cursor: pointer; }
-.stage canvas:focus-visible { outline: 2px solid #e0a64e; outline-offset: -2px; }
+#loom { position: absolute; inset: 0; width: 100%; height: 100%; touch-action: none; }
+#loom[data-part="warp"] { cursor: crosshair; }
+#loom[data-part="shafts"] { cursor: cell; }
+#loom[data-part="cloth"] { cursor: grab; }
+#loom[data-part="cloth"].tracing { cursor: crosshair; }
+#loom[data-part="bolt"] { cursor: pointer; }
+#loom:focus-visible { outline: 2px solid #e0a64e; outline-offset: -2px; }
 .key-hint {
   display: none; position: absolute; bottom: 0.1rem; right: 0.5rem; margin: 0; padding: 0 0.5em;
   border-radius: 2px; font-size: 0.85rem; color: #33200f; background: #f3e6c8; pointer-events: none;
@@ -32,7 +32,14 @@ canvas:focus-visible ~ .key-hint { display: block; }
   border-radius: 0.6rem; background: #17110ee6; box-shadow: 1px 1px 4px #0009;
 }
 .tray.upright { flex-direction: column; top: 0.2rem; left: 1px; }
-.tray .choice.named { min-width: 2.6rem; padding-inline: 0.15rem; }
+.tray .choice { align-content: center; gap: 0; width: auto; min-width: 2.6rem; height: auto; min-height: 2.3rem; padding: 0.1rem; font-size: 0.72rem; line-height: 1.1; }
+.tray:not(.upright) .traced { grid-auto-flow: column; gap: 0.4rem; padding-inline: 0.4rem; }
+
+/* A miniature's size is set across its 96 threads. */
+.easel { display: block; width: auto; height: var(--across, 192px); image-rendering: pixelated; }
+.easel.upright { width: var(--across, 192px); height: auto; }
+.traced .easel { --across: 42px; image-rendering: auto; }
+.planner figure { display: grid; justify-items: center; gap: 0.3rem; margin: 0; }
 
 .tags { position: absolute; inset: 0; pointer-events: none; user-select: none; }
 .tags.upright { writing-mode: sideways-lr; }

@@ -1,6 +1,9 @@
 // The colors of the paint and the weft, written as CSS writes them. Paint is bright and weft is
 // dark, so that any paint stands out from any weft.
 
+// A thread that has no paint.
+pub const linen_hex: u32 = 0xf3e6c8
+
 pub table Dye | title: Str  | hex: u32 {
   madder      | "Madder"    | 0xee4428
   marigold    | "Marigold"  | 0xffa60f

@@ -15,8 +15,8 @@ table advice(part: Part) -> Str {
   else    => "Paint on the bare threads. Threads that share a shaft rise together, so your marks are echoed."
 }
 
-live caption = if studio.refusal is some(refusal) {
-  refusal.reason()
+live caption = if studio.notice is some(notice) {
+  notice
 } else if studio.hand.marked(bench.world) is some(rows) {
   "You've marked {rows.size().with_noun("row", "rows")}. Let go to trace the paint."
 } else if studio.hand.is_tracing {

@@ -17,7 +17,7 @@ pub fn Visit.new(width: Int = 1100, height: Int = 740) -> Visit {
   tab.visit("/")
   tab.set_gpu_drawing(false)
   wait(frame * 2)
-  box = tab.bounding_box(css("canvas"))
+  box = tab.bounding_box(css("#loom"))
   Visit { tab, width: box.width, height: box.height }
 }
 
@@ -42,7 +42,7 @@ pub fn Visit.pixel(self, x: F32, y: F32) -> (F64, F64) {
 
 pub fn Visit.point_at(self, x: F32, y: F32) {
   (left, top) = @pixel(x, y)
-  @tab.point_at(css("canvas"), left, top)
+  @tab.point_at(css("#loom"), left, top)
 }
 
 pub fn Visit.drag(self, from_x: F32, from_y: F32, to_x: F32, to_y: F32) {
@@ -55,7 +55,7 @@ pub fn Visit.drag(self, from_x: F32, from_y: F32, to_x: F32, to_y: F32) {
 // This asks for the middle of a pixel, since its corner may be rounded into the one before.
 pub fn Visit.color(self, x: F32, y: F32) -> TestColor {
   (left, top) = @pixel(x, y)
-  @tab.color_at(css("canvas"), left.floor() + 0.5, top.floor() + 0.5)
+  @tab.color_at(css("#loom"), left.floor() + 0.5, top.floor() + 0.5)
 }
 
 // How many of the five threads around `middle` have such a color at x. Some may be tied down.

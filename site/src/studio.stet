@@ -8,8 +8,9 @@ import ./drafts { Draft }
 import ./dyes { Dye, Yarn }
 import ./gaze { Gaze }
 import ./hand { Hand }
+import ./span { Span }
 import ./threading { ShaftCount }
-import ./tracing { Refusal, Tracing }
+import ./tracing { Tracing }
 import ./world { Tempo }
 
 // The apprentice has been at work for this long when the page opens, so that there's cloth to see.
@@ -21,8 +22,8 @@ pub var gaze = Gaze()
 
 pub var tracing: Tracing? = none
 
-// Why the rows that she has just marked weren't traced.
-pub var refusal: Refusal? = none
+// What came of the rows that she has just marked.
+pub var notice: Text? = none
 
 // Whether she has painted or threaded anything herself.
 pub var has_own_work = false
@@ -86,7 +87,7 @@ pub fn press(event: PointerEvent) {
 }
 
 fn press_at(uv: Vec2) {
-  @refusal = none
+  @notice = none
   @hand.press(bench.world, @layout.to_scene(uv))
   point_at(uv)
 }
@@ -112,21 +113,25 @@ pub fn release(event: PointerEvent) {
 }
 
 fn let_go() {
-  if @hand.marked(bench.world) is some(rows) {
-    @tracing = Tracing.of(bench.world.loom.cloth.rows[rows.first..rows.end]) catch why {
-      @refusal = why
-      @tracing
-    }
-  }
-
+  if @hand.marked(bench.world) is some(rows) { take_tracing(rows) }
   bench.adjust((edit world) => @hand.release(edit world))
 }
 
-task forget_refusal {
-  run while @refusal is not none
+fn take_tracing(rows: Span) {
+  traced = Tracing.of(bench.world.loom.cloth.rows[rows.first..rows.end]) catch refusal {
+    @notice = refusal.reason()
+    return
+  }
+
+  @notice = "You've traced {traced.summary()}. Press Sampler to weave it."
+  @tracing = traced
+}
+
+task forget_notice {
+  run while @notice is not none
 
   await sleep(10s)
-  @refusal = none
+  @notice = none
 }
 
 pub fn leave(event: PointerEvent) {
@@ -246,7 +251,7 @@ pub fn toggle_pause() {
 }
 
 pub fn toggle_trace() {
-  @refusal = none
+  @notice = none
   @hand.toggle_trace()
 }
 

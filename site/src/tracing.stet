@@ -36,6 +36,11 @@ spec fn is_too_long(woven: [Row]) -> Bool {
 
 pub fn Tracing.painted_count(self) -> Int { @rows.sum(row => row.count(dye => dye is not none)) }
 
+pub fn Tracing.summary(self) -> Text {
+  crossings = @painted_count().with_noun("painted crossing", "painted crossings")
+  "{@rows.size.with_noun("row", "rows")} and {crossings}"
+}
+
 pub fn Refusal.reason(self) -> Text {
   match self {
     :bare => "Nothing was traced, because those rows have no paint."

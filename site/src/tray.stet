@@ -1,7 +1,11 @@
 // The controls for tracing a motif and weaving a sampler of it, which lie on the loom's far rail.
 import icons { Icon }
+import widgets/menus
+import ./easel { Easel }
+import ./miniature
 import ./studio
 import ./toolbar { Choice }
+import ./tracing { Tracing }
 
 pub view Tray() {
   <div class="tray" class.upright={studio.layout.is_upright} role="group" aria-label="Samplers">
@@ -15,7 +19,28 @@ pub view Tray() {
       <Icon name={icons.square_dashed}/>
       "Trace"
     </Choice>
+    if studio.tracing is some(traced) { <Planner traced={traced}/> }
   </div>
+}
+
+view Planner(traced: Tracing) {
+  live lines = miniature.of_paint(traced.rows)
+
+  <menus.Popover
+    class="plain choice traced"
+    aria-label="Sampler"
+    popup_label="Your tracing"
+    popup_class="planner"
+  >
+    view label() {
+      <Easel lines={@lines} label="Your tracing, small"/>
+      "Sampler"
+    }
+    <figure>
+      <Easel lines={@lines} label="Your tracing"/>
+      <figcaption>{traced.summary()}</figcaption>
+    </figure>
+  </menus.Popover>
 }
 
 // The keys only move her hand while the loom has the focus.

@@ -1,8 +1,8 @@
 // The colors of the yarns, as amounts of light.
 import shading { Rgb, srgb }
-import ../dyes { Dye, Yarn }
+import ../dyes { Dye, Yarn, linen_hex }
 
-pub const linen = srgb(0xf3e6c8)
+pub const linen = srgb(linen_hex)
 
 // The selvedge threads are of a color that no dye or weft has.
 pub const cord = srgb(0xf4f8ff)

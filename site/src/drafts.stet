@@ -24,6 +24,14 @@ pub fn Draft.of(threaded: Threading) -> Draft? {
   Draft.all.first_where(draft => draft.threading(threaded.shaft_count) == threaded)
 }
 
+// A draft is threaded afresh for another number of shafts, and any other threading is moved over.
+pub fn refit(threaded: Threading, count: ShaftCount) -> Threading {
+  match Draft.of(threaded) {
+    some(draft) => draft.threading(count)
+    none => threaded.on_shafts(count)
+  }
+}
+
 fn Draft.shaft_for(self, thread: Thread, count: ShaftCount) -> Shaft {
   from_middle = F64(thread - thread_count / 2)
   match self {

@@ -1,7 +1,9 @@
 // Helpers for the tests of tracings and samplers. "The stripe" is madder on threads 41 to 48.
 import shading { vec2 }
 import ./cloth { PaintRow, bare_row }
-import ./threading { Thread }
+import ./drafts { Draft }
+import ./threading { Threading }
+import ./tracing { Tracing }
 import ./warp { Brush }
 import ./world { World }
 
@@ -24,3 +26,17 @@ pub fn paint_ahead(edit world: World, first: Int, last: Int, paint: PaintRow = s
 
 // The world has to be at its steady tempo.
 pub fn weave(edit world: World, rows: Int) { world.step(F64(rows) / 4.0) }
+
+pub fn traced(rows: Int, paint: PaintRow = stripe_row()) -> Tracing {
+  var world = World()
+  paint_ahead(edit world, 1, rows, paint: paint)
+  weave(edit world, rows)
+  Tracing.of(world.loom.cloth.rows) catch refusal { panic("{refusal.reason()}") }
+}
+
+// This uses all eight shafts, and is none of the drafts.
+pub fn by_hand() -> Threading {
+  var drawn = Draft.mirror.threading(8)
+  for thread in 40..56 { drawn.move_thread(thread, 6.5) }
+  drawn
+}

@@ -6,6 +6,7 @@ pub const max_shafts = 8
 pub type Thread = Int where 0 <= it < thread_count
 pub type Shaft = Int where 0 <= it < max_shafts
 pub type ShaftCount = Int where 4 <= it <= max_shafts and it % 2 == 0
+pub const shaft_counts: [ShaftCount; 3] = [4, 6, 8]
 
 // Whether each thread is raised for a pass. A raised thread shows, and the weft hides the others.
 pub type Shed = [Bool; thread_count]

@@ -5,7 +5,7 @@ import ./cloth { longest_limit }
 import ./drafts { Draft }
 import ./dyes { Dye, Yarn }
 import ./studio
-import ./threading { ShaftCount }
+import ./threading { shaft_counts }
 import ./world { Tempo }
 
 table BrushSize | title: Str     | radius: F32 {
@@ -13,8 +13,6 @@ table BrushSize | title: Str     | radius: F32 {
   medium        | "Medium brush" | 2.6
   broad         | "Broad brush"  | 5
 }
-
-const shaft_counts: [ShaftCount; 3] = [4, 6, 8]
 
 pub view Toolbar() {
   <div class="toolbar">

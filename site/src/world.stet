@@ -107,11 +107,7 @@ pub fn World.use_shafts(edit self, count: ShaftCount) {
     }
   }
 
-  threaded = @setup().threading
-  match Draft.of(threaded) {
-    some(draft) => @rethread(draft.threading(count))
-    none => @rethread(threaded.on_shafts(count))
-  }
+  @rethread(drafts.refit(@setup().threading, count))
 }
 
 pub fn World.limit_floats(edit self, limit: FloatLimit) {

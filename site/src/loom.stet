@@ -1,5 +1,5 @@
-// The loom, which weaves one row of paint at a time. Other modules can only change it by `rethread`
-// and `weave`, so the rules here hold whatever they do.
+// The loom, which weaves one row of paint at a time. Other modules can only change it by `rethread`,
+// `end_panel` and `weave`, so the rules here hold whatever they do.
 import ./choice
 import ./cloth { Cloth, PaintRow, Row, Setup }
 import ./dyes { Yarn }
@@ -57,6 +57,14 @@ pub fn Loom.rethread(edit self, setup: Setup) {
   claim identical(@cloth, old @cloth) and identical(@shuttle, old @shuttle)
 
   @next_setup = if setup == @cloth.setup() { none } else { setup }
+}
+
+// Asks for a new panel, even if it's to be set up just like this one.
+pub fn Loom.end_panel(edit self, next: Setup) {
+  claim @next_setup == next
+  claim identical(@cloth, old @cloth) and identical(@shuttle, old @shuttle)
+
+  @next_setup = next
 }
 
 // Weaves one pass. The last of a panel is its hem, which ignores the paint and takes every thread

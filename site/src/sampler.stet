@@ -4,6 +4,8 @@
 // The opening and each sample end in a hem. Rows are counted from the start of the cloth.
 import ./cloth { PaintRow, Setup, bare_row, longest_limit }
 import ./drafts { Draft }
+import ./dyes { Yarn }
+import ./loom { Loom }
 import ./span { Span }
 import ./threading { shaft_counts }
 import ./tracing { Tracing }
@@ -74,4 +76,24 @@ pub fn Sampler.is_hem(self, row: Int) -> Bool { row + 1 == @start_of(@sample_at(
 
 pub fn Sampler.paint_on(self, row: Int) -> PaintRow {
   @tracing.rows.get(row - @start_of(@sample_at(row)) - margin) else bare_row
+}
+
+// Weaves the sampler's next row. The panel after its last hem is set up as `hers`.
+pub fn Sampler.weave(self, edit loom: Loom, yarn: Yarn, hers: Setup) {
+  row = loom.cloth.rows.size
+  if @is_hem(row) { loom.end_panel(@setups.get(@sample_at(row) + 1) else hers) }
+  loom.weave(@paint_on(row), yarn)
+}
+
+// Which sample a panel is, as the weaver counts them.
+pub data Label { number: Int, out_of: Int }
+
+// The label for the panel that starts after this row, if that's one of the samples.
+pub fn Sampler.label_after(self, row: Int) -> Label? {
+  next = @sample_at(row) + 1
+  if @is_hem(row) and next < @setups.size {
+    Label { number: next + 1, out_of: @setups.size }
+  } else {
+    none
+  }
 }

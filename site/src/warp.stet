@@ -5,6 +5,7 @@
 import shading { Vec2, saturate, vec2 }
 import ./cloth { PaintRow, bare_row }
 import ./dyes { Dye }
+import ./span { Span, no_rows }
 import ./threading { thread_count }
 
 pub const rows_ahead = 240
@@ -30,10 +31,21 @@ pub fn Warp.advance(edit self) -> PaintRow {
 
 pub fn Warp.is_bare_from(self, first: Size) -> Bool { @rows[first..].all(row => row == bare_row) }
 
-pub fn Warp.stroke(edit self, from: Vec2, to: Vec2, brush: Brush) {
+// How many rows it takes to weave all the paint.
+pub fn Warp.painted_length(self) -> Size {
+  claim result <= rows_ahead and (result == 0 or @rows[result - 1] != bare_row)
+  claim every ahead in result..rows_ahead { @rows[ahead] == bare_row }
+
+  (@rows.find_last_where(row => row != bare_row) else return 0) + 1
+}
+
+pub fn Warp.stroke(edit self, from: Vec2, to: Vec2, brush: Brush, spared: Span = no_rows) {
+  claim every ahead in 0..rows_ahead { not spared.has(ahead) or @rows[ahead] == old @rows[ahead] }
+
   first = (min(from.x, to.x) - brush.radius).to_int_clamped(0, rows_ahead)
   end = (max(from.x, to.x) + brush.radius + 1).to_int_clamped(0, rows_ahead)
   for row in first..end {
+    if spared.has(row) { continue }
     for thread in 0..thread_count {
       crossing = vec2(F32(row), F32(thread)) + 0.5
       if distance_to_line(crossing, from, to) <= brush.radius { @rows[row][thread] = brush.dye }

@@ -6,7 +6,10 @@ import ./dyes { Yarn }
 import ./layout { any_thread_at }
 import ./loom { Loom }
 import ./reasons { Crossing }
+import ./sampler { Label, Sampler, Variable }
+import ./span { Span, no_rows }
 import ./threading { ShaftCount, Threading, thread_count }
+import ./tracing { Tracing }
 import ./warp { Brush, Warp, rows_ahead }
 
 pub table Tempo | title: Str | passes_a_second: F64 {
@@ -16,8 +19,13 @@ pub table Tempo | title: Str | passes_a_second: F64 {
 }
 
 // A row is woven at the very start of its pass, and then acted out as `phase` goes from 0.0 to 1.0.
+// `sampler` is the latest, which may have ended. Each panel that's a sample has one of the
+// `labels`.
 pub type World {
   pub readonly loom: Loom,
+  chosen: Setup,
+  pub readonly sampler: Sampler? = none,
+  pub readonly labels: Map<Int, Label> = Map(),
   pub readonly warp: Warp = Warp(),
   pub readonly phase: F64 = 0.0,
   pub yarn: Yarn = :indigo,
@@ -32,10 +40,8 @@ pub type World {
   claim every method except [step, start_pass, paint, rinse] { identical(@warp, old @warp) }
 
 pub fn World.new() -> World {
-  var world = World {
-    loom: Loom(Setup { threading: Draft.mirror.threading(8), limit: 7 }, :indigo),
-  }
-
+  chosen = Setup { threading: Draft.mirror.threading(8), limit: 7 }
+  var world = World { loom: Loom(chosen, :indigo), chosen }
   world.start_pass()
   world
 }
@@ -84,16 +90,29 @@ fn World.start_pass(edit self) {
   claim @setup() == old @setup() and @loom.rows_to_seam() == max(old @loom.rows_to_seam() - 1, 0)
   claim if old @loom.rows_to_seam() == 0 { @is_woven_as_chosen(old @row_count()) }
 
-  @loom.weave(@warp.advance(), @yarn)
+  (row, paint) = (@row_count(), @warp.advance())
+  if @sampler is some(sampler) and sampler.rows.has(row) {
+    sampler.weave(edit @loom, @yarn, @chosen)
+    if sampler.label_after(row) is some(label) { @labels[@loom.cloth.panels.size - 1] = label }
+  } else {
+    @loom.weave(paint, @yarn)
+  }
 }
 
-// The setup that was last chosen, which may still be waiting for a hem.
-pub fn World.setup(self) -> Setup { @loom.next_setup else @loom.cloth.setup() }
+// The setup that was last chosen, which may still be waiting for a hem or for a sampler to end.
+pub fn World.setup(self) -> Setup { @chosen }
+
+pub fn World.choose(edit self, setup: Setup) {
+  claim @setup() == setup
+
+  @chosen = setup
+  @loom.rethread(setup)
+}
 
 pub fn World.rethread(edit self, threading: Threading) {
   claim @setup().threading == threading and @setup().limit == old @setup().limit
 
-  @loom.rethread(Setup { ..@setup(), threading })
+  @choose(Setup { ..@setup(), threading })
 }
 
 pub fn World.use_shafts(edit self, count: ShaftCount) {
@@ -113,8 +132,20 @@ pub fn World.use_shafts(edit self, count: ShaftCount) {
 pub fn World.limit_floats(edit self, limit: FloatLimit) {
   claim @setup().limit == limit and @setup().threading == old @setup().threading
 
-  @loom.rethread(Setup { ..@setup(), limit })
+  @choose(Setup { ..@setup(), limit })
 }
+
+// The sampler follows the paint that's on the warp.
+pub fn World.start_sampler(edit self, tracing: Tracing, varied: Variable) {
+  if @is_sampling() { return }
+  @sampler = Sampler(tracing, varied.setups(@chosen), @row_count() + @warp.painted_length())
+}
+
+// The latest sampler's rows, woven or not. Her own paint is never on them.
+pub fn World.sampler_rows(self) -> Span { @sampler?.rows else no_rows }
+
+// A sampler is under way from when it's started until its last hem is woven.
+pub fn World.is_sampling(self) -> Bool { @row_count() < @sampler_rows().end }
 
 pub fn World.row_count(self) -> Size { @loom.cloth.rows.size }
 
@@ -141,7 +172,9 @@ pub fn World.middle_of(self, crossing: Crossing) -> Vec2 {
 // Paints from one place in the scene to another.
 pub fn World.paint(edit self, from: Vec2, to: Vec2, brush: Brush) {
   origin = vec2(@x_of(@row_count()), 0)
-  @warp.stroke(from - origin, to - origin, brush)
+  rows = @sampler_rows()
+  spared = Span { first: rows.first - @row_count(), end: rows.end - @row_count() }
+  @warp.stroke(from - origin, to - origin, brush, spared: spared)
 }
 
 pub fn World.rinse(edit self) { @warp = Warp() }

@@ -49,7 +49,8 @@ pub fn Variable.setups(self, hers: Setup) -> List<Setup> {
   setups
 }
 
-// There's a sample for each of the `setups`, and they're numbered from 0.
+// There's a sample for each of the `setups`, and they're numbered from 0. If the sampler is stopped,
+// its `rows` end there.
 pub type Sampler {
   pub readonly tracing: Tracing,
   pub readonly setups: List<Setup>,
@@ -60,6 +61,8 @@ pub fn Sampler.new(tracing: Tracing, setups: List<Setup>, first: Size) -> Sample
   end = first + margin + setups.size * sample_length(tracing)
   Sampler { tracing, setups, rows: Span { first, end } }
 }
+
+pub fn Sampler.stop_at(edit self, row: Int) { @rows.end = row }
 
 fn sample_length(tracing: Tracing) -> Int { tracing.rows.size + 2 * margin }
 
@@ -86,7 +89,7 @@ pub fn Sampler.weave(self, edit loom: Loom, yarn: Yarn, hers: Setup) {
 }
 
 // Which sample a panel is, as the weaver counts them.
-pub data Label { number: Int, out_of: Int }
+pub data Label { number: Int, out_of: Int, is_cut_short: Bool = false }
 
 // The label for the panel that starts after this row, if that's one of the samples.
 pub fn Sampler.label_after(self, row: Int) -> Label? {

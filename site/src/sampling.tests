@@ -142,3 +142,56 @@ test "a choice that's waiting for two more rows takes over before the opening he
   expect hems(world) == [2, 4, 13, 22, 31]
   expect [2, 3, 5, 32].map(number => Int(setup_at(world, number).limit)) == [5, 3, 3, 3]
 }
+
+// ## Ending early
+
+// She has Mirror on 4 shafts, and this many rows of a sampler of the threadings have been woven.
+fn part_way(rows: Int) -> World {
+  var world = world_with(setup(:mirror, 4, 3))
+  world.start_sampler(traced(20), :threadings)
+  weave(edit world, rows)
+  world
+}
+
+test "choosing a limit ten rows into the third sample hems it, and cuts it short" {
+  var world = part_way(70)
+  world.limit_floats(5)
+  weave(edit world, 60)
+  expect hems(world) == [4, 32, 60, 71] and setup_at(world, 72) == setup(:mirror, 4, 5)
+  expect paint(world, 70, 130) == stripe(1) + bare(60)
+  expect label_at(world, 60) == Label { number: 2, out_of: 7 }
+  expect label_at(world, 71) == Label { number: 3, out_of: 7, is_cut_short: true }
+}
+
+test "stopping before the opening hem adds no panel" {
+  var world = part_way(each(0..4))
+  world.stop_sampler()
+  weave(edit world, 40)
+  expect hems(world).is_empty() and paint(world, 1, 40) == bare(40) and world.labels.size == 0
+}
+
+test "a sample with no rows yet gets two, and one that lacks only its hem is still cut short" {
+  (rows, hem) = each((4, 6), (5, 6), (31, 32))
+  var world = part_way(rows)
+  world.stop_sampler()
+  weave(edit world, 40)
+  expect hems(world) == [4, hem] and setup_at(world, hem + 1) == setup(:mirror, 4, 3)
+  expect label_at(world, hem) == Label { number: 1, out_of: 7, is_cut_short: true }
+}
+
+test "she gets a new panel even if she chooses just what the sample has, again and again" {
+  var world = part_way(40)
+  for _ in 0..2 { world.rethread(Draft.rosepath.threading(4)) }
+  weave(edit world, 10)
+  expect hems(world) == [4, 32, 41] and setup_at(world, 42) == setup_at(world, 41)
+}
+
+test "her paint beyond a sampler stays where it is when that's stopped, unless she rinses" {
+  var world = part_way(10)
+  paint_ahead(edit world, 195, 196)
+  is_rinsed = each(false, true)
+  if is_rinsed { world.rinse() } else { world.stop_sampler() }
+  weave(edit world, 200)
+  expect hems(world) == [4, 11]
+  expect paint(world, 11, 206) == bare(194) + (if is_rinsed { bare(2) } else { stripe(2) })
+}

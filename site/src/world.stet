@@ -93,7 +93,7 @@ fn World.start_pass(edit self) {
   (row, paint) = (@row_count(), @warp.advance())
   if @sampler is some(sampler) and sampler.rows.has(row) {
     sampler.weave(edit @loom, @yarn, @chosen)
-    if sampler.label_after(row) is some(label) { @labels[@loom.cloth.panels.size - 1] = label }
+    if sampler.label_after(row) is some(label) { @labels[@newest_panel()] = label }
   } else {
     @loom.weave(paint, @yarn)
   }
@@ -105,9 +105,14 @@ pub fn World.setup(self) -> Setup { @chosen }
 pub fn World.choose(edit self, setup: Setup) {
   claim @setup() == setup
 
+  @stop_sampler()
   @chosen = setup
-  @loom.rethread(setup)
+
+  // Her own rows never share a sample's panel, even if she sets hers up the same.
+  if @labels.has(@newest_panel()) { @loom.end_panel(setup) } else { @loom.rethread(setup) }
 }
+
+fn World.newest_panel(self) -> Int { @loom.cloth.panels.size - 1 }
 
 pub fn World.rethread(edit self, threading: Threading) {
   claim @setup().threading == threading and @setup().limit == old @setup().limit
@@ -141,10 +146,22 @@ pub fn World.start_sampler(edit self, tracing: Tracing, varied: Variable) {
   @sampler = Sampler(tracing, varied.setups(@chosen), @row_count() + @warp.painted_length())
 }
 
+pub fn World.stop_sampler(edit self) {
+  claim not @is_sampling() and @setup() == old @setup()
+
+  if not @is_sampling() { return }
+  (row, panel) = (@row_count(), @newest_panel())
+  if edit @sampler is some(sampler) { sampler.stop_at(row) }
+  if edit @labels.get(panel) is some(label) {
+    label.is_cut_short = true
+    @loom.end_panel(@chosen)
+  }
+}
+
 // The latest sampler's rows, woven or not. Her own paint is never on them.
 pub fn World.sampler_rows(self) -> Span { @sampler?.rows else no_rows }
 
-// A sampler is under way from when it's started until its last hem is woven.
+// A sampler is under way from when it's started until its last hem is woven, or it's stopped.
 pub fn World.is_sampling(self) -> Bool { @row_count() < @sampler_rows().end }
 
 pub fn World.row_count(self) -> Size { @loom.cloth.rows.size }
@@ -177,4 +194,7 @@ pub fn World.paint(edit self, from: Vec2, to: Vec2, brush: Brush) {
   @warp.stroke(from - origin, to - origin, brush, spared: spared)
 }
 
-pub fn World.rinse(edit self) { @warp = Warp() }
+pub fn World.rinse(edit self) {
+  @stop_sampler()
+  @warp = Warp()
+}

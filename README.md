@@ -22,7 +22,7 @@ Nothing is saved, and nothing can be undone. The bolt lasts until the page is cl
 - **Trace** makes your next drag along the cloth mark the woven rows from press to release. The tracing is their paint as it was painted, less any bare rows at the ends. If that leaves none, or more than 80, the caption says why for ten seconds and the earlier tracing stays. Either way, the drag after that moves the view again.
 - **A sampler** weaves the tracing once for each threading (yours, if you drew it, and then the seven drafts), for 4, 6 and 8 shafts, or for each limit from 2 to 9. The rest stays as you have it.
 - **Its rows** follow all the paint that's on the warp, even the apprentice's. It opens with four bare rows that end in a hem. Each sample is a panel of its own: four bare rows, the tracing, and four more that end in its hem. Then a new panel starts with your own threading and limit, which the controls show and the chalk marks all along.
-- **On the warp** its rows are tinted blue. They take no blush and no brush changes them, though you can paint before and after. Starting one counts as choosing a threading, and the apprentice paints nothing until it ends.
+- **On the warp** its rows are hatched in gray-blue. They take no blush and no brush changes them, though you can paint before and after. Starting one counts as choosing a threading, and the apprentice paints nothing until it ends.
 - **It ends early** if you press Stop, rinse, or choose a threading, shafts or a limit, even the one that you have. Its unwoven paint goes, and yours stays where it is unless you rinsed. If its opening hem was woven, your own panel starts after at most two more rows. The sample that was on the loom is tagged "cut short", even if it lacked only its hem.
 - **The sheet** shows the latest sampler's tracing and finished samples, so starting another clears it. *Paint shown* and *Bare raised* are the shares of painted and of bare crossings that are raised in the tracing's rows, with halves rounded up. *Lifts* counts those that keep every weft float within the limit, where any that raise the same threads count once. *Look* goes to the panel, and *Use this* chooses its threading, shafts and limit.
 

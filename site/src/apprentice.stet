@@ -94,7 +94,15 @@ pub fn Apprentice.work(edit self, edit world: World, passes: F64) {
   claim @may_rethread == old @may_rethread
   claim @may_rethread or (world.setup() == old world.setup() and world.yarn == old world.yarn)
 
+  // He does nothing while a sampler is under way.
+  claim if old world.is_sampling() { identical(world, old world) }
+
   if not @is_hired { return }
+  if world.is_sampling() {
+    @put_down_brush()
+    return
+  }
+
   if @panel is some(panel) and world.row_count() >= panel.first_row {
     world.rethread(panel.draft.threading(world.setup().threading.shaft_count))
     world.yarn = panel.yarn

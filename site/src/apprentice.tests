@@ -1,4 +1,5 @@
 import ./cloth { bare_row }
+import ./stripes
 import ./threading { Thread }
 
 fn run(edit helper: Apprentice, edit running: World, passes: Size) {
@@ -85,4 +86,18 @@ test "wherever she paints, it's woven before he changes the threading or the wef
   running.paint(at, at, Brush { dye: :woad, radius: 2.6 })
   if has_stood_back { helper.stand_back(running) }
   expect is_woven_whole(edit helper, edit running)
+}
+
+test "he leaves his motif when a sampler starts, and paints again once it has ended" {
+  var helper = Apprentice(1), running = World()
+  run(edit helper, edit running, 10)
+  his = copy running.warp.rows
+  running.start_sampler(stripes.traced(1), :shafts)
+  (first, end) = (running.sampler_rows().first, running.sampler_rows().end)
+  run(edit helper, edit running, end - running.row_count() - 1)
+  expect running.loom.cloth.rows[11..first].map(row => row.paint) == his[..first - 11]
+  expect running.warp.is_bare_from(0) and helper.held_brush(running) is none
+
+  run(edit helper, edit running, 20)
+  expect not running.warp.is_bare_from(0)
 }

@@ -11,6 +11,8 @@ import ./hand { Hand }
 import ./layout { shaft_x }
 import ./pose { Pose }
 import ./reasons
+import ./sampler { Variable }
+import ./stripes
 import ./threading { Shaft, ShaftCount, Thread, thread_count }
 import ./tune
 import ./world { Tempo, World }
@@ -29,6 +31,9 @@ type Event =
   | weft(Yarn)
   | tempo(Tempo)
   | rinse
+  | toggle_trace
+  | start_sampler(Variable)
+  | stop_sampler
   | turn_phone(is_upright: Bool)
 
 type Session {
@@ -59,13 +64,22 @@ fn Session.handle(edit self, event: Event) {
       @move(place)
     }
     :move(place) => @move(place)
-    :release => @hand.release(edit @world)
+    :release => {
+      if @hand.marked(@world) is some(rows) {
+        expect 0 <= rows.first <= rows.end <= @world.row_count()
+      }
+
+      @hand.release(edit @world)
+    }
     :rethread(draft, count) => @world.rethread(draft.threading(count))
     :shafts(count) => @world.use_shafts(count)
     :limit(limit) => @world.limit_floats(limit)
     :weft(yarn) => @world.yarn = yarn
     :tempo(tempo) => @world.tempo = tempo
     :rinse => @world.rinse()
+    :toggle_trace => @hand.toggle_trace()
+    :start_sampler(varied) => @world.start_sampler(stripes.traced(1), varied)
+    :stop_sampler => @world.stop_sampler()
     :turn_phone(is_upright) => if is_upright {
       @gaze.resize(390, 800)
     } else {

@@ -79,7 +79,13 @@ spec fn World.is_woven_as_chosen(self, at: Int) -> Bool {
 spec fn World.paint_on(self, row: Int) -> PaintRow {
   require 0 <= row < @row_count() + rows_ahead
 
-  if row < @row_count() { @loom.cloth.rows[row].paint } else { @warp.rows[row - @row_count()] }
+  if row < @row_count() { @loom.cloth.rows[row].paint } else { @unwoven_paint(row) }
+}
+
+// The warp is bare before the start of the cloth, and beyond the reach of a brush or a sampler.
+pub fn World.unwoven_paint(self, row: Int) -> PaintRow {
+  if @sampler is some(sampler) and sampler.rows.has(row) { return sampler.paint_on(row) }
+  @warp.rows.get(row - @row_count()) else bare_row
 }
 
 // Weaves the paint that has reached the loom, in the chosen weft.

@@ -1,7 +1,7 @@
 // The rows that are in view, both woven and unwoven, copied to where a shader can read them.
 import gpu
 import shading { Rgb }
-import ../cloth { PaintRow, Row, bare_row }
+import ../cloth { PaintRow, Row }
 import ../layout { Layout }
 import ../pose { Pose }
 import ../selvedge { turning_thread }
@@ -10,7 +10,7 @@ import ../world { World }
 import ./palette
 
 // `turn` is the selvedge thread that the row's weft turns round.
-data Line { turn: i32, weft: Rgb = palette.linen, is_woven: Bool = false }
+data Line { turn: i32, weft: Rgb = palette.linen, is_woven: Bool = false, is_samplers: Bool }
 
 // There's a line for each row, and the first starts at `left` in the scene. `grain` is its row
 // number, which keeps the yarn's irregularities with their rows.
@@ -56,10 +56,10 @@ pub fn Chart.new(world: World, layout: Layout, pose: Pose, threading: Threading)
         and lines[done - first].turn == turning_thread(done)
     }
 
-    turn = i32(turning_thread(number))
+    (turn, is_samplers) = (i32(turning_thread(number)), world.sampler_rows().has(number))
     if world.loom.cloth.rows.get(number) is some(row) {
       is_woven = number < world.row_count() - 1 or pose.is_beaten
-      lines.push(Line { turn, weft: palette.weft_color(row.yarn), is_woven })
+      lines.push(Line { turn, weft: palette.weft_color(row.yarn), is_woven, is_samplers })
       add_crossings(
         edit crossings,
         row.paint,
@@ -67,10 +67,8 @@ pub fn Chart.new(world: World, layout: Layout, pose: Pose, threading: Threading)
         world.loom.cloth.panels[row.panel].threading,
       )
     } else {
-      // The warp is bare before the start of the cloth, and beyond the reach of a brush.
-      paint = world.warp.rows.get(number - world.row_count()) else bare_row
-      lines.push(Line { turn })
-      add_crossings(edit crossings, paint, closed_shed, threading)
+      lines.push(Line { turn, is_samplers })
+      add_crossings(edit crossings, world.unwoven_paint(number), closed_shed, threading)
     }
   }
 
@@ -135,6 +133,8 @@ inline fn Chart.crossing(self, line: F32, thread: F32) -> u32 {
 }
 
 pub fn Chart.is_woven(self, line: F32) -> Bool { @line(line).is_woven }
+
+pub fn Chart.is_samplers(self, line: F32) -> Bool { @line(line).is_samplers }
 
 pub fn Chart.weft(self, line: F32) -> Rgb { @line(line).weft }
 

@@ -40,8 +40,15 @@ fn bare_warp(chart: Chart, at: Vec2, blur: F32) -> Rgba {
 
   // A faint blush shows where paint may be echoed.
   blush = palette.linen.mix(palette.warp_color(chart.echo(line, thread)), 0.27)
-  color = if paint == palette.bare { blush } else { palette.warp_color(paint) }
+  ground = if chart.is_samplers(line) { hatched(along, at.y, blur) } else { blush }
+  color = if paint == palette.bare { ground } else { palette.warp_color(paint) }
   (color * light).with_alpha(cover)
+}
+
+// The lines are four rows apart, so they join up where the grain wraps round.
+fn hatched(along: F32, across: F32, blur: F32) -> Rgb {
+  from_line = abs(modulo(along + across, 4) - 2) - 0.6
+  palette.hatching * mix(1, 0.62, coverage(from_line, blur * 1.5))
 }
 
 fn cloth(chart: Chart, at: Vec2, blur: F32) -> Rgba {

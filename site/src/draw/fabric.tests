@@ -4,6 +4,7 @@ import ../cloth { Row }
 import ../dyes { Dye }
 import ../layout { Layout }
 import ../selvedge { AnyThread }
+import ../stripes
 import ../threading { Thread }
 import ../warp { Brush }
 import ../world { World }
@@ -135,4 +136,25 @@ test "the grain runs on unbroken at every row, along bare threads and along floa
   }
 
   expect floats > 20_000
+}
+
+test "a sampler's unwoven rows are hatched and take no blush, while hers on each side do" {
+  var world = World()
+  stripes.paint_ahead(edit world, 1, 5)
+  world.start_sampler(stripes.traced(6), :shafts)
+  stripes.paint_ahead(edit world, 52, 60)
+
+  // After fifteen passes, the newest row has the tracing's paint and hasn't been beaten.
+  stripes.weave(edit world, each(0, 15))
+  (chart, light) = (chart_of(world, Layout(1.6)), rgb(0.88, 0.85, 0.8))
+  for row in max(world.row_count() - 1, 1)..=60 {
+    is_samplers = 6 <= row <= 51
+    is_painted = not is_samplers or row is 14..=19 | 28..=33 | 42..=47
+    expect has_hue(color_of(world, chart, row, 44), thread_color(:madder) * light) == is_painted
+
+    // Thread 13 shares a shaft with thread 45.
+    echo = color_of(world, chart, row, 12)
+    expect has_hue(echo, palette.hatching * light) == is_samplers
+    expect not has_hue(echo, palette.linen * light)
+  }
 }

@@ -7,6 +7,9 @@ pub const linen = srgb(linen_hex)
 // The selvedge threads are of a color that no dye or weft has.
 pub const cord = srgb(0xf4f8ff)
 
+// The bare threads of a sampler's rows are hatched with this until they're woven.
+pub const hatching = srgb(0x9fb4cc)
+
 // A warp thread's paint, in three bits.
 pub type Code = u32 where it < 8
 pub const bare: Code = 0

@@ -28,7 +28,7 @@ canvas:focus-visible ~ .key-hint { display: block; }
 
 /* The tray lies on the floor and the rail, so that the loom keeps all its room. */
 .tray {
-  position: absolute; top: 0.3rem; left: 1.6rem; display: flex; gap: 1px; padding: 2px;
+  position: absolute; top: 0.3rem; left: 1.6rem; display: flex; align-items: center; gap: 1px; padding: 2px;
   border-radius: 0.6rem; background: #17110ee6; box-shadow: 1px 1px 4px #0009;
 }
 .tray.upright { flex-direction: column; top: 0.2rem; left: 1px; }
@@ -39,6 +39,9 @@ canvas:focus-visible ~ .key-hint { display: block; }
 .easel { display: block; width: auto; height: var(--across, 192px); image-rendering: pixelated; }
 .easel.upright { width: var(--across, 192px); height: auto; }
 .traced .easel { --across: 42px; image-rendering: auto; }
+.planner { --popover-width: 20rem; }
+.planner fieldset { display: flex; justify-content: center; gap: 0.4rem; margin: 0.6rem 0 0; padding: 0; border: 0; }
+.planner legend { width: 100%; text-align: center; }
 .planner figure { display: grid; justify-items: center; gap: 0.3rem; margin: 0; }
 
 .tags { position: absolute; inset: 0; pointer-events: none; user-select: none; }
@@ -50,6 +53,11 @@ canvas:focus-visible ~ .key-hint { display: block; }
   font: clamp(10px, 1.6vmin, 14px) / 1.4 var(--font-heading);
   color: #33200f; background: #f3e6c8; box-shadow: 1px 1px 3px #0009;
 }
+
+/* A sample's panel is short, so its tag has two lines. One that's cut short hangs below the next. */
+.tag.sample { max-block-size: 2lh; padding-inline: 0.2em; white-space: normal; line-height: 1.25; }
+.tag.cut-short { min-inline-size: 9.5em; margin-block-start: 0.8em; white-space: nowrap; z-index: 1; }
+.tag.coming { background: #c5d5e6; }
 
 .heading { display: flex; align-items: center; gap: 0.25rem 1rem; padding: 0.5rem 1.25rem; }
 .heading hgroup { flex: 1; min-width: 0; }

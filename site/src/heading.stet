@@ -9,9 +9,10 @@ import ./sound
 import ./studio
 import ./toolbar { Choice }
 
-table advice(part: Part) -> Str {
-  :shafts => "Drag along the shafts to thread them your own way. That starts a new panel."
-  :bolt   => "This is the whole bolt so far. Press on it to look back at an earlier panel."
+table advice(part: Part, is_sampling: Bool) -> Str {
+  :shafts | _ => "Drag along the shafts to thread them your own way. That starts a new panel."
+  :bolt | _  => "This is the whole bolt so far. Press on it to look back at an earlier panel."
+  _ | true => "A sampler is under way. Its rows are hatched, and you can paint before and after them."
   else    => "Paint on the bare threads. Threads that share a shaft rise together, so your marks are echoed."
 }
 
@@ -24,7 +25,7 @@ live caption = if studio.notice is some(notice) {
 } else if studio.hand.glass_in_view(bench.world, studio.layout) is some(crossing) {
   reasons.explain(bench.world.loom.cloth, crossing)
 } else {
-  "{advice(studio.hand.part(bench.world) else :warp)}"
+  "{advice(studio.hand.part(bench.world) else :warp, bench.world.is_sampling())}"
 }
 
 pub view Heading() {

@@ -8,6 +8,7 @@ import ./drafts { Draft }
 import ./dyes { Dye, Yarn }
 import ./gaze { Gaze }
 import ./hand { Hand }
+import ./sampler { Variable }
 import ./span { Span }
 import ./threading { ShaftCount }
 import ./tracing { Tracing }
@@ -254,5 +255,16 @@ pub fn toggle_trace() {
   @notice = none
   @hand.toggle_trace()
 }
+
+pub fn start_sampler(varied: Variable) {
+  claim bench.world.loom.has_rested_since(old bench.world.loom)
+
+  traced = @tracing else return
+  @notice = none
+  @apprentice.leave_loom_alone()
+  bench.adjust((edit world) => world.start_sampler(traced, varied))
+}
+
+pub fn stop_sampler() { bench.adjust((edit world) => world.stop_sampler()) }
 
 pub fn toggle_apprentice() { @apprentice.set_hired(not @apprentice.is_hired) }

@@ -3,12 +3,23 @@ import ./bench
 import ./cloth { Setup }
 import ./drafts { Draft }
 import ./layout { Layout, warp_width }
+import ./sampler { Label }
 import ./studio
 import ./threading { thread_count }
 import ./world { World }
 
 // `start` and `length` are percentages of the way along the canvas.
-data Tag { key panel: Int, start: F32, length: F32 }
+data Place { start: F32, length: F32 }
+data Tag { key panel: Int, place: Place }
+
+// Where the tag for some rows goes, if it has more room than `least`.
+fn place_for(world: World, layout: Layout, first: Int, end: Int, least: F32 = 5) -> Place? {
+  from = max(world.x_of(first), layout.left() + 6)
+  to = min(world.x_of(end) - 1, layout.right() - 6)
+  if to - from <= least { return none }
+  percent = 100 / layout.size.x
+  Place { start: (from - layout.left()) * percent, length: (to - from) * percent }
+}
 
 fn tags_in_view(world: World, layout: Layout) -> List<Tag> {
   rows = world.loom.cloth.rows
@@ -17,15 +28,11 @@ fn tags_in_view(world: World, layout: Layout) -> List<Tag> {
   while row < min(rows.size, world.row_at(layout.right())) {
     panel = rows[row].panel
     end = rows.partition_point(woven => woven.panel <= panel)
-    from = max(world.x_of(row), layout.left() + 6)
-    to = min(world.x_of(end) - 1, layout.right() - 6)
-    percent = 100 / layout.size.x
-    if to - from > 5 {
-      tags.push(Tag {
-        panel,
-        start: (from - layout.left()) * percent,
-        length: (to - from) * percent,
-      })
+
+    // A sample that's cut short may have only two rows.
+    least: F32 = if world.labels.get(panel)?.is_cut_short == true { 0 } else { 5 }
+    if place_for(world, layout, row, end, least: least) is some(place) {
+      tags.push(Tag { panel, place })
     }
 
     row = end
@@ -34,9 +41,13 @@ fn tags_in_view(world: World, layout: Layout) -> List<Tag> {
   tags
 }
 
-pub view Tags() {
-  rail = (warp_width + 6.5 - studio.layout.corner.y) / studio.layout.size.y * 100
+// The tag for a sampler's rows that are still to be woven.
+fn place_for_sampler(world: World, layout: Layout) -> Place? {
+  rows = world.sampler_rows()
+  place_for(world, layout, max(rows.first, world.row_count() + 1), rows.end)
+}
 
+pub view Tags() {
   // The tags lie over the glass, and would hide the loops round the selvedge thread beside them.
   glass = studio.hand.glass_in_view(bench.world, studio.layout)
 
@@ -46,20 +57,43 @@ pub view Tags() {
     class.faint={glass?.thread == thread_count}
   >
     for tag in tags_in_view(bench.world, studio.layout) {
-      <span
-        class="tag"
-        style.inset-inline-start="{tag.start}%"
-        style.max-inline-size="{tag.length}%"
-        style.inset-block-start="{rail}%"
+      label = bench.world.labels.get(tag.panel)
+      <Hung
+        place={tag.place}
+        class.sample={label is not none}
+        class.cut-short={label?.is_cut_short == true}
       >
-        <Wording number={tag.panel + 1} setup={bench.world.loom.cloth.panels[tag.panel]}/>
-      </span>
+        {name_for(tag.panel, label)}
+        <Wording setup={bench.world.loom.cloth.panels[tag.panel]}/>
+      </Hung>
+    }
+    if place_for_sampler(bench.world, studio.layout) is some(place) {
+      <Hung place={place} class="coming">"Sampler"</Hung>
     }
   </div>
 }
 
-view Wording(number: Int, setup: Setup) {
+view Hung(place: Place, children: view(), ...span) {
+  rail = (warp_width + 6.5 - studio.layout.corner.y) / studio.layout.size.y * 100
+
+  <span
+    class="tag"
+    style.inset-inline-start="{place.start}%"
+    style.max-inline-size="{place.length}%"
+    style.inset-block-start="{rail}%"
+    ...
+  >
+    children()
+  </span>
+}
+
+fn name_for(panel: Int, label: Label?) -> Text {
+  sample = label else return "{panel + 1}. "
+  "{sample.number} of {sample.out_of}{if sample.is_cut_short { ", cut short" } else { "" }}: "
+}
+
+pub view Wording(setup: Setup) {
   title = Draft.of(setup.threading)?.title else "By hand"
 
-  "{number}. {title}, {setup.threading.shaft_count} shafts, floats to {setup.limit}"
+  "{title}, {setup.threading.shaft_count} shafts, floats to {setup.limit}"
 }

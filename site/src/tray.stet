@@ -1,8 +1,10 @@
 // The controls for tracing a motif and weaving a sampler of it, which lie on the loom's far rail.
 import icons { Icon }
 import widgets/menus
+import ./bench
 import ./easel { Easel }
 import ./miniature
+import ./sampler { Variable }
 import ./studio
 import ./toolbar { Choice }
 import ./tracing { Tracing }
@@ -20,6 +22,12 @@ pub view Tray() {
       "Trace"
     </Choice>
     if studio.tracing is some(traced) { <Planner traced={traced}/> }
+    if bench.world.is_sampling() {
+      <Choice class="named" title="Stop" tip="End the sampler" on.click={studio.stop_sampler()}>
+        <Icon name={icons.circle_stop}/>
+        "Stop"
+      </Choice>
+    }
   </div>
 }
 
@@ -40,7 +48,22 @@ view Planner(traced: Tracing) {
       <Easel lines={@lines} label="Your tracing"/>
       <figcaption>{traced.summary()}</figcaption>
     </figure>
+    if bench.world.is_sampling() {
+      <p>"A sampler is under way. Let it end or stop it, and you can weave another."</p>
+    } else {
+      <fieldset>
+        <legend>"Weave a sampler that varies the"</legend>
+        for varied in Variable.all {
+          <button on.click={start(varied)}>{varied.title}</button>
+        }
+      </fieldset>
+    }
   </menus.Popover>
+}
+
+fn start(varied: Variable) {
+  menus.close_popover()
+  studio.start_sampler(varied)
 }
 
 // The keys only move her hand while the loom has the focus.

@@ -97,3 +97,72 @@ test "she sees the stripe that she traced across a hem, and it outlasts two refu
   expect page.tab.is_visible("80 rows and 640 painted crossings")
   expect hex_at(page, "Your tracing", 79, 40) == 0xee4428
 }
+
+// She has traced the stripe, and Mirror on 4 shafts with a limit of 3 has taken over.
+fn ready(page: Visit) {
+  paint_stripe(page, 21, 40)
+  weave(page, 45)
+  trace_rows(page, -29, -2)
+  for control in ["Mirror", "4 shafts"] { page.tab.click(control) }
+  page.tab.type("Longest float", "3")
+  weave(page, 10)
+}
+
+fn vary(page: Visit, varied: Str) {
+  for control in ["Sampler", varied] { page.tab.click(control) }
+}
+
+fn last_tags(page: Visit, count: Int) -> List<Text> {
+  tags = page.tab.texts(css(".tag"))
+  tags[tags.size - count..]
+}
+
+test "each sample is tagged, the controls show her own choices, and a choice cuts it short" {
+  set_time_limit(16m)
+  page = paused()
+  ready(page)
+  vary(page, "Threadings")
+  weave(page, 70)
+  expect last_tags(page, 5) == [
+    "6. Mirror, 4 shafts, floats to 3",
+    "1 of 7: Mirror, 4 shafts, floats to 3",
+    "2 of 7: Rosepath, 4 shafts, floats to 3",
+    "3 of 7: Point, 4 shafts, floats to 3",
+    "Sampler",
+  ]
+  expect page.tab.is_visible("Threading: Mirror") and page.tab.is_visible("Stop")
+  expect caption(page).starts_with("A sampler is under way.")
+
+  page.tab.type("Longest float", "5")
+  weave(page, 10)
+  tags: List<Text> = [
+    "3 of 7, cut short: Point, 4 shafts, floats to 3",
+    "10. Mirror, 4 shafts, floats to 5",
+  ]
+  expect last_tags(page, 2) == tags and not page.tab.is_visible("Stop")
+
+  vary(page, "Threadings")
+  weave(page, 3)
+  page.tab.click("Stop")
+  weave(page, 20)
+  expect last_tags(page, 2) == tags
+
+  // This one is stopped before its first sample has a row.
+  vary(page, "Floats")
+  weave(page, 4)
+  page.tab.click("Stop")
+  weave(page, 10)
+  expect last_tags(page, 2)
+    == ["1 of 8, cut short: Mirror, 4 shafts, floats to 2", "12. Mirror, 4 shafts, floats to 5"]
+}
+
+test "starting a sampler takes the loom from the apprentice" {
+  set_time_limit(16m)
+  page = Visit()
+  page.tab.click("Pause")
+  trace_rows(page, -20, -18)
+  vary(page, "Shafts")
+  for control in ["Stop", "Brisk"] { page.tab.click(control) }
+  wait(15s)
+  expect page.tab.is_visible("Threading: Mirror")
+}

@@ -75,7 +75,7 @@ pub fn Cloth.allows(self, shed: Shed) -> Bool {
   ties_weft(shed, @setup().limit) and ties_warp(@rows, shed, @setup().limit)
 }
 
-fn ties_weft(shed: Shed, limit: FloatLimit) -> Bool {
+pub fn ties_weft(shed: Shed, limit: FloatLimit) -> Bool {
   claim result == weft_is_tied(shed, limit)
 
   var float_start = 0

@@ -88,6 +88,20 @@ pub fn Sampler.weave(self, edit loom: Loom, yarn: Yarn, hers: Setup) {
   loom.weave(@paint_on(row), yarn)
 }
 
+pub data Sample { setup: Setup, rows: Span }
+
+// The samples whose hems were woven before any stop, once the cloth has this many rows.
+pub fn Sampler.finished(self, woven: Size) -> List<Sample> {
+  var samples = List<Sample>()
+  for sample, setup in @setups {
+    rows = Span { first: @start_of(sample), end: @start_of(sample + 1) }
+    if rows.end > min(woven, @rows.end) { break }
+    samples.push(Sample { setup, rows })
+  }
+
+  samples
+}
+
 // Which sample a panel is, as the weaver counts them.
 pub data Label { number: Int, out_of: Int, is_cut_short: Bool = false }
 

@@ -18,6 +18,7 @@ type Model {
   rows: List<(Int, PaintRow)> = [(0, bare_row)],
   ahead: List<Slot> = List.filled(400, Slot {}),
   wants_panel: Bool = false,
+  panels_before_sampler: Int = 0,
 }
 
 fn Model.is_sampling(self) -> Bool { @ahead.any(slot => slot.is_samplers) }
@@ -37,6 +38,7 @@ fn Model.weave(edit self) {
 
 fn Model.start(edit self, traced: [PaintRow], setups: [Setup]) {
   if @is_sampling() { return }
+  @panels_before_sampler = @panels.size
   var slots = List.filled(4, Slot { is_samplers: true })
   for k, setup in setups {
     label = Label { number: k + 1, out_of: setups.size }
@@ -63,6 +65,18 @@ fn Model.stop(edit self) {
 fn Model.choose(edit self, setup: Setup) {
   (@hers, @wants_panel) = (setup, setup != @panels[@panels.size - 1].setup)
   @stop()
+}
+
+// The first row and the last of each of the latest sampler's finished samples.
+fn Model.finished(self) -> List<(Int, Int)> {
+  var found = List<(Int, Int)>()
+  for panel in @panels_before_sampler..@panels.size - 1 {
+    if @panels[panel].label?.is_cut_short != false { continue }
+    first = @rows.find_where(row => row.0 == panel) else panic("a hemmed panel has rows")
+    found.push((first, first + @rows.count(row => row.0 == panel) - 1))
+  }
+
+  found
 }
 
 type Few = Int where 1 <= it <= 5
@@ -145,6 +159,8 @@ test "whatever she does round a sampler, the cloth is laid out as the plain mode
     if pause > 0 { take_step(edit world, edit model, :weave(pause)) }
     take_step(edit world, edit model, step)
     expect world.setup() == model.hers and world.is_sampling() == model.is_sampling()
+    expect world.finished_samples().map(done => (done.rows.first, done.rows.end - 1))
+      == model.finished()
   }
 
   take_step(edit world, edit model, :weave(20))

@@ -6,7 +6,7 @@ import ./dyes { Yarn }
 import ./layout { any_thread_at }
 import ./loom { Loom }
 import ./reasons { Crossing }
-import ./sampler { Label, Sampler, Variable }
+import ./sampler { Label, Sample, Sampler, Variable }
 import ./span { Span, no_rows }
 import ./threading { ShaftCount, Threading, thread_count }
 import ./tracing { Tracing }
@@ -169,6 +169,9 @@ pub fn World.sampler_rows(self) -> Span { @sampler?.rows else no_rows }
 
 // A sampler is under way from when it's started until its last hem is woven, or it's stopped.
 pub fn World.is_sampling(self) -> Bool { @row_count() < @sampler_rows().end }
+
+// Those of the latest sampler.
+pub fn World.finished_samples(self) -> List<Sample> { (@sampler else return []).finished(@row_count()) }
 
 pub fn World.row_count(self) -> Size { @loom.cloth.rows.size }
 

@@ -55,7 +55,7 @@ canvas:focus-visible ~ .key-hint { display: block; }
 }
 
 /* A sample's panel is short, so its tag has two lines. One that's cut short hangs below the next. */
-.tag.sample { max-block-size: 2lh; padding-inline: 0.2em; white-space: normal; line-height: 1.25; }
+.tag.sample { max-block-size: 2lh; padding-inline: 0.15em; white-space: normal; line-height: 1.25; }
 .tag.cut-short { min-inline-size: 9.5em; margin-block-start: 0.8em; white-space: nowrap; z-index: 1; }
 .tag.coming { background: #c5d5e6; }
 
@@ -85,9 +85,35 @@ canvas:focus-visible ~ .key-hint { display: block; }
 .choice .picture { width: 1.4rem; height: 1.4rem; }
 
 dialog.help { width: min(38rem, 100vw - 2rem); }
-dialog.help h2 { font: 1.45rem var(--font-heading); outline: none; }
+dialog.help h2, .comparison h2 { font: 1.45rem var(--font-heading); outline: none; }
 dialog.help p { color: inherit; }
 dialog.help b { color: #ffd98a; }
+
+/* Only the samples scroll, so that the tracing stays beside them. */
+dialog.comparison {
+  display: grid; grid-template: auto minmax(0, 1fr) / auto minmax(0, 1fr); gap: 0.75rem 1.25rem;
+  width: min(76rem, 100vw - 1rem); max-width: none; max-height: calc(100dvh - 1rem); padding: 0.9rem;
+}
+.comparison > header { grid-column: 1 / -1; display: flex; align-items: center; justify-content: space-between; }
+.comparison :is(h2, h3, figure, ol, dl, dd, p, footer) { margin: 0; }
+.comparison ol { display: grid; grid-template-columns: repeat(auto-fill, minmax(12rem, 1fr)); gap: 1rem; padding: 0; overflow-y: auto; }
+.comparison li { display: flex; flex-direction: column; align-items: start; gap: 0.3rem; margin: 0; }
+.comparison h3, .comparison figcaption { font: 0.95rem var(--font-heading); color: #f3e6c8; }
+.comparison figcaption { margin-top: 0.3rem; }
+.comparison dl { display: flex; gap: 0 0.7rem; }
+.comparison dl div { display: block; }
+.comparison dt { font-size: 0.75rem; white-space: nowrap; }
+.comparison li p { font-size: 0.8rem; line-height: 1.25; color: #ffd98a; }
+.comparison footer { display: flex; gap: 0.4rem; margin-top: auto; padding: 3px; }
+
+dialog.comparison.upright { grid-template: auto auto minmax(0, 1fr) / minmax(0, 1fr); }
+.comparison.upright figure { display: flex; align-items: center; gap: 0.75rem; }
+.comparison.upright ol { grid-template-columns: repeat(auto-fill, minmax(min(20rem, 100%), 1fr)); }
+.comparison.upright li { display: grid; grid-template-columns: auto 1fr; align-content: start; column-gap: 0.75rem; }
+.comparison.upright :is(h3, li p, footer) { grid-column: 1 / -1; }
+.comparison.upright h3 { order: -1; }
+.comparison.upright dl { flex-direction: column; justify-self: stretch; }
+.comparison.upright dl div { display: flex; align-items: baseline; justify-content: space-between; }
 
 @media (max-width: 1080px) {
   .heading .caption { height: 2lh; font-size: 0.85rem; line-height: 1.3; }

@@ -10,6 +10,7 @@ import ./draw/yardage { Yardage }
 import ./heading { Heading }
 import ./help { Help }
 import ./keyboard { KeyGuide }
+import ./sheet { Sheet }
 import ./studio
 import ./tags { Tags }
 import ./toolbar { Toolbar }
@@ -106,6 +107,7 @@ view Page() {
       }
     </div>
     <Toolbar/>
+    <Sheet/>
     <Help/>
     <tooltips.Tooltips/>
   </main>

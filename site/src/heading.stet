@@ -10,10 +10,10 @@ import ./studio
 import ./toolbar { Choice }
 
 table advice(part: Part, is_sampling: Bool) -> Str {
-  :shafts | _ => "Drag along the shafts to thread them your own way. That starts a new panel."
-  :bolt | _  => "This is the whole bolt so far. Press on it to look back at an earlier panel."
-  _ | true => "A sampler is under way. Its rows are hatched, and you can paint before and after them."
-  else    => "Paint on the bare threads. Threads that share a shaft rise together, so your marks are echoed."
+  :shafts | _    => "Drag along the shafts to thread them your own way. That starts a new panel."
+  :bolt   | _    => "This is the whole bolt so far. Press on it to look back at an earlier panel."
+  _       | true => "A sampler is under way. Its rows are hatched, and you can paint before and after them."
+  else           => "Paint on the bare threads. Threads that share a shaft rise together, so your marks are echoed."
 }
 
 live caption = if studio.notice is some(notice) {

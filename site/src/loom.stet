@@ -1,5 +1,5 @@
-// The loom, which weaves one row of paint at a time. Other modules can only change it by `rethread`,
-// `end_panel` and `weave`, so the rules here hold whatever they do.
+// The loom, which weaves one row of paint at a time. Other modules can only change it by
+// `rethread`, `end_panel` and `weave`, so the rules here hold whatever they do.
 import ./choice
 import ./cloth { Cloth, PaintRow, Row, Setup }
 import ./dyes { Yarn }

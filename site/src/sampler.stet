@@ -49,8 +49,8 @@ pub fn Variable.setups(self, hers: Setup) -> List<Setup> {
   setups
 }
 
-// There's a sample for each of the `setups`, and they're numbered from 0. If the sampler is stopped,
-// its `rows` end there.
+// There's a sample for each of the `setups`, and they're numbered from 0. If the sampler is
+// stopped, its `rows` end there.
 pub type Sampler {
   pub readonly tracing: Tracing,
   pub readonly setups: List<Setup>,

@@ -3,7 +3,7 @@ import shading { Vec2, saturate, vec2 }
 import extra/gestures
 import ./apprentice { Apprentice }
 import ./bench
-import ./cloth { FloatLimit }
+import ./cloth { FloatLimit, Setup }
 import ./drafts { Draft }
 import ./dyes { Dye, Yarn }
 import ./gaze { Gaze }
@@ -152,6 +152,10 @@ pub fn scroll(event: PointerEvent) {
 
 pub fn look_back() { @gaze.center_on(bench.world, @layout.left()) }
 
+pub fn look_at(rows: Span) {
+  @gaze.center_on(bench.world, bench.world.x_of(rows.first + rows.size() / 2))
+}
+
 pub fn return_to_loom() { @gaze.return_to_loom() }
 
 // ## The keys, which stand in for a pointer
@@ -237,6 +241,13 @@ pub fn choose_limit(limit: FloatLimit) {
   claim bench.world.loom.has_rested_since(old bench.world.loom)
 
   bench.adjust((edit world) => world.limit_floats(limit))
+}
+
+pub fn choose_setup(chosen: Setup) {
+  claim bench.world.loom.has_rested_since(old bench.world.loom)
+
+  @apprentice.leave_loom_alone()
+  bench.adjust((edit world) => world.choose(chosen))
 }
 
 pub fn choose_tempo(tempo: Tempo) {

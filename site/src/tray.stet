@@ -5,6 +5,7 @@ import ./bench
 import ./easel { Easel }
 import ./miniature
 import ./sampler { Variable }
+import ./sheet
 import ./studio
 import ./toolbar { Choice }
 import ./tracing { Tracing }
@@ -22,6 +23,12 @@ pub view Tray() {
       "Trace"
     </Choice>
     if studio.tracing is some(traced) { <Planner traced={traced}/> }
+    if bench.world.sampler is not none {
+      <Choice class="named" title="Sheet" tip="Compare the samples" on.click={sheet.open()}>
+        <Icon name={icons.layout_grid}/>
+        "Sheet"
+      </Choice>
+    }
     if bench.world.is_sampling() {
       <Choice class="named" title="Stop" tip="End the sampler" on.click={studio.stop_sampler()}>
         <Icon name={icons.circle_stop}/>

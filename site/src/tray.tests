@@ -1,6 +1,7 @@
 // Tests of tracing and of samplers, as the weaver meets them on the page.
-import test_tabs { css, role, wait }
+import test_tabs { css, wait }
 import ./looking { Visit, is_dark }
+import ./weaving { hex_at, paint_stripe, paused, ready, trace_rows, vary, weave }
 
 with test_tabs
 
@@ -31,37 +32,6 @@ test "Trace makes one drag mark rows, and the caption says for a while why it to
 
   page.drag(-29.5, 30, -10.5, 30)
   expect page.tab.is_visible("Back to the loom")
-}
-
-// The loom has to be paused at the start of a pass, as for the helpers below. It's left so.
-fn weave(page: Visit, rows: Int) {
-  page.tab.click("Steady")
-  wait(250ms * rows)
-  page.tab.click("Pause")
-}
-
-// Paints threads 41 to 48, two at a time, from the `first` row ahead to the `last`.
-fn paint_stripe(page: Visit, first: Int, last: Int) {
-  page.tab.click("Fine brush")
-  for y in 41..48 by 2 { page.drag(F32(last), F32(y), F32(first + 1), F32(y)) }
-}
-
-// Here 0 is the newest row, and -1 the one before it.
-fn trace_rows(page: Visit, from: Int, to: Int) {
-  page.tab.click("Trace")
-  page.drag(F32(from) + 0.5, 30, F32(to) + 0.5, 60)
-}
-
-fn paused() -> Visit {
-  page = Visit.alone()
-  page.tab.click("Pause")
-  page
-}
-
-// The color of one crossing in a miniature, which has two pixels for each.
-fn hex_at(page: Visit, label: Str, row: Int, thread: Int) -> Int {
-  color = page.tab.color_at(role(:img, label), F64(row * 2 + 1), F64(thread * 2 + 1))
-  (color.r << 16) | (color.g << 8) | color.b
 }
 
 test "she sees the stripe that she traced across a hem, and it outlasts two refusals" {
@@ -96,20 +66,6 @@ test "she sees the stripe that she traced across a hem, and it outlasts two refu
   page.tab.click("Sampler")
   expect page.tab.is_visible("80 rows and 640 painted crossings")
   expect hex_at(page, "Your tracing", 79, 40) == 0xee4428
-}
-
-// She has traced the stripe, and Mirror on 4 shafts with a limit of 3 has taken over.
-fn ready(page: Visit) {
-  paint_stripe(page, 21, 40)
-  weave(page, 45)
-  trace_rows(page, -29, -2)
-  for control in ["Mirror", "4 shafts"] { page.tab.click(control) }
-  page.tab.type("Longest float", "3")
-  weave(page, 10)
-}
-
-fn vary(page: Visit, varied: Str) {
-  for control in ["Sampler", varied] { page.tab.click(control) }
 }
 
 fn last_tags(page: Visit, count: Int) -> List<Text> {

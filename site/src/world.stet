@@ -171,7 +171,9 @@ pub fn World.sampler_rows(self) -> Span { @sampler?.rows else no_rows }
 pub fn World.is_sampling(self) -> Bool { @row_count() < @sampler_rows().end }
 
 // Those of the latest sampler.
-pub fn World.finished_samples(self) -> List<Sample> { (@sampler else return []).finished(@row_count()) }
+pub fn World.finished_samples(self) -> List<Sample> {
+  (@sampler else return []).finished(@row_count())
+}
 
 pub fn World.row_count(self) -> Size { @loom.cloth.rows.size }
 

@@ -231,6 +231,7 @@ test "the help explains the loom, and the keys that it lists work" {
   page.tab.click("How it works")
   expect page.tab.is_visible("Why a picture becomes a pattern")
     and page.tab.is_visible("Next threading")
+  expect page.tab.has_text(css(".help"), "Press Trace, and drag along the cloth")
   page.tab.click("Back to weaving")
 
   for key in ["t", "c", "p", "b"] { page.tab.press(key) }

@@ -4,13 +4,15 @@ import widgets/shortcuts { Command }
 import ./drafts { Draft }
 import ./dyes { Dye }
 import ./studio
+import ./tray
 
-type Shortcut = pause | next_dye | next_draft | look_back | return_to_loom | help
+type Shortcut = pause | next_dye | next_draft | trace | look_back | return_to_loom | help
 
 const commands: List<Command<Shortcut>> = [
   Command { id: :pause, label: "Pause or go on", keys: "p" },
   Command { id: :next_dye, label: "Next color of paint", keys: "c" },
   Command { id: :next_draft, label: "Next threading", keys: "t" },
+  Command { id: :trace, label: "Trace a motif", keys: "r" },
   Command { id: :look_back, label: "Look back along the cloth", keys: "b" },
   Command { id: :return_to_loom, label: "Return to the loom", keys: "l" },
   Command { id: :help, label: "Show this page", keys: "?" },
@@ -27,6 +29,7 @@ pub fn press_key(event: KeyEvent) {
     :pause => studio.toggle_pause()
     :next_dye => studio.choose_dye(following(Dye.all, studio.hand.brush.dye))
     :next_draft => studio.choose_draft(following(Draft.all, studio.draft))
+    :trace => tray.toggle_trace()
     :look_back => studio.look_back()
     :return_to_loom => studio.return_to_loom()
     :help => open()
@@ -62,6 +65,14 @@ pub view Help() {
     </p>
     <p>
       "Try one small mark with each threading, which is chalked on the shafts until its panel starts. Then shorten the longest float, and see what's left of it."
+    </p>
+    <p>
+      "A " <b>"sampler"</b>
+      " makes such comparisons for you. Press Trace, and drag along the cloth over a motif of up to 80 rows. Then press Sampler, and choose what to vary. Each sample gets its own panel, after any paint that's on the warp. Stop ends it early, and so does rinsing or choosing a threading, shafts or a limit."
+    </p>
+    <p>
+      "The " <b>"sheet"</b>
+      " sets the finished samples beside your tracing. Paint shown is how much of your paint is raised, and Bare raised is how much of the rest is, as echoes or to tie the cloth. Lifts is how many ways of raising the threads keep the weft's floats within the limit. The fewer there are, the less the loom can follow your picture. Look goes to a sample, and Use this sets the loom up as it was."
     </p>
     <shortcuts.Sheet commands={commands}/>
     <button class="primary" on.click={@is_open = false}>"Back to weaving"</button>

@@ -9,8 +9,9 @@ const frame = 250ms
 pub data Visit { tab: BrowserTab, width: F64, height: F64 }
 
 // Drawing is slow without a real GPU, so it's off except in `look`.
-pub fn Visit.new(width: Int = 1100, height: Int = 740) -> Visit {
+pub fn Visit.new(width: Int = 1100, height: Int = 740, has_touch: Bool = false) -> Visit {
   tab = open_blank_tab()
+  if has_touch { tab.add_touch_screen() }
   tab.add_gpu()
   tab.resize(width, height)
   tab.set_frame_rate(4)

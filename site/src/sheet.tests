@@ -1,4 +1,4 @@
-import test_tabs { css, wait }
+import test_tabs { css, role, wait }
 import ./looking { Visit }
 import ./weaving { hex_at, paint_stripe, paused, ready, trace_rows, vary, weave }
 
@@ -99,4 +99,150 @@ test "2,000 rows later the sheet is the same, and Look brings a sample into view
   wait(3s)
   tag = page.tab.bounding_box(css(".tag", text: "1 of 3: Mirror, 4 shafts, floats to 3"))
   expect tag.x < page.width / 2 < tag.x + tag.width
+}
+
+// ## The same sampler by the keys alone, and by touch on a phone
+
+fn expect_sheet_of_threadings(page: Visit) {
+  expect column(page, 3) == ["2", "2", "10", "14", "2", "2", "10"]
+  for k, card in page.tab.texts(css(".comparison li")) {
+    is_plain = k is 0 | 1 | 4 | 5
+    expect card.contains("Only plain weave fits") == is_plain
+    if is_plain {
+      expect column(page, 1)[k] == "50%" and column(page, 2)[k] == "50%"
+    }
+  }
+}
+
+// A sample's title, picture and figures are all on the screen, and so is the tracing.
+fn expect_in_view(page: Visit, number: Int, width: F64, height: F64) {
+  list = page.tab.bounding_box(css(".comparison ol"))
+  expect list.x >= 0 and list.x + list.width <= width and list.y + list.height <= height
+  expect page.tab.bounding_box(role(:img, "The sampler's tracing")).y >= 0
+  for part in ["h3", "canvas", "dl"] {
+    box = page.tab.bounding_box(css(".comparison li:nth-child({number}) {part}"))
+    expect list.x <= box.x and box.x + box.width <= list.x + list.width + 1
+    expect list.y <= box.y + 1 and box.y + box.height <= list.y + list.height + 1
+  }
+}
+
+fn press_all(page: Visit, keys: Str) {
+  for key in keys.split(' ') { page.tab.press(key) }
+}
+
+fn tab_to(page: Visit, control: Str, key: Str = "tab") {
+  for _ in 0..50 {
+    if page.tab.is_focused(control) { return }
+    page.tab.press(key)
+  }
+
+  panic("the keys never reached {control}")
+}
+
+fn hold_space(page: Visit, keys: Str) {
+  page.tab.key_down("space")
+  press_all(page, keys)
+  page.tab.key_up("space")
+}
+
+fn weave_by_keys(page: Visit, rows: Int) {
+  page.tab.press("p")
+  wait(250ms * rows)
+  page.tab.press("p")
+}
+
+test "she can trace, weave a sampler and read all of its sheet by the keys alone" {
+  set_time_limit(16m)
+  page = Visit()
+  page.tab.press("p")
+  for control in ["Apprentice", "Rinse the whole warp", "Fine brush", "Mirror", "4 shafts"] {
+    tab_to(page, role(:button, control))
+    page.tab.press("enter")
+  }
+
+  tab_to(page, "Longest float")
+  press_all(page, "left left left left")
+
+  // Her hand starts on thread 49, 60 rows ahead. The brush is three threads wide.
+  tab_to(page, css("#loom"), key: "shift+tab")
+  for moves in ["up up", "up up", "up up up"] {
+    press_all(page, moves)
+    hold_space(page, "shift+right" + " right".repeat(8))
+    press_all(page, "shift+left shift+left right right")
+  }
+
+  weave_by_keys(page, 85)
+  press_all(page, "tab enter")
+  expect page.tab.is_focused(css("#loom")) and page.tab.attribute("Trace", "aria-pressed") == "true"
+  press_all(page, "shift+left shift+left shift+left shift+left shift+left shift+left left left")
+  hold_space(page, "shift+left shift+left shift+left")
+
+  tab_to(page, "Sampler")
+  page.tab.press("enter")
+  expect page.tab.is_visible("20 rows and 160 painted crossings")
+  tab_to(page, "Threadings")
+  page.tab.press("enter")
+  before = page.figures()[0]
+  weave_by_keys(page, 199)
+  expect page.tab.is_visible("Stop")
+  weave_by_keys(page, 1)
+  expect page.figures()[0] == before + 1000 and not page.tab.is_visible("Stop")
+
+  press_all(page, "tab enter")
+  expect_sheet_of_threadings(page)
+  for number in 1..=7 {
+    tab_to(page, "Look at sample {number}")
+    expect_in_view(page, number, 1100.0, 740.0)
+  }
+
+  press_all(page, "escape r")
+  expect page.tab.is_focused(css("#loom")) and page.tab.attribute("Trace", "aria-pressed") == "true"
+}
+
+fn swipe(page: Visit, from_x: F32, to_x: F32, y: F32) {
+  (from, to) = (page.pixel(from_x, y), page.pixel(to_x, y))
+  page.tab.finger_down(css("#loom"), from.0, from.1)
+  page.tab.finger_move(css("#loom"), to.0, to.1)
+  page.tab.finger_up()
+}
+
+fn tap_all(page: Visit, controls: [Str]) {
+  for control in controls { page.tab.tap(control) }
+}
+
+test "and by touch on a phone, where the tray takes no room from the loom" {
+  set_time_limit(16m)
+  page = Visit(width: 390, height: 800, has_touch: true)
+  tap_all(page, ["Pause", "Apprentice", "Rinse the whole warp", "Mirror", "4 shafts", "Woad"])
+  page.tab.type("Longest float", "3")
+
+  page.tab.tap("Fine brush")
+  for y in 41..48 by 2 { swipe(page, 60, 42, F32(y)) }
+  page.tab.tap("Brisk")
+  wait(5s)
+  tap_all(page, ["Pause", "Trace"])
+  swipe(page, -35, -3, 30)
+  page.tab.tap("Sampler")
+  expect page.tab.is_visible("20 rows and 160 painted crossings")
+  page.tab.tap("Threadings")
+
+  (loom, tray) = (page.tab.bounding_box(css("#loom")), page.tab.bounding_box(css(".tray")))
+  expect loom.height > 500 and tray.x + tray.width <= page.pixel(60, 0).0
+
+  page.tab.tap("Brisk")
+  wait(15s)
+  page.tab.tap("Sheet")
+  expect_sheet_of_threadings(page)
+  list = css(".comparison ol")
+  for number in 1..=7 {
+    card = page.tab.bounding_box(css(".comparison li:nth-child({number})"))
+    page.tab.scroll_by(list, 0.0, card.y - page.tab.bounding_box(list).y)
+    expect_in_view(page, number, 390.0, 800.0)
+  }
+
+  // The picture is upright, as the loom is, and shows woad on one of two threads.
+  stripe = [81.0, 83.0].map(x => page.tab.color_at(role(:img, "Sample 7"), x, 29.0))
+  expect page.tab.bounding_box(role(:img, "Sample 7")).height == 56.0
+    and stripe.any(c => c.b == 255)
+  expect not page.tab.overflows_horizontally(list)
 }

@@ -1,19 +1,12 @@
 import test_tabs { css, role, wait }
 import ./looking { Visit }
-import ./weaving { hex_at, paint_stripe, paused, ready, trace_rows, vary, weave }
+import ./weaving { hex_at, hurry, paint_stripe, paused, ready, trace_rows, vary, weave }
 
 with test_tabs
 
 // The paint shown, the bare raised or the lifts of every sample.
 fn column(page: Visit, number: Int) -> List<Text> {
   page.tab.texts(css(".comparison dl > :nth-child({number}) dd"))
-}
-
-// Weaves at least this many rows, in fewer frames than `weave` takes.
-fn hurry(page: Visit, rows: Int) {
-  page.tab.click("Brisk")
-  wait(500ms * rows.ceil_div(7))
-  page.tab.click("Pause")
 }
 
 test "the sheet has just the finished samples, each as it was woven in its own weft" {

@@ -1,7 +1,7 @@
 // Tests of tracing and of samplers, as the weaver meets them on the page.
 import test_tabs { css, wait }
 import ./looking { Visit, is_dark }
-import ./weaving { hex_at, paint_stripe, paused, ready, trace_rows, vary, weave }
+import ./weaving { hex_at, hurry, paint_stripe, paused, ready, trace_rows, vary, weave }
 
 with test_tabs
 
@@ -121,4 +121,37 @@ test "starting a sampler takes the loom from the apprentice" {
   for control in ["Stop", "Brisk"] { page.tab.click(control) }
   wait(15s)
   expect page.tab.is_visible("Threading: Mirror")
+}
+
+test "neither her brushes, the apprentice, the weft nor a new tracing changes a sampler" {
+  set_time_limit(16m)
+  page = paused()
+  paint_stripe(page, 1, 80)
+  weave(page, 85)
+  trace_rows(page, -84, -2)
+  page.tab.click("Straight")
+  vary(page, "Floats")
+  before = page.figures()[0]
+  for control in ["Apprentice", "Broad brush", "Spruce"] { page.tab.click(control) }
+  for round in 0..4 {
+    page.tab.click(if round % 2 == 0 { "Woad" } else { "Wash paint off" })
+    page.drag(115, 44, 1, 44)
+    hurry(page, 175)
+    trace_rows(page, -3, -1)
+  }
+
+  weave(page, 7)
+  expect page.tab.is_visible("Stop")
+  weave(page, 1)
+  expect page.figures()[0] == before + 3540 and not page.tab.is_visible("Stop")
+
+  trace_rows(page, -87, -1)
+  expect caption(page).starts_with("You've traced 80 rows and 640 painted crossings.")
+  page.tab.click("Sheet")
+  expect page.tab.texts(css(".comparison dl > :last-child dd"))
+    == ["46", "134", "190", "222", "238", "254", "254", "254"]
+  for number in 1..=8 {
+    colors = List.filled_by(11, k => hex_at(page, "Sample {number}", 4 + k * 7, 40 + k % 8))
+    expect colors.all(hex => hex is 0xee4428 | 0x0e5250) and colors.has(0xee4428)
+  }
 }

@@ -9,6 +9,13 @@ pub fn weave(page: Visit, rows: Int) {
   page.tab.click("Pause")
 }
 
+// Weaves at least this many rows, in fewer frames than `weave` takes.
+pub fn hurry(page: Visit, rows: Int) {
+  page.tab.click("Brisk")
+  wait(500ms * rows.ceil_div(7))
+  page.tab.click("Pause")
+}
+
 // Paints threads 41 to 48, two at a time, from the `first` row ahead to the `last`.
 pub fn paint_stripe(page: Visit, first: Int, last: Int) {
   page.tab.click("Fine brush")

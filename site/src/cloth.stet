@@ -39,7 +39,7 @@ spec fn follows_shafts(row: Row, threading: Threading) -> Bool {
 }
 
 // At each thread, the weft has been on the other face within the last `limit` threads.
-spec fn weft_is_tied(shed: Shed, limit: FloatLimit) -> Bool {
+pub spec fn weft_is_tied(shed: Shed, limit: FloatLimit) -> Bool {
   every thread in limit..thread_count {
     any earlier in thread - limit..thread { shed[earlier] != shed[thread] }
   }
@@ -65,6 +65,13 @@ pub fn Cloth.setup(self) -> read Setup { @panels[@panels.size - 1] }
 // This cloth has all of an earlier one's rows and panels, as they were and in the same places.
 pub spec fn Cloth.continues(self, earlier: Cloth) -> Bool {
   @rows.starts_with(earlier.rows) and @panels.starts_with(earlier.panels)
+}
+
+// The next row is in another panel, or will be.
+pub spec fn Cloth.has_seam_after(self, at: Int) -> Bool {
+  require 0 <= at < @rows.size
+
+  @rows[at].panel != (if at + 1 < @rows.size { @rows[at + 1].panel } else { @panels.size - 1 })
 }
 
 // Whether the cloth would still be sound if its next row had this shed.

@@ -34,6 +34,7 @@ pub type Hand {
   glass: Crossing? = none,
   pub brush: Brush = Brush { dye: :madder, radius: 2.6 },
 }
+  claim @first_marked is none or @held == :cloth
 
 pub fn Hand.new() -> Hand { Hand {} }
 
@@ -68,6 +69,11 @@ pub fn Hand.marked(self, world: World) -> Span? {
 // `uv` is where the pointer is on the canvas.
 pub fn Hand.move(edit self, edit world: World, edit gaze: Gaze, uv: Vec2) {
   claim identical(world.loom, old world.loom)
+
+  // Marking rows neither paints nor moves the view.
+  claim if old @first_marked is not none {
+    identical(world, old world) and identical(gaze, old gaze)
+  }
 
   to = gaze.layout().to_scene(uv)
   from = @at else to

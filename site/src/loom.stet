@@ -22,7 +22,7 @@ pub type Loom {
   // Woven rows never change, and nor does the setup that they were woven with.
   claim every method { @cloth.continues(old @cloth) }
 
-fn has_begun_panel(cloth: Cloth) -> Bool {
+pub fn has_begun_panel(cloth: Cloth) -> Bool {
   cloth.rows.last() is some(row) and row.panel == cloth.panels.size - 1
 }
 

@@ -28,7 +28,7 @@ pub view Sheet() {
       <h2 tabindex="-1" autofocus>"{samples.size} of {latest.setups.size} samples finished"</h2>
       <button on.click={@is_open = false}>"Close"</button>
     </header>
-    <Original key={latest.rows.first} latest={latest}/>
+    <Original latest={latest}/>
     if samples.is_empty() {
       <p>"A sample is shown here once its hem has been woven."</p>
     } else {

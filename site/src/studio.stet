@@ -245,6 +245,7 @@ pub fn choose_limit(limit: FloatLimit) {
 
 pub fn choose_setup(chosen: Setup) {
   claim bench.world.loom.has_rested_since(old bench.world.loom)
+  claim bench.world.setup() == chosen and not @apprentice.may_rethread
 
   @apprentice.leave_loom_alone()
   bench.adjust((edit world) => world.choose(chosen))
@@ -269,6 +270,7 @@ pub fn toggle_trace() {
 
 pub fn start_sampler(varied: Variable) {
   claim bench.world.loom.has_rested_since(old bench.world.loom)
+  claim @tracing is none or not @apprentice.may_rethread
 
   traced = @tracing else return
   @notice = none

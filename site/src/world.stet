@@ -38,6 +38,26 @@ pub type World {
   claim every method except [step, start_pass] { @loom.has_rested_since(old @loom) }
   // Only a brush or a rinse changes the paint, which time just moves along.
   claim every method except [step, start_pass, paint, rinse] { identical(@warp, old @warp) }
+  // Nothing alters what a sampler is to weave, and the cloth has what it has woven so far.
+  claim every method except [start_sampler] {
+    @sampler?.tracing == old @sampler?.tracing and @sampler?.setups == old @sampler?.setups
+  }
+  claim if @sampler is some(latest) { latest.is_followed_by(@loom.cloth) }
+  claim if @sampler is some(latest) and @loom.cloth.rows.size < latest.rows.end {
+    latest.can_go_on(@loom)
+  }
+  // A sampler never lies over her paint.
+  claim if @sampler is some(latest) {
+    every ahead in 0..rows_ahead {
+      not latest.rows.has(@loom.cloth.rows.size + ahead) or @warp.rows[ahead] == bare_row
+    }
+  }
+  // The loom has her choice, or is about to, unless it's weaving a sample.
+  claim if @sampler is some(latest) and latest.has_sample_on(@loom.cloth.rows.size) {
+    @labels.has(@loom.cloth.panels.size - 1)
+  } else {
+    @chosen == (@loom.next_setup else @loom.cloth.setup())
+  }
 
 pub fn World.new() -> World {
   chosen = Setup { threading: Draft.mirror.threading(8), limit: 7 }
@@ -52,13 +72,18 @@ pub fn World.passes_in(self, seconds: F64) -> F64 {
 
 pub fn World.step(edit self, seconds: F64) {
   // The chosen threading and limit take over within two rows, of which the last is the old panel's
-  // hem.
+  // hem. After that, only a sample is woven in any other way.
   claim @setup() == old @setup()
-  claim every at in old @row_count() + 2..@row_count() { @is_woven_as_chosen(at) }
+  claim every at in old @row_count() + 2..@row_count() {
+    @is_woven_as_chosen(at) or @has_sample_on(at)
+  }
 
-  // No paint is lost or moved. Each row of it has been woven, or is still on its way.
+  // No paint is lost or moved. Each row of it has been woven, or is still on its way. The rows that
+  // a sampler takes were bare.
+  claim identical(@sampler, old @sampler)
   claim every ahead in 0..rows_ahead {
-    @paint_on(old @row_count() + ahead) == old @warp.rows[ahead]
+    row = old @row_count() + ahead
+    old @warp.rows[ahead] == (if @sampler_rows().has(row) { bare_row } else { @paint_on(row) })
   }
 
   @phase += @passes_in(seconds)
@@ -74,6 +99,10 @@ spec fn World.is_woven_as_chosen(self, at: Int) -> Bool {
   require 0 <= at < @row_count()
 
   @loom.cloth.panels[@loom.cloth.rows[at].panel] == @setup()
+}
+
+spec fn World.has_sample_on(self, row: Int) -> Bool {
+  @sampler is some(latest) and latest.has_sample_on(row)
 }
 
 spec fn World.paint_on(self, row: Int) -> PaintRow {
@@ -92,14 +121,18 @@ pub fn World.unwoven_paint(self, row: Int) -> PaintRow {
 fn World.start_pass(edit self) {
   claim @row_count() == old @row_count() + 1 and @yarn == old @yarn
   claim @loom.cloth.rows[old @row_count()].yarn == @yarn
-  claim [@loom.cloth.rows[old @row_count()].paint] + @warp.rows == old @warp.rows + [bare_row]
+  claim @loom.cloth.rows[old @row_count()].paint == old @unwoven_paint(@row_count())
+  claim [old @warp.rows[0]] + @warp.rows == old @warp.rows + [bare_row]
+  claim identical(@sampler, old @sampler)
   claim @setup() == old @setup() and @loom.rows_to_seam() == max(old @loom.rows_to_seam() - 1, 0)
-  claim if old @loom.rows_to_seam() == 0 { @is_woven_as_chosen(old @row_count()) }
+  claim if old @loom.rows_to_seam() == 0 {
+    @is_woven_as_chosen(old @row_count()) or @has_sample_on(old @row_count())
+  }
 
   (row, paint) = (@row_count(), @warp.advance())
   if @sampler is some(sampler) and sampler.rows.has(row) {
     sampler.weave(edit @loom, @yarn, @chosen)
-    if sampler.label_after(row) is some(label) { @labels[@newest_panel()] = label }
+    if sampler.label_after(row) is some(label) { @labels[@loom.cloth.panels.size - 1] = label }
   } else {
     @loom.weave(paint, @yarn)
   }
@@ -109,13 +142,14 @@ fn World.start_pass(edit self) {
 pub fn World.setup(self) -> Setup { @chosen }
 
 pub fn World.choose(edit self, setup: Setup) {
-  claim @setup() == setup
+  claim @setup() == setup and not @is_sampling()
+  claim if old @has_sample_on(@row_count()) { @loom.next_setup == setup }
 
   @stop_sampler()
-  @chosen = setup
 
   // Her own rows never share a sample's panel, even if she sets hers up the same.
   if @labels.has(@newest_panel()) { @loom.end_panel(setup) } else { @loom.rethread(setup) }
+  @chosen = setup
 }
 
 fn World.newest_panel(self) -> Int { @loom.cloth.panels.size - 1 }
@@ -148,12 +182,27 @@ pub fn World.limit_floats(edit self, limit: FloatLimit) {
 
 // The sampler follows the paint that's on the warp.
 pub fn World.start_sampler(edit self, tracing: Tracing, varied: Variable) {
+  claim @is_sampling() and @setup() == old @setup()
+  claim if old @is_sampling() {
+    identical(self, old self)
+  } else {
+    @sampler?.tracing == tracing and @sampler?.setups == varied.setups(@setup())
+  }
+
+  // All of that paint comes before it.
+  claim old @is_sampling() or every ahead in 0..rows_ahead {
+    @warp.rows[ahead] == bare_row or @row_count() + ahead < @sampler_rows().first
+  }
+
   if @is_sampling() { return }
   @sampler = Sampler(tracing, varied.setups(@chosen), @row_count() + @warp.painted_length())
 }
 
 pub fn World.stop_sampler(edit self) {
   claim not @is_sampling() and @setup() == old @setup()
+
+  // She gets a new panel if a sample is on the loom.
+  claim if old @has_sample_on(@row_count()) { @loom.next_setup == @setup() }
 
   if not @is_sampling() { return }
   (row, panel) = (@row_count(), @newest_panel())
@@ -172,7 +221,16 @@ pub fn World.is_sampling(self) -> Bool { @row_count() < @sampler_rows().end }
 
 // Those of the latest sampler.
 pub fn World.finished_samples(self) -> List<Sample> {
-  (@sampler else return []).finished(@row_count())
+  claim every sample in result {
+    @sampler is some(latest) and sample.is_woven_from(latest.tracing, @loom.cloth)
+  }
+
+  // None is left out, and none was cut short.
+  claim if @sampler is some(latest) {
+    every k in 0..latest.setups.size { (k < result.size) == latest.has_finished(k, @loom.cloth) }
+  }
+
+  (@sampler else return []).finished(@loom.cloth)
 }
 
 pub fn World.row_count(self) -> Size { @loom.cloth.rows.size }
@@ -206,6 +264,8 @@ pub fn World.paint(edit self, from: Vec2, to: Vec2, brush: Brush) {
 }
 
 pub fn World.rinse(edit self) {
+  claim not @is_sampling()
+
   @stop_sampler()
   @warp = Warp()
 }

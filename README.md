@@ -19,9 +19,9 @@ Paint on the 96 bare warp threads of a loom that has only a few shafts, and it w
 Nothing is saved, and nothing can be undone. The bolt lasts until the page is closed or reloaded. Once you've painted or drawn a threading, the browser asks first.
 
 ## Tracings and samplers
-- **Trace** makes your next drag along the cloth mark the woven rows from press to release. The tracing is their paint as it was painted, less any bare rows at the ends. If that leaves none, or more than 80, the caption says why for ten seconds and the earlier tracing stays. Either way, the drag after that moves the view again.
-- **A sampler** weaves the tracing once for each threading (yours, if you drew it, and then the seven drafts), for 4, 6 and 8 shafts, or for each limit from 2 to 9. The rest stays as you have it.
-- **Its rows** follow all the paint that's on the warp, even the apprentice's. It opens with four bare rows that end in a hem. Each sample is a panel of its own: four bare rows, the tracing, and four more that end in its hem. Then a new panel starts with your own threading and limit, which the controls show and the chalk marks all along.
+- **Trace** makes your next drag along the cloth mark the woven rows from press to release. The tracing is their paint as it was painted, less any bare rows at the ends. If that leaves none, or more than 80, the caption says why, for ten seconds or until your next press, and the earlier tracing stays. Either way, the drag after that moves the view again.
+- **Sampler** shows your tracing, and weaves it once for each threading (yours, if you drew it, and then the seven drafts), for 4, 6 and 8 shafts, or for each limit from 2 to 9. The rest stays as you have it.
+- **A sampler's rows** follow all the paint that's on the warp, even the apprentice's. It opens with four bare rows that end in a hem. Each sample is a panel of its own: four bare rows, the tracing, and four more that end in its hem. Then a new panel starts with your own threading and limit, which the controls show and the chalk marks all along.
 - **On the warp** its rows are hatched in gray-blue. They take no blush and no brush changes them, though you can paint before and after. Starting one counts as choosing a threading, and the apprentice paints nothing until it ends.
 - **It ends early** if you press Stop, rinse, or choose a threading, shafts or a limit, even the one that you have. Its unwoven paint goes, and yours stays where it is unless you rinsed. If its opening hem was woven, your own panel starts after at most two more rows. The sample that was on the loom is tagged "cut short", even if it lacked only its hem.
 - **The sheet** shows the latest sampler's tracing and finished samples, so starting another clears it. *Paint shown* and *Bare raised* are the shares of painted and of bare crossings that are raised in the tracing's rows, with halves rounded up. *Lifts* counts those that keep every weft float within the limit, where any that raise the same threads count once. *Look* goes to the panel, and *Use this* chooses its threading, shafts and limit.
@@ -47,14 +47,21 @@ So a narrow stripe that's washed out of a fully painted warp hardly shows, since
 
 ### Proved round the loom
 - **Only time weaves.** The apprentice, and all that a control, a key or the pointer reaches, leave the cloth and the shuttle as they were, and a step of time only adds to the cloth. That covers a control that's added later, since the page's world can only be changed through bench.stet. The compiler also limits who can make a new cloth, loom or world.
-- **No paint is lost.** Of the world's methods, only a stroke or a rinse changes it, and a step of time carries each row of it along in order.
-- **Choices reach the cloth.** A pass weaves the paint that has reached the loom, in the chosen weft. A chosen threading or limit takes over after at most two more rows, which keep their own panel's limit. The apprentice never changes the limit. Once a control has chosen a threading or a weft, he never changes those either. A change of shafts leaves each thread of a drawn threading where it was, unless its shaft has gone.
+- **No paint is lost.** Of the world's methods, only a stroke or a rinse changes it, and a step of time carries each row of it along in order. A sampler only takes rows that have none of it.
+- **Choices reach the cloth.** A pass weaves the paint that has reached the loom, in the chosen weft. A chosen threading or limit takes over after at most two more rows, which keep their own panel's limit. From then on, only a sample is woven in any other way. The apprentice never changes the limit. Once a control has chosen a threading or a weft, he never changes those either. A change of shafts leaves each thread of a drawn threading where it was, unless its shaft has gone.
 - **The brass eyes are those of the pass that's being woven,** so threads that are shown on one shaft rise together. A threading that hasn't taken over yet is chalked on the shafts in blue.
 - **The shader is given the cloth as it was woven.** Each row in view is charted in its own place, with its own weft, the selvedge thread that it turns round, and each thread's face and paint.
 - **The bolt's pixels are the cloth's raised floats, over each row's own weft.** Each piece of the bolt is made from the rows that belong in its place, and is made again whenever a new row could change it.
 
+### Proved of tracings and samplers
+- **A tracing is the paint of the rows that it's given,** less bare rows at the ends. It's refused just when that leaves none or more than 80. Which rows a drag gives it is only tested.
+- **Every finished sample is a whole panel, woven from exactly the tracing** between four bare rows, with the threading and limit that the sheet is given for it. That holds whatever is painted, chosen or traced meanwhile. It goes through `Loom`, so all the rules above hold of it too. A sample counts as finished just when its hem was woven before any stop.
+- **Tracing, starting and stopping change no woven row and none of your paint.** A sampler starts after all the paint on the warp, and leaves your own threading and limit as you chose them. The apprentice changes nothing while it's under way.
+- **Stop, a rinse or a choice ends it.** After Stop or a choice, a new panel is waiting if a sample was on the loom.
+- **The sheet's pictures and shares are those of the sample's rows in the cloth,** and its lifts are the different sets of threads that can be raised with no weft float over the limit. That the page then shows them is only tested.
+
 ### Where the proofs stop
-- Apart from the choice of a lift, the claims are about calls that return. Indexes and sums that aren't proved safe are checked at run time.
+- Apart from the choice of a lift, the claims are about calls that return. Indexes and sums that aren't proved safe are checked at run time, and the sums that place a sampler's rows are taken not to overflow.
 - Any new method of `Loom` or `World` has to keep the woven rows, and no other file may call a function that's added to bench.stet. But a task that's added to that file could put back an earlier world, so it needs its own claim. The claims there and in studio.stet rest on Stet's experimental model of a page.
 - The selvedge isn't stored in the cloth. Its claims go by which of its two threads each row turns round. That the shuttle goes that way, and that the weft is drawn over and under to match, is only tested.
 - The picture's proofs end at the lists that are handed to the GPU. They don't cover the shaders, the colors, or the sums that say which rows are in view and where they lie.
@@ -62,6 +69,7 @@ So a narrow stripe that's washed out of a fully painted warp hardly shows, since
 ### Only tested
 - **The cloth's picture.** Its shader is run on the CPU, and every crossing of four panels is read back from its color. In a browser, about 12,000 crossings on the canvas are compared with the cloth, and so are patches of the bolt, also once it has wound onto its roll and back. The grain has to run on unbroken for 2,200 rows. Woven rows have to keep their pixels while the weft, the threading, the limit and the paint are changed.
 - **The selvedge's picture.** The weft is followed through the picture in generated sessions, the way that the shuttle went. Each loop has to be at the edge where the shuttle turned, and the two white threads have to stay free of paint, blush and eyes.
+- **Samplers.** Where their rows, hems and tags fall is compared with a plain model, in generated sessions of painting, choosing and stopping. Examples cover which setups each one tries, the hatching, the tags' words, Look and Use this. One sampler is made and read by the keys alone, and again by touch at 390 by 800, where the test sets the limit and scrolls the sheet without a finger.
 - **That nothing panics** while the weaver and the apprentice work at once, in generated sessions.
 - **The rest:** that a stroke lands on the right threads, that a press on the bolt goes to the right row, that the keys reach each part of the scene, that the controls choose what they say, the warning before a reload, the drafts, how the apprentice paints and stands back, that he waits for her paint to be woven before he rethreads, that he keeps to a threading that she draws, the figures, the captions and the tune's notes. For the shafts, their eyes, the shuttle, the brushes and the glass, the tests look at a few pixels of each.
 
@@ -76,7 +84,8 @@ It's all in site/src.
 |-|-|
 | The rules | loom.stet is the place to start. It's built from threading, cloth, choice and shuttle. selvedge.stet says how the weft turns |
 | The world round them | world, warp, pose, hand, gaze, bolt, apprentice and motifs. layout.stet says where things are |
+| Samplers | tracing, sampler (its plan, which world weaves), findings and miniature (what the sheet says and shows) |
 | The picture | draw/, starting with scene.stet. There are no images, since shaders cut out every shape |
-| The page | app, bench (its world), studio (the rest of its state), toolbar, heading, tags, keyboard, help and sound |
+| The page | app, bench (its world), studio (the rest of its state), toolbar, heading, tags, tray, sheet, easel, keyboard, help and sound |
 
-The page uses Stet's look, icons, tooltips, dialog and shortcuts, and extra/gestures for the wheel. It leaves out extra/zoomable, which pans a picture of a fixed size: the bolt keeps growing, and a drag here may paint or rethread instead.
+The page uses Stet's look, icons, tooltips, dialog, popover and shortcuts, and extra/gestures for the wheel. It leaves out extra/zoomable, which pans a picture of a fixed size: the bolt keeps growing, and a drag here may paint or rethread instead. It leaves out extra/data_table too, since the sheet is a gallery: a table's rows would show three of the pictures at a time, and the point is to see them side by side.

@@ -15,7 +15,7 @@ main { display: flex; flex-direction: column; height: 100dvh; background: #17110
 #loom[data-part="bolt"] { cursor: pointer; }
 #loom:focus-visible { outline: 2px solid #e0a64e; outline-offset: -2px; }
 .key-hint {
-  display: none; position: absolute; bottom: 0.1rem; right: 0.5rem; margin: 0; padding: 0 0.5em;
+  display: none; position: absolute; bottom: 0.1rem; right: 0.5rem; z-index: 2; margin: 0; padding: 0 0.5em;
   border-radius: 2px; font-size: 0.85rem; color: #33200f; background: #f3e6c8; pointer-events: none;
 }
 canvas:focus-visible ~ .key-hint { display: block; }
@@ -131,6 +131,8 @@ dialog.comparison.upright { grid-template: auto auto minmax(0, 1fr) / minmax(0, 
 
 @media (max-height: 520px) {
   .heading h1 { display: none; }
+  .planner .easel { --across: 96px; }
+  .traced .easel { --across: 28px; }
   .toolbar { flex-wrap: nowrap; justify-content: safe center; overflow-x: auto; }
   .toolbar fieldset { flex: none; }
 }

@@ -155,3 +155,12 @@ test "neither her brushes, the apprentice, the weft nor a new tracing changes a 
     expect colors.all(hex => hex is 0xee4428 | 0x0e5250) and colors.has(0xee4428)
   }
 }
+
+test "on a phone that's on its side, she can see what to vary without scrolling" {
+  set_time_limit(16m)
+  page = Visit(width: 800, height: 390)
+  trace_rows(page, -48, -8)
+  page.tab.click("Sampler")
+  button = page.tab.bounding_box("Floats")
+  expect button.y + button.height < 390
+}

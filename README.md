@@ -57,7 +57,7 @@ So a narrow stripe that's washed out of a fully painted warp hardly shows, since
 - **A tracing is the paint of the rows that it's given,** less bare rows at the ends. It's refused just when that leaves none or more than 80. Which rows a drag gives it is only tested.
 - **Every finished sample is a whole panel, woven from exactly the tracing** between four bare rows, with the threading and limit that the sheet is given for it. That holds whatever is painted, chosen or traced meanwhile. It goes through `Loom`, so all the rules above hold of it too. A sample counts as finished just when its hem was woven before any stop.
 - **Tracing, starting and stopping change no woven row and none of your paint.** A sampler starts after all the paint on the warp, and leaves your own threading and limit as you chose them. The apprentice changes nothing while it's under way.
-- **Stop, a rinse or a choice ends it.** After Stop or a choice, a new panel is waiting if a sample was on the loom.
+- **Stop, a rinse or a choice ends it.** If a sample was on the loom, a new panel with your choices is then waiting.
 - **The sheet's pictures and shares are those of the sample's rows in the cloth,** and its lifts are the different sets of threads that can be raised with no weft float over the limit. That the page then shows them is only tested.
 
 ### Where the proofs stop

@@ -115,6 +115,7 @@ fn thread_along(edit sketch: Threading, from: Vec2, to: Vec2) {
 pub fn Hand.release(edit self, edit world: World) {
   claim world.loom.has_rested_since(old world.loom)
   claim world.setup().limit == old world.setup().limit
+  claim identical(world.warp, old world.warp)
 
   if @sketch.take() is some(sketch) { world.rethread(sketch) }
   if @first_marked.take() is not none { @is_tracing = false }

@@ -46,6 +46,12 @@ pub type World {
   claim if @sampler is some(latest) and @loom.cloth.rows.size < latest.rows.end {
     latest.can_go_on(@loom)
   }
+  // However a sample is cut short, a new panel with her choices is to follow it.
+  claim every method except [step, start_pass] {
+    if old @sampler is some(latest) and latest.has_sample_on(@loom.cloth.rows.size) {
+      identical(@sampler, old @sampler) or @loom.next_setup == @chosen
+    }
+  }
   // A sampler never lies over her paint.
   claim if @sampler is some(latest) {
     every ahead in 0..rows_ahead {
@@ -143,7 +149,6 @@ pub fn World.setup(self) -> Setup { @chosen }
 
 pub fn World.choose(edit self, setup: Setup) {
   claim @setup() == setup and not @is_sampling()
-  claim if old @has_sample_on(@row_count()) { @loom.next_setup == setup }
 
   @stop_sampler()
 
@@ -156,6 +161,7 @@ fn World.newest_panel(self) -> Int { @loom.cloth.panels.size - 1 }
 
 pub fn World.rethread(edit self, threading: Threading) {
   claim @setup().threading == threading and @setup().limit == old @setup().limit
+  claim not @is_sampling()
 
   @choose(Setup { ..@setup(), threading })
 }
@@ -163,6 +169,7 @@ pub fn World.rethread(edit self, threading: Threading) {
 pub fn World.use_shafts(edit self, count: ShaftCount) {
   spec before = old @setup().threading
   claim @setup().threading.shaft_count == count and @setup().limit == old @setup().limit
+  claim not @is_sampling()
 
   // If she drew the threading herself, a thread only moves when its shaft is taken away.
   claim if Draft.of(before) is none {
@@ -176,6 +183,7 @@ pub fn World.use_shafts(edit self, count: ShaftCount) {
 
 pub fn World.limit_floats(edit self, limit: FloatLimit) {
   claim @setup().limit == limit and @setup().threading == old @setup().threading
+  claim not @is_sampling()
 
   @choose(Setup { ..@setup(), limit })
 }
@@ -200,9 +208,6 @@ pub fn World.start_sampler(edit self, tracing: Tracing, varied: Variable) {
 
 pub fn World.stop_sampler(edit self) {
   claim not @is_sampling() and @setup() == old @setup()
-
-  // She gets a new panel if a sample is on the loom.
-  claim if old @has_sample_on(@row_count()) { @loom.next_setup == @setup() }
 
   if not @is_sampling() { return }
   (row, panel) = (@row_count(), @newest_panel())

@@ -8,6 +8,7 @@ Paint on the 96 bare warp threads of a loom that has only a few shafts, and it w
 
 ## What you can do
 - **Paint** on the warp. A faint blush shows which threads share a shaft with your paint.
+- **Undo** a stroke or a rinse, with the button beside Rinse or with Ctrl+Z or Cmd+Z. That has its own part, below.
 - **Rethread** with one of seven drafts on 4, 6 or 8 shafts, or drag along the shafts to draw your own. That starts a new panel, and so does changing the longest float. Choosing a draft replaces a threading that you drew. A thread can only go to a shaft that leaves plain weave possible. Your own threading outlasts a change of shafts, though threads whose shafts are taken away move to the last two.
 - **Trace a motif, and weave a sampler of it,** to compare threadings, shafts or limits. That has its own part, below.
 - **Point at the cloth** to magnify it, and read why that crossing came out as it did, or what the white thread at each edge is for.
@@ -16,7 +17,14 @@ Paint on the 96 bare warp threads of a loom that has only a few shafts, and it w
 - **Use the keys.** Tab to the loom, and the arrows move your hand, ten threads at a time with Shift. Hold Space to press. `?` lists the shortcuts.
 - **Just watch.** An apprentice paints and rethreads. He stands back while you paint, and keeps to your threading and weft once you've chosen either. No control gives the loom back to him.
 
-Nothing is saved, and nothing can be undone. The bolt lasts until the page is closed or reloaded. Once you've painted or drawn a threading, the browser asks first.
+Nothing is saved. The bolt lasts until the page is closed or reloaded. Once you've painted or drawn a threading, the browser asks first.
+
+## Undo
+- **It takes back your latest stroke or rinse,** and then the one before, as far as your last 20 that changed any paint. A stroke is all that you paint or wash from press to release, though a rinse in the middle makes it two. Each crossing that it changed gets back what it had, however far the warp has moved. There's no redo, and no threading, limit, weft or tracing is taken back.
+- **Woven rows stay as they are,** so only the unwoven part of a stroke is taken back.
+- **So do a sampler's rows.** Paint that would come back on them is left out for good, so press Stop first if you want it all. Undoing a rinse doesn't restart a sampler that it ended.
+- **The apprentice's paint stays** wherever he has put it down since, even in the color that was there. Undoing a rinse brings back his paint with yours. After an Undo he stands back.
+- **A stroke or rinse with nothing left to take back is passed over,** and Undo goes on to the one before. It still counts among the 20. The button is dimmed when none of them has anything, and while you're pressing on the loom.
 
 ## Tracings and samplers
 - **Trace** makes your next drag along the cloth mark the woven rows from press to release. The tracing is their paint as it was painted, less any bare rows at the ends. If that leaves none, or more than 80, the caption says why, for ten seconds or until your next press, and the earlier tracing stays. Either way, the drag after that moves the view again.
@@ -24,6 +32,7 @@ Nothing is saved, and nothing can be undone. The bolt lasts until the page is cl
 - **A sampler's rows** follow all the paint that's on the warp, even the apprentice's. It opens with four bare rows that end in a hem. Each sample is a panel of its own: four bare rows, the tracing, and four more that end in its hem. Then a new panel starts with your own threading and limit, which the controls show and the chalk marks all along.
 - **On the warp** its rows are hatched in gray-blue. They take no blush and no brush changes them, though you can paint before and after. Starting one counts as choosing a threading, and the apprentice paints nothing until it ends.
 - **It ends early** if you press Stop, rinse, or choose a threading, shafts or a limit, even the one that you have. Its unwoven paint goes, and yours stays where it is unless you rinsed. If its opening hem was woven, your own panel starts after at most two more rows. The sample that was on the loom is tagged "cut short", even if it lacked only its hem.
+- **A sample's tag** gives its number, and then its threading, shafts and limit. If it hasn't room for all of that, what was varied comes straight after the number.
 - **The sheet** shows the latest sampler's tracing and finished samples, so starting another clears it. *Paint shown* and *Bare raised* are the shares of painted and of bare crossings that are raised in the tracing's rows, with halves rounded up. *Lifts* counts those that keep every weft float within the limit, where any that raise the same threads count once. *Look* goes to the panel, and *Use this* chooses its threading, shafts and limit.
 
 ## The rules

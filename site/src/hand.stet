@@ -117,6 +117,7 @@ pub fn Hand.release(edit self, edit world: World) {
   claim world.setup().limit == old world.setup().limit
   claim identical(world.warp, old world.warp)
 
+  world.end_stroke()
   if @sketch.take() is some(sketch) { world.rethread(sketch) }
   if @first_marked.take() is not none { @is_tracing = false }
   @held = none

@@ -29,6 +29,8 @@ pub fn Warp.advance(edit self) -> PaintRow {
   next
 }
 
+pub fn Warp.set_row(edit self, ahead: Size, paint: PaintRow) { @rows[ahead] = paint }
+
 pub fn Warp.is_bare_from(self, first: Size) -> Bool { @rows[first..].all(row => row == bare_row) }
 
 // How many rows it takes to weave all the paint.

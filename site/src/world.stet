@@ -3,6 +3,7 @@ import shading { Vec2, vec2 }
 import ./cloth { FloatLimit, PaintRow, Setup, bare_row }
 import ./drafts { Draft }
 import ./dyes { Yarn }
+import ./history { History }
 import ./layout { any_thread_at }
 import ./loom { Loom }
 import ./reasons { Crossing }
@@ -27,6 +28,7 @@ pub type World {
   pub readonly sampler: Sampler? = none,
   pub readonly labels: Map<Int, Label> = Map(),
   pub readonly warp: Warp = Warp(),
+  pub readonly history: History = History(),
   pub readonly phase: F64 = 0.0,
   pub yarn: Yarn = :indigo,
   pub tempo: Tempo = :steady,
@@ -36,8 +38,8 @@ pub type World {
   claim every method { @loom.cloth.continues(old @loom.cloth) }
   // Only the passing of time weaves a row or takes yarn from the shuttle.
   claim every method except [step, start_pass] { @loom.has_rested_since(old @loom) }
-  // Only a brush or a rinse changes the paint, which time just moves along.
-  claim every method except [step, start_pass, paint, rinse] { identical(@warp, old @warp) }
+  // Only a brush, a rinse or Undo changes the paint, which time just moves along.
+  claim every method except [step, start_pass, paint, rinse, undo] { identical(@warp, old @warp) }
   // Nothing alters what a sampler is to weave, and the cloth has what it has woven so far.
   claim every method except [start_sampler] {
     @sampler?.tracing == old @sampler?.tracing and @sampler?.setups == old @sampler?.setups
@@ -260,17 +262,32 @@ pub fn World.middle_of(self, crossing: Crossing) -> Vec2 {
   vec2(@x_of(crossing.row), F32(crossing.thread)) + 0.5
 }
 
-// Paints from one place in the scene to another.
+// Paints from one place in the scene to another, as part of her stroke.
 pub fn World.paint(edit self, from: Vec2, to: Vec2, brush: Brush) {
   origin = vec2(@x_of(@row_count()), 0)
   rows = @sampler_rows()
   spared = Span { first: rows.first - @row_count(), end: rows.end - @row_count() }
+  before = copy @warp
   @warp.stroke(from - origin, to - origin, brush, spared: spared)
+  @history.note_stroke(before, @warp, @row_count())
 }
+
+pub fn World.end_stroke(edit self) { @history.end_stroke() }
 
 pub fn World.rinse(edit self) {
   claim not @is_sampling()
 
   @stop_sampler()
+  @history.note_rinse(@warp, @row_count())
   @warp = Warp()
+}
+
+pub fn World.can_undo(self) -> Bool {
+  @history.next_to_undo(@warp, @row_count(), @sampler_rows()) is not none
+}
+
+// Takes back her latest stroke or rinse, except from rows that are woven or that a sampler has.
+pub fn World.undo(edit self) {
+  (first, spared) = (@row_count(), @sampler_rows())
+  @history.undo(edit @warp, first, spared)
 }

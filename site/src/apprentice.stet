@@ -182,7 +182,10 @@ fn Apprentice.move_brush(edit self, edit world: World, distance: F32) {
   while left > 0 and @moves.pop_front() is some(move) {
     needed = (move.to - @tip).length()
     reached = if needed <= left { move.to } else { @tip.mix(move.to, left / needed) }
-    if move.is_down { world.paint(@tip + offset, reached + offset, move.brush) }
+    if move.is_down {
+      world.paint_for_good(@tip + offset, reached + offset, move.brush)
+    }
+
     if needed > left { @moves.push_front(move) }
     (@tip, @last_move) = (reached, move)
     left -= needed

@@ -5,7 +5,7 @@
 import ./cloth { PaintRow }
 import ./dyes { Dye }
 import ./span { Span }
-import ./threading { thread_count }
+import ./threading { Thread, thread_count }
 import ./warp { Warp, rows_ahead }
 
 const most_changes = 20
@@ -80,6 +80,13 @@ pub fn History.note_rinse(edit self, before: Warp, first: Int) {
   @end_stroke()
   @note_stroke(before, Warp(), first)
   @end_stroke()
+}
+
+// No Undo will change this crossing, until she changes it again herself.
+pub fn History.forget(edit self, row: Int, thread: Thread) {
+  for edit change in @changes {
+    if edit change.rows.get(row) is some(formers) { formers[thread] = :unchanged }
+  }
 }
 
 // The position of the latest change that has anything left to take back, outside the `spared` rows.

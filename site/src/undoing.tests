@@ -1,5 +1,6 @@
 // Tests of what Undo leaves on the warp. Rows ahead are counted from 1, as the weaver counts them.
 import shading { vec2 }
+import ./apprentice { Apprentice }
 import ./cloth { PaintRow, bare_row }
 import ./drafts { Draft }
 import ./dyes { Dye }
@@ -121,6 +122,57 @@ test "a rinse in the middle of a stroke makes it two" {
     world.undo()
     expect world.warp.rows == rows
   }
+}
+
+// ## With the apprentice
+
+fn watch(edit world: World, edit helper: Apprentice, passes: Int) {
+  for _ in 0..passes {
+    weave(edit world, 1)
+    helper.work(edit world, 1.0)
+  }
+}
+
+test "his strokes can't be undone, but a rinse of them can" {
+  var world = World(), helper = Apprentice(1)
+  watch(edit world, edit helper, 100)
+  his = copy world.warp
+  expect not world.can_undo() and not his.is_bare_from(0)
+
+  world.rinse()
+  world.undo()
+  expect world.warp == his and not world.can_undo()
+}
+
+test "what he has painted since a rinse stays, even in the color that she had there" {
+  var world = World(), helper = Apprentice(1)
+  dye = each(Dye.all)
+  paint_ahead(edit world, 70, 100, paint: [dye; 96])
+  world.end_stroke()
+  world.rinse()
+  watch(edit world, edit helper, 20)
+  his = copy world.warp
+  expect his.rows[49..80].any(row => row != bare_row)
+
+  world.undo()
+  for ahead, row in world.warp.rows {
+    hers: Dye? = if 49 <= ahead < 80 { dye } else { none }
+    for thread, paint in row { expect paint == (his.rows[ahead][thread] else hers) }
+  }
+
+  world.undo()
+  expect world.warp == his
+}
+
+test "his paint stays where he went over hers in the same color" {
+  var world = World()
+  paint_stripe(edit world)
+  at = vec2(70.5, 44.5)
+  world.paint_for_good(at, at, Brush { dye: :madder, radius: 0.4 })
+  world.undo()
+  var rows = stripe_on(0, 0)
+  rows[69][44] = :madder
+  expect world.warp.rows == rows
 }
 
 // ## With a sampler

@@ -6,7 +6,7 @@ import shading { Vec2, saturate, vec2 }
 import ./cloth { PaintRow, bare_row }
 import ./dyes { Dye }
 import ./span { Span, no_rows }
-import ./threading { thread_count }
+import ./threading { Thread, thread_count }
 
 pub const rows_ahead = 240
 
@@ -41,18 +41,31 @@ pub fn Warp.painted_length(self) -> Size {
   (@rows.find_last_where(row => row != bare_row) else return 0) + 1
 }
 
-pub fn Warp.stroke(edit self, from: Vec2, to: Vec2, brush: Brush, spared: Span = no_rows) {
+// Returns the row and the thread of each crossing that the brush touched, whatever was on it.
+pub fn Warp.stroke(
+  edit self,
+  from: Vec2,
+  to: Vec2,
+  brush: Brush,
+  spared: Span = no_rows,
+) -> ignorable List<(Int, Thread)> {
   claim every ahead in 0..rows_ahead { not spared.has(ahead) or @rows[ahead] == old @rows[ahead] }
 
   first = (min(from.x, to.x) - brush.radius).to_int_clamped(0, rows_ahead)
   end = (max(from.x, to.x) + brush.radius + 1).to_int_clamped(0, rows_ahead)
+  var touched = List<(Int, Thread)>()
   for row in first..end {
     if spared.has(row) { continue }
     for thread in 0..thread_count {
       crossing = vec2(F32(row), F32(thread)) + 0.5
-      if distance_to_line(crossing, from, to) <= brush.radius { @rows[row][thread] = brush.dye }
+      if distance_to_line(crossing, from, to) <= brush.radius {
+        @rows[row][thread] = brush.dye
+        touched.push((row, thread))
+      }
     }
   }
+
+  touched
 }
 
 pub fn distance_to_line(at: Vec2, from: Vec2, to: Vec2) -> F32 {

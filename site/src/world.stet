@@ -9,7 +9,7 @@ import ./loom { Loom }
 import ./reasons { Crossing }
 import ./sampler { Label, Sample, Sampler, Variable }
 import ./span { Span, no_rows }
-import ./threading { ShaftCount, Threading, thread_count }
+import ./threading { ShaftCount, Thread, Threading, thread_count }
 import ./tracing { Tracing }
 import ./warp { Brush, Warp, rows_ahead }
 
@@ -39,7 +39,7 @@ pub type World {
   // Only the passing of time weaves a row or takes yarn from the shuttle.
   claim every method except [step, start_pass] { @loom.has_rested_since(old @loom) }
   // Only a brush, a rinse or Undo changes the paint, which time just moves along.
-  claim every method except [step, start_pass, paint, rinse, undo] { identical(@warp, old @warp) }
+  claim every method except [step, start_pass, apply_brush, paint, paint_for_good, rinse, undo] { identical(@warp, old @warp) }
   // Nothing alters what a sampler is to weave, and the cloth has what it has woven so far.
   claim every method except [start_sampler] {
     @sampler?.tracing == old @sampler?.tracing and @sampler?.setups == old @sampler?.setups
@@ -262,17 +262,28 @@ pub fn World.middle_of(self, crossing: Crossing) -> Vec2 {
   vec2(@x_of(crossing.row), F32(crossing.thread)) + 0.5
 }
 
-// Paints from one place in the scene to another, as part of her stroke.
-pub fn World.paint(edit self, from: Vec2, to: Vec2, brush: Brush) {
+// Paints from one place in the scene to another, and returns the crossings that it touched.
+fn World.apply_brush(edit self, from: Vec2, to: Vec2, brush: Brush) -> List<(Int, Thread)> {
   origin = vec2(@x_of(@row_count()), 0)
   rows = @sampler_rows()
   spared = Span { first: rows.first - @row_count(), end: rows.end - @row_count() }
-  before = copy @warp
   @warp.stroke(from - origin, to - origin, brush, spared: spared)
+}
+
+// This is part of her stroke, which goes on until `end_stroke`.
+pub fn World.paint(edit self, from: Vec2, to: Vec2, brush: Brush) {
+  before = copy @warp
+  _ = @apply_brush(from, to, brush)
   @history.note_stroke(before, @warp, @row_count())
 }
 
 pub fn World.end_stroke(edit self) { @history.end_stroke() }
+
+// This is how the apprentice paints. Undoing something that came before won't take it off.
+pub fn World.paint_for_good(edit self, from: Vec2, to: Vec2, brush: Brush) {
+  touched = @apply_brush(from, to, brush)
+  for (ahead, thread) in touched { @history.forget(@row_count() + ahead, thread) }
+}
 
 pub fn World.rinse(edit self) {
   claim not @is_sampling()

@@ -71,7 +71,7 @@ canvas:focus-visible ~ .key-hint { display: block; }
 .figures dd { margin: 0; font-variant-numeric: tabular-nums; color: #f3e6c8; }
 .figures dt, .toolbar legend { font-size: 0.75rem; font-weight: 400; color: var(--muted-foreground); }
 
-.toolbar { display: flex; flex-wrap: wrap; justify-content: center; gap: 0.35rem 1.5vw; padding: 0.5rem 0.75rem 0.7rem; }
+.toolbar { display: flex; flex-wrap: wrap; justify-content: center; gap: 0.35rem 1vw; padding: 0.5rem 0.75rem 0.7rem; }
 .toolbar fieldset { display: block; margin: 0; padding: 0; border: 0; }
 .toolbar legend { margin: 0 0 0.15rem; padding: 0 0.25rem; }
 .toolbar input { width: 7rem; }
@@ -80,6 +80,7 @@ canvas:focus-visible ~ .key-hint { display: block; }
 .choice { display: grid; place-items: center; width: clamp(1.65rem, 2.5vw, 2rem); height: 2rem; min-height: 0; padding: 0; border-radius: 0.5rem; color: #cdbfa3; }
 .choice:hover { background: #ffffff14; }
 .choice[aria-pressed="true"] { color: #ffd98a; background: #e0a64e26; box-shadow: inset 0 0 0 1.5px #e0a64e; }
+.choice[aria-disabled="true"] { opacity: 0.35; background: none; cursor: default; }
 .choice.named { align-content: center; gap: 0; width: auto; height: 2.3rem; padding-inline: 0.35rem; font-size: 0.72rem; line-height: 1.1; }
 .choice.named svg { width: 1rem; height: 1rem; }
 .choice .picture { width: 1.4rem; height: 1.4rem; }

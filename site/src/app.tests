@@ -232,6 +232,7 @@ test "the help explains the loom, and the keys that it lists work" {
   expect page.tab.is_visible("Why a picture becomes a pattern")
     and page.tab.is_visible("Next threading")
   expect page.tab.has_text(css(".help"), "Press Trace, and drag along the cloth")
+  expect page.tab.has_text(css(".help"), "Undo takes back your latest stroke or rinse")
   page.tab.click("Back to weaving")
 
   for key in ["t", "c", "p", "b"] { page.tab.press(key) }

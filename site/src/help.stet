@@ -6,9 +6,10 @@ import ./dyes { Dye }
 import ./studio
 import ./tray
 
-type Shortcut = pause | next_dye | next_draft | trace | look_back | return_to_loom | help
+type Shortcut = undo | pause | next_dye | next_draft | trace | look_back | return_to_loom | help
 
 const commands: List<Command<Shortcut>> = [
+  Command { id: :undo, label: "Undo a stroke or a rinse", keys: "mod+z" },
   Command { id: :pause, label: "Pause or go on", keys: "p" },
   Command { id: :next_dye, label: "Next color of paint", keys: "c" },
   Command { id: :next_draft, label: "Next threading", keys: "t" },
@@ -26,6 +27,7 @@ pub fn open() { @is_open = true }
 pub fn press_key(event: KeyEvent) {
   shortcut = @listener.press(event, commands) else return
   match shortcut {
+    :undo => studio.undo()
     :pause => studio.toggle_pause()
     :next_dye => studio.choose_dye(following(Dye.all, studio.hand.brush.dye))
     :next_draft => studio.choose_draft(following(Draft.all, studio.draft))
@@ -65,6 +67,10 @@ pub view Help() {
     </p>
     <p>
       "Try one small mark with each threading, which is chalked on the shafts until its panel starts. Then shorten the longest float, and see what's left of it."
+    </p>
+    <p>
+      <b>"Undo"</b>
+      " takes back your latest stroke or rinse, and then the one before, as far as your last 20. It leaves woven rows as they are, and a sampler's rows, and anything that the apprentice has painted since."
     </p>
     <p>
       "A " <b>"sampler"</b>

@@ -1,6 +1,6 @@
 import test_tabs { css, role, wait }
 import ./looking { Visit }
-import ./weaving { hex_at, hurry, paint_stripe, paused, ready, trace_rows, vary, weave }
+import ./weaving { hex_at, hurry, paint_stripe, paused, ready, swipe, tap_all, trace_rows, vary, weave }
 
 with test_tabs
 
@@ -190,17 +190,6 @@ test "she can trace, weave a sampler and read all of its sheet by the keys alone
 
   press_all(page, "escape r")
   expect page.tab.is_focused(css("#loom")) and page.tab.attribute("Trace", "aria-pressed") == "true"
-}
-
-fn swipe(page: Visit, from_x: F32, to_x: F32, y: F32) {
-  (from, to) = (page.pixel(from_x, y), page.pixel(to_x, y))
-  page.tab.finger_down(css("#loom"), from.0, from.1)
-  page.tab.finger_move(css("#loom"), to.0, to.1)
-  page.tab.finger_up()
-}
-
-fn tap_all(page: Visit, controls: [Str]) {
-  for control in controls { page.tab.tap(control) }
 }
 
 test "and by touch on a phone, where the tray takes no room from the loom" {

@@ -41,6 +41,7 @@ pub live key_cursor = if @finger is none { @pointer } else { none }
 pub live layout = @gaze.layout()
 pub live setup = bench.world.setup()
 pub live draft = Draft.of(@setup.threading)
+pub live can_undo = @hand.held is none and bench.world.can_undo()
 
 pub fn open() {
   claim bench.world.loom.cloth.continues(old bench.world.loom.cloth)
@@ -210,6 +211,14 @@ pub fn rinse() {
 
   @apprentice.stand_back(bench.world)
   bench.adjust((edit world) => world.rinse())
+}
+
+pub fn undo() {
+  claim bench.world.loom.has_rested_since(old bench.world.loom)
+
+  if not @can_undo { return }
+  @apprentice.stand_back(bench.world)
+  bench.adjust((edit world) => world.undo())
 }
 
 pub fn choose_yarn(yarn: Yarn) {

@@ -46,6 +46,15 @@ view Paints() {
     <Choice title="Rinse the whole warp" on.click={studio.rinse()}>
       <Icon name={icons.droplets}/>
     </Choice>
+    // This isn't `disabled`, or it would lose the focus when she has used it up.
+    <Choice
+      title="Undo"
+      tip="Take back your last stroke or rinse"
+      aria-disabled={not studio.can_undo}
+      on.click={studio.undo()}
+    >
+      <Icon name={icons.undo_2}/>
+    </Choice>
   </Group>
 }
 

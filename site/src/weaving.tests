@@ -1,5 +1,5 @@
 // Helpers for the tests that trace and weave samplers on the page.
-import test_tabs { role, wait }
+import test_tabs { css, role, wait }
 import ./looking { Visit }
 
 // The loom has to be paused at the start of a pass, as for the helpers below. It's left so.
@@ -52,4 +52,15 @@ pub fn ready(page: Visit) {
 
 pub fn vary(page: Visit, varied: Str) {
   for control in ["Sampler", varied] { page.tab.click(control) }
+}
+
+pub fn swipe(page: Visit, from_x: F32, to_x: F32, y: F32) {
+  (from, to) = (page.pixel(from_x, y), page.pixel(to_x, y))
+  page.tab.finger_down(css("#loom"), from.0, from.1)
+  page.tab.finger_move(css("#loom"), to.0, to.1)
+  page.tab.finger_up()
+}
+
+pub fn tap_all(page: Visit, controls: [Str]) {
+  for control in controls { page.tab.tap(control) }
 }

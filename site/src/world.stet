@@ -39,7 +39,9 @@ pub type World {
   // Only the passing of time weaves a row or takes yarn from the shuttle.
   claim every method except [step, start_pass] { @loom.has_rested_since(old @loom) }
   // Only a brush, a rinse or Undo changes the paint, which time just moves along.
-  claim every method except [step, start_pass, apply_brush, paint, paint_for_good, rinse, undo] { identical(@warp, old @warp) }
+  claim every method except [step, start_pass, apply_brush, paint, paint_for_good, rinse, undo] {
+    identical(@warp, old @warp)
+  }
   // Nothing alters what a sampler is to weave, and the cloth has what it has woven so far.
   claim every method except [start_sampler] {
     @sampler?.tracing == old @sampler?.tracing and @sampler?.setups == old @sampler?.setups

@@ -1,0 +1,246 @@
+// Tests of Undo as the weaver meets it on the page, where the paint is read from the canvas.
+import shading { Vec3, vec3 }
+import test_tabs { css, wait }
+import ./dyes { Dye, linen_hex }
+import ./looking { Visit }
+import ./weaving { hurry, paint_stripe, swipe, tap_all, trace_rows, weave }
+
+with test_tabs
+
+// The loom is paused, the apprentice is off, and his paint has all been woven.
+fn bare_loom(is_phone: Bool = false) -> Visit {
+  page = if is_phone { Visit(width: 390, height: 800, has_touch: true) } else { Visit() }
+  page.tab.click("Apprentice")
+  hurry(page, 112)
+  expect page.tab.is_disabled("Undo")
+  page
+}
+
+fn hue(hex: u32) -> Vec3 {
+  vec3(F32(hex >> 16), F32((hex >> 8) & 255), F32(hex & 255)).normalize_or_zero()
+}
+
+// The dye that's nearest in hue to a crossing on the canvas, unless bare linen is nearer.
+fn dye_at(page: Visit, ahead: Int, thread: Int) -> Dye? {
+  color = page.color(F32(ahead) + 0.5, F32(thread) - 0.5)
+  seen = hue(u32((color.r << 16) | (color.g << 8) | color.b))
+  nearest = try Dye.all.max_by(dye => hue(dye.hex).dot(seen))
+  if hue(nearest.hex).dot(seen) > hue(linen_hex).dot(seen) { nearest } else { none }
+}
+
+// The paint on these rows ahead, where rows and threads are counted from 1. Reading the canvas is
+// slow, so this keeps to the middle threads unless it's asked.
+fn paint_on(
+  page: Visit,
+  first: Int = 56,
+  last: Int = 84,
+  is_wide: Bool = false,
+) -> Map<(Int, Int), Dye> {
+  page.tab.hover("Pause")
+  page.look()
+  (from, to) = if is_wide { (1, 96) } else { (37, 52) }
+  var found = Map<(Int, Int), Dye>()
+  for ahead in first..=last {
+    for thread in from..=to {
+      if dye_at(page, ahead, thread) is some(dye) { found[(ahead, thread)] = dye }
+    }
+  }
+
+  found
+}
+
+fn stripe(first: Int = 61, last: Int = 80) -> Map<(Int, Int), Dye> {
+  var crossings = Map<(Int, Int), Dye>()
+  for ahead in first..=last {
+    for thread in 41..=48 { crossings[(ahead, thread)] = :madder }
+  }
+
+  crossings
+}
+
+const slip_track: [(F32, F32)] = [(59, 38), (72, 51), (62, 41), (81, 44)]
+
+fn slip(page: Visit) {
+  page.tab.click("Woad")
+  for k, (x, y) in slip_track {
+    page.point_at(x, y)
+    if k == 0 { page.tab.pointer_down() }
+  }
+
+  page.tab.pointer_up()
+}
+
+test "Undo stays dimmed while she only watches, and its keys don't disturb the apprentice" {
+  set_time_limit(16m)
+  page = Visit()
+  page.tab.press_in("Undo", "enter")
+  for _ in 0..10 {
+    page.tab.press("ctrl+z")
+    wait(1s)
+    expect page.tab.is_disabled("Undo")
+  }
+
+  // These are the figures after ten seconds with no Undo, and he's still painting.
+  expect page.figures() == [3495, 538, 49_766]
+  page.tab.click("Pause")
+  expect not paint_on(page, is_wide: true).is_empty()
+}
+
+test "Undo takes a slip off the stripe, and changes no figure, choice or tracing" {
+  set_time_limit(16m)
+  page = bare_loom()
+  paint_stripe(page, 61, 80)
+  slip(page)
+  figures = page.figures()
+  expect paint_on(page, first: 64, last: 64).get((64, 44)) == :woad
+  page.tab.click("Undo")
+  expect paint_on(page) == stripe() and page.figures() == figures
+
+  slip(page)
+  for control in ["Point", "Claret"] { page.tab.click(control) }
+  weave(page, 30)
+  page.tab.press("meta+z")
+  expect paint_on(page, first: 40, last: 56) == stripe(first: 40, last: 50)
+  for control in ["Point", "Claret"] {
+    expect page.tab.attribute(control, "aria-pressed") == "true"
+  }
+
+  weave(page, 60)
+  expect page.tab.is_disabled("Undo")
+  trace_rows(page, -59, 0)
+  page.drag(60, 30, 70, 30)
+  for control in ["Undo", "Sampler"] { page.tab.click(control) }
+  expect page.tab.is_visible("20 rows and 160 painted crossings")
+  for row in 0..20 {
+    for thread in 40..48 {
+      expect weaving.hex_at(page, "Your tracing", row, thread) == 0xee4428
+    }
+  }
+}
+
+test "one Undo brings back a rinsed stripe with its hole, and a second fills the hole" {
+  set_time_limit(16m)
+  page = bare_loom()
+  paint_stripe(page, 61, 80)
+  page.tab.click("Wash paint off")
+  page.drag(70, 44, 72, 44)
+  holed = paint_on(page)
+  expect holed.size == 152
+
+  page.drag(60, 20, 80, 20)
+  for _ in 0..2 { page.tab.click("Rinse the whole warp") }
+  page.tab.click("Undo")
+  expect paint_on(page) == holed
+
+  // The shortcut also works while the slider has the focus, and isn't taken for a redo.
+  page.tab.press_in("Longest float", "ctrl+z")
+  page.tab.press("ctrl+shift+z")
+  expect paint_on(page) == stripe()
+}
+
+test "Undo does nothing while she holds the brush still, and then takes off the whole line" {
+  set_time_limit(16m)
+  is_by_keys = each(false, true)
+  page = bare_loom()
+  page.tab.click("Steady")
+  page.point_at(80.5, 44.5)
+  if is_by_keys {
+    page.tab.focus(css("#loom"))
+    page.tab.key_down("space")
+  } else {
+    page.tab.pointer_down()
+  }
+
+  for _ in 0..5 {
+    wait(1s)
+    page.tab.press("ctrl+z")
+  }
+
+  page.tab.press("p")
+  if is_by_keys { page.tab.key_up("space") } else { page.tab.pointer_up() }
+  line = paint_on(page)
+  for ahead in 60..=80 { expect line.get((ahead, 45)) == :madder }
+  page.tab.press("ctrl+z")
+  expect paint_on(page).is_empty() and page.tab.is_disabled("Undo")
+}
+
+test "nor does it while she presses on the cloth, the shafts or the bolt" {
+  set_time_limit(16m)
+  page = bare_loom()
+  page.drag(60, 30, 70, 30)
+  for (x, y) in [(-40, 30), (22, 30), (-60, 121)] {
+    page.point_at(F32(x), F32(y))
+    page.tab.pointer_down()
+    page.tab.press("ctrl+z")
+    expect page.tab.is_disabled("Undo")
+    page.tab.pointer_up()
+    expect page.tab.is_enabled("Undo")
+  }
+}
+
+fn dot(page: Visit, number: Int) {
+  (x, y) = (F32(60 + number / 4 * 4) + 0.5, F32(38 + number % 4 * 4) + 0.5)
+  page.drag(x, y, x, y)
+}
+
+test "20 of 22 dots can be taken back, and the button keeps the focus once it's dimmed" {
+  set_time_limit(16m)
+  page = bare_loom()
+  page.tab.click("Fine brush")
+  for number in 0..2 { dot(page, number) }
+  two = paint_on(page)
+  for number in 2..22 { dot(page, number) }
+  for _ in 0..20 { page.tab.press_in("Undo", "enter") }
+  expect page.tab.is_disabled("Undo") and page.tab.is_focused("Undo")
+  expect paint_on(page) == two and two.size == 10
+
+  dot(page, 10)
+  page.tab.click("Undo")
+  expect paint_on(page) == two and page.tab.is_disabled("Undo")
+}
+
+test "undoing a rinse leaves what the apprentice has painted since, and he stands back" {
+  set_time_limit(16m)
+  page = bare_loom()
+  page.tab.click("Broad brush")
+  for x in [75, 82, 89, 96] { page.drag(F32(x), -8, F32(x), 104) }
+  for control in ["Rinse the whole warp", "Apprentice"] { page.tab.click(control) }
+  weave(page, 20)
+
+  // He's sent away for a moment, so that his brush hides nothing.
+  page.tab.click("Apprentice")
+  his = paint_on(page, first: 48, last: 82, is_wide: true)
+  expect his.any((at, dye) => 50 <= at.0 <= 80 and dye != :madder)
+  for control in ["Apprentice", "Undo"] { page.tab.click(control) }
+  var both = copy his
+  for ahead in 50..=80 {
+    for thread in 1..=96 { _ = both.get_or_insert((ahead, thread), :madder) }
+  }
+
+  expect paint_on(page, first: 48, last: 82, is_wide: true) == both
+  weave(page, 40)
+  expect paint_on(page, first: 51, last: 80, is_wide: true).is_empty()
+}
+
+test "Undo works by touch on a phone, and takes no room from the loom" {
+  set_time_limit(16m)
+  page = bare_loom(is_phone: true)
+  expect (page.width, page.height.round()) == (390.0, 502.0)
+  expect not page.tab.bounding_box("Undo").overlaps(page.tab.bounding_box(css("#loom")))
+  expect not page.tab.overflows_horizontally(css("html"))
+
+  page.tab.tap("Fine brush")
+  for y in 41..48 by 2 { swipe(page, 80, 62, F32(y)) }
+  page.tab.tap("Woad")
+  for k, (x, y) in slip_track {
+    (left, top) = page.pixel(x, y)
+    if k == 0 { page.tab.finger_down(css("#loom"), left, top) }
+    page.tab.finger_move(css("#loom"), left, top)
+  }
+
+  page.tab.finger_up()
+  figures = page.figures()
+  expect paint_on(page, first: 64, last: 64).get((64, 44)) == :woad
+  page.tab.tap("Undo")
+  expect paint_on(page) == stripe() and page.figures() == figures
+}

@@ -31,6 +31,7 @@ type Event =
   | weft(Yarn)
   | tempo(Tempo)
   | rinse
+  | undo
   | toggle_trace
   | start_sampler(Variable)
   | stop_sampler
@@ -77,6 +78,7 @@ fn Session.handle(edit self, event: Event) {
     :weft(yarn) => @world.yarn = yarn
     :tempo(tempo) => @world.tempo = tempo
     :rinse => @world.rinse()
+    :undo => @world.undo()
     :toggle_trace => @hand.toggle_trace()
     :start_sampler(varied) => @world.start_sampler(stripes.traced(1), varied)
     :stop_sampler => @world.stop_sampler()

@@ -32,7 +32,7 @@ Nothing is saved. The bolt lasts until the page is closed or reloaded. Once you'
 - **A sampler's rows** follow all the paint that's on the warp, even the apprentice's. It opens with four bare rows that end in a hem. Each sample is a panel of its own: four bare rows, the tracing, and four more that end in its hem. Then a new panel starts with your own threading and limit, which the controls show and the chalk marks all along.
 - **On the warp** its rows are hatched in gray-blue. They take no blush and no brush changes them, though you can paint before and after. Starting one counts as choosing a threading, and the apprentice paints nothing until it ends.
 - **It ends early** if you press Stop, rinse, or choose a threading, shafts or a limit, even the one that you have. Its unwoven paint goes, and yours stays where it is unless you rinsed. If its opening hem was woven, your own panel starts after at most two more rows. The sample that was on the loom is tagged "cut short", even if it lacked only its hem.
-- **A sample's tag** gives its number, and then its threading, shafts and limit. If it hasn't room for all of that, what was varied comes straight after the number.
+- **A sample's tag** gives its number, and then its threading, shafts and limit. If it hasn't room for all of that, what was varied comes first, as in "1 of 8: limit 2, Mirror, 8 shafts". One that's cut short is made long enough to show that much.
 - **The sheet** shows the latest sampler's tracing and finished samples, so starting another clears it. *Paint shown* and *Bare raised* are the shares of painted and of bare crossings that are raised in the tracing's rows, with halves rounded up. *Lifts* counts those that keep every weft float within the limit, where any that raise the same threads count once. *Look* goes to the panel, and *Use this* chooses its threading, shafts and limit.
 
 ## The rules

@@ -47,7 +47,7 @@ canvas:focus-visible ~ .key-hint { display: block; }
 .tags { position: absolute; inset: 0; pointer-events: none; user-select: none; }
 .tags.upright { writing-mode: sideways-lr; }
 .tags.faint { opacity: 0.1; }
-.tag {
+.tag, .gauge {
   position: absolute; margin-block-start: -0.7em; padding-inline: 0.5em; border-radius: 2px;
   overflow: hidden; white-space: nowrap; text-overflow: ellipsis;
   font: clamp(10px, 1.6vmin, 14px) / 1.4 var(--font-heading);
@@ -55,8 +55,12 @@ canvas:focus-visible ~ .key-hint { display: block; }
 }
 
 /* A sample's panel is short, so its tag has two lines. One that's cut short hangs below the next. */
-.tag.sample { max-block-size: 2lh; padding-inline: 0.15em; white-space: normal; line-height: 1.25; }
-.tag.cut-short { min-inline-size: 9.5em; margin-block-start: 0.8em; white-space: nowrap; z-index: 1; }
+.tags .sample { max-block-size: 2lh; padding-inline: 0.15em; white-space: normal; line-height: 1.25; }
+.tags .cut-short { max-block-size: 1lh; margin-block-start: 0.8em; z-index: 1; }
+.tag.cut-short { min-inline-size: min-content; }
+.cut-short .lead { white-space: nowrap; }
+.gauge { visibility: hidden; }
+.gauge::before { content: attr(data-words); }
 .tag.coming { background: #c5d5e6; }
 
 .heading { display: flex; align-items: center; gap: 0.25rem 1rem; padding: 0.5rem 1.25rem; }

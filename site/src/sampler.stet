@@ -53,14 +53,20 @@ pub fn Variable.setups(self, hers: Setup) -> List<Setup> {
 // stopped, its `rows` end there.
 pub type Sampler {
   pub readonly tracing: Tracing,
+  pub readonly varied: Variable,
   pub readonly setups: List<Setup>,
   pub readonly rows: Span,
 }
   claim @rows.first >= 0
 
-pub fn Sampler.new(tracing: Tracing, setups: List<Setup>, first: Size) -> Sampler {
+pub fn Sampler.new(
+  tracing: Tracing,
+  varied: Variable,
+  setups: List<Setup>,
+  first: Size,
+) -> Sampler {
   end = first + margin + setups.size * sample_length(tracing)
-  Sampler { tracing, setups, rows: Span { first, end } }
+  Sampler { tracing, varied, setups, rows: Span { first, end } }
 }
 
 pub fn Sampler.stop_at(edit self, row: Int) { @rows.end = row }
@@ -162,13 +168,13 @@ pub fn Sampler.finished(self, cloth: Cloth) -> List<Sample> {
 }
 
 // Which sample a panel is, as the weaver counts them.
-pub data Label { number: Int, out_of: Int, is_cut_short: Bool = false }
+pub data Label { number: Int, out_of: Int, varied: Variable, is_cut_short: Bool = false }
 
 // The label for the panel that starts after this row, if that's one of the samples.
 pub fn Sampler.label_after(self, row: Int) -> Label? {
   next = @sample_at(row) + 1
   if @is_hem(row) and next < @setups.size {
-    Label { number: next + 1, out_of: @setups.size }
+    Label { number: next + 1, out_of: @setups.size, varied: @varied }
   } else {
     none
   }

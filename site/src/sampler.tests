@@ -25,7 +25,7 @@ test "the floats go from 2 to 9" {
 
 test "a sampler has an opening, and then the tracing between margins for each sample" {
   hers = Setup { threading: by_hand(), limit: 5 }
-  planned = Sampler(traced(2), Variable.shafts.setups(hers), 100)
+  planned = Sampler(traced(2), :shafts, Variable.shafts.setups(hers), 100)
   var drawn = ""
   for row in planned.rows.first..planned.rows.end {
     paint = planned.paint_on(row)

@@ -64,7 +64,7 @@ test "varying the threadings weaves seven panels of 28 rows, and then starts one
   for k, draft in Draft.all {
     expect setup_at(world, 5 + k * 28) == setup(draft, 4, 3)
     expect paint(world, 5 + k * 28, 32 + k * 28) == bare(4) + stripe(20) + bare(4)
-    expect label_at(world, 5 + k * 28) == Label { number: k + 1, out_of: 7 }
+    expect label_at(world, 5 + k * 28) == Label { number: k + 1, out_of: 7, varied: :threadings }
   }
 
   expect setup_at(world, 201) == hers and label_at(world, 201) is none
@@ -159,8 +159,9 @@ test "choosing a limit ten rows into the third sample hems it, and cuts it short
   weave(edit world, 60)
   expect hems(world) == [4, 32, 60, 71] and setup_at(world, 72) == setup(:mirror, 4, 5)
   expect paint(world, 70, 130) == stripe(1) + bare(60)
-  expect label_at(world, 60) == Label { number: 2, out_of: 7 }
-  expect label_at(world, 71) == Label { number: 3, out_of: 7, is_cut_short: true }
+  expect label_at(world, 60) == Label { number: 2, out_of: 7, varied: :threadings }
+  expect label_at(world, 71)
+    == Label { number: 3, out_of: 7, varied: :threadings, is_cut_short: true }
 }
 
 test "stopping before the opening hem adds no panel" {
@@ -176,7 +177,8 @@ test "a sample with no rows yet gets two, and one that lacks only its hem is sti
   world.stop_sampler()
   weave(edit world, 40)
   expect hems(world) == [4, hem] and setup_at(world, hem + 1) == setup(:mirror, 4, 3)
-  expect label_at(world, hem) == Label { number: 1, out_of: 7, is_cut_short: true }
+  expect label_at(world, hem)
+    == Label { number: 1, out_of: 7, varied: :threadings, is_cut_short: true }
 }
 
 test "she gets a new panel even if she chooses just what the sample has, again and again" {

@@ -36,12 +36,12 @@ fn Model.weave(edit self) {
   }
 }
 
-fn Model.start(edit self, traced: [PaintRow], setups: [Setup]) {
+fn Model.start(edit self, traced: [PaintRow], varied: Variable, setups: [Setup]) {
   if @is_sampling() { return }
   @panels_before_sampler = @panels.size
   var slots = List.filled(4, Slot { is_samplers: true })
   for k, setup in setups {
-    label = Label { number: k + 1, out_of: setups.size }
+    label = Label { number: k + 1, out_of: setups.size, varied }
     slots[slots.size - 1].next = Panel { setup, label }
     for paint in List.filled(4, bare_row) + traced + List.filled(4, bare_row) {
       slots.push(Slot { paint, is_samplers: true })
@@ -110,7 +110,7 @@ fn take_step(edit world: World, edit model: Model, step: Step) {
       traced = slant(length)
       world.start_sampler(traced, varied)
       setups = varied.setups(model.hers)
-      model.start(traced.rows, setups)
+      model.start(traced.rows, varied, setups)
     }
     :weave(rows) => {
       weave(edit world, rows)

@@ -1,6 +1,8 @@
 import test_tabs { css, role, wait }
 import ./looking { Visit }
-import ./weaving { hex_at, hurry, paint_stripe, paused, ready, swipe, tap_all, trace_rows, vary, weave }
+import ./weaving {
+  hex_at, hurry, paint_stripe, paused, ready, swipe, tap_all, trace_rows, vary, weave,
+}
 
 with test_tabs
 
@@ -90,7 +92,7 @@ test "2,000 rows later the sheet is the same, and Look brings a sample into view
   expect page.tab.texts(css(".comparison li")) == before
   page.tab.click("Look at sample 1")
   wait(3s)
-  tag = page.tab.bounding_box(css(".tag", text: "1 of 3: Mirror, 4 shafts, floats to 3"))
+  tag = page.tab.bounding_box(css(".tag", text: "1 of 3: 4 shafts, Mirror, floats to 3"))
   expect tag.x < page.width / 2 < tag.x + tag.width
 }
 

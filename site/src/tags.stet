@@ -1,9 +1,10 @@
 // The tags on the loom's rail, which say how each panel in view was threaded.
+import browser
 import ./bench
 import ./cloth { Setup }
 import ./drafts { Draft }
 import ./layout { Layout, warp_width }
-import ./sampler { Label }
+import ./sampler { Label, Variable }
 import ./studio
 import ./threading { thread_count }
 import ./world { World }
@@ -57,18 +58,15 @@ pub view Tags() {
     class.faint={glass?.thread == thread_count}
   >
     for tag in tags_in_view(bench.world, studio.layout) {
-      label = bench.world.labels.get(tag.panel)
-      <Hung
-        place={tag.place}
-        class.sample={label is not none}
-        class.cut-short={label?.is_cut_short == true}
-      >
-        {name_for(tag.panel, label)}
-        <Wording setup={bench.world.loom.cloth.panels[tag.panel]}/>
-      </Hung>
+      setup = bench.world.loom.cloth.panels[tag.panel]
+      if bench.world.labels.get(tag.panel) is some(label) {
+        <SampleTag place={tag.place} label={label} setup={setup}/>
+      } else {
+        <Hung place={tag.place} class="tag">"{tag.panel + 1}. " <Wording setup={setup}/></Hung>
+      }
     }
     if place_for_sampler(bench.world, studio.layout) is some(place) {
-      <Hung place={place} class="coming">"Sampler"</Hung>
+      <Hung place={place} class="tag coming">"Sampler"</Hung>
     }
   </div>
 }
@@ -77,7 +75,6 @@ view Hung(place: Place, children: view(), ...span) {
   rail = (warp_width + 6.5 - studio.layout.corner.y) / studio.layout.size.y * 100
 
   <span
-    class="tag"
     style.inset-inline-start="{place.start}%"
     style.max-inline-size="{place.length}%"
     style.inset-block-start="{rail}%"
@@ -87,13 +84,45 @@ view Hung(place: Place, children: view(), ...span) {
   </span>
 }
 
-fn name_for(panel: Int, label: Label?) -> Text {
-  sample = label else return "{panel + 1}. "
-  "{sample.number} of {sample.out_of}{if sample.is_cut_short { ", cut short" } else { "" }}: "
+// Whether the words fit depends on the screen and the font. So a gauge, which isn't seen, has the
+// same room as the tag and always holds them in their usual order.
+view SampleTag(place: Place, label: Label, setup: Setup) {
+  var has_room = true
+
+  fn watch(gauge: HTMLElement) {
+    ResizeObserver(_ => @has_room = holds_its_words(gauge)).observe(gauge)
+  }
+
+  name = "{label.number} of {label.out_of}{if label.is_cut_short { ", cut short" } else { "" }}: "
+  words = words_for(setup, first: if @has_room { :threadings } else { label.varied })
+
+  <Hung place={place} class="tag sample" class.cut-short={label.is_cut_short}>
+    <span class="lead">"{name}{words[0]},"</span>
+    " {words[1]}, {words[2]}"
+  </Hung>
+  <Hung
+    place={place}
+    class="gauge sample"
+    class.cut-short={label.is_cut_short}
+    data-words={name + words_for(setup).join(", ")}
+    on.mount={watch(element)}
+  ></Hung>
 }
 
-pub view Wording(setup: Setup) {
-  title = Draft.of(setup.threading)?.title else "By hand"
-
-  "{title}, {setup.threading.shaft_count} shafts, floats to {setup.limit}"
+// A tall font may stick out by a pixel or two, but a line that's cut off takes at least twelve.
+fn holds_its_words(box: HTMLElement) -> Bool {
+  max(box.scroll_width - box.client_width, box.scroll_height - box.client_height) < 6
 }
+
+// The limit only comes first where room is short, so there it has fewer words.
+fn words_for(setup: Setup, first: Variable = :threadings) -> [Text; 3] {
+  title = "{Draft.of(setup.threading)?.title else "By hand"}"
+  (shafts, floats) = ("{setup.threading.shaft_count} shafts", "floats to {setup.limit}")
+  match first {
+    :threadings => [title, shafts, floats]
+    :shafts => [shafts, title, floats]
+    :floats => ["limit {setup.limit}", title, shafts]
+  }
+}
+
+pub view Wording(setup: Setup) { {words_for(setup).join(", ")} }

@@ -109,7 +109,7 @@ test "each sample is tagged, the controls show her own choices, and a choice cut
   page.tab.click("Stop")
   weave(page, 10)
   expect last_tags(page, 2)
-    == ["1 of 8, cut short: Mirror, 4 shafts, floats to 2", "12. Mirror, 4 shafts, floats to 5"]
+    == ["1 of 8, cut short: limit 2, Mirror, 4 shafts", "12. Mirror, 4 shafts, floats to 5"]
 }
 
 test "starting a sampler takes the loom from the apprentice" {

@@ -207,7 +207,7 @@ pub fn World.start_sampler(edit self, tracing: Tracing, varied: Variable) {
   }
 
   if @is_sampling() { return }
-  @sampler = Sampler(tracing, varied.setups(@chosen), @row_count() + @warp.painted_length())
+  @sampler = Sampler(tracing, varied, varied.setups(@chosen), @row_count() + @warp.painted_length())
 }
 
 pub fn World.stop_sampler(edit self) {

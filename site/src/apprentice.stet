@@ -94,6 +94,9 @@ pub fn Apprentice.work(edit self, edit world: World, passes: F64) {
   claim @may_rethread == old @may_rethread
   claim @may_rethread or (world.setup() == old world.setup() and world.yarn == old world.yarn)
 
+  // None of his strokes is there for Undo to take back.
+  claim world.history.changes.size == old world.history.changes.size
+
   // He does nothing while a sampler is under way.
   claim if old world.is_sampling() { identical(world, old world) }
 

@@ -115,7 +115,7 @@ fn thread_along(edit sketch: Threading, from: Vec2, to: Vec2) {
 pub fn Hand.release(edit self, edit world: World) {
   claim world.loom.has_rested_since(old world.loom)
   claim world.setup().limit == old world.setup().limit
-  claim identical(world.warp, old world.warp)
+  claim identical(world.warp, old world.warp) and not world.history.is_mid_stroke
 
   world.end_stroke()
   if @sketch.take() is some(sketch) { world.rethread(sketch) }

@@ -19,9 +19,50 @@ const unchanged_row: FormerRow = [:unchanged; thread_count]
 // One stroke or rinse.
 pub type Change { rows: Map<Int, FormerRow> = Map() }
 
+pub spec fn Change.at(self, row: Int, thread: Thread) -> Former {
+  if @rows.get(row) is some(formers) { formers[thread] } else { :unchanged }
+}
+
+// What a crossing has once this change is taken back, if it has `paint` now.
+pub spec fn Change.gives_back(self, row: Int, thread: Thread, paint: Dye?) -> Dye? {
+  if @at(row, thread) is :had(dye) { dye } else { paint }
+}
+
+// Taking this back would change some crossing that's on the warp, outside the `spared` rows.
+pub spec fn Change.can_be_undone(self, warp: Warp, first: Size, spared: Span) -> Bool {
+  any ahead, paint in warp.rows {
+    not spared.has(first + ahead) and any thread in 0..thread_count {
+      @gives_back(first + ahead, thread, paint[thread]) != paint[thread]
+    }
+  }
+}
+
+// This has all that `so_far` had. Of the other crossings, it has just those that differ between the
+// two warps, each with its paint from before.
+pub spec fn Change.adds_to(self, so_far: Change?, before: Warp, after: Warp, first: Size) -> Bool {
+  every row: Int {
+    every thread in 0..thread_count {
+      ahead = row - first
+      @at(row, thread)
+        == if so_far is some(earlier) and earlier.at(row, thread) != :unchanged {
+          earlier.at(row, thread)
+        } else if 0 <= ahead < rows_ahead
+            and before.rows[ahead][thread] != after.rows[ahead][thread] {
+              Former.had(before.rows[ahead][thread])
+            } else {
+              Former.unchanged
+            }
+    }
+  }
+}
+
 // A stroke may come back over its own track, so a crossing keeps the first paint that's noted.
-fn Change.note(edit self, row: Int, before: PaintRow, after: PaintRow) {
-  edit formers = @rows.get_or_insert(row, unchanged_row)
+fn note_row(edit formers: FormerRow, before: PaintRow, after: PaintRow) {
+  claim every thread in 0..thread_count {
+    is_new = old formers[thread] == :unchanged and before[thread] != after[thread]
+    formers[thread] == if is_new { Former.had(before[thread]) } else { old formers[thread] }
+  }
+
   for thread in 0..thread_count {
     if formers[thread] is :unchanged and before[thread] != after[thread] {
       formers[thread] = :had(before[thread])
@@ -29,8 +70,36 @@ fn Change.note(edit self, row: Int, before: PaintRow, after: PaintRow) {
   }
 }
 
+fn Change.note(edit self, before: Warp, after: Warp, first: Size) {
+  claim @adds_to(old self, before, after, first)
+
+  for ahead, paint in before.rows {
+    invariant every row: Int {
+      every thread in 0..thread_count {
+        is_new = first <= row < first + ahead
+          and old @at(row, thread) == :unchanged
+          and before.rows[row - first][thread] != after.rows[row - first][thread]
+        @at(row, thread)
+          == if is_new {
+            Former.had(before.rows[row - first][thread])
+          } else {
+            old @at(row, thread)
+          }
+      }
+    }
+
+    if paint == after.rows[ahead] { continue }
+    edit formers = @rows.get_or_insert(first + ahead, unchanged_row)
+    note_row(edit formers, paint, after.rows[ahead])
+  }
+}
+
 // A row's paint with this change taken back.
 fn Change.restored(self, row: Int, take paint: PaintRow) -> PaintRow {
+  claim every thread in 0..thread_count {
+    result[thread] == @gives_back(row, thread, old paint[thread])
+  }
+
   formers = @rows.get(row) else return paint
   for thread in 0..thread_count {
     if formers[thread] is :had(dye) { paint[thread] = dye }
@@ -39,7 +108,9 @@ fn Change.restored(self, row: Int, take paint: PaintRow) -> PaintRow {
   paint
 }
 
-fn Change.has_anything_left(self, warp: Warp, first: Int, spared: Span) -> Bool {
+fn Change.has_anything_left(self, warp: Warp, first: Size, spared: Span) -> Bool {
+  claim result == @can_be_undone(warp, first, spared)
+
   for ahead, paint in warp.rows {
     row = first + ahead
     if @rows.has(row) and not spared.has(row) and @restored(row, paint) != paint { return true }
@@ -48,16 +119,73 @@ fn Change.has_anything_left(self, warp: Warp, first: Int, spared: Span) -> Bool 
   false
 }
 
+fn Change.take_back(self, edit warp: Warp, first: Size, spared: Span) {
+  claim every ahead in 0..rows_ahead {
+    every thread in 0..thread_count {
+      paint = old warp.rows[ahead][thread]
+      warp.rows[ahead][thread]
+        == if spared.has(first + ahead) { paint } else { @gives_back(first + ahead, thread, paint) }
+    }
+  }
+
+  for ahead in 0..rows_ahead {
+    if spared.has(first + ahead) { continue }
+    paint = @restored(first + ahead, warp.rows[ahead])
+    warp.set_row(ahead, paint)
+  }
+}
+
 // The latest of the `changes` is last. While `is_mid_stroke`, she's still adding to it.
 pub type History {
   pub readonly changes: List<Change> = [],
   pub readonly is_mid_stroke: Bool = false,
 }
+  claim @changes.size <= 20 and (@changes.size > 0 or not @is_mid_stroke)
 
 pub fn History.new() -> History { History {} }
 
+// The latest change is a new one, from one warp to the other, and the 19 before it are kept.
+pub spec fn History.has_added(
+  self,
+  earlier: History,
+  before: Warp,
+  after: Warp,
+  first: Size,
+) -> Bool {
+  @changes.last() is some(latest)
+    and latest.adds_to(none, before, after, first)
+    and identical(
+      @changes[..@changes.size - 1],
+      earlier.changes[max(earlier.changes.size - 19, 0)..],
+    )
+}
+
+// The latest change has gone on, from one warp to the other, and the rest are kept.
+pub spec fn History.has_continued(
+  self,
+  earlier: History,
+  before: Warp,
+  after: Warp,
+  first: Size,
+) -> Bool {
+  @changes.size == earlier.changes.size
+    and @changes.last() is some(latest)
+    and latest.adds_to(earlier.changes.last(), before, after, first)
+    and identical(@changes[..@changes.size - 1], earlier.changes[..@changes.size - 1])
+}
+
 // A stroke is only counted once it has changed some paint.
-pub fn History.note_stroke(edit self, before: Warp, after: Warp, first: Int) {
+pub fn History.note_stroke(edit self, before: Warp, after: Warp, first: Size) {
+  claim if before == after {
+    identical(self, old self)
+  } else if old @is_mid_stroke {
+    @has_continued(old self, before, after, first)
+  } else {
+    @has_added(old self, before, after, first)
+  }
+
+  claim @is_mid_stroke == (old @is_mid_stroke or before != after)
+
   if before == after { return }
   if not @is_mid_stroke {
     if @changes.size == most_changes { _ = @changes.remove(0) }
@@ -65,17 +193,14 @@ pub fn History.note_stroke(edit self, before: Warp, after: Warp, first: Int) {
     @is_mid_stroke = true
   }
 
-  edit latest = @changes[@changes.size - 1]
-  for ahead, paint in before.rows {
-    if paint != after.rows[ahead] { latest.note(first + ahead, paint, after.rows[ahead]) }
-  }
+  @changes[@changes.size - 1].note(before, after, first)
 }
 
 pub fn History.end_stroke(edit self) { @is_mid_stroke = false }
 
 // A rinse is like a stroke that washes everything. One that comes in the middle of a real stroke
 // makes that two, so that changes are always taken back in the order that they were made.
-pub fn History.note_rinse(edit self, before: Warp, first: Int) {
+pub fn History.note_rinse(edit self, before: Warp, first: Size) {
   if before.is_bare_from(0) { return }
   @end_stroke()
   @note_stroke(before, Warp(), first)
@@ -84,24 +209,33 @@ pub fn History.note_rinse(edit self, before: Warp, first: Int) {
 
 // No Undo will change this crossing, until she changes it again herself.
 pub fn History.forget(edit self, row: Int, thread: Thread) {
+  claim @changes.size == old @changes.size
+  claim every k, change in @changes {
+    every other: Int {
+      every one in 0..thread_count {
+        change.at(other, one)
+          == if other == row and one == thread {
+            Former.unchanged
+          } else {
+            old @changes[k].at(other, one)
+          }
+      }
+    }
+  }
+
   for edit change in @changes {
     if edit change.rows.get(row) is some(formers) { formers[thread] = :unchanged }
   }
 }
 
 // The position of the latest change that has anything left to take back, outside the `spared` rows.
-pub fn History.next_to_undo(self, warp: Warp, first: Int, spared: Span) -> Int? {
+pub fn History.next_to_undo(self, warp: Warp, first: Size, spared: Span) -> Int? {
   @changes.find_last_where(change => change.has_anything_left(warp, first, spared))
 }
 
-pub fn History.undo(edit self, edit warp: Warp, first: Int, spared: Span) {
+pub fn History.undo(edit self, edit warp: Warp, first: Size, spared: Span) {
   at = @next_to_undo(warp, first, spared) else return
-  for ahead in 0..rows_ahead {
-    if spared.has(first + ahead) { continue }
-    paint = @changes[at].restored(first + ahead, warp.rows[ahead])
-    warp.set_row(ahead, paint)
-  }
-
-  @changes.truncate(at)
+  @changes[at].take_back(edit warp, first, spared)
   @end_stroke()
+  @changes.truncate(at)
 }

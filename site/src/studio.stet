@@ -215,6 +215,7 @@ pub fn rinse() {
 
 pub fn undo() {
   claim bench.world.loom.has_rested_since(old bench.world.loom)
+  claim @hand.held is none or identical(bench.world, old bench.world)
 
   if not @can_undo { return }
   @apprentice.stand_back(bench.world)

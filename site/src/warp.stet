@@ -50,6 +50,13 @@ pub fn Warp.stroke(
   spared: Span = no_rows,
 ) -> ignorable List<(Int, Thread)> {
   claim every ahead in 0..rows_ahead { not spared.has(ahead) or @rows[ahead] == old @rows[ahead] }
+  claim every (ahead, _) in result { 0 <= ahead < rows_ahead }
+  claim every ahead in 0..rows_ahead {
+    every thread in 0..thread_count {
+      @rows[ahead][thread]
+        == (if result.has((ahead, thread)) { brush.dye } else { old @rows[ahead][thread] })
+    }
+  }
 
   first = (min(from.x, to.x) - brush.radius).to_int_clamped(0, rows_ahead)
   end = (max(from.x, to.x) + brush.radius + 1).to_int_clamped(0, rows_ahead)

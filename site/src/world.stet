@@ -3,7 +3,7 @@ import shading { Vec2, vec2 }
 import ./cloth { FloatLimit, PaintRow, Setup, bare_row }
 import ./drafts { Draft }
 import ./dyes { Yarn }
-import ./history { History }
+import ./history { Change, History }
 import ./layout { any_thread_at }
 import ./loom { Loom }
 import ./reasons { Crossing }
@@ -41,6 +41,10 @@ pub type World {
   // Only a brush, a rinse or Undo changes the paint, which time just moves along.
   claim every method except [step, start_pass, apply_brush, paint, paint_for_good, rinse, undo] {
     identical(@warp, old @warp)
+  }
+  // What Undo can take back stays as it is while time passes, and whatever she chooses.
+  claim every method except [paint, end_stroke, paint_for_good, rinse, undo] {
+    identical(@history, old @history)
   }
   // Nothing alters what a sampler is to weave, and the cloth has what it has woven so far.
   claim every method except [start_sampler] {
@@ -274,21 +278,73 @@ fn World.apply_brush(edit self, from: Vec2, to: Vec2, brush: Brush) -> List<(Int
 
 // This is part of her stroke, which goes on until `end_stroke`.
 pub fn World.paint(edit self, from: Vec2, to: Vec2, brush: Brush) {
+  claim if @warp == old @warp {
+    identical(@history, old @history)
+  } else if old @history.is_mid_stroke {
+    @history.has_continued(old @history, old @warp, @warp, @row_count())
+  } else {
+    @history.has_added(old @history, old @warp, @warp, @row_count())
+  }
+
+  claim @history.is_mid_stroke == (old @history.is_mid_stroke or @warp != old @warp)
+
   before = copy @warp
   _ = @apply_brush(from, to, brush)
   @history.note_stroke(before, @warp, @row_count())
 }
 
-pub fn World.end_stroke(edit self) { @history.end_stroke() }
+pub fn World.end_stroke(edit self) {
+  claim identical(@history.changes, old @history.changes) and not @history.is_mid_stroke
+
+  @history.end_stroke()
+}
 
 // This is how the apprentice paints. Undoing something that came before won't take it off.
 pub fn World.paint_for_good(edit self, from: Vec2, to: Vec2, brush: Brush) {
+  claim @history.changes.size == old @history.changes.size
+
+  // Each of her changes lets go of the crossings that he changes. It keeps the rest, unless they
+  // have his color.
+  claim every k, change in @history.changes {
+    every row: Int {
+      every thread in 0..thread_count {
+        ahead = row - @row_count()
+        is_kept = change.at(row, thread) == old @history.changes[k].at(row, thread)
+        if 0 <= ahead < rows_ahead {
+          (is_kept and @warp.rows[ahead][thread] == old @warp.rows[ahead][thread])
+            or (change.at(row, thread) == :unchanged and @warp.rows[ahead][thread] == brush.dye)
+        } else {
+          is_kept
+        }
+      }
+    }
+  }
+
   touched = @apply_brush(from, to, brush)
-  for (ahead, thread) in touched { @history.forget(@row_count() + ahead, thread) }
+  for done, (ahead, thread) in touched {
+    invariant @history.changes.size == old @history.changes.size
+    invariant every k, change in @history.changes {
+      every row: Int {
+        every one in 0..thread_count {
+          is_his =
+            0 <= row - @row_count() < rows_ahead and touched[..done].has((row - @row_count(), one))
+          change.at(row, one)
+            == if is_his { history.Former.unchanged } else { old @history.changes[k].at(row, one) }
+        }
+      }
+    }
+
+    @history.forget(@row_count() + ahead, thread)
+  }
 }
 
 pub fn World.rinse(edit self) {
-  claim not @is_sampling()
+  claim not @is_sampling() and @warp.is_bare_from(0)
+  claim if @warp == old @warp {
+    identical(@history, old @history)
+  } else {
+    @history.has_added(old @history, old @warp, @warp, @row_count()) and not @history.is_mid_stroke
+  }
 
   @stop_sampler()
   @history.note_rinse(@warp, @row_count())
@@ -296,11 +352,73 @@ pub fn World.rinse(edit self) {
 }
 
 pub fn World.can_undo(self) -> Bool {
+  claim result == any change in @history.changes { @has_left_to_undo(change) }
+
   @history.next_to_undo(@warp, @row_count(), @sampler_rows()) is not none
+}
+
+spec fn World.has_left_to_undo(self, change: Change) -> Bool {
+  change.can_be_undone(@warp, @row_count(), @sampler_rows())
 }
 
 // Takes back her latest stroke or rinse, except from rows that are woven or that a sampler has.
 pub fn World.undo(edit self) {
+  spec changes = old @history.changes
+
+  // Only the paint and the history change, and it always shows unless the button is dimmed.
+  claim identical(self, World { ..old self, warp: @warp, history: @history })
+  claim if old @can_undo() { @warp != old @warp } else { identical(self, old self) }
+
+  // It takes the latest change that has anything left, and keeps those before that one.
+  claim if old @can_undo() {
+    taken = @history.changes.size
+    taken < changes.size
+      and identical(@history.changes, changes[..taken])
+      and every later in taken + 1..changes.size { not (old self).has_left_to_undo(changes[later]) }
+  }
+
+  // Each crossing that it changed gets back what it had, and no other is touched.
+  claim if old @can_undo() and changes.get(@history.changes.size) is some(taken) {
+    every ahead in 0..rows_ahead {
+      every thread in 0..thread_count {
+        (row, paint) = (@row_count() + ahead, old @warp.rows[ahead][thread])
+        @warp.rows[ahead][thread]
+          == if @sampler_rows().has(row) { paint } else { taken.gives_back(row, thread, paint) }
+      }
+    }
+  }
+
   (first, spared) = (@row_count(), @sampler_rows())
   @history.undo(edit @warp, first, spared)
+}
+
+// Nothing calls this. It's here to claim that, whatever came before, one Undo mends a stray rinse
+// or a slip of the brush, and leaves all the paint as it was.
+fn blunder_and_undo(edit world: World, slip: (Vec2, Vec2, Brush)?) {
+  require not world.history.is_mid_stroke
+  claim world.warp == old world.warp
+
+  before = copy world.warp
+  if slip is some((from, to, brush)) { world.paint(from, to, brush) } else { world.rinse() }
+  world.end_stroke()
+  if world.warp == before { return }
+
+  spec latest = world.history.changes[world.history.changes.size - 1]
+  prove every ahead in 0..rows_ahead {
+    every thread in 0..thread_count {
+      latest.gives_back(world.row_count() + ahead, thread, world.warp.rows[ahead][thread])
+        == before.rows[ahead][thread]
+    }
+  }
+
+  prove every ahead in 0..rows_ahead {
+    not world.sampler_rows().has(world.row_count() + ahead)
+      or world.warp.rows[ahead] == before.rows[ahead]
+  }
+
+  prove world.has_left_to_undo(latest)
+  world.undo()
+  prove every ahead in 0..rows_ahead {
+    every thread in 0..thread_count { world.warp.rows[ahead][thread] == before.rows[ahead][thread] }
+  }
 }

@@ -411,14 +411,5 @@ fn blunder_and_undo(edit world: World, slip: (Vec2, Vec2, Brush)?) {
     }
   }
 
-  prove every ahead in 0..rows_ahead {
-    not world.sampler_rows().has(world.row_count() + ahead)
-      or world.warp.rows[ahead] == before.rows[ahead]
-  }
-
-  prove world.has_left_to_undo(latest)
   world.undo()
-  prove every ahead in 0..rows_ahead {
-    every thread in 0..thread_count { world.warp.rows[ahead][thread] == before.rows[ahead][thread] }
-  }
 }

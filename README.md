@@ -24,7 +24,7 @@ Nothing is saved. The bolt lasts until the page is closed or reloaded. Once you'
 - **Woven rows stay as they are,** so only the unwoven part of a stroke is taken back.
 - **So do a sampler's rows.** Paint that would come back on them is left out for good, so press Stop first if you want it all. Undoing a rinse doesn't restart a sampler that it ended.
 - **The apprentice's paint stays** wherever he has put it down since, even in the color that was there. Undoing a rinse brings back his paint with yours. After an Undo he stands back.
-- **A stroke or rinse with nothing left to take back is passed over,** and Undo goes on to the one before. It still counts among the 20. The button is dimmed when none of them has anything, and while you're pressing on the loom.
+- **A stroke or rinse with nothing left to take back is passed over,** and Undo goes on to the one before. Until then it still counts among the 20, and afterward it's forgotten. The button is dimmed when none of them has anything, and while you're pressing on the loom.
 
 ## Tracings and samplers
 - **Trace** makes your next drag along the cloth mark the woven rows from press to release. The tracing is their paint as it was painted, less any bare rows at the ends. If that leaves none, or more than 80, the caption says why, for ten seconds or until your next press, and the earlier tracing stays. Either way, the drag after that moves the view again.
@@ -56,7 +56,7 @@ So a narrow stripe that's washed out of a fully painted warp hardly shows, since
 
 ### Proved round the loom
 - **Only time weaves.** The apprentice, and all that a control, a key or the pointer reaches, leave the cloth and the shuttle as they were, and a step of time only adds to the cloth. That covers a control that's added later, since the page's world can only be changed through bench.stet. The compiler also limits who can make a new cloth, loom or world.
-- **No paint is lost.** Of the world's methods, only a stroke or a rinse changes it, and a step of time carries each row of it along in order. A sampler only takes rows that have none of it.
+- **No paint is lost.** Of the world's methods, only a stroke, a rinse or Undo changes it, and a step of time carries each row of it along in order. A sampler only takes rows that have none of it.
 - **Choices reach the cloth.** A pass weaves the paint that has reached the loom, in the chosen weft. A chosen threading or limit takes over after at most two more rows, which keep their own panel's limit. From then on, only a sample is woven in any other way. The apprentice never changes the limit. Once a control has chosen a threading or a weft, he never changes those either. A change of shafts leaves each thread of a drawn threading where it was, unless its shaft has gone.
 - **The brass eyes are those of the pass that's being woven,** so threads that are shown on one shaft rise together. A threading that hasn't taken over yet is chalked on the shafts in blue.
 - **The shader is given the cloth as it was woven.** Each row in view is charted in its own place, with its own weft, the selvedge thread that it turns round, and each thread's face and paint.
@@ -69,6 +69,12 @@ So a narrow stripe that's washed out of a fully painted warp hardly shows, since
 - **Stop, a rinse or a choice ends it.** If a sample was on the loom, a new panel with your choices is then waiting.
 - **The sheet's pictures and shares are those of the sample's rows in the cloth,** and its lifts are the different sets of threads that can be raised with no weft float over the limit. That the page then shows them is only tested.
 
+### Proved of Undo
+- **It changes only crossings that the stroke or rinse changed, and gives each what it had before,** unless that row is woven or a sampler's. Nothing else in the world changes. Time and your choices don't alter what it remembers.
+- **One Undo straight after a stray rinse, or a straight slip of the brush, leaves the warp's paint just as it was.**
+- **It takes the latest one that has anything left,** of the last 20 that changed some paint. If there's one it changes some paint, and if there's none, or you're pressing on the loom, it changes nothing. That the button is dimmed to match is only tested.
+- **The apprentice's strokes are never counted, and a crossing that his brush changes is put beyond the reach of your earlier ones.** That he always paints in that way, and that it also holds where he goes over the same color, is only tested.
+
 ### Where the proofs stop
 - Apart from the choice of a lift, the claims are about calls that return. Indexes and sums that aren't proved safe are checked at run time, and the sums that place a sampler's rows are taken not to overflow.
 - Any new method of `Loom` or `World` has to keep the woven rows, and no other file may call a function that's added to bench.stet. But a task that's added to that file could put back an earlier world, so it needs its own claim. The claims there and in studio.stet rest on Stet's experimental model of a page.
@@ -79,6 +85,8 @@ So a narrow stripe that's washed out of a fully painted warp hardly shows, since
 - **The cloth's picture.** Its shader is run on the CPU, and every crossing of four panels is read back from its color. In a browser, about 12,000 crossings on the canvas are compared with the cloth, and so are patches of the bolt, also once it has wound onto its roll and back. The grain has to run on unbroken for 2,200 rows. Woven rows have to keep their pixels while the weft, the threading, the limit and the paint are changed.
 - **The selvedge's picture.** The weft is followed through the picture in generated sessions, the way that the shuttle went. Each loop has to be at the edge where the shuttle turned, and the two white threads have to stay free of paint, blush and eyes.
 - **Samplers.** Where their rows, hems and tags fall is compared with a plain model, in generated sessions of painting, choosing and stopping. Examples cover which setups each one tries, the hatching, the tags' words, Look and Use this. One sampler is made and read by the keys alone, and again by touch at 390 by 800, where the test sets the limit and scrolls the sheet without a finger.
+- **Undo.** Two threads are compared with a plain model, in generated sessions of strokes, rinses, weaving, samplers and the apprentice's paint. On the page, the paint is read back from the canvas after an Undo by pointer, keys and touch. That covers where a stroke starts and ends, and that he stands back. That the loom weaves as it did without Undo rests on the older tests, which pin its figures.
+- **A sample's tag.** Its number and what was varied have to be in sight on a phone, for motifs of 10, 19 and 20 rows. A motif of only a few rows has too short a tag even for those.
 - **That nothing panics** while the weaver and the apprentice work at once, in generated sessions.
 - **The rest:** that a stroke lands on the right threads, that a press on the bolt goes to the right row, that the keys reach each part of the scene, that the controls choose what they say, the warning before a reload, the drafts, how the apprentice paints and stands back, that he waits for her paint to be woven before he rethreads, that he keeps to a threading that she draws, the figures, the captions and the tune's notes. For the shafts, their eyes, the shuttle, the brushes and the glass, the tests look at a few pixels of each.
 
@@ -92,9 +100,9 @@ It's all in site/src.
 | | |
 |-|-|
 | The rules | loom.stet is the place to start. It's built from threading, cloth, choice and shuttle. selvedge.stet says how the weft turns |
-| The world round them | world, warp, pose, hand, gaze, bolt, apprentice and motifs. layout.stet says where things are |
+| The world round them | world, warp, history (what Undo takes back), pose, hand, gaze, bolt, apprentice and motifs. layout.stet says where things are |
 | Samplers | tracing, sampler (its plan, which world weaves), findings and miniature (what the sheet says and shows) |
 | The picture | draw/, starting with scene.stet. There are no images, since shaders cut out every shape |
 | The page | app, bench (its world), studio (the rest of its state), toolbar, heading, tags, tray, sheet, easel, keyboard, help and sound |
 
-The page uses Stet's look, icons, tooltips, dialog, popover and shortcuts, and extra/gestures for the wheel. It leaves out extra/zoomable, which pans a picture of a fixed size: the bolt keeps growing, and a drag here may paint or rethread instead. It leaves out extra/data_table too, since the sheet is a gallery: a table's rows would show three of the pictures at a time, and the point is to see them side by side.
+The page uses Stet's look, icons, tooltips, dialog, popover and shortcuts, and extra/gestures for the wheel. It leaves out extra/zoomable, which pans a picture of a fixed size: the bolt keeps growing, and a drag here may paint or rethread instead. It leaves out extra/data_table too, since the sheet is a gallery: a table's rows would show three of the pictures at a time, and the point is to see them side by side. And it leaves out extra/undo, which goes back to a whole earlier value: here the warp has moved on since, and the apprentice's paint has to stay.

@@ -69,16 +69,16 @@ pub view Help() {
       "Try one small mark with each threading, which is chalked on the shafts until its panel starts. Then shorten the longest float, and see what's left of it."
     </p>
     <p>
-      <b>"Undo"</b>
-      " takes back your latest stroke or rinse, and then the one before, as far as your last 20. It leaves woven rows as they are, and a sampler's rows, and anything that the apprentice has painted since."
-    </p>
-    <p>
       "A " <b>"sampler"</b>
       " makes such comparisons for you. Press Trace, and drag along the cloth over a motif of up to 80 rows. Then press Sampler, and choose what to vary. Each sample gets its own panel, after any paint that's on the warp. Stop ends it early, and so does rinsing or choosing a threading, shafts or a limit."
     </p>
     <p>
       "The " <b>"sheet"</b>
       " sets the finished samples beside your tracing. Paint shown is how much of your paint is raised, and Bare raised is how much of the rest is, as echoes or to tie the cloth. Lifts is how many ways of raising the threads keep the weft's floats within the limit. The fewer there are, the less the loom can follow your picture. Look goes to a sample, and Use this sets the loom up as it was."
+    </p>
+    <p>
+      <b>"Undo"</b>
+      " takes back your latest stroke or rinse, and then the one before, as far as your last 20. It leaves woven rows as they are, and a sampler's rows, and anything that the apprentice has painted since."
     </p>
     <shortcuts.Sheet commands={commands}/>
     <button class="primary" on.click={@is_open = false}>"Back to weaving"</button>

@@ -22,7 +22,7 @@ Nothing is saved. The bolt lasts until the page is closed or reloaded. Once you'
 ## Undo
 - **It takes back your latest stroke or rinse,** and then the one before, as far as your last 20 that changed any paint. A stroke is all that you paint or wash from press to release, though a rinse in the middle makes it two. Each crossing that it changed gets back what it had, however far the warp has moved. There's no redo, and no threading, limit, weft or tracing is taken back.
 - **Woven rows stay as they are,** so only the unwoven part of a stroke is taken back.
-- **So do a sampler's rows.** Paint that would come back on them is left out for good, so press Stop first if you want it all. Undoing a rinse doesn't restart a sampler that it ended.
+- **So do a sampler's rows,** since each sample has to be exactly its tracing. Paint that would come back on them is left out for good, so press Stop first if you want it all. Undoing a rinse doesn't restart a sampler that it ended.
 - **The apprentice's paint stays** wherever he has put it down since, even in the color that was there. Undoing a rinse brings back his paint with yours. After an Undo he stands back.
 - **A stroke or rinse with nothing left to take back is passed over,** and Undo goes on to the one before. Until then it still counts among the 20, and afterward it's forgotten. The button is dimmed when none of them has anything, and while you're pressing on the loom.
 
@@ -71,7 +71,7 @@ So a narrow stripe that's washed out of a fully painted warp hardly shows, since
 
 ### Proved of Undo
 - **It changes only crossings that the stroke or rinse changed, and gives each what it had before,** unless that row is woven or a sampler's. Nothing else in the world changes. Time and your choices don't alter what it remembers.
-- **One Undo straight after a stray rinse, or a straight slip of the brush, leaves the warp's paint just as it was.**
+- **One Undo just after a stray rinse, or a slip of the brush along one line, leaves your paint and the apprentice's as it was.**
 - **It takes the latest one that has anything left,** of the last 20 that changed some paint. If there's one it changes some paint, and if there's none, or you're pressing on the loom, it changes nothing. That the button is dimmed to match is only tested.
 - **The apprentice's strokes are never counted, and a crossing that his brush changes is put beyond the reach of your earlier ones.** That he always paints in that way, and that it also holds where he goes over the same color, is only tested.
 

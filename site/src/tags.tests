@@ -5,14 +5,17 @@ import ./weaving { paint_stripe, trace_rows, vary, weave }
 
 with test_tabs
 
-// She has traced a stripe of this many rows on a phone, with Mirror on 8 shafts and a limit of 7.
-fn phone_with_tracing(rows: Int) -> Visit {
+// She has Mirror on 8 shafts, and a limit of 7.
+fn paused_phone() -> Visit {
   page = Visit(width: 390, height: 800)
   for control in ["Pause", "Apprentice", "Rinse the whole warp"] { page.tab.click(control) }
+  page
+}
+
+fn trace_stripe(page: Visit, rows: Int) {
   paint_stripe(page, 41, 40 + rows)
   weave(page, rows + 44)
   trace_rows(page, -rows - 3, -1)
-  page
 }
 
 // Some tag starts with these words, and none of them is cut off by its edge or the canvas's.
@@ -30,21 +33,24 @@ fn expect_to_read(page: Visit, words: Str) {
 
 test "on a phone, a sample's tag starts with its number and its limit" {
   set_time_limit(16m)
-  rows = each(10, 19, 20)
-  page = phone_with_tracing(rows)
-  vary(page, "Floats")
-  weave(page, 4 + 3 * (rows + 8))
-  expect_to_read(page, "1 of 8: limit 2,")
-  expect_to_read(page, "2 of 8: limit 3,")
+  page = paused_phone()
+  for rows in [20, 19, 10] {
+    trace_stripe(page, rows)
+    vary(page, "Floats")
+    weave(page, 4 + 3 * (rows + 8))
+    expect_to_read(page, "1 of 8: limit 2,")
+    expect_to_read(page, "2 of 8: limit 3,")
 
-  page.tab.click("Stop")
-  weave(page, 4)
-  expect_to_read(page, "4 of 8, cut short: limit 5,")
+    page.tab.click("Stop")
+    weave(page, 4)
+    expect_to_read(page, "4 of 8, cut short: limit 5,")
+  }
 }
 
 test "each tag goes by its own sampler, and has the usual order once there's room" {
   set_time_limit(16m)
-  page = phone_with_tracing(19)
+  page = paused_phone()
+  trace_stripe(page, 19)
   vary(page, "Shafts")
   weave(page, 31)
   page.tab.click("Stop")

@@ -7,9 +7,15 @@ import ./weaving { hurry, paint_stripe, swipe, tap_all, trace_rows, weave }
 
 with test_tabs
 
-// The loom is paused, the apprentice is off, and his paint has all been woven.
+// The loom is paused, the apprentice is off, and his paint has all been woven. The window is
+// small, since drawing it in software holds up the tests that run meanwhile.
 fn bare_loom(is_phone: Bool = false) -> Visit {
-  page = if is_phone { Visit(width: 390, height: 800, has_touch: true) } else { Visit() }
+  page = if is_phone {
+    Visit(width: 390, height: 800, has_touch: true)
+  } else {
+    Visit(width: 900, height: 620)
+  }
+
   page.tab.click("Apprentice")
   hurry(page, 112)
   expect page.tab.is_disabled("Undo")
@@ -72,7 +78,7 @@ fn slip(page: Visit) {
 
 test "Undo stays dimmed while she only watches, and its keys don't disturb the apprentice" {
   set_time_limit(16m)
-  page = Visit()
+  page = Visit(width: 900, height: 620)
   page.tab.press_in("Undo", "enter")
   for _ in 0..10 {
     page.tab.press("ctrl+z")
@@ -140,28 +146,29 @@ test "one Undo brings back a rinsed stripe with its hole, and a second fills the
 
 test "Undo does nothing while she holds the brush still, and then takes off the whole line" {
   set_time_limit(16m)
-  is_by_keys = each(false, true)
   page = bare_loom()
-  page.tab.click("Steady")
-  page.point_at(80.5, 44.5)
-  if is_by_keys {
-    page.tab.focus(css("#loom"))
-    page.tab.key_down("space")
-  } else {
-    page.tab.pointer_down()
-  }
+  for is_by_keys in [false, true] {
+    page.tab.click("Steady")
+    page.point_at(80.5, 44.5)
+    if is_by_keys {
+      page.tab.focus(css("#loom"))
+      page.tab.key_down("space")
+    } else {
+      page.tab.pointer_down()
+    }
 
-  for _ in 0..5 {
-    wait(1s)
+    for _ in 0..5 {
+      wait(1s)
+      page.tab.press("ctrl+z")
+    }
+
+    page.tab.press("p")
+    if is_by_keys { page.tab.key_up("space") } else { page.tab.pointer_up() }
+    line = paint_on(page)
+    for ahead in 60..=80 { expect line.get((ahead, 45)) == :madder }
     page.tab.press("ctrl+z")
+    expect paint_on(page).is_empty() and page.tab.is_disabled("Undo")
   }
-
-  page.tab.press("p")
-  if is_by_keys { page.tab.key_up("space") } else { page.tab.pointer_up() }
-  line = paint_on(page)
-  for ahead in 60..=80 { expect line.get((ahead, 45)) == :madder }
-  page.tab.press("ctrl+z")
-  expect paint_on(page).is_empty() and page.tab.is_disabled("Undo")
 }
 
 test "nor does it while she presses on the cloth, the shafts or the bolt" {

@@ -55,40 +55,42 @@ A *float* is a stretch where a thread skips over or under several crossings. The
 So a narrow stripe that's washed out of a fully painted warp hardly shows, since the paint on its shafts outweighs it.
 
 ### Proved round the loom
-- **Only time weaves.** The apprentice, and all that a control, a key or the pointer reaches, leave the cloth and the shuttle as they were, and a step of time only adds to the cloth. That covers a control that's added later, since the page's world can only be changed through bench.stet. The compiler also limits who can make a new cloth, loom or world.
-- **No paint is lost.** Of the world's methods, only a stroke, a rinse or Undo changes it, and a step of time carries each row of it along in order. A sampler only takes rows that have none of it.
+- **Only time weaves,** and it only adds to the cloth. The apprentice, the controls, the keys and the pointer all leave the cloth and the shuttle as they were. So must any control that's added later.
+- **Only a brush, a rinse or Undo changes the paint.** Time carries each row of it to the loom in order, and a sampler only takes rows that have none. That the apprentice's brush keeps off your paint is only tested.
 - **Choices reach the cloth.** A pass weaves the paint that has reached the loom, in the chosen weft. A chosen threading or limit takes over after at most two more rows, which keep their own panel's limit. From then on, only a sample is woven in any other way. The apprentice never changes the limit. Once a control has chosen a threading or a weft, he never changes those either. A change of shafts leaves each thread of a drawn threading where it was, unless its shaft has gone.
-- **The brass eyes are those of the pass that's being woven,** so threads that are shown on one shaft rise together. A threading that hasn't taken over yet is chalked on the shafts in blue.
+- **The brass eyes are those of the pass that's being woven,** and a threading that hasn't taken over yet is chalked on the shafts in blue. What's proved is that the picture is given a threading that fits the pass. Placing the eyes and the chalk is only tested.
 - **The shader is given the cloth as it was woven.** Each row in view is charted in its own place, with its own weft, the selvedge thread that it turns round, and each thread's face and paint.
 - **The bolt's pixels are the cloth's raised floats, over each row's own weft.** Each piece of the bolt is made from the rows that belong in its place, and is made again whenever a new row could change it.
 
 ### Proved of tracings and samplers
 - **A tracing is the paint of the rows that it's given,** less bare rows at the ends. It's refused just when that leaves none or more than 80. Which rows a drag gives it is only tested.
-- **Every finished sample is a whole panel, woven from exactly the tracing** between four bare rows, with the threading and limit that the sheet is given for it. That holds whatever is painted, chosen or traced meanwhile. It goes through `Loom`, so all the rules above hold of it too. A sample counts as finished just when its hem was woven before any stop.
+- **Every finished sample is a whole panel, woven from exactly the tracing** between four bare rows, with the threading and limit that it names. That holds whatever is painted, chosen or traced meanwhile, and so do all the loom's rules.
+- **A sample is finished once its hem is woven,** and one that's cut short never counts. That the finished ones stay on the sheet when a sampler ends early is only tested.
 - **Tracing, starting and stopping change no woven row and none of your paint.** A sampler starts after all the paint on the warp, and leaves your own threading and limit as you chose them. The apprentice changes nothing while it's under way.
-- **Stop, a rinse or a choice ends it.** If a sample was on the loom, a new panel with your choices is then waiting.
-- **The sheet's pictures and shares are those of the sample's rows in the cloth,** and its lifts are the different sets of threads that can be raised with no weft float over the limit. That the page then shows them is only tested.
+- **Stop or a rinse ends a sampler, and so does choosing a threading, shafts or a limit.** If a sample was on the loom, a new panel with your choices is then waiting.
+- **The sheet's pictures and shares are those of the sample's rows in the cloth,** and its lifts are the different sets of threads that can be raised with no weft float over the limit.
 
 ### Proved of Undo
-- **It changes only crossings that the stroke or rinse changed, and gives each what it had before,** unless that row is woven or a sampler's. Nothing else in the world changes. Time and your choices don't alter what it remembers.
-- **One Undo just after a stray rinse, or a slip of the brush along one line, leaves your paint and the apprentice's as it was.**
-- **It takes the latest one that has anything left,** of the last 20 that changed some paint. If there's one it changes some paint, and if there's none, or you're pressing on the loom, it changes nothing. That the button is dimmed to match is only tested.
-- **The apprentice's strokes are never counted, and a crossing that his brush changes is put beyond the reach of your earlier ones.** That he always paints in that way, and that it also holds where he goes over the same color, is only tested.
+- **It changes only crossings that the stroke or rinse changed, and gives each what it had before.** It leaves out woven rows, a sampler's rows and what the apprentice has painted since. It changes no cloth, yarn or choice, and neither time nor your choices alter what it remembers. Where a stroke starts and ends is only tested.
+- **One Undo straight after a stray rinse, or a slip along one line, puts all the paint back as it was.** That's if the rinse or slip changed some paint, and no row has been woven since.
+- **It takes the latest stroke or rinse that has anything left to take back,** of the last 20 that changed some paint. If there's none, or you're pressing on the loom, it changes nothing.
+- **The apprentice's strokes can't be undone.** Undo also leaves alone any crossing whose color his brush has changed since. That all his painting goes through that brush is only tested, and so is that his paint stays where it matches the color under it.
 
 ### Where the proofs stop
+- Most of the claims are about what lies behind the controls. That each button or key does its own job, that Undo is dimmed at the right times, and that the page shows the figures that it's given, is only tested.
 - Apart from the choice of a lift, the claims are about calls that return. Indexes and sums that aren't proved safe are checked at run time, and the sums that place a sampler's rows are taken not to overflow.
-- Any new method of `Loom` or `World` has to keep the woven rows, and no other file may call a function that's added to bench.stet. But a task that's added to that file could put back an earlier world, so it needs its own claim. The claims there and in studio.stet rest on Stet's experimental model of a page.
+- Any new method of `Loom` or `World` has to keep the woven rows, and the compiler limits who can make a new cloth, loom or world. The page's world can only be changed through bench.stet, and no other file may call a function that's added there. But a task that's added to that file could put back an earlier world, so it needs its own claim. The claims there and in studio.stet rest on Stet's experimental model of a page.
 - The selvedge isn't stored in the cloth. Its claims go by which of its two threads each row turns round. That the shuttle goes that way, and that the weft is drawn over and under to match, is only tested.
-- The picture's proofs end at the lists that are handed to the GPU. They don't cover the shaders, the colors, or the sums that say which rows are in view and where they lie.
+- The picture's proofs end at the lists of the cloth's crossings and the bolt's pixels that are handed to the GPU. They don't cover the shaders, the colors, or the sums that say which rows are in view and where they lie.
 
 ### Only tested
 - **The cloth's picture.** Its shader is run on the CPU, and every crossing of four panels is read back from its color. In a browser, about 12,000 crossings on the canvas are compared with the cloth, and so are patches of the bolt, also once it has wound onto its roll and back. The grain has to run on unbroken for 2,200 rows. Woven rows have to keep their pixels while the weft, the threading, the limit and the paint are changed.
 - **The selvedge's picture.** The weft is followed through the picture in generated sessions, the way that the shuttle went. Each loop has to be at the edge where the shuttle turned, and the two white threads have to stay free of paint, blush and eyes.
 - **Samplers.** Where their rows, hems and tags fall is compared with a plain model, in generated sessions of painting, choosing and stopping. Examples cover which setups each one tries, the hatching, the tags' words, Look and Use this. One sampler is made and read by the keys alone, and again by touch at 390 by 800, where the test sets the limit and scrolls the sheet without a finger.
 - **Undo.** Two threads are compared with a plain model, in generated sessions of strokes, rinses, weaving, samplers and the apprentice's paint. On the page, the paint is read back from the canvas after an Undo by pointer, keys and touch. That covers where a stroke starts and ends, and that he stands back. That the loom weaves as it did without Undo rests on the older tests, which pin its figures.
-- **A sample's tag.** Its number and what was varied have to be in sight on a phone, for motifs of 10, 19 and 20 rows. A motif of only a few rows has too short a tag even for those.
+- **A sample's tag.** On a phone, its number and its limit have to be in sight for motifs of 10, 19 and 20 rows, and its shafts for one of 19. A long name such as "Summer and winter" is cut off, and a motif of five rows leaves room for just the number.
 - **That nothing panics** while the weaver and the apprentice work at once, in generated sessions.
-- **The rest:** that a stroke lands on the right threads, that a press on the bolt goes to the right row, that the keys reach each part of the scene, that the controls choose what they say, the warning before a reload, the drafts, how the apprentice paints and stands back, that he waits for her paint to be woven before he rethreads, that he keeps to a threading that she draws, the figures, the captions and the tune's notes. For the shafts, their eyes, the shuttle, the brushes and the glass, the tests look at a few pixels of each.
+- **The rest:** that a stroke lands on the right threads, that a press on the bolt goes to the right row, that the keys reach each part of the scene, the warning before a reload, the drafts, how the apprentice paints and stands back, that he waits for her paint to be woven before he rethreads, that he keeps to a threading that she draws, the figures, the captions and the tune's notes. For the shafts, their eyes, the shuttle, the brushes and the glass, the tests look at a few pixels of each.
 
 Nothing checks how the sound comes out, and the page hasn't been tried on a real GPU.
 

@@ -34,5 +34,5 @@ README.md said more than the claims do in these places, and now says which part 
 ### A page load that timed out in the gate
 This review's first landing failed, though it changed no code. The test at undo_button.tests:79 "waited 30000 ms for load", before any of its own steps. **The cause wasn't found,** so no test was changed.
 
-- **It didn't recur** in over 500 loads, run four at a time. Some were in a new Chromium, and some came straight after the test of reduced motion, as that one seems to have. The whole gate then passed on a clean clone.
+- **It didn't recur** in over 500 loads, run four at a time. Some were in a new Chromium and some in a used one. The whole gate then passed on a clean clone, with no cache.
 - **Other tests' drawing doesn't explain it,** though 5fd0b86 blamed that for an earlier timeout. With three tests drawing, the page's own work in each of 22 loads took about 3 s or less. So this looks like a load that hung or a machine that stalled, and lighter tests are unlikely to help.

@@ -1,6 +1,8 @@
 // Tests that she can see and press the controls, whatever the size of her window.
-import test_tabs { BoundingBox, css }
+import random
+import test_tabs { BoundingBox, css, wait }
 import ./looking { Visit }
+import ./weaving { hurry, paint_stripe, paused, trace_rows, vary, weave }
 
 with test_tabs
 
@@ -26,11 +28,104 @@ test "on a phone that's on its side, the loom and the whole height of the toolba
 
     for control in ["Woad", "Point", "Pause"] {
       expect page.tab.attribute(control, "aria-pressed") == "false"
+
+      // It may scroll to where the last one was, and a tap straight away would be a double tap.
+      wait(750ms)
       page.tab.tap(control)
       expect page.tab.attribute(control, "aria-pressed") == "true"
     }
 
     expect page.tab.bounding_box(css("#loom")) == loom
-    for control in ["Madder", "Mirror", "Steady"] { page.tab.tap(control) }
+    for control in ["Steady", "Mirror", "Madder"] { page.tab.press_in(control, "enter") }
+  }
+}
+
+// ## In any window from 320 by 256 up
+
+// These are the extremes, both sides of the style sheet's main steps, and some drawn at random.
+fn window_sizes() -> List<(Int, Int)> {
+  var sizes: List<(Int, Int)> = [(320, 1200), (2000, 256)], rng = random.new(1)
+  for width in [320, 720, 721] {
+    for height in [256, 520, 521] { sizes.push((width, height)) }
+  }
+
+  for _ in 0..7 { sizes.push((320 + rng.below(800), 256 + rng.below(600))) }
+  sizes
+}
+
+fn resize(page: Visit, size: (Int, Int)) {
+  page.tab.resize(size.0, size.1)
+
+  // The loom only turns upright at a frame.
+  wait(250ms)
+}
+
+// Whether each of the `things` can be brought whole into `frame`, or into the window if that's
+// none. If there's a place to `scroll`, she turns the wheel over it as far as it goes each way.
+fn can_see_whole(
+  page: Visit,
+  size: (Int, Int),
+  things: Str,
+  frame: Str? = none,
+  scroll: Str? = none,
+) -> Bool {
+  for way in [1.0, -1.0] {
+    if scroll is some(place) {
+      page.tab.scroll_by(css(place), way * 9000, 0.0)
+      page.tab.scroll_by(css(place), 0.0, way * 9000)
+    }
+
+    room = frame.map(name => page.tab.bounding_box(css(name))) else window_of(size.0, size.1)
+    for box in page.tab.bounding_boxes(css(things)) {
+      (left, top) = (box.x - room.x, box.y - room.y)
+      (extra_width, extra_height) = (box.width - room.width, box.height - room.height)
+      cut_off = if way > 0 { max(left + extra_width, top + extra_height) } else { -min(left, top) }
+      if max(cut_off, max(extra_width, extra_height)) > 1 { return false }
+    }
+  }
+
+  true
+}
+
+// A sampler is under way, and has finished two samples. She's looking back along the cloth.
+fn with_every_button(rows: Int) -> Visit {
+  page = paused()
+  paint_stripe(page, 1, rows)
+  weave(page, rows + 5)
+  trace_rows(page, -rows - 4, -2)
+  vary(page, "Floats")
+  hurry(page, 4 + 2 * (rows + 8))
+  page.tab.press("b")
+  page
+}
+
+test "she can bring each of the page's controls whole into sight" {
+  set_time_limit(16m)
+  page = with_every_button(80)
+  for size in window_sizes() {
+    resize(page, size)
+    bar = ".toolbar"
+    expect can_see_whole(page, size, "{bar} :is(button, input)", frame: bar, scroll: bar)
+    expect can_see_whole(page, size, ".stage button", frame: ".stage")
+    expect can_see_whole(page, size, ".heading button, .stage, {bar}", scroll: bar)
+  }
+}
+
+test "and each of those in the sheet, the popover and the help" {
+  set_time_limit(16m)
+  page = with_every_button(80)
+  page.tab.click("Stop")
+  for size in window_sizes() {
+    resize(page, size)
+    for (opener, box) in [
+      ("Sheet", "dialog ol"),
+      ("Sampler", ".planner > *"),
+      ("How it works", ".help"),
+    ] {
+      page.tab.press_in(opener, "enter")
+      expect can_see_whole(page, size, "{box}, dialog header button")
+      expect can_see_whole(page, size, "{box} button", frame: box, scroll: box)
+      page.tab.press("escape")
+    }
   }
 }

@@ -4,7 +4,9 @@
 :root { --font-size: 14px; --font-heading: "Iowan Old Style", Palatino, Georgia, serif; }
 
 html, body { margin: 0; overscroll-behavior: none; }
-main { display: flex; flex-direction: column; height: 100dvh; background: #17110e; }
+
+/* Where the window is too short for everything, the page scrolls and nothing is squeezed. */
+main { display: flex; flex-direction: column; min-height: 100dvh; background: #17110e; }
 
 .stage { position: relative; flex: 1; min-height: 14rem; overflow: hidden; }
 #loom { position: absolute; inset: 0; width: 100%; height: 100%; touch-action: none; }
@@ -136,6 +138,7 @@ dialog.comparison.upright { grid-template: auto auto minmax(0, 1fr) / minmax(0, 
 
 @media (max-height: 520px) {
   .heading h1 { display: none; }
+  .stage { min-height: 8rem; }
   .planner .easel { --across: 96px; }
   .traced .easel { --across: 28px; }
   .toolbar { flex-wrap: nowrap; justify-content: safe center; overflow-x: auto; }

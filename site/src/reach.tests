@@ -40,6 +40,44 @@ test "on a phone that's on its side, the loom and the whole height of the toolba
   }
 }
 
+// A sampler of this many rows is under way, and she's looking back along the cloth.
+fn with_every_button(rows: Int) -> Visit {
+  page = paused()
+  paint_stripe(page, 21, 20 + rows)
+  weave(page, rows + 25)
+  trace_rows(page, -rows - 6, -2)
+  vary(page, "Floats")
+  page.tab.press("b")
+  page
+}
+
+fn resize(page: Visit, size: (Int, Int)) {
+  page.tab.resize(size.0, size.1)
+
+  // The loom only turns upright at a frame.
+  wait(250ms)
+}
+
+test "on a phone, Stop and Back to the loom are both in sight, and one tap ends the sampler" {
+  set_time_limit(16m)
+  page = with_every_button(each(20, 80))
+  for size in [(360, 640), (390, 664), (320, 568), (568, 320)] {
+    resize(page, size)
+    boxes = ["Trace", "Sampler", "Sheet", "Stop", "Back to the loom"].map(
+      name => page.tab.bounding_box(name)
+    )
+    for k, box in boxes {
+      expect lies_between_top_and_bottom(box, window_of(size.0, size.1))
+      expect 0 <= box.x and box.x + box.width <= F64(size.0)
+      expect not boxes[..k].any(other => other.overlaps(box))
+    }
+
+    page.tab.tap("Stop")
+    expect not page.tab.is_visible("Stop") and page.tab.is_visible("Back to the loom")
+    for control in ["Sampler", "Floats"] { page.tab.press_in(control, "enter") }
+  }
+}
+
 // ## In any window from 320 by 256 up
 
 // These are the extremes, both sides of the style sheet's main steps, and some drawn at random.
@@ -51,13 +89,6 @@ fn window_sizes() -> List<(Int, Int)> {
 
   for _ in 0..7 { sizes.push((320 + rng.below(800), 256 + rng.below(600))) }
   sizes
-}
-
-fn resize(page: Visit, size: (Int, Int)) {
-  page.tab.resize(size.0, size.1)
-
-  // The loom only turns upright at a frame.
-  wait(250ms)
 }
 
 // Whether each of the `things` can be brought whole into `frame`, or into the window if that's
@@ -87,18 +118,6 @@ fn can_see_whole(
   true
 }
 
-// A sampler is under way, and has finished two samples. She's looking back along the cloth.
-fn with_every_button(rows: Int) -> Visit {
-  page = paused()
-  paint_stripe(page, 1, rows)
-  weave(page, rows + 5)
-  trace_rows(page, -rows - 4, -2)
-  vary(page, "Floats")
-  hurry(page, 4 + 2 * (rows + 8))
-  page.tab.press("b")
-  page
-}
-
 test "she can bring each of the page's controls whole into sight" {
   set_time_limit(16m)
   page = with_every_button(80)
@@ -114,6 +133,7 @@ test "she can bring each of the page's controls whole into sight" {
 test "and each of those in the sheet, the popover and the help" {
   set_time_limit(16m)
   page = with_every_button(80)
+  hurry(page, 180)
   page.tab.click("Stop")
   for size in window_sizes() {
     resize(page, size)

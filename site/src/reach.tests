@@ -15,6 +15,14 @@ fn lies_between_top_and_bottom(box: BoundingBox, frame: BoundingBox) -> Bool {
   frame.y - 0.5 <= box.y and box.y + box.height <= frame.y + frame.height + 0.5
 }
 
+fn are_apart(boxes: [BoundingBox]) -> Bool {
+  for k, box in boxes {
+    if boxes[..k].any(other => other.overlaps(box)) { return false }
+  }
+
+  true
+}
+
 test "on a phone that's on its side, the loom and the whole height of the toolbar show together" {
   set_time_limit(16m)
   page = Visit(width: 712, height: 327, has_touch: true)
@@ -66,12 +74,12 @@ test "on a phone, Stop and Back to the loom are both in sight, and one tap ends 
     boxes = ["Trace", "Sampler", "Sheet", "Stop", "Back to the loom"].map(
       name => page.tab.bounding_box(name)
     )
-    for k, box in boxes {
+    for box in boxes {
       expect lies_between_top_and_bottom(box, window_of(size.0, size.1))
       expect 0 <= box.x and box.x + box.width <= F64(size.0)
-      expect not boxes[..k].any(other => other.overlaps(box))
     }
 
+    expect are_apart(boxes)
     page.tab.tap("Stop")
     expect not page.tab.is_visible("Stop") and page.tab.is_visible("Back to the loom")
     for control in ["Sampler", "Floats"] { page.tab.press_in(control, "enter") }
@@ -118,11 +126,13 @@ fn can_see_whole(
   true
 }
 
-test "she can bring each of the page's controls whole into sight" {
+test "she can bring each of the page's controls whole into sight, and none covers another" {
   set_time_limit(16m)
   page = with_every_button(80)
   for size in window_sizes() {
     resize(page, size)
+    expect are_apart(page.tab.bounding_boxes(css("button, input")))
+
     bar = ".toolbar"
     expect can_see_whole(page, size, "{bar} :is(button, input)", frame: bar, scroll: bar)
     expect can_see_whole(page, size, ".stage button", frame: ".stage")
@@ -143,6 +153,7 @@ test "and each of those in the sheet, the popover and the help" {
       ("How it works", ".help"),
     ] {
       page.tab.press_in(opener, "enter")
+      expect are_apart(page.tab.bounding_boxes(css("{box} button")))
       expect can_see_whole(page, size, "{box}, dialog header button")
       expect can_see_whole(page, size, "{box} button", frame: box, scroll: box)
       page.tab.press("escape")

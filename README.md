@@ -21,6 +21,7 @@ Nothing is saved. The bolt lasts until the page is closed or reloaded. Once you'
 
 ## The controls
 - **Each can be brought whole into sight,** in any window from 320 by 256 up. In a short one, the loom gives up height so that the toolbar shows below it, in one row that scrolls sideways. If there still isn't room, the page scrolls.
+- **No button covers another,** unless it's in a dialog or popover that you opened. "Back to the loom" goes below the sampler's buttons if it doesn't fit beside them.
 
 ## Undo
 - **It takes back your latest stroke or rinse,** and then the one before, as far as your last 20 that changed any paint. A stroke is all that you paint or wash from press to release, though a rinse in the middle makes it two. Each crossing that it changed gets back what it had, however far the warp has moved. There's no redo, and no threading, limit, weft or tracing is taken back.
@@ -92,7 +93,7 @@ So a narrow stripe that's washed out of a fully painted warp hardly shows, since
 - **Samplers.** Where their rows, hems and tags fall is compared with a plain model, in generated sessions of painting, choosing and stopping. Examples cover which setups each one tries, the hatching, the tags' words, Look and Use this. One sampler is made and read by the keys alone, and again by touch at 390 by 800, where the test sets the limit and scrolls the sheet without a finger.
 - **Undo.** Two threads are compared with a plain model, in generated sessions of strokes, rinses, weaving, samplers and the apprentice's paint. On the page, the paint is read back from the canvas after an Undo by pointer, keys and touch. That covers where a stroke starts and ends, and that he stands back. That the loom weaves as it did without Undo rests on the older tests, which pin its figures.
 - **A sample's tag.** On a phone, its number and its limit have to be in sight for motifs of 10, 19 and 20 rows, and its shafts for one of 19. A long name such as "Summer and winter" is cut off, and a motif of five rows leaves room for just the number.
-- **The controls' places.** In 18 windows from 320 by 256 up, each control has to scroll whole into sight, also in the sheet, the popover and the help. In five that are like a phone on its side, the loom and the toolbar have to show together.
+- **The controls' places.** In 18 windows from 320 by 256 up, each control has to scroll whole into sight, also in the sheet, the popover and the help, and none may overlap another. In five that are like a phone on its side, the loom and the toolbar have to show together.
 - **That nothing panics** while the weaver and the apprentice work at once, in generated sessions.
 - **The rest:** that a stroke lands on the right threads, that a press on the bolt goes to the right row, that the keys reach each part of the scene, the warning before a reload, the drafts, how the apprentice paints and stands back, that he waits for her paint to be woven before he rethreads, that he keeps to a threading that she draws, the figures, the captions and the tune's notes. For the shafts, their eyes, the shuttle, the brushes and the glass, the tests look at a few pixels of each.
 

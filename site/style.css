@@ -25,15 +25,19 @@ canvas:focus-visible ~ .key-hint { display: block; }
   position: absolute; width: 1.1rem; height: 1.1rem; translate: -50% -50%; pointer-events: none;
   border: 2px solid #fff; border-radius: 50%; box-shadow: 0 0 0 1.5px #000, inset 0 0 0 1px #000;
 }
-.return { position: absolute; top: 0.6rem; right: 2.5rem; }
 .notice { position: absolute; inset: 40% 1rem auto; text-align: center; }
+
+/* The buttons that lie over the loom share a row, which wraps so that none can cover another. */
+.overlay { position: absolute; inset: 0 0 auto; display: flex; flex-wrap: wrap; align-items: start; pointer-events: none; }
+.overlay > * { pointer-events: auto; }
+.return { margin: 0.6rem 2.5rem 0 auto; }
 
 /* The tray lies on the floor and the rail, so that the loom keeps all its room. */
 .tray {
-  position: absolute; top: 0.3rem; left: 1.6rem; display: flex; align-items: center; gap: 1px; padding: 2px;
+  display: flex; align-items: center; gap: 1px; margin: 0.3rem 0.3rem 0 1.6rem; padding: 2px;
   border-radius: 0.6rem; background: #17110ee6; box-shadow: 1px 1px 4px #0009;
 }
-.tray.upright { flex-direction: column; top: 0.2rem; left: 1px; }
+.tray.upright { flex-direction: column; margin-top: 0.2rem; margin-left: 1px; }
 .tray .choice { align-content: center; gap: 0; width: auto; min-width: 2.6rem; height: auto; min-height: 2.3rem; padding: 0.1rem; font-size: 0.72rem; line-height: 1.1; }
 .tray:not(.upright) .traced { grid-auto-flow: column; gap: 0.4rem; padding-inline: 0.4rem; }
 
@@ -46,7 +50,8 @@ canvas:focus-visible ~ .key-hint { display: block; }
 .planner legend { width: 100%; text-align: center; }
 .planner figure { display: grid; justify-items: center; gap: 0.3rem; margin: 0; }
 
-.tags { position: absolute; inset: 0; pointer-events: none; user-select: none; }
+/* The tags are stacked among themselves, and all lie under the buttons. */
+.tags { position: absolute; inset: 0; isolation: isolate; pointer-events: none; user-select: none; }
 .tags.upright { writing-mode: sideways-lr; }
 .tags.faint { opacity: 0.1; }
 .tag, .gauge {

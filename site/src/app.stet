@@ -93,15 +93,15 @@ view Page() {
         on.blur={studio.lose_focus()}
       ></canvas>
       <KeyGuide/>
-      if @has_gpu == true {
-        <Tags/>
-        <Tray/>
-      }
-      if studio.gaze.is_looking_back() {
-        <button class="primary return" on.click={studio.return_to_loom()}>
-          "Back to the loom"
-        </button>
-      }
+      if @has_gpu == true { <Tags/> }
+      <div class="overlay">
+        if @has_gpu == true { <Tray/> }
+        if studio.gaze.is_looking_back() {
+          <button class="primary return" on.click={studio.return_to_loom()}>
+            "Back to the loom"
+          </button>
+        }
+      </div>
       if @has_gpu == false {
         <p class="notice">"This loom needs a browser with WebGPU."</p>
       }

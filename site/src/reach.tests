@@ -2,7 +2,7 @@
 import random
 import test_tabs { BoundingBox, css, wait }
 import ./looking { Visit }
-import ./weaving { hurry, paint_stripe, paused, trace_rows, vary, weave }
+import ./weaving { hurry, paused, trace_stripe, vary }
 
 with test_tabs
 
@@ -51,9 +51,7 @@ test "on a phone that's on its side, the loom and the whole height of the toolba
 // A sampler of this many rows is under way, and she's looking back along the cloth.
 fn with_every_button(rows: Int) -> Visit {
   page = paused()
-  paint_stripe(page, 21, 20 + rows)
-  weave(page, rows + 25)
-  trace_rows(page, -rows - 6, -2)
+  trace_stripe(page, rows)
   vary(page, "Floats")
   page.tab.press("b")
   page

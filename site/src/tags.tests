@@ -1,7 +1,7 @@
 // Tests of what can be read on a sample's tag.
 import test_tabs { css, wait }
 import ./looking { Visit }
-import ./weaving { paint_stripe, trace_rows, vary, weave }
+import ./weaving { trace_stripe, vary, weave }
 
 with test_tabs
 
@@ -10,12 +10,6 @@ fn paused_phone() -> Visit {
   page = Visit(width: 390, height: 800)
   for control in ["Pause", "Apprentice", "Rinse the whole warp"] { page.tab.click(control) }
   page
-}
-
-fn trace_stripe(page: Visit, rows: Int) {
-  paint_stripe(page, 41, 40 + rows)
-  weave(page, rows + 44)
-  trace_rows(page, -rows - 3, -1)
 }
 
 // Some tag starts with these words, and none of them is cut off by its edge or the canvas's.

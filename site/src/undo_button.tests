@@ -3,7 +3,7 @@ import shading { Vec3, vec3 }
 import test_tabs { css, wait }
 import ./dyes { Dye, linen_hex }
 import ./looking { Visit }
-import ./weaving { hurry, paint_stripe, swipe, tap_all, trace_rows, weave }
+import ./weaving { hurry, paint_stripe, paused, swipe, tap_all, trace_rows, trace_stripe, vary, weave }
 
 with test_tabs
 
@@ -164,8 +164,8 @@ test "Undo does nothing while she holds the brush still, and then takes off the 
 
     page.tab.press("p")
     if is_by_keys { page.tab.key_up("space") } else { page.tab.pointer_up() }
-    line = paint_on(page)
-    for ahead in 60..=80 { expect line.get((ahead, 45)) == :madder }
+    painted = paint_on(page)
+    for ahead in 60..=80 { expect painted.get((ahead, 45)) == :madder }
     page.tab.press("ctrl+z")
     expect paint_on(page).is_empty() and page.tab.is_disabled("Undo")
   }
@@ -228,6 +228,59 @@ test "undoing a rinse leaves what the apprentice has painted since, and he stand
   weave(page, 40)
   expect paint_on(page, first: 51, last: 80, is_wide: true).is_empty()
 }
+
+// ## When her latest stroke has nothing left to take back
+
+// This is one stroke on threads 41 and 42, from the 61st row ahead to the 80th.
+fn paint_line(page: Visit) {
+  for control in ["Madder", "Fine brush"] { page.tab.click(control) }
+  page.drag(80, 41, 62, 41)
+}
+
+fn line(first: Int, last: Int) -> Map<(Int, Int), Dye> {
+  var crossings = stripe(first: first, last: last)
+  crossings.retain((at, _) => at.1 <= 42)
+  crossings
+}
+
+fn caption(page: Visit) -> Text { page.tab.texts(css(".caption"))[0] }
+
+const too_late = "Nothing was undone, because the rows of your last stroke or rinse are woven."
+
+test "a late Undo says why it changed nothing, and only the next takes off her line" {
+  set_time_limit(16m)
+  page = bare_loom()
+  paint_line(page)
+  page.tab.click("Woad")
+  page.drag(5.5, 45.5, 5.5, 45.5)
+  weave(page, 12)
+  page.tab.click("Undo")
+  expect paint_on(page, first: 47, last: 70) == line(49, 68)
+  expect caption(page) == too_late and page.tab.is_enabled("Undo")
+
+  page.tab.click("Undo")
+  expect paint_on(page, first: 47, last: 70).is_empty()
+  expect caption(page).starts_with("Paint on the bare") and page.tab.is_disabled("Undo")
+}
+
+test "it also spares her line if a sampler has taken the rows that she washed" {
+  set_time_limit(16m)
+  page = paused()
+  trace_stripe(page, 20)
+  paint_line(page)
+  page.tab.click("Wash paint off")
+  page.drag(80, 41, 72, 41)
+  vary(page, "Floats")
+  page.tab.click("Undo")
+  expect paint_on(page, last: 70) == line(61, 70)
+  expect caption(page)
+    == "Nothing was undone, because a sampler has the rows of your last stroke or rinse."
+
+  page.tab.click("Stop")
+  expect paint_on(page) == line(61, 70)
+}
+
+// ## On a phone
 
 test "Undo works by touch on a phone, and takes no room from the loom" {
   set_time_limit(16m)

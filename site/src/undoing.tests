@@ -113,6 +113,27 @@ test "strokes that are all woven are passed over, though they count among the 20
   expect world.warp.is_bare_from(0) == is_in_reach and not world.can_undo()
 }
 
+test "each stroke that's woven takes a press of its own, which spares the line before it" {
+  var world = World()
+  paint_stripe(edit world)
+  for thread in [10, 20, 30] { stroke(edit world, :woad, [(5, thread)]) }
+  weave(edit world, 12)
+  stroke(edit world, :woad, [(90, 10)])
+  for _ in 0..4 {
+    world.undo()
+    expect world.warp.rows == stripe_on(49, 68) and world.can_undo()
+  }
+
+  world.undo()
+  expect world.warp.is_bare_from(0) and not world.can_undo()
+
+  paint_stripe(edit world)
+  weave(edit world, 80)
+  before = copy world
+  world.undo()
+  expect world == before and not world.can_undo()
+}
+
 test "a rinse in the middle of a stroke makes it two" {
   var world = World()
   paint_ahead(edit world, 1, 10)

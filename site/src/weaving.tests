@@ -28,6 +28,13 @@ pub fn trace_rows(page: Visit, from: Int, to: Int) {
   page.drag(F32(from) + 0.5, 30, F32(to) + 0.5, 60)
 }
 
+// Paints a stripe of this many rows, weaves it and traces it.
+pub fn trace_stripe(page: Visit, rows: Int) {
+  paint_stripe(page, 41, 40 + rows)
+  weave(page, rows + 44)
+  trace_rows(page, -rows - 3, -1)
+}
+
 pub fn paused() -> Visit {
   page = Visit.alone()
   page.tab.click("Pause")

@@ -81,9 +81,7 @@ fn Model.without(self, act: Int) -> Map<(Int, Int), Dye?> {
 fn Model.can_undo(self) -> Bool { @acts.any(act => @without(act) != @paint) }
 
 fn Model.undo(edit self) {
-  if not @can_undo() { return }
-  before = copy @paint
-  while @paint == before and @acts.pop() is some(act) { @paint = @without(act) }
+  if @can_undo() and @acts.pop() is some(act) { @paint = @without(act) }
 }
 
 fn draw(edit world: World, edit model: Model, line: Line, is_hers: Bool) {

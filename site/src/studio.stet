@@ -216,6 +216,7 @@ pub fn rinse() {
 pub fn undo() {
   claim bench.world.loom.has_rested_since(old bench.world.loom)
   claim @hand.held is none or identical(bench.world, old bench.world)
+  claim bench.world.history.changes.size >= old bench.world.history.changes.size - 1
 
   if not @can_undo { return }
   @apprentice.stand_back(bench.world)

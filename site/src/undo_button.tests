@@ -3,7 +3,9 @@ import shading { Vec3, vec3 }
 import test_tabs { css, wait }
 import ./dyes { Dye, linen_hex }
 import ./looking { Visit }
-import ./weaving { hurry, paint_stripe, paused, swipe, tap_all, trace_rows, trace_stripe, vary, weave }
+import ./weaving {
+  hurry, paint_stripe, paused, swipe, tap_all, trace_rows, trace_stripe, vary, weave,
+}
 
 with test_tabs
 

@@ -365,20 +365,26 @@ spec fn World.has_left_to_undo(self, change: Change) -> Bool {
 pub fn World.undo(edit self) {
   spec changes = old @history.changes
 
-  // Only the paint and the history change, and it always shows unless the button is dimmed.
-  claim identical(self, World { ..old self, warp: @warp, history: @history })
-  claim if old @can_undo() { @warp != old @warp } else { identical(self, old self) }
-
-  // It takes the latest change that has anything left, and keeps those before that one.
-  claim if old @can_undo() {
-    taken = @history.changes.size
-    taken < changes.size
-      and identical(@history.changes, changes[..taken])
-      and every later in taken + 1..changes.size { not (old self).has_left_to_undo(changes[later]) }
+  // No paint is ever lost or changed outside the crossings of her latest stroke or rinse.
+  claim every ahead in 0..rows_ahead {
+    every thread in 0..thread_count {
+      @warp.rows[ahead][thread] == old @warp.rows[ahead][thread]
+        or (changes.last() is some(latest)
+          and latest.at(@row_count() + ahead, thread) != :unchanged)
+    }
   }
 
-  // Each crossing that it changed gets back what it had, and no other is touched.
-  claim if old @can_undo() and changes.get(@history.changes.size) is some(taken) {
+  // Only the paint and the history change. Unless the button is dimmed, just the latest change is
+  // forgotten.
+  claim identical(self, World { ..old self, warp: @warp, history: @history })
+  claim if old @can_undo() {
+    changes.size > 0 and identical(@history.changes, changes[..changes.size - 1])
+  } else {
+    identical(self, old self)
+  }
+
+  // Each crossing that it changed gets back what it had.
+  claim if changes.last() is some(taken) {
     every ahead in 0..rows_ahead {
       every thread in 0..thread_count {
         (row, paint) = (@row_count() + ahead, old @warp.rows[ahead][thread])

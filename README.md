@@ -28,7 +28,8 @@ Nothing is saved. The bolt lasts until the page is closed or reloaded. Once you'
 - **Woven rows stay as they are,** so only the unwoven part of a stroke is taken back.
 - **So do a sampler's rows,** since each sample has to be exactly its tracing. Paint that would come back on them is left out for good, so press Stop first if you want it all. Undoing a rinse doesn't restart a sampler that it ended.
 - **The apprentice's paint stays** wherever he has put it down since, even in the color that was there. Undoing a rinse brings back his paint with yours. After an Undo he stands back.
-- **A stroke or rinse with nothing left to take back is passed over,** and Undo goes on to the one before. Until then it still counts among the 20, and afterward it's forgotten. The button is dimmed when none of them has anything, and while you're pressing on the loom.
+- **Each press deals with just one stroke or rinse, your latest.** If that has nothing left to take back, no paint changes and it's forgotten. The caption says why, for ten seconds or until your next Undo or press on the loom. Only a further press goes on to the one before.
+- **The button is dimmed** when none of the 20 has anything left, and while you're pressing on the loom. Undo then does nothing, and forgets nothing.
 
 ## Tracings and samplers
 - **Trace** makes your next drag along the cloth mark the woven rows from press to release. The tracing is their paint as it was painted, less any bare rows at the ends. If that leaves none, or more than 80, the caption says why, for ten seconds or until your next press, and the earlier tracing stays. Either way, the drag after that moves the view again.
@@ -77,7 +78,7 @@ So a narrow stripe that's washed out of a fully painted warp hardly shows, since
 ### Proved of Undo
 - **It changes only crossings that the stroke or rinse changed, and gives each what it had before.** It leaves out woven rows, a sampler's rows and what the apprentice has painted since. It changes no cloth, yarn or choice, and neither time nor your choices alter what it remembers. Where a stroke starts and ends is only tested.
 - **One Undo straight after a stray rinse, or a slip along one line, puts all the paint back as it was.** That's if the rinse or slip changed some paint, and no row has been woven since.
-- **It takes the latest stroke or rinse that has anything left to take back,** of the last 20 that changed some paint. If there's none, or you're pressing on the loom, it changes nothing.
+- **One press never reaches past your latest stroke or rinse** that changed some paint, and forgets just that one. It gives a reason just when that changes no paint. If none of the last 20 has anything left, or you're pressing on the loom, it changes nothing. Which reason it gives, and how long the caption shows it, is only tested.
 - **The apprentice's strokes can't be undone.** Undo also leaves alone any crossing whose color his brush has changed since. That all his painting goes through that brush is only tested, and so is that his paint stays where it matches the color under it.
 
 ### Where the proofs stop

@@ -16,7 +16,9 @@ table advice(part: Part, is_sampling: Bool) -> Str {
   else           => "Paint on the bare threads. Threads that share a shaft rise together, so your marks are echoed."
 }
 
-live caption = if studio.notice is some(notice) {
+live caption = if studio.hindrance is some(hindrance) {
+  "Nothing was undone, because {hindrance.reason}."
+} else if studio.notice is some(notice) {
   notice
 } else if studio.hand.marked(bench.world) is some(rows) {
   "You've marked {rows.size().with_noun("row", "rows")}. Let go to trace the paint."

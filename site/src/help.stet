@@ -78,7 +78,7 @@ pub view Help() {
     </p>
     <p>
       <b>"Undo"</b>
-      " takes back your latest stroke or rinse, and then the one before, as far as your last 20. It leaves woven rows as they are, and a sampler's rows, and anything that the apprentice has painted since."
+      " takes back your latest stroke or rinse, and then the one before, as far as your last 20. It leaves woven rows as they are, and a sampler's rows, and anything that the apprentice has painted since. If that leaves nothing to take back, the caption says why, and your next press goes on to the one before."
     </p>
     <shortcuts.Sheet commands={commands}/>
     <button class="primary" on.click={@is_open = false}>"Back to weaving"</button>

@@ -119,6 +119,24 @@ fn Change.has_anything_left(self, warp: Warp, first: Size, spared: Span) -> Bool
   false
 }
 
+// Why a change has nothing left to take back.
+pub table Hindrance | reason: Str {
+  woven             | "the rows of your last stroke or rinse are woven"
+  sampler           | "a sampler has the rows of your last stroke or rinse"
+  apprentice        | "the apprentice painted over your last stroke or rinse"
+  as_before         | "your last stroke or rinse no longer shows on the warp"
+}
+
+// If only a part of the change is woven, this goes by the rest.
+fn Change.hindrance(self, first: Size, spared: Span) -> Hindrance {
+  if @rows.all((row, _) => row < first) { return :woven }
+  if @rows.any((row, _) => row >= first and spared.has(row)) { return :sampler }
+
+  // Only `forget` leaves a row with nothing noted.
+  is_all_his = @rows.all((row, formers) => row < first or formers == unchanged_row)
+  if is_all_his { :apprentice } else { :as_before }
+}
+
 fn Change.take_back(self, edit warp: Warp, first: Size, spared: Span) {
   claim every ahead in 0..rows_ahead {
     every thread in 0..thread_count {
@@ -228,14 +246,16 @@ pub fn History.forget(edit self, row: Int, thread: Thread) {
   }
 }
 
-// The position of the latest change that has anything left to take back, outside the `spared` rows.
-pub fn History.next_to_undo(self, warp: Warp, first: Size, spared: Span) -> Int? {
-  @changes.find_last_where(change => change.has_anything_left(warp, first, spared))
+// Whether any change has anything left to take back, outside the `spared` rows.
+pub fn History.can_undo(self, warp: Warp, first: Size, spared: Span) -> Bool {
+  @changes.any(change => change.has_anything_left(warp, first, spared))
 }
 
-pub fn History.undo(edit self, edit warp: Warp, first: Size, spared: Span) {
-  at = @next_to_undo(warp, first, spared) else return
-  @changes[at].take_back(edit warp, first, spared)
+// Takes back the latest change and forgets it. If it had nothing left, this says why.
+pub fn History.undo(edit self, edit warp: Warp, first: Size, spared: Span) -> Hindrance? {
   @end_stroke()
-  @changes.truncate(at)
+  latest = try @changes.pop()
+  if not latest.has_anything_left(warp, first, spared) { return latest.hindrance(first, spared) }
+  latest.take_back(edit warp, first, spared)
+  none
 }

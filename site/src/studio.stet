@@ -8,6 +8,7 @@ import ./drafts { Draft }
 import ./dyes { Dye, Yarn }
 import ./gaze { Gaze }
 import ./hand { Hand }
+import ./history { Hindrance }
 import ./sampler { Variable }
 import ./span { Span }
 import ./threading { ShaftCount }
@@ -25,6 +26,10 @@ pub var tracing: Tracing? = none
 
 // What came of the rows that she has just marked.
 pub var notice: Text? = none
+
+// Why the Undo that she has just pressed changed nothing.
+pub var hindrance: Hindrance? = none
+var undo_presses = 0
 
 // Whether she has painted or threaded anything herself.
 pub var has_own_work = false
@@ -89,7 +94,7 @@ pub fn press(event: PointerEvent) {
 }
 
 fn press_at(uv: Vec2) {
-  @notice = none
+  (@notice, @hindrance) = (none, none)
   @hand.press(bench.world, @layout.to_scene(uv))
   point_at(uv)
 }
@@ -220,7 +225,16 @@ pub fn undo() {
 
   if not @can_undo { return }
   @apprentice.stand_back(bench.world)
-  bench.adjust((edit world) => world.undo())
+  bench.adjust((edit world) => @hindrance = world.undo())
+  @undo_presses += 1
+}
+
+task forget_hindrance {
+  run while @hindrance is not none
+  restart on @undo_presses
+
+  await sleep(10s)
+  @hindrance = none
 }
 
 pub fn choose_yarn(yarn: Yarn) {

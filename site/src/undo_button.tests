@@ -265,6 +265,26 @@ test "a late Undo says why it changed nothing, and only the next takes off her l
   expect caption(page).starts_with("Paint on the bare") and page.tab.is_disabled("Undo")
 }
 
+test "the caption says so for ten seconds after each such Undo, or until she presses on the loom" {
+  set_time_limit(16m)
+  page = bare_loom()
+  paint_line(page)
+  for y in [10, 20, 30] { page.drag(5.5, F32(y), 5.5, F32(y)) }
+  weave(page, 12)
+  for _ in 0..2 {
+    page.tab.press("ctrl+z")
+    wait(9s)
+    expect caption(page) == too_late
+  }
+
+  wait(1500ms)
+  expect caption(page) != too_late
+  page.tab.press("ctrl+z")
+  expect caption(page) == too_late and page.tab.is_enabled("Undo")
+  page.drag(-40, 30, -40, 30)
+  expect caption(page) != too_late
+}
+
 test "it also spares her line if a sampler has taken the rows that she washed" {
   set_time_limit(16m)
   page = paused()

@@ -102,14 +102,14 @@ test "only the unwoven part of a stroke is taken back" {
   expect world.warp.is_bare_from(0) and world.loom == before
 }
 
-test "strokes that are all woven are passed over, though they count among the 20" {
+test "strokes that are all woven count among the 20" {
   var world = World()
   paint_stripe(edit world)
   (woven, is_in_reach) = each((19, true), (20, false))
   for row in 1..=woven { paint_stripe(edit world, first: row, last: row) }
   weave(edit world, 20)
   expect world.can_undo() == is_in_reach
-  world.undo()
+  for _ in 0..=woven { world.undo() }
   expect world.warp.is_bare_from(0) == is_in_reach and not world.can_undo()
 }
 
@@ -196,6 +196,16 @@ test "his paint stays where he went over hers in the same color" {
   expect world.warp.rows == rows
 }
 
+test "Undo says so if he has painted over all of her stroke that isn't woven" {
+  var world = World()
+  paint_stripe(edit world)
+  stroke(edit world, :woad, [(5, 10), (20, 10)])
+  weave(edit world, each(0, 12))
+  world.paint_for_good(vec2(0, 10.5), vec2(25, 10.5), Brush { dye: each(:woad, :fern), radius: 4 })
+  before = copy world.warp
+  expect world.undo() == :apprentice and world.warp == before
+}
+
 // ## With a sampler
 
 test "rinsed paint comes back only beyond a sampler that has since taken its rows" {
@@ -221,6 +231,19 @@ test "if the sampler has all of its rows, it can be brought back once that's sto
   if each(true, false) { world.stop_sampler() } else { world.rinse() }
   world.undo()
   expect world.warp.rows == stripe_on(61, 80)
+}
+
+test "a wash that Undo met under a sampler is forgotten, and what it washed off no longer shows" {
+  var world = World()
+  paint_stripe(edit world)
+  stroke(edit world, :woad, [(100, 10)])
+  stroke(edit world, none, [(100, 10)])
+  world.start_sampler(traced(20), :floats)
+  expect world.undo() == :sampler
+
+  world.stop_sampler()
+  expect world.undo() == :as_before and world.warp.rows == stripe_on(61, 80)
+  expect world.undo() is none and world.warp.is_bare_from(0)
 }
 
 test "undoing a rinse doesn't restart the sampler that it ended" {

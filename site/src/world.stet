@@ -3,7 +3,7 @@ import shading { Vec2, vec2 }
 import ./cloth { FloatLimit, PaintRow, Setup, bare_row }
 import ./drafts { Draft }
 import ./dyes { Yarn }
-import ./history { Change, History }
+import ./history { Change, Hindrance, History }
 import ./layout { any_thread_at }
 import ./loom { Loom }
 import ./reasons { Crossing }
@@ -354,15 +354,16 @@ pub fn World.rinse(edit self) {
 pub fn World.can_undo(self) -> Bool {
   claim result == any change in @history.changes { @has_left_to_undo(change) }
 
-  @history.next_to_undo(@warp, @row_count(), @sampler_rows()) is not none
+  @history.can_undo(@warp, @row_count(), @sampler_rows())
 }
 
 spec fn World.has_left_to_undo(self, change: Change) -> Bool {
   change.can_be_undone(@warp, @row_count(), @sampler_rows())
 }
 
-// Takes back her latest stroke or rinse, except from rows that are woven or that a sampler has.
-pub fn World.undo(edit self) {
+// Takes back her latest stroke or rinse, except from rows that are woven or that a sampler has. If
+// that leaves nothing of it, this says why.
+pub fn World.undo(edit self) -> ignorable Hindrance? {
   spec changes = old @history.changes
 
   // No paint is ever lost or changed outside the crossings of her latest stroke or rinse.
@@ -394,6 +395,10 @@ pub fn World.undo(edit self) {
     }
   }
 
+  // Unless the button is dimmed, she either sees the paint change or is told why it didn't.
+  claim (result is not none) == (old @can_undo() and @warp == old @warp)
+
+  if not @can_undo() { return none }
   (first, spared) = (@row_count(), @sampler_rows())
   @history.undo(edit @warp, first, spared)
 }

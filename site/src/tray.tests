@@ -1,7 +1,9 @@
 // Tests of tracing and of samplers, as the weaver meets them on the page.
 import test_tabs { css, wait }
 import ./looking { Visit, is_dark }
-import ./weaving { hex_at, hurry, paint_stripe, paused, ready, trace_rows, vary, weave }
+import ./weaving {
+  hex_at, hurry, paint_stripe, paused, ready, trace_rows, trace_stripe, vary, weave,
+}
 
 with test_tabs
 
@@ -110,6 +112,32 @@ test "each sample is tagged, the controls show her own choices, and a choice cut
   weave(page, 10)
   expect last_tags(page, 2)
     == ["1 of 8, cut short: limit 2, Mirror, 4 shafts", "12. Mirror, 4 shafts, floats to 5"]
+}
+
+test "a press on the floor by the shafts lets a sampler go on, and one that moves a thread doesn't" {
+  set_time_limit(16m)
+  page = paused()
+  trace_stripe(page, 20)
+  vary(page, "Floats")
+  weave(page, 20)
+  page.drag(21.2, -13, 21.2, -13)
+  page.drag(16, 105, 34.2, 105)
+  expect page.tab.is_visible("Stop") and page.tab.is_visible("Threading: Mirror")
+
+  hurry(page, 208)
+  page.tab.click("Sheet")
+  expect page.tab.is_visible("8 of 8 samples finished")
+
+  page.tab.click("Close")
+  vary(page, "Floats")
+  page.drag(34.2, 48.5, 34.2, 48.5)
+  expect not page.tab.is_visible("Stop") and page.tab.is_visible("Threading: By hand")
+
+  page.tab.click("Mirror")
+  vary(page, "Floats")
+  expect page.tab.is_visible("Stop")
+  page.tab.click("Mirror")
+  expect not page.tab.is_visible("Stop")
 }
 
 test "starting a sampler takes the loom from the apprentice" {

@@ -4,9 +4,11 @@ import gpu
 import graphics
 import router
 import widgets/tooltips
+import ./apprentice { Apprentice }
 import ./bench
 import ./draw/scene
 import ./draw/yardage { Yardage }
+import ./hand { Hand }
 import ./heading { Heading }
 import ./help { Help }
 import ./keyboard { KeyGuide }
@@ -19,6 +21,9 @@ import ./world { World }
 
 // The page has one world for as long as it's open.
 claim never uses World.new except [bench.first_world]
+
+// Only these controls can end a sampler early. Her hand and the apprentice have their own claims.
+claim never uses World.stop_sampler except [studio.stop_sampler, studio.rinse, studio.choose_draft, studio.choose_shafts, studio.choose_limit, studio.choose_setup, Hand.release, Apprentice.work]
 
 var screen: HTMLCanvasElement? = none
 var has_gpu: Bool? = none

@@ -68,7 +68,7 @@ pub fn Hand.marked(self, world: World) -> Span? {
 
 // `uv` is where the pointer is on the canvas.
 pub fn Hand.move(edit self, edit world: World, edit gaze: Gaze, uv: Vec2) {
-  claim identical(world.loom, old world.loom)
+  claim identical(world.loom, old world.loom) and identical(world.sampler, old world.sampler)
 
   // Marking rows neither paints nor moves the view.
   claim if old @first_marked is not none {
@@ -116,6 +116,13 @@ pub fn Hand.release(edit self, edit world: World) {
   claim world.loom.has_rested_since(old world.loom)
   claim world.setup().limit == old world.setup().limit
   claim identical(world.warp, old world.warp) and not world.history.is_mid_stroke
+
+  // Letting go ends a sampler just when it changes her threading.
+  claim if world.setup().threading == old world.setup().threading {
+    identical(world.sampler, old world.sampler)
+  } else {
+    not world.is_sampling()
+  }
 
   world.end_stroke()
   if @sketch.take() is some(sketch) { world.rethread(sketch) }

@@ -1,5 +1,7 @@
 import shading { vec2 }
+import ./drafts { Draft }
 import ./layout { shaft_x }
+import ./stripes
 import ./world { Tempo }
 
 fn drag(edit running: World, edit looking: Gaze, from: Vec2, to: Vec2) {
@@ -19,6 +21,20 @@ test "a drag over the shafts moves the threads that it crosses, and paints nothi
   expect after[10..18] == [0, 1, 2, 3, 4, 5, 6, 7]
   expect after[..10] == before[..10] and after[18..] == before[18..]
   expect running.warp.is_bare_from(0)
+}
+
+test "a press that moves no thread changes nothing, whatever she chooses before she lets go" {
+  var running = World(), looking = Gaze(), pointer = Hand()
+
+  // These are on the floor, on a shaft's bare end, and between two threads that are already there.
+  at = each(vec2(shaft_x(2), -13), vec2(shaft_x(7), 105), vec2(shaft_x(0) + 1.3, 49))
+  pointer.press(running, at)
+  pointer.move(edit running, edit looking, Gaze().layout().to_canvas(at))
+  if each(false, true) { running.rethread(Draft.point.threading(6)) }
+  running.start_sampler(stripes.traced(20), :floats)
+  before = copy running
+  pointer.release(edit running)
+  expect running == before
 }
 
 test "a shaft that's to be taken away can't be painted through until it has gone" {

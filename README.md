@@ -36,7 +36,7 @@ Nothing is saved. The bolt lasts until the page is closed or reloaded. Once you'
 - **Sampler** shows your tracing, and weaves it once for each threading (yours, if you drew it, and then the seven drafts), for 4, 6 and 8 shafts, or for each limit from 2 to 9. The rest stays as you have it.
 - **A sampler's rows** follow all the paint that's on the warp, even the apprentice's. It opens with four bare rows that end in a hem. Each sample is a panel of its own: four bare rows, the tracing, and four more that end in its hem. Then a new panel starts with your own threading and limit, which the controls show and the chalk marks all along.
 - **On the warp** its rows are hatched in gray-blue. They take no blush and no brush changes them, though you can paint before and after. Starting one counts as choosing a threading, and the apprentice paints nothing until it ends.
-- **It ends early** if you press Stop, rinse, or choose a threading, shafts or a limit, even the one that you have. Its unwoven paint goes, and yours stays where it is unless you rinsed. If its opening hem was woven, your own panel starts after at most two more rows. The sample that was on the loom is tagged "cut short", even if it lacked only its hem.
+- **It ends early** if you press Stop, rinse, move a thread, or use a control that chooses a threading, shafts or a limit, even the one that you have. A press or drag on the shafts, or on the floor past their ends, lets it go on if it leaves your own threading as it was. The apprentice still takes that as your choice. When it ends early, its unwoven paint goes, and yours stays where it is unless you rinsed. If its opening hem was woven, your own panel starts after at most two more rows. The sample that was on the loom is tagged "cut short", even if it lacked only its hem.
 - **A sample's tag** gives its number, and then its threading, shafts and limit. If it hasn't room for all of that, what was varied comes first, as in "1 of 8: limit 2, Mirror, 8 shafts". One that's cut short is made long enough to show that much.
 - **The sheet** shows the latest sampler's tracing and finished samples, so starting another clears it. *Paint shown* and *Bare raised* are the shares of painted and of bare crossings that are raised in the tracing's rows, with halves rounded up. *Lifts* counts those that keep every weft float within the limit, where any that raise the same threads count once. *Look* goes to the panel, and *Use this* chooses its threading, shafts and limit.
 
@@ -73,6 +73,7 @@ So a narrow stripe that's washed out of a fully painted warp hardly shows, since
 - **A sample is finished once its hem is woven,** and one that's cut short never counts. That the finished ones stay on the sheet when a sampler ends early is only tested.
 - **Tracing, starting and stopping change no woven row and none of your paint.** A sampler starts after all the paint on the warp, and leaves your own threading and limit as you chose them. The apprentice changes nothing while it's under way.
 - **Stop or a rinse ends a sampler, and so does choosing a threading, shafts or a limit.** If a sample was on the loom, a new panel with your choices is then waiting.
+- **Nothing else ends one early.** A press or drag on the loom ends it just when it changes your own threading. Which threads a drag moves is only tested.
 - **The sheet's pictures and shares are those of the sample's rows in the cloth,** and its lifts are the different sets of threads that can be raised with no weft float over the limit.
 
 ### Proved of Undo

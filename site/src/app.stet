@@ -23,7 +23,16 @@ import ./world { World }
 claim never uses World.new except [bench.first_world]
 
 // Only these controls can end a sampler early. Her hand and the apprentice have their own claims.
-claim never uses World.stop_sampler except [studio.stop_sampler, studio.rinse, studio.choose_draft, studio.choose_shafts, studio.choose_limit, studio.choose_setup, Hand.release, Apprentice.work]
+claim never uses World.stop_sampler except [
+  studio.stop_sampler,
+  studio.rinse,
+  studio.choose_draft,
+  studio.choose_shafts,
+  studio.choose_limit,
+  studio.choose_setup,
+  Hand.release,
+  Apprentice.work,
+]
 
 var screen: HTMLCanvasElement? = none
 var has_gpu: Bool? = none

@@ -185,6 +185,15 @@ test "the apprentice doesn't replace a threading that she drew" {
   expect page.tab.is_visible(if has_drawn { "Threading: By hand" } else { "Threading: Point" })
 }
 
+test "nor one that she kept, by a press on the shafts that moved no thread" {
+  set_time_limit(16m)
+  page = Visit(width: 800, height: 500)
+  page.drag(22, 105, 22, 105)
+  page.tab.click("Brisk")
+  wait(9s)
+  expect page.tab.is_visible("Threading: Mirror")
+}
+
 test "her brush is drawn, with a bead on each thread of its shaft, and its paint has a faint echo" {
   set_time_limit(16m)
   page = Visit.alone()

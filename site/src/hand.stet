@@ -48,8 +48,7 @@ pub fn Hand.held_brush(self, world: World) -> HeldBrush? {
 
 pub fn Hand.press(edit self, world: World, at: Vec2) {
   (@at, @travel) = (at, world.travel())
-  (@held, @wound) = (part_at(world, at), none)
-  @sketch = if @held == :shafts { world.setup().threading } else { none }
+  (@held, @sketch, @wound) = (part_at(world, at), none, none)
   @first_marked = if @held == :cloth and @is_tracing { world.row_at(at.x) } else { none }
 }
 
@@ -82,7 +81,7 @@ pub fn Hand.move(edit self, edit world: World, edit gaze: Gaze, uv: Vec2) {
   carried = from - vec2(F32(world.travel() - @travel), 0)
   match @held {
     some(:warp) => world.paint(carried, to, @brush)
-    some(:shafts) => if edit @sketch is some(sketch) { thread_along(edit sketch, from, to) }
+    some(:shafts) => @draw_threading(world, from, to)
     some(:cloth) if @first_marked is not none => {}
     some(:cloth) if gaze.follows_cloth() => gaze.pull(world, to.x - carried.x)
     some(:cloth) => gaze.pull(world, to.x - from.x)
@@ -100,6 +99,14 @@ fn Hand.look_along_bolt(edit self, world: World, edit gaze: Gaze, x: F32) {
   if x > lying.left and @wound is some(rows) { lying.first = rows }
   @wound = lying.first
   gaze.center_on(world, world.x_of(0) + lying.row_at(x))
+}
+
+// There's no sketch until a thread moves, so a press that moves none has nothing to choose.
+fn Hand.draw_threading(edit self, world: World, from: Vec2, to: Vec2) {
+  so_far = @sketch else world.setup().threading
+  var drawn = copy so_far
+  thread_along(edit drawn, from, to)
+  if drawn != so_far { @sketch = drawn }
 }
 
 // Moves the threads that a line crosses to the shafts where it crosses them.
@@ -125,7 +132,7 @@ pub fn Hand.release(edit self, edit world: World) {
   }
 
   world.end_stroke()
-  if @sketch.take() is some(sketch) { world.rethread(sketch) }
+  if @sketch.take() is some(sketch) and sketch != world.setup().threading { world.rethread(sketch) }
   if @first_marked.take() is not none { @is_tracing = false }
   @held = none
 }

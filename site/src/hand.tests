@@ -37,6 +37,21 @@ test "a press that moves no thread changes nothing, whatever she chooses before 
   expect running == before
 }
 
+test "nor does a drag that puts its threads back where they were" {
+  var running = World(), looking = Gaze(), pointer = Hand()
+  running.start_sampler(stripes.traced(20), :floats)
+  before = copy running
+  (home, away) = (vec2(shaft_x(0) + 1.3, 49), vec2(shaft_x(7), 49))
+  pointer.press(running, away)
+  for at in [away, home] {
+    pointer.move(edit running, edit looking, Gaze().layout().to_canvas(at))
+    expect (pointer.sketch == running.setup().threading) == (at == home)
+  }
+
+  pointer.release(edit running)
+  expect running == before
+}
+
 test "a shaft that's to be taken away can't be painted through until it has gone" {
   var running = World()
   running.use_shafts(4)

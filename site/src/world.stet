@@ -55,9 +55,15 @@ pub type World {
     latest.can_go_on(@loom)
   }
   // Only Stop, a rinse or a choice of setup ends a sampler early.
-  claim every method except [start_sampler, stop_sampler, rinse, choose, rethread, use_shafts, limit_floats] {
-    identical(@sampler, old @sampler)
-  }
+  claim every method except [
+    start_sampler,
+    stop_sampler,
+    rinse,
+    choose,
+    rethread,
+    use_shafts,
+    limit_floats,
+  ] { identical(@sampler, old @sampler) }
   // However a sample is cut short, a new panel with her choices is to follow it.
   claim every method except [step, start_pass] {
     if old @sampler is some(latest) and latest.has_sample_on(@loom.cloth.rows.size) {

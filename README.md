@@ -22,6 +22,7 @@ Nothing is saved. The bolt lasts until the page is closed or reloaded. Once you'
 ## The controls
 - **Each can be brought whole into sight,** in any window from 320 by 256 up. In a short one, the loom gives up height so that the toolbar shows below it, in one row that scrolls sideways. If there still isn't room, the page scrolls.
 - **No button covers another,** unless it's in a dialog or popover that you opened. "Back to the loom" goes below the sampler's buttons if it doesn't fit beside them.
+- **A double click doesn't go through a button.** When a click or tap takes its own button out of sight, or opens a dialog over it, a second press within half a second and 24 px of it does nothing, whatever lies there. That doesn't apply to the keys, or to a button that stays in sight, such as Undo.
 
 ## Undo
 - **It takes back your latest stroke or rinse,** and then the one before, as far as your last 20 that changed any paint. A stroke is all that you paint or wash from press to release, though a rinse in the middle makes it two. Each crossing that it changed gets back what it had, however far the warp has moved. There's no redo, and no threading, limit, weft or tracing is taken back.
@@ -96,6 +97,7 @@ So a narrow stripe that's washed out of a fully painted warp hardly shows, since
 - **Undo.** Two threads are compared with a plain model, in generated sessions of strokes, rinses, weaving, samplers and the apprentice's paint. On the page, the paint is read back from the canvas after an Undo by pointer, keys and touch. That covers where a stroke starts and ends, and that he stands back. That the loom weaves as it did without Undo rests on the older tests, which pin its figures.
 - **A sample's tag.** On a phone, its number and its limit have to be in sight for motifs of 10, 19 and 20 rows, and its shafts for one of 19. A long name such as "Summer and winter" is cut off, and a motif of five rows leaves room for just the number.
 - **The controls' places.** In 18 windows from 320 by 256 up, each control has to scroll whole into sight, also in the sheet, the popover and the help, and none may overlap another. In five that are like a phone on its side, the loom and the toolbar have to show together.
+- **Double clicks.** Each kind of button that goes out of sight is followed by a second press, by mouse and by finger, and nothing that shows may change. The half second and the 24 px are tried from both sides. That a page which is busy still goes by when you pressed was only tried by hand.
 - **That nothing panics** while the weaver and the apprentice work at once, in generated sessions.
 - **The rest:** that a stroke lands on the right threads, that a press on the bolt goes to the right row, that the keys reach each part of the scene, the warning before a reload, the drafts, how the apprentice paints and stands back, that he waits for her paint to be woven before he rethreads, that he keeps to a threading that she draws, the figures, the captions and the tune's notes. For the shafts, their eyes, the shuttle, the brushes and the glass, the tests look at a few pixels of each.
 
@@ -112,6 +114,6 @@ It's all in site/src.
 | The world round them | world, warp, history (what Undo takes back), pose, hand, gaze, bolt, apprentice and motifs. layout.stet says where things are |
 | Samplers | tracing, sampler (its plan, which world weaves), findings and miniature (what the sheet says and shows) |
 | The picture | draw/, starting with scene.stet. There are no images, since shaders cut out every shape |
-| The page | app, bench (its world), studio (the rest of its state), toolbar, heading, tags, tray, sheet, easel, keyboard, help and sound |
+| The page | app, bench (its world), studio (the rest of its state), toolbar, heading, tags, tray, sheet, easel, keyboard, double_press, help and sound |
 
 The page uses Stet's look, icons, tooltips, dialog, popover and shortcuts, and extra/gestures for the wheel. It leaves out extra/zoomable, which pans a picture of a fixed size: the bolt keeps growing, and a drag here may paint or rethread instead. It leaves out extra/data_table too, since the sheet is a gallery: a table's rows would show three of the pictures at a time, and the point is to see them side by side. And it leaves out extra/undo, which goes back to a whole earlier value: here the warp has moved on since, and the apprentice's paint has to stay.

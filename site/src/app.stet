@@ -6,6 +6,7 @@ import router
 import widgets/tooltips
 import ./apprentice { Apprentice }
 import ./bench
+import ./double_press
 import ./draw/scene
 import ./draw/yardage { Yardage }
 import ./hand { Hand }
@@ -84,7 +85,7 @@ view Page() {
   // No control, key or pointer weaves a row.
   claim never uses bench.step
 
-  <main class="dark" on.keydown={help.press_key(event)}>
+  <main class="dark" on.mount={double_press.listen()} on.keydown={help.press_key(event)}>
     <Heading/>
     <div class="stage">
       <canvas

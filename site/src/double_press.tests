@@ -54,8 +54,10 @@ fn tap_at(page: Visit, at: (F64, F64)) {
 test "a double tap on Floats leaves no dab, and a tap there a second later reaches the loom" {
   set_time_limit(16m)
   page = Visit(width: 390, height: 800, has_touch: true)
-  for control in ["Pause", "Apprentice", "Rinse the whole warp"] { page.tab.click(control) }
+  page.tab.click("Apprentice")
+  hurry(page, 112)
   trace_stripe(page, 20)
+  expect page.tab.is_disabled("Undo")
   paint_line(page)
   page.tab.tap("Sampler")
   floats = middle_of(page.tab.bounding_box("Floats"))
@@ -163,16 +165,16 @@ test "a press that's later or further off reaches the loom, and so does one afte
   page = paused()
   paint_line(page)
   for (second, is_too_far) in [
-    (Second { delay: 499ms, right: 0.0, down: 24.0 }, false),
+    (Second { delay: 500ms, right: 0.0, down: 24.0 }, false),
     (Second { delay: 501ms, right: 0.0, down: 0.0 }, true),
     (Second { delay: 0ms, right: 0.0, down: 25.0 }, true),
     (Second { delay: 0ms, right: -17.0, down: 17.0 }, true),
   ] {
     page.tab.press("b")
     expect is_heeded(page, page.tab.bounding_box("Back to the loom"), second) == is_too_far
-    wait(1s)
   }
 
+  wait(1s)
   page.tab.press("b")
   page.tab.hover("Back to the loom")
   page.tab.press_in("Back to the loom", "enter")

@@ -158,3 +158,18 @@ test "and each of those in the sheet, the popover and the help" {
     }
   }
 }
+
+// A test's browser has no scroll bars. On a desktop the page, the sheet and its list may each have
+// one, which takes 15 px.
+test "the sheet of a long motif leaves room for its buttons beside the scroll bars" {
+  set_time_limit(16m)
+  page = with_every_button(80)
+  hurry(page, 92)
+  page.tab.click("Sheet")
+  for size in window_sizes() {
+    resize(page, size)
+    list = page.tab.bounding_box(css("dialog ol"))
+    expect page.tab.bounding_boxes(css("dialog ol button"))
+      .all(box => box.width <= list.width - 3 * 15)
+  }
+}

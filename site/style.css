@@ -118,6 +118,9 @@ dialog.comparison {
 .comparison li p { font-size: 0.8rem; line-height: 1.25; color: #ffd98a; }
 .comparison footer { display: flex; gap: 0.4rem; margin-top: auto; padding: 3px; }
 
+/* In the narrowest windows, a long tracing shrinks to leave room for the samples' buttons. */
+.comparison:not(.upright) > figure .easel { max-width: calc(100vw - 12.5rem); object-fit: contain; object-position: top; }
+
 dialog.comparison.upright { grid-template: auto auto minmax(0, 1fr) / minmax(0, 1fr); }
 .comparison.upright figure { display: flex; align-items: center; gap: 0.75rem; }
 .comparison.upright ol { grid-template-columns: repeat(auto-fill, minmax(min(20rem, 100%), 1fr)); }

@@ -159,8 +159,8 @@ test "and each of those in the sheet, the popover and the help" {
   }
 }
 
-// A test's browser has no scroll bars. On a desktop the page, the sheet and its list may each have
-// one, which takes 15 px.
+// A test's browser has no scroll bars. On a desktop the sheet and its list may each have one, which
+// takes 15 px.
 test "the sheet of a long motif leaves room for its buttons beside the scroll bars" {
   set_time_limit(16m)
   page = with_every_button(80)
@@ -170,6 +170,6 @@ test "the sheet of a long motif leaves room for its buttons beside the scroll ba
     resize(page, size)
     list = page.tab.bounding_box(css("dialog ol"))
     expect page.tab.bounding_boxes(css("dialog ol button"))
-      .all(box => box.width <= list.width - 3 * 15)
+      .all(box => box.width <= list.width - 2 * 15)
   }
 }

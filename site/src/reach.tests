@@ -81,6 +81,9 @@ test "on a phone, Stop and Back to the loom are both in sight, and one tap ends 
     page.tab.tap("Stop")
     expect not page.tab.is_visible("Stop") and page.tab.is_visible("Back to the loom")
     for control in ["Sampler", "Floats"] { page.tab.press_in(control, "enter") }
+
+    // Stop may be in the same place in the next window, where a quick tap would be a double tap.
+    wait(500ms)
   }
 }
 

@@ -22,14 +22,14 @@ Nothing is saved. The bolt lasts until the page is closed or reloaded. Once you'
 ## The controls
 - **Each can be brought whole into sight,** in any window from 320 by 256 up. In a short one, the loom gives up height so that the toolbar shows below it, in one row that scrolls sideways. If there still isn't room, the page scrolls.
 - **No button covers another,** unless it's in a dialog or popover that you opened. "Back to the loom" goes below the sampler's buttons if it doesn't fit beside them.
-- **A double click doesn't go through a button.** When a click or tap takes its own button out of sight, or opens a dialog over it, a second press within half a second and 24 px of it does nothing, whatever lies there. That doesn't apply to the keys, or to a button that stays in sight, such as Undo.
+- **A double click doesn't go through a button.** When a click or tap takes its own button out of sight, or opens a dialog over it, a second press within half a second and 24 px of it does nothing, whatever lies there. That doesn't apply to the keys, or to a button that stays in sight, such as Undo. A double click outside a dialog closes it, and its second half may reach the loom.
 
 ## Undo
-- **It takes back your latest stroke or rinse,** and then the one before, as far as your last 20 that changed any paint. A stroke is all that you paint or wash from press to release, though a rinse in the middle makes it two. Each crossing that it changed gets back what it had, however far the warp has moved. There's no redo, and no threading, limit, weft or tracing is taken back.
+- **It takes back your latest stroke or rinse,** and then the one before, as far as your last 20. One that changes no paint isn't counted. A stroke is all that you paint or wash from press to release, though a rinse in the middle makes it two. Each crossing that it changed gets back what it had, however far the warp has moved. There's no redo, and no threading, limit, weft or tracing is taken back.
 - **Woven rows stay as they are,** so only the unwoven part of a stroke is taken back.
 - **So do a sampler's rows,** since each sample has to be exactly its tracing. Paint that would come back on them is left out for good, so press Stop first if you want it all. Undoing a rinse doesn't restart a sampler that it ended.
 - **The apprentice's paint stays** wherever he has put it down since, even in the color that was there. Undoing a rinse brings back his paint with yours. After an Undo he stands back.
-- **Each press deals with just one stroke or rinse, your latest.** If that has nothing left to take back, no paint changes and it's forgotten. The caption says why, for ten seconds or until your next Undo or press on the loom. Only a further press goes on to the one before.
+- **Each press deals with just one stroke or rinse, your latest.** If that has nothing left to take back, no paint changes and it's forgotten. The caption says why, for ten seconds or until your next Undo or press on the loom, and that comes before any other caption. Only a further press goes on to the one before.
 - **The button is dimmed** when none of the 20 has anything left, and while you're pressing on the loom. Undo then does nothing, and forgets nothing.
 
 ## Tracings and samplers

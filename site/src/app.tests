@@ -1,11 +1,12 @@
 import test_tabs { css, open_blank_tab, open_tab, wait }
-import ./looking { Visit, is_blue, is_brass, is_claret, is_dark, is_linen, is_red, is_wood }
+import ./canvas_helpers { is_blue, is_brass, is_claret, is_dark, is_linen, is_red, is_wood }
+import ./page_helpers { Screen, Visit, phone, quiet_page }
 
 with test_tabs
 
 test "paint shows on the warp, and then in the cloth with an echo on each side" {
   set_time_limit(16m)
-  page = Visit.alone()
+  page = quiet_page(:running)
   page.drag(4, 48.5, 12, 48.5)
   page.look()
   expect page.count(6, 48, is_red) == 5 and page.count(6, 16, is_red) == 0
@@ -19,7 +20,7 @@ test "paint shows on the warp, and then in the cloth with an echo on each side" 
 
 test "the frame, the reed and the shuttle are drawn, and the shafts spell out the threading" {
   set_time_limit(16m)
-  page = Visit.alone()
+  page = quiet_page(:running)
   page.look()
   expect is_wood(page.color(-40, -6.5)) and not is_wood(page.color(-40, -13))
   expect is_wood(page.color(11, -1)) and not is_wood(page.color(1, -2))
@@ -32,7 +33,7 @@ test "the frame, the reed and the shuttle are drawn, and the shafts spell out th
 
 test "at the slow tempo, the shuttle is seen in flight with its weft behind it" {
   set_time_limit(16m)
-  page = Visit.alone()
+  page = quiet_page(:running)
   page.tab.click("Slow")
   wait(500ms)
   page.look()
@@ -44,7 +45,7 @@ test "at the slow tempo, the shuttle is seen in flight with its weft behind it" 
 
 test "a shaft that rises for paint is drawn longer than one that stays down" {
   set_time_limit(16m)
-  page = Visit.alone()
+  page = quiet_page(:running)
   page.drag(4, 48.5, 12, 48.5)
   wait(1500ms)
   page.tab.click("Slow")
@@ -55,7 +56,7 @@ test "a shaft that rises for paint is drawn longer than one that stays down" {
 
 test "each pass adds a row to the cloth, and takes its own length from the shuttle" {
   set_time_limit(16m)
-  page = Visit.alone()
+  page = quiet_page(:running)
   before = page.figures()
   wait(250ms)
   after = page.figures()
@@ -65,8 +66,7 @@ test "each pass adds a row to the cloth, and takes its own length from the shutt
 
 test "the loom can be paused, and hurried" {
   set_time_limit(16m)
-  page = Visit.alone()
-  page.tab.click("Pause")
+  page = quiet_page(:paused)
   before = page.figures()
   wait(1s)
   expect page.figures() == before
@@ -78,7 +78,7 @@ test "the loom can be paused, and hurried" {
 
 test "the controls change the paint, the weft and the threading" {
   set_time_limit(16m)
-  page = Visit.alone()
+  page = quiet_page(:running)
   for control in ["Woad", "Broad brush", "Claret", "Straight", "4 shafts"] {
     page.tab.click(control)
   }
@@ -102,7 +102,7 @@ test "the controls change the paint, the weft and the threading" {
 
 test "the bolt shows the panels so far, and a press on it goes back to look at one" {
   set_time_limit(16m)
-  page = Visit.alone()
+  page = quiet_page(:running)
   page.look()
 
   // The first rows are bare indigo. Row 485 is between two motifs, in a claret panel.
@@ -122,14 +122,14 @@ test "the bolt shows the panels so far, and a press on it goes back to look at o
 
 test "the wheel scrolls back along the cloth" {
   set_time_limit(16m)
-  page = Visit.alone()
+  page = quiet_page(:running)
   page.tab.scroll_by(css("canvas"), 0.0, 2000.0)
   expect page.tab.texts(css(".tag")).has("2. Summer and winter, 8 shafts, floats to 7")
 }
 
 test "each panel in view has a tag, and rethreading adds one" {
   set_time_limit(16m)
-  page = Visit.alone()
+  page = quiet_page(:running)
   mirror = "5. Mirror, 8 shafts, floats to 7"
   expect page.tab.texts(css(".tag")) == ["4. Rosepath, 8 shafts, floats to 7", mirror]
 
@@ -141,7 +141,7 @@ test "each panel in view has a tag, and rethreading adds one" {
 
 test "a drag over the shafts threads them by hand, and starts one panel" {
   set_time_limit(16m)
-  page = Visit.alone()
+  page = quiet_page(:running)
   page.drag(33, 40, 33, 56)
   wait(2s)
   page.look()
@@ -151,7 +151,7 @@ test "a drag over the shafts threads them by hand, and starts one panel" {
 
 test "the eyes stay on their shafts until a row is woven on the new threading" {
   set_time_limit(16m)
-  page = Visit.alone()
+  page = quiet_page(:running)
   for control in ["Pause", "Straight"] { page.tab.click(control) }
   page.look()
 
@@ -166,7 +166,7 @@ test "the eyes stay on their shafts until a row is woven on the new threading" {
 
 test "a threading that she drew outlasts a press on any number of shafts" {
   set_time_limit(16m)
-  page = Visit.alone()
+  page = quiet_page(:running)
   page.drag(22, 40, 22, 56)
   for count in [8, 6, 4] {
     page.tab.click("{count} shafts")
@@ -178,7 +178,7 @@ test "a threading that she drew outlasts a press on any number of shafts" {
 test "the apprentice doesn't replace a threading that she drew" {
   set_time_limit(16m)
   has_drawn = each(true, false)
-  page = Visit(width: 800, height: 500)
+  page = Visit(on: Screen { width: 800, height: 500 })
   if has_drawn { page.drag(22, 40, 22, 56) }
   page.tab.click("Brisk")
   wait(9s)
@@ -187,7 +187,7 @@ test "the apprentice doesn't replace a threading that she drew" {
 
 test "nor one that she kept, by a press on the shafts that moved no thread" {
   set_time_limit(16m)
-  page = Visit(width: 800, height: 500)
+  page = Visit(on: Screen { width: 800, height: 500 })
   page.drag(22, 105, 22, 105)
   page.tab.click("Brisk")
   wait(9s)
@@ -196,7 +196,7 @@ test "nor one that she kept, by a press on the shafts that moved no thread" {
 
 test "her brush is drawn, with a bead on each thread of its shaft, and its paint has a faint echo" {
   set_time_limit(16m)
-  page = Visit.alone()
+  page = quiet_page(:running)
   page.drag(50, 48.5, 60, 48.5)
   page.point_at(80, 48.5)
   page.look()
@@ -211,14 +211,14 @@ test "her brush is drawn, with a bead on each thread of its shaft, and its paint
 
 test "the glass magnifies the cloth, explains a crossing, and travels with it" {
   set_time_limit(16m)
-  page = Visit.alone()
+  page = quiet_page(:running)
   page.drag(4, 48.5, 12, 48.5)
   wait(4s)
   page.point_at(-9.5, 16.5)
   wait(750ms)
   page.look()
-  expect page.tab.texts(css(".caption"))
-    == ["Thread 17 is an echo. It shares shaft 1 with thread 47, which is painted."]
+  expect page.caption()
+    == "Thread 17 is an echo. It shares shaft 1 with thread 47, which is painted."
 
   // The echo is five threads wide, and looks three times that.
   expect is_brass(page.color(-13.5, -4.5)) and is_linen(page.color(-13.5, 22.9))
@@ -236,7 +236,7 @@ test "the sound starts off, and plays without a fault" {
 
 test "the help explains the loom, and the keys that it lists work" {
   set_time_limit(16m)
-  page = Visit.alone()
+  page = quiet_page(:running)
   page.tab.click("How it works")
   expect page.tab.is_visible("Why a picture becomes a pattern")
     and page.tab.is_visible("Next threading")
@@ -264,7 +264,7 @@ test "the first screen has the apprentice's cloth, his latest motif and his brus
 
 test "on a phone the loom stands upright, and a second finger doesn't smear the paint" {
   set_time_limit(16m)
-  page = Visit(width: 390, height: 800)
+  page = Visit(on: phone)
   page.tab.click("Pause")
   page.tab.click("Rinse the whole warp")
   (canvas, first, second) = (css("canvas"), page.pixel(60, 20.5), page.pixel(60, 70.5))
@@ -282,7 +282,7 @@ test "on a phone the loom stands upright, and a second finger doesn't smear the 
 
 test "the cloth outlasts the loss of the GPU" {
   set_time_limit(16m)
-  page = Visit.alone()
+  page = quiet_page(:running)
   page.drag(4, 48.5, 12, 48.5)
   wait(4s)
   page.tab.click("Pause")
@@ -332,7 +332,7 @@ test "coming back from a look along the cloth keeps the rows that were woven mea
 test "the apprentice's button has his name on it, and fits beside the figures on a phone too" {
   set_time_limit(16m)
   (width, height) = each((1100, 740), (360, 740))
-  tab = Visit(width: width, height: height).tab
+  tab = Visit(on: Screen { width, height }).tab
   expect tab.texts(css(".heading button")).has("Apprentice")
   (button, figures) = (tab.bounding_box("Apprentice"), tab.bounding_box(css(".figures")))
   expect button.x >= figures.x + figures.width

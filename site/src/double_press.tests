@@ -1,18 +1,17 @@
 // Tests that the second half of a double click does nothing, if the first took its button away.
 import random
 import test_tabs { BoundingBox, css, wait }
-import ./looking { Visit }
-import ./paints { line, paint_line, paint_on }
-import ./weaving { hurry, paused, trace_stripe, vary }
+import ./canvas_helpers { line_crossings, paint_on }
+import ./page_helpers { Visit, quiet_page, touch_phone }
 
 with test_tabs
 
 // The eight samples of a sampler of floats are on the sheet, and the warp is bare.
 fn with_full_sheet() -> Visit {
-  page = paused()
-  trace_stripe(page, 20)
-  vary(page, "Floats")
-  hurry(page, 228)
+  page = quiet_page(:paused)
+  page.trace_stripe(20)
+  page.vary("Floats")
+  page.hurry(228)
   page
 }
 
@@ -21,7 +20,7 @@ test "a double click on Use this chooses just the sample's setup, and one on Und
   page = with_full_sheet()
   page.tab.click("Sheet")
   page.tab.double_click("Use this, from sample 3")
-  hurry(page, 14)
+  page.hurry(14)
   expect page.tab.texts(css(".tag")).last() == "15. Mirror, 8 shafts, floats to 4"
 
   page.tab.click("Sheet")
@@ -53,16 +52,15 @@ fn tap_at(page: Visit, at: (F64, F64)) {
 
 test "a double tap on Floats leaves no dab, and a tap there a second later reaches the loom" {
   set_time_limit(16m)
-  page = Visit(width: 390, height: 800, has_touch: true)
-  page.tab.click("Apprentice")
-  hurry(page, 112)
-  trace_stripe(page, 20)
+  page = quiet_page(:nothing_to_undo, on: touch_phone)
+  page.trace_stripe(20)
   expect page.tab.is_disabled("Undo")
-  paint_line(page)
+  page.paint_line()
   page.tab.tap("Sampler")
   floats = middle_of(page.tab.bounding_box("Floats"))
   for _ in 0..2 { tap_at(page, floats) }
-  expect page.tab.is_visible("Stop") and paint_on(page, first: 59, last: 80) == line(61, 80)
+  expect page.tab.is_visible("Stop")
+    and paint_on(page, first: 59, last: 80) == line_crossings(61, 80)
 
   // If the line is all that she has painted, one Undo leaves nothing for another.
   page.tab.press("ctrl+z")
@@ -126,7 +124,7 @@ test "whichever button goes out of sight, a second press near it does nothing" {
   set_time_limit(16m)
   (width, height, by_finger) = each((1100, 740, false), (390, 800, true))
   page = with_full_sheet()
-  paint_line(page)
+  page.paint_line()
   page.tab.resize(width, height)
   wait(250ms)
 
@@ -162,8 +160,8 @@ test "whichever button goes out of sight, a second press near it does nothing" {
 
 test "a press that's later or further off reaches the loom, and so does one after a key" {
   set_time_limit(16m)
-  page = paused()
-  paint_line(page)
+  page = quiet_page(:paused)
+  page.paint_line()
   for (second, is_too_far) in [
     (Second { delay: 500ms, right: 0.0, down: 24.0 }, false),
     (Second { delay: 501ms, right: 0.0, down: 0.0 }, true),

@@ -1,28 +1,23 @@
 // Tests that the keys can do all that a pointer can.
 import test_tabs { css, wait }
+import ./canvas_helpers { is_red }
 import ./hand { Part }
-import ./looking { Visit, is_red }
+import ./page_helpers { Screen, Visit, laptop, phone }
 
 with test_tabs
 
 // The loom is paused, and she has tabbed to it. That puts her hand at (60, 48.5).
-fn at_the_loom(width: Int = 1100, height: Int = 740) -> Visit {
-  page = Visit(width: width, height: height)
+fn at_the_loom(on: Screen = laptop) -> Visit {
+  page = Visit(on: on)
   for control in ["Pause", "Rinse the whole warp"] { page.tab.press_in(control, "enter") }
   page.tab.press_in("How it works", "tab")
   page
 }
 
-fn drag_with(page: Visit, keys: [Str]) {
-  page.tab.key_down("space")
-  for key in keys { page.tab.press(key) }
-  page.tab.key_up("space")
-}
-
 test "she can paint with the keys" {
   set_time_limit(16m)
   page = at_the_loom()
-  drag_with(page, ["shift+right", "shift+right"])
+  page.drag_by_keys("shift+right shift+right")
   page.tab.press("shift+down")
   page.tab.press("shift+right")
   page.look()
@@ -41,20 +36,20 @@ test "she can use every part of the scene with the keys" {
   page = at_the_loom()
   match part {
     :warp => {
-      drag_with(page, ["up"])
+      page.drag_by_keys("up")
       stride(page, "down", 3)
       page.look()
       expect page.count(60, 47, is_red) == 5
     }
     :shafts => {
       stride(page, "left", 3)
-      drag_with(page, ["shift+down"])
+      page.drag_by_keys("shift+down")
       expect page.tab.is_visible("Threading: By hand")
     }
     :cloth => {
       stride(page, "left", 7)
       page.tab.press("down")
-      expect page.tab.texts(css(".caption"))[0].starts_with("Thread 50 is ")
+      expect page.caption().starts_with("Thread 50 is ")
     }
     :bolt => {
       stride(page, "down", 7)
@@ -70,7 +65,7 @@ test "she can use every part of the scene with the keys" {
 
 test "her hand is marked, follows the arrows on an upright screen too, and stays on the canvas" {
   set_time_limit(16m)
-  page = at_the_loom(width: 390, height: 800)
+  page = at_the_loom(on: phone)
   for key in ["shift+up", "shift+left"] { page.tab.press(key) }
   (canvas, mark) = (page.tab.bounding_box(css("canvas")), page.tab.bounding_box(css(".key-cursor")))
   (x, y) = page.pixel(70, 38.5)

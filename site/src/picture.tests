@@ -3,10 +3,11 @@ import shading { Rgb, srgb }
 import test_tabs { TestColor, css, wait }
 import ./apprentice { Apprentice }
 import ./bolt { Bolt }
+import ./canvas_helpers { hex_of, is_blue }
 import ./cloth { Row }
 import ./drafts { Draft }
 import ./layout { Layout }
-import ./looking { Visit, is_blue }
+import ./page_helpers { Visit }
 import ./threading { thread_count }
 import ./world { World }
 
@@ -30,7 +31,7 @@ fn hue(color: Rgb) -> Rgb { color / (color.r + color.g + color.b) }
 
 // Daylight and rounding move a weft's hue by about 0.02.
 fn has_hue(color: TestColor, hex: u32) -> Bool {
-  gap = hue(srgb(u32((color.r << 16) | (color.g << 8) | color.b))) - hue(srgb(hex))
+  gap = hue(srgb(hex_of(color))) - hue(srgb(hex))
   gap.r.abs() + gap.g.abs() + gap.b.abs() < 0.05
 }
 

@@ -1,8 +1,7 @@
 // Tests that she can see and press the controls, whatever the size of her window.
 import random
 import test_tabs { BoundingBox, css, wait }
-import ./looking { Visit }
-import ./weaving { hurry, paused, trace_stripe, vary }
+import ./page_helpers { Screen, Visit, quiet_page }
 
 with test_tabs
 
@@ -25,7 +24,7 @@ fn are_apart(boxes: [BoundingBox]) -> Bool {
 
 test "on a phone that's on its side, the loom and the whole height of the toolbar show together" {
   set_time_limit(16m)
-  page = Visit(width: 712, height: 327, has_touch: true)
+  page = Visit(on: Screen { width: 712, height: 327, has_touch: true })
   for (width, height) in [(712, 327), (667, 331), (683, 325), (568, 320), (802, 293)] {
     page.tab.resize(width, height)
     (loom, toolbar) = (page.tab.bounding_box(css("#loom")), page.tab.bounding_box(css(".toolbar")))
@@ -50,9 +49,9 @@ test "on a phone that's on its side, the loom and the whole height of the toolba
 
 // A sampler of this many rows is under way, and she's looking back along the cloth.
 fn with_every_button(rows: Int) -> Visit {
-  page = paused()
-  trace_stripe(page, rows)
-  vary(page, "Floats")
+  page = quiet_page(:paused)
+  page.trace_stripe(rows)
+  page.vary("Floats")
   page.tab.press("b")
   page
 }
@@ -144,7 +143,7 @@ test "she can bring each of the page's controls whole into sight, and none cover
 test "and each of those in the sheet, the popover and the help" {
   set_time_limit(16m)
   page = with_every_button(80)
-  hurry(page, 180)
+  page.hurry(180)
   page.tab.click("Stop")
   for size in window_sizes() {
     resize(page, size)
@@ -167,7 +166,7 @@ test "and each of those in the sheet, the popover and the help" {
 test "the sheet of a long motif leaves room for its buttons beside the scroll bars" {
   set_time_limit(16m)
   page = with_every_button(80)
-  hurry(page, 92)
+  page.hurry(92)
   page.tab.click("Sheet")
   for size in window_sizes() {
     resize(page, size)

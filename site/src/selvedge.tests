@@ -1,13 +1,14 @@
 // Tests of the floating selvedge on the page. draw/turns.tests follows the weft in more detail.
 import test_tabs { css, wait }
+import ./canvas_helpers { is_blue, is_brass, is_claret, is_red, is_white, is_wood }
 import ./layout { shaft_x }
-import ./looking { Visit, is_blue, is_brass, is_claret, is_red, is_white, is_wood }
+import ./page_helpers { Visit, phone, quiet_page }
 
 with test_tabs
 
 test "on the canvas, each turn wraps the selvedge thread at the edge where the shuttle is" {
   set_time_limit(16m)
-  page = Visit.alone()
+  page = quiet_page(:running)
   for control in ["Straight", "8 shafts"] { page.tab.click(control) }
   for y in [F32(2), F32(4.5)] { page.drag(2, y, 28, y) }
   wait(2s)
@@ -30,7 +31,7 @@ test "on the canvas, each turn wraps the selvedge thread at the edge where the s
 
 test "a drag beyond both edges puts no paint or eye on a selvedge thread" {
   set_time_limit(16m)
-  page = Visit.alone()
+  page = quiet_page(:running)
   page.tab.click("Broad brush")
   page.drag(60, -12, 60, 108)
   page.drag(16, -12, 16, 108)
@@ -47,8 +48,7 @@ test "a drag beyond both edges puts no paint or eye on a selvedge thread" {
 
 test "on a phone, the two selvedge threads are the only white ones on the warp" {
   set_time_limit(16m)
-  page = Visit(width: 390, height: 800)
-  for control in ["Apprentice", "Rinse the whole warp"] { page.tab.click(control) }
+  page = quiet_page(:running, on: phone)
   page.look()
   for thread in -3..thread_count + 3 {
     expect is_white(page.color(60, F32(thread) + 0.5)) == (thread is -1 | 96)
@@ -58,8 +58,7 @@ test "on a phone, the two selvedge threads are the only white ones on the warp" 
 test "pointing at a selvedge thread magnifies it, and the caption says what it's for" {
   set_time_limit(16m)
   (y, outward, beside) = each((F32(-0.5), F32(-1), "Thread 1 "), (F32(96.5), F32(1), "Thread 96 "))
-  page = Visit.alone()
-  page.tab.click("Pause")
+  page = quiet_page(:paused)
   page.point_at(-40.5, y)
   page.look()
   expect page.tab.has_text(css(".caption"), "on no shaft, and catches the weft at each turn")
@@ -72,7 +71,7 @@ test "pointing at a selvedge thread magnifies it, and the caption says what it's
   expect is_brass(page.color(-61.5, y))
   expect page.tab.count(css(".tags.faint")) == (if y < 0 { 0 } else { 1 })
   page.point_at(-40.5, y - outward)
-  expect page.tab.texts(css(".caption"))[0].starts_with(beside)
+  expect page.caption().starts_with(beside)
   page.point_at(-40.5, y + outward * 5)
   expect page.tab.has_text(css(".caption"), "Paint on the bare threads.")
 }

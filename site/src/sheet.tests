@@ -1,8 +1,6 @@
 import test_tabs { css, role, wait }
-import ./looking { Visit }
-import ./weaving {
-  hex_at, hurry, paint_stripe, paused, ready, swipe, tap_all, trace_rows, vary, weave,
-}
+import ./canvas_helpers { miniature_hex }
+import ./page_helpers { Visit, quiet_page, touch_phone }
 
 with test_tabs
 
@@ -13,49 +11,49 @@ fn column(page: Visit, number: Int) -> List<Text> {
 
 test "the sheet has just the finished samples, each as it was woven in its own weft" {
   set_time_limit(16m)
-  page = paused()
-  ready(page)
-  vary(page, "Threadings")
-  weave(page, 45)
+  page = quiet_page(:paused)
+  page.trace_stripe_for_four_shafts()
+  page.vary("Threadings")
+  page.weave(45)
   page.tab.click("Claret")
-  weave(page, 25)
+  page.weave(25)
   page.tab.type("Longest float", "5")
-  weave(page, 30)
+  page.weave(30)
 
   // The sheet keeps the sampler's own tracing.
-  trace_rows(page, -52, -50)
+  page.trace_rows(-52, -50)
   page.tab.click("Sheet")
   expect page.tab.is_visible("2 of 7 samples finished")
   expect page.tab.texts(css(".comparison h3"))
     == ["1. Mirror, 4 shafts, floats to 3", "2. Rosepath, 4 shafts, floats to 3"]
-  expect [39, 40].map(thread => hex_at(page, "The sampler's tracing", 19, thread))
+  expect [39, 40].map(thread => miniature_hex(page, "The sampler's tracing", 19, thread))
     == [0xf3e6c8, 0xee4428]
 
   // Only plain weave fits, so of each two threads one is raised. The weft changed after 13 rows.
   for row in 0..28 {
-    weft = if row < 13 { 0x233a85 } else { 0x741730 }
+    weft: u32 = if row < 13 { 0x233a85 } else { 0x741730 }
     for thread in [0, 38, 40, 46, 48, 94] {
-      own = if 4 <= row < 24 and 40 <= thread < 48 { 0xee4428 } else { 0xf3e6c8 }
-      pair = [thread, thread + 1].map(one => hex_at(page, "Sample 2", row, one))
+      own: u32 = if 4 <= row < 24 and 40 <= thread < 48 { 0xee4428 } else { 0xf3e6c8 }
+      pair = [thread, thread + 1].map(one => miniature_hex(page, "Sample 2", row, one))
       expect pair == [own, weft] or pair == [weft, own]
     }
   }
 
   page.tab.click("Close")
-  vary(page, "Shafts")
+  page.vary("Shafts")
   for control in ["Stop", "Sheet"] { page.tab.click(control) }
   expect page.tab.is_visible("0 of 3 samples finished") and column(page, 3).is_empty()
 }
 
 test "Use this brings back a threading that she drew" {
   set_time_limit(16m)
-  page = paused()
-  paint_stripe(page, 1, 2)
-  weave(page, 5)
-  trace_rows(page, -4, -1)
+  page = quiet_page(:paused)
+  page.paint_stripe(1, 2)
+  page.weave(5)
+  page.trace_rows(-4, -1)
   page.drag(33, 40, 33, 56)
-  vary(page, "Threadings")
-  hurry(page, 90)
+  page.vary("Threadings")
+  page.hurry(90)
   for control in ["Point", "4 shafts"] { page.tab.click(control) }
   page.tab.type("Longest float", "2")
 
@@ -66,20 +64,20 @@ test "Use this brings back a threading that she drew" {
   expect page.tab.is_visible("Threading: By hand") and page.tab.is_visible("Longest float: 7")
 
   // Her panel after the sampler just goes on, so no thread of hers can have moved.
-  weave(page, 20)
+  page.weave(20)
   expect page.tab.texts(css(".tag")).last() == "15. By hand, 8 shafts, floats to 7"
 }
 
 test "2,000 rows later the sheet is the same, and Look brings a sample into view" {
   set_time_limit(16m)
-  page = paused()
+  page = quiet_page(:paused)
   page.tab.click("Broad brush")
   for x in [5, 12] { page.drag(F32(x), -8, F32(x), 104) }
-  weave(page, 20)
-  trace_rows(page, -17, -8)
+  page.weave(20)
+  page.trace_rows(-17, -8)
   page.tab.type("Longest float", "3")
-  vary(page, "Shafts")
-  hurry(page, 60)
+  page.vary("Shafts")
+  page.hurry(60)
   page.tab.click("Sheet")
   expect page.tab.bounding_box(css(".comparison figure canvas")).width == 20.0
   expect column(page, 1)[..2] == ["50%", "50%"]
@@ -87,7 +85,7 @@ test "2,000 rows later the sheet is the same, and Look brings a sample into view
   before = page.tab.texts(css(".comparison li"))
 
   page.tab.click("Close")
-  hurry(page, 2000)
+  page.hurry(2000)
   for control in ["Brisk", "Sheet"] { page.tab.click(control) }
   expect page.tab.texts(css(".comparison li")) == before
   page.tab.click("Look at sample 1")
@@ -121,10 +119,6 @@ fn expect_in_view(page: Visit, number: Int, width: F64, height: F64) {
   }
 }
 
-fn press_all(page: Visit, keys: Str) {
-  for key in keys.split(' ') { page.tab.press(key) }
-}
-
 fn tab_to(page: Visit, control: Str, key: Str = "tab") {
   for _ in 0..50 {
     if page.tab.is_focused(control) { return }
@@ -132,12 +126,6 @@ fn tab_to(page: Visit, control: Str, key: Str = "tab") {
   }
 
   panic("the keys never reached {control}")
-}
-
-fn hold_space(page: Visit, keys: Str) {
-  page.tab.key_down("space")
-  press_all(page, keys)
-  page.tab.key_up("space")
 }
 
 fn weave_by_keys(page: Visit, rows: Int) {
@@ -156,21 +144,21 @@ test "she can trace, weave a sampler and read all of its sheet by the keys alone
   }
 
   tab_to(page, "Longest float")
-  press_all(page, "left left left left")
+  page.press_all("left left left left")
 
   // Her hand starts on thread 49, 60 rows ahead. The brush is three threads wide.
   tab_to(page, css("#loom"), key: "shift+tab")
   for moves in ["up up", "up up", "up up up"] {
-    press_all(page, moves)
-    hold_space(page, "shift+right" + " right".repeat(8))
-    press_all(page, "shift+left shift+left right right")
+    page.press_all(moves)
+    page.drag_by_keys("shift+right" + " right".repeat(8))
+    page.press_all("shift+left shift+left right right")
   }
 
   weave_by_keys(page, 85)
-  press_all(page, "tab enter")
+  page.press_all("tab enter")
   expect page.tab.is_focused(css("#loom")) and page.tab.attribute("Trace", "aria-pressed") == "true"
-  press_all(page, "shift+left shift+left shift+left shift+left shift+left shift+left left left")
-  hold_space(page, "shift+left shift+left shift+left")
+  page.press_all("shift+left shift+left shift+left shift+left shift+left shift+left left left")
+  page.drag_by_keys("shift+left shift+left shift+left")
 
   tab_to(page, "Sampler")
   page.tab.press("enter")
@@ -183,29 +171,29 @@ test "she can trace, weave a sampler and read all of its sheet by the keys alone
   weave_by_keys(page, 1)
   expect page.figures()[0] == before + 1000 and not page.tab.is_visible("Stop")
 
-  press_all(page, "tab enter")
+  page.press_all("tab enter")
   expect_sheet_of_threadings(page)
   for number in 1..=7 {
     tab_to(page, "Look at sample {number}")
     expect_in_view(page, number, 1100.0, 740.0)
   }
 
-  press_all(page, "escape r")
+  page.press_all("escape r")
   expect page.tab.is_focused(css("#loom")) and page.tab.attribute("Trace", "aria-pressed") == "true"
 }
 
 test "and by touch on a phone, where the tray takes no room from the loom" {
   set_time_limit(16m)
-  page = Visit(width: 390, height: 800, has_touch: true)
-  tap_all(page, ["Pause", "Apprentice", "Rinse the whole warp", "Mirror", "4 shafts", "Woad"])
+  page = Visit(on: touch_phone)
+  page.tap_all(["Pause", "Apprentice", "Rinse the whole warp", "Mirror", "4 shafts", "Woad"])
   page.tab.type("Longest float", "3")
 
   page.tab.tap("Fine brush")
-  for y in 41..48 by 2 { swipe(page, 60, 42, F32(y)) }
+  for y in 41..48 by 2 { page.swipe(60, 42, F32(y)) }
   page.tab.tap("Brisk")
   wait(5s)
-  tap_all(page, ["Pause", "Trace"])
-  swipe(page, -35, -3, 30)
+  page.tap_all(["Pause", "Trace"])
+  page.swipe(-35, -3, 30)
   page.tab.tap("Sampler")
   expect page.tab.is_visible("20 rows and 160 painted crossings")
   page.tab.tap("Threadings")
@@ -225,8 +213,7 @@ test "and by touch on a phone, where the tray takes no room from the loom" {
   }
 
   // The picture is upright, as the loom is, and shows woad on one of two threads.
-  stripe = [81.0, 83.0].map(x => page.tab.color_at(role(:img, "Sample 7"), x, 29.0))
-  expect page.tab.bounding_box(role(:img, "Sample 7")).height == 56.0
-    and stripe.any(c => c.b == 255)
+  pair = [81.0, 83.0].map(x => page.tab.color_at(role(:img, "Sample 7"), x, 29.0))
+  expect page.tab.bounding_box(role(:img, "Sample 7")).height == 56.0 and pair.any(c => c.b == 255)
   expect not page.tab.overflows_horizontally(list)
 }

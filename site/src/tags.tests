@@ -1,16 +1,8 @@
 // Tests of what can be read on a sample's tag.
 import test_tabs { css, wait }
-import ./looking { Visit }
-import ./weaving { trace_stripe, vary, weave }
+import ./page_helpers { Visit, phone, quiet_page }
 
 with test_tabs
-
-// She has Mirror on 8 shafts, and a limit of 7.
-fn paused_phone() -> Visit {
-  page = Visit(width: 390, height: 800)
-  for control in ["Pause", "Apprentice", "Rinse the whole warp"] { page.tab.click(control) }
-  page
-}
 
 // Some tag starts with these words, and none of them is cut off by its edge or the canvas's.
 fn expect_to_read(page: Visit, words: Str) {
@@ -27,29 +19,29 @@ fn expect_to_read(page: Visit, words: Str) {
 
 test "on a phone, a sample's tag starts with its number and its limit" {
   set_time_limit(16m)
-  page = paused_phone()
+  page = quiet_page(:paused, on: phone)
   for rows in [20, 19, 10] {
-    trace_stripe(page, rows)
-    vary(page, "Floats")
-    weave(page, 4 + 3 * (rows + 8))
+    page.trace_stripe(rows)
+    page.vary("Floats")
+    page.weave(4 + 3 * (rows + 8))
     expect_to_read(page, "1 of 8: limit 2,")
     expect_to_read(page, "2 of 8: limit 3,")
 
     page.tab.click("Stop")
-    weave(page, 4)
+    page.weave(4)
     expect_to_read(page, "4 of 8, cut short: limit 5,")
   }
 }
 
 test "each tag goes by its own sampler, and has the usual order once there's room" {
   set_time_limit(16m)
-  page = paused_phone()
-  trace_stripe(page, 19)
-  vary(page, "Shafts")
-  weave(page, 31)
+  page = quiet_page(:paused, on: phone)
+  page.trace_stripe(19)
+  page.vary("Shafts")
+  page.weave(31)
   page.tab.click("Stop")
-  vary(page, "Floats")
-  weave(page, 40)
+  page.vary("Floats")
+  page.weave(40)
   expect_to_read(page, "1 of 3: 4 shafts,")
   expect_to_read(page, "1 of 8: limit 2,")
 

@@ -1,27 +1,12 @@
 // Tests of Undo as the weaver meets it on the page, where the paint is read from the canvas.
 import test_tabs { css, wait }
-import ./looking { Visit }
-import ./paints { line, paint_line, paint_on, stripe }
-import ./weaving {
-  hurry, paint_stripe, paused, swipe, tap_all, trace_rows, trace_stripe, vary, weave,
-}
+import ./canvas_helpers { line_crossings, miniature_hex, paint_on, stripe_crossings }
+import ./page_helpers { Screen, Visit, quiet_page, touch_phone }
 
 with test_tabs
 
-// The loom is paused, the apprentice is off, and his paint has all been woven. The window is
-// small, since drawing it in software holds up the tests that run meanwhile.
-fn bare_loom(is_phone: Bool = false) -> Visit {
-  page = if is_phone {
-    Visit(width: 390, height: 800, has_touch: true)
-  } else {
-    Visit(width: 900, height: 620)
-  }
-
-  page.tab.click("Apprentice")
-  hurry(page, 112)
-  expect page.tab.is_disabled("Undo")
-  page
-}
+// Drawing a larger window in software would hold up the tests that run meanwhile.
+const small_window = Screen { width: 900, height: 620 }
 
 const slip_track: [(F32, F32)] = [(59, 38), (72, 51), (62, 41), (81, 44)]
 
@@ -37,7 +22,7 @@ fn slip(page: Visit) {
 
 test "Undo stays dimmed while she only watches, and its keys don't disturb the apprentice" {
   set_time_limit(16m)
-  page = Visit(width: 900, height: 620)
+  page = Visit(on: small_window)
   page.tab.press_in("Undo", "enter")
   for _ in 0..10 {
     page.tab.press("ctrl+z")
@@ -53,40 +38,40 @@ test "Undo stays dimmed while she only watches, and its keys don't disturb the a
 
 test "Undo takes a slip off the stripe, and changes no figure, choice or tracing" {
   set_time_limit(16m)
-  page = bare_loom()
-  paint_stripe(page, 61, 80)
+  page = quiet_page(:nothing_to_undo, on: small_window)
+  page.paint_stripe(61, 80)
   slip(page)
   figures = page.figures()
   expect paint_on(page, first: 64, last: 64).get((64, 44)) == :woad
   page.tab.click("Undo")
-  expect paint_on(page) == stripe() and page.figures() == figures
+  expect paint_on(page) == stripe_crossings() and page.figures() == figures
 
   slip(page)
   for control in ["Point", "Claret"] { page.tab.click(control) }
-  weave(page, 30)
+  page.weave(30)
   page.tab.press("meta+z")
-  expect paint_on(page, first: 40, last: 56) == stripe(first: 40, last: 50)
+  expect paint_on(page, first: 40, last: 56) == stripe_crossings(first: 40, last: 50)
   for control in ["Point", "Claret"] {
     expect page.tab.attribute(control, "aria-pressed") == "true"
   }
 
-  weave(page, 60)
+  page.weave(60)
   expect page.tab.is_disabled("Undo")
-  trace_rows(page, -59, 0)
+  page.trace_rows(-59, 0)
   page.drag(60, 30, 70, 30)
   for control in ["Undo", "Sampler"] { page.tab.click(control) }
   expect page.tab.is_visible("20 rows and 160 painted crossings")
   for row in 0..20 {
     for thread in 40..48 {
-      expect weaving.hex_at(page, "Your tracing", row, thread) == 0xee4428
+      expect miniature_hex(page, "Your tracing", row, thread) == 0xee4428
     }
   }
 }
 
 test "one Undo brings back a rinsed stripe with its hole, and a second fills the hole" {
   set_time_limit(16m)
-  page = bare_loom()
-  paint_stripe(page, 61, 80)
+  page = quiet_page(:nothing_to_undo, on: small_window)
+  page.paint_stripe(61, 80)
   page.tab.click("Wash paint off")
   page.drag(70, 44, 72, 44)
   holed = paint_on(page)
@@ -100,12 +85,12 @@ test "one Undo brings back a rinsed stripe with its hole, and a second fills the
   // The shortcut also works while the slider has the focus, and isn't taken for a redo.
   page.tab.press_in("Longest float", "ctrl+z")
   page.tab.press("ctrl+shift+z")
-  expect paint_on(page) == stripe()
+  expect paint_on(page) == stripe_crossings()
 }
 
 test "Undo does nothing while she holds the brush still, and then takes off the whole line" {
   set_time_limit(16m)
-  page = bare_loom()
+  page = quiet_page(:nothing_to_undo, on: small_window)
   for is_by_keys in [false, true] {
     page.tab.click("Steady")
     page.point_at(80.5, 44.5)
@@ -132,7 +117,7 @@ test "Undo does nothing while she holds the brush still, and then takes off the 
 
 test "nor does it while she presses on the cloth, the shafts or the bolt" {
   set_time_limit(16m)
-  page = bare_loom()
+  page = quiet_page(:nothing_to_undo, on: small_window)
   page.drag(60, 30, 70, 30)
   for (x, y) in [(-40, 30), (22, 30), (-60, 121)] {
     page.point_at(F32(x), F32(y))
@@ -151,7 +136,7 @@ fn dot(page: Visit, number: Int) {
 
 test "20 of 22 dots can be taken back, and the button keeps the focus once it's dimmed" {
   set_time_limit(16m)
-  page = bare_loom()
+  page = quiet_page(:nothing_to_undo, on: small_window)
   page.tab.click("Fine brush")
   for number in 0..2 { dot(page, number) }
   two = paint_on(page)
@@ -167,11 +152,11 @@ test "20 of 22 dots can be taken back, and the button keeps the focus once it's 
 
 test "undoing a rinse leaves what the apprentice has painted since, and he stands back" {
   set_time_limit(16m)
-  page = bare_loom()
+  page = quiet_page(:nothing_to_undo, on: small_window)
   page.tab.click("Broad brush")
   for x in [75, 82, 89, 96] { page.drag(F32(x), -8, F32(x), 104) }
   for control in ["Rinse the whole warp", "Apprentice"] { page.tab.click(control) }
-  weave(page, 20)
+  page.weave(20)
 
   // He's sent away for a moment, so that his brush hides nothing.
   page.tab.click("Apprentice")
@@ -184,80 +169,78 @@ test "undoing a rinse leaves what the apprentice has painted since, and he stand
   }
 
   expect paint_on(page, first: 48, last: 82, is_wide: true) == both
-  weave(page, 40)
+  page.weave(40)
   expect paint_on(page, first: 51, last: 80, is_wide: true).is_empty()
 }
 
 // ## When her latest stroke has nothing left to take back
 
-fn caption(page: Visit) -> Text { page.tab.texts(css(".caption"))[0] }
-
 const too_late = "Nothing was undone, because the rows of your last stroke or rinse are woven."
 
 test "a late Undo says why it changed nothing, and only the next takes off her line" {
   set_time_limit(16m)
-  page = bare_loom()
-  paint_line(page)
+  page = quiet_page(:nothing_to_undo, on: small_window)
+  page.paint_line()
   page.tab.click("Woad")
   page.drag(5.5, 45.5, 5.5, 45.5)
-  weave(page, 12)
+  page.weave(12)
   page.tab.click("Undo")
-  expect paint_on(page, first: 47, last: 70) == line(49, 68)
-  expect caption(page) == too_late and page.tab.is_enabled("Undo")
+  expect paint_on(page, first: 47, last: 70) == line_crossings(49, 68)
+  expect page.caption() == too_late and page.tab.is_enabled("Undo")
 
   page.tab.click("Undo")
   expect paint_on(page, first: 47, last: 70).is_empty()
-  expect caption(page).starts_with("Paint on the bare") and page.tab.is_disabled("Undo")
+  expect page.caption().starts_with("Paint on the bare") and page.tab.is_disabled("Undo")
 }
 
 test "the caption says so for ten seconds after each such Undo, or until she presses on the loom" {
   set_time_limit(16m)
-  page = bare_loom()
-  paint_line(page)
+  page = quiet_page(:nothing_to_undo, on: small_window)
+  page.paint_line()
   for y in [10, 20, 30] { page.drag(5.5, F32(y), 5.5, F32(y)) }
-  weave(page, 12)
+  page.weave(12)
   for _ in 0..2 {
     page.tab.press("ctrl+z")
     wait(9s)
-    expect caption(page) == too_late
+    expect page.caption() == too_late
   }
 
   wait(1500ms)
-  expect caption(page) != too_late
+  expect page.caption() != too_late
   page.tab.press("ctrl+z")
-  expect caption(page) == too_late and page.tab.is_enabled("Undo")
+  expect page.caption() == too_late and page.tab.is_enabled("Undo")
   page.drag(-40, 30, -40, 30)
-  expect caption(page) != too_late
+  expect page.caption() != too_late
 }
 
 test "it also spares her line if a sampler has taken the rows that she washed" {
   set_time_limit(16m)
-  page = paused()
-  trace_stripe(page, 20)
-  paint_line(page)
+  page = quiet_page(:paused)
+  page.trace_stripe(20)
+  page.paint_line()
   page.tab.click("Wash paint off")
   page.drag(80, 41, 72, 41)
-  vary(page, "Floats")
+  page.vary("Floats")
   page.tab.click("Undo")
-  expect paint_on(page, last: 70) == line(61, 70)
-  expect caption(page)
+  expect paint_on(page, last: 70) == line_crossings(61, 70)
+  expect page.caption()
     == "Nothing was undone, because a sampler has the rows of your last stroke or rinse."
 
   page.tab.click("Stop")
-  expect paint_on(page) == line(61, 70)
+  expect paint_on(page) == line_crossings(61, 70)
 }
 
 // ## On a phone
 
 test "Undo works by touch on a phone, and takes no room from the loom" {
   set_time_limit(16m)
-  page = bare_loom(is_phone: true)
+  page = quiet_page(:nothing_to_undo, on: touch_phone)
   expect (page.width, page.height.round()) == (390.0, 502.0)
   expect not page.tab.bounding_box("Undo").overlaps(page.tab.bounding_box(css("#loom")))
   expect not page.tab.overflows_horizontally(css("html"))
 
   page.tab.tap("Fine brush")
-  for y in 41..48 by 2 { swipe(page, 80, 62, F32(y)) }
+  for y in 41..48 by 2 { page.swipe(80, 62, F32(y)) }
   page.tab.tap("Woad")
   for k, (x, y) in slip_track {
     (left, top) = page.pixel(x, y)
@@ -269,5 +252,5 @@ test "Undo works by touch on a phone, and takes no room from the loom" {
   figures = page.figures()
   expect paint_on(page, first: 64, last: 64).get((64, 44)) == :woad
   page.tab.tap("Undo")
-  expect paint_on(page) == stripe() and page.figures() == figures
+  expect paint_on(page) == stripe_crossings() and page.figures() == figures
 }

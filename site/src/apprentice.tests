@@ -1,6 +1,6 @@
 import ./cloth { bare_row }
-import ./stripes
 import ./threading { Thread }
+import ./world_helpers
 
 fn run(edit helper: Apprentice, edit running: World, passes: Size) {
   for _ in 0..passes {
@@ -92,7 +92,7 @@ test "he leaves his motif when a sampler starts, and paints again once it has en
   var helper = Apprentice(1), running = World()
   run(edit helper, edit running, 10)
   his = copy running.warp.rows
-  running.start_sampler(stripes.traced(1), :shafts)
+  running.start_sampler(world_helpers.traced(1), :shafts)
   (first, end) = (running.sampler_rows().first, running.sampler_rows().end)
   run(edit helper, edit running, end - running.row_count() - 1)
   expect running.loom.cloth.rows[11..first].map(row => row.paint) == his[..first - 11]

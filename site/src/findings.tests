@@ -2,10 +2,10 @@ import ./cloth { FloatLimit }
 import ./drafts { Draft }
 import ./dyes { Dye }
 import ./sampler { Variable }
-import ./stripes { traced, weave }
 import ./threading { Threading }
 import ./tracing { Tracing }
 import ./world { World }
+import ./world_helpers { traced, weave }
 
 fn sampled(tracing: Tracing, varied: Variable, threading: Threading, limit: FloatLimit) -> World {
   var world = World()

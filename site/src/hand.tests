@@ -1,8 +1,8 @@
 import shading { vec2 }
 import ./drafts { Draft }
 import ./layout { shaft_x }
-import ./stripes
 import ./world { Tempo }
+import ./world_helpers
 
 fn drag(edit running: World, edit looking: Gaze, from: Vec2, to: Vec2) {
   var pointer = Hand()
@@ -31,7 +31,7 @@ test "a press that moves no thread changes nothing, whatever she chooses before 
   pointer.press(running, at)
   pointer.move(edit running, edit looking, Gaze().layout().to_canvas(at))
   if each(false, true) { running.rethread(Draft.point.threading(6)) }
-  running.start_sampler(stripes.traced(20), :floats)
+  running.start_sampler(world_helpers.traced(20), :floats)
   before = copy running
   pointer.release(edit running)
   expect running == before
@@ -39,7 +39,7 @@ test "a press that moves no thread changes nothing, whatever she chooses before 
 
 test "nor does a drag that puts its threads back where they were" {
   var running = World(), looking = Gaze(), pointer = Hand()
-  running.start_sampler(stripes.traced(20), :floats)
+  running.start_sampler(world_helpers.traced(20), :floats)
   before = copy running
   (home, away) = (vec2(shaft_x(0) + 1.3, 49), vec2(shaft_x(7), 49))
   pointer.press(running, away)

@@ -3,7 +3,7 @@ import ./drafts { Draft }
 import ./threading { Thread, thread_count }
 
 type Step =
-  | stripe(from: Thread, to: Thread, passes: Passes, yarn: Yarn)
+  | weave(from: Thread, to: Thread, passes: Passes, yarn: Yarn)
   | rethread(draft: Draft, has_eight: Bool, limit: FloatLimit)
 
 type Passes = Int where 1 <= it <= 12
@@ -12,7 +12,7 @@ fn setup(draft: Draft, limit: FloatLimit) -> Setup {
   Setup { threading: draft.threading(8), limit }
 }
 
-fn stripe(from: Thread, to: Thread) -> PaintRow {
+fn madder_on(from: Thread, to: Thread) -> PaintRow {
   var paint = bare_row
   for thread in from..=to { paint[thread] = :madder }
   paint
@@ -37,7 +37,7 @@ test "any paint and any rethreading leave sound cloth" (steps: [Step; 8]) {
   var loom = Loom(setup(:mirror, 9), :indigo)
   for step in steps {
     match step {
-      :stripe(from, to, passes, yarn) => for _ in 0..passes { loom.weave(stripe(from, to), yarn) }
+      :weave(from, to, passes, yarn) => for _ in 0..passes { loom.weave(madder_on(from, to), yarn) }
       :rethread(draft, has_eight, limit) =>
         loom.rethread(Setup { threading: draft.threading(if has_eight { 8 } else { 4 }), limit })
     }
@@ -48,7 +48,7 @@ test "any paint and any rethreading leave sound cloth" (steps: [Step; 8]) {
 
 test "paint is echoed in each repeat of the threading" {
   var loom = Loom(setup(:mirror, 9), :indigo)
-  loom.weave(stripe(46, 50), :indigo)
+  loom.weave(madder_on(46, 50), :indigo)
   for middle in [16, 48, 80] {
     expect loom.cloth.rows[0].shed[middle - 2..=middle + 2].all(is_up => is_up)
   }
@@ -58,9 +58,9 @@ test "paint is echoed in each repeat of the threading" {
 
 test "rethreading hems the panel, and then starts the next" {
   var loom = Loom(setup(:mirror, 9), :indigo)
-  for _ in 0..8 { loom.weave(stripe(46, 50), :indigo) }
+  for _ in 0..8 { loom.weave(madder_on(46, 50), :indigo) }
   loom.rethread(setup(:straight, 2))
-  for _ in 0..4 { loom.weave(stripe(46, 50), :indigo) }
+  for _ in 0..4 { loom.weave(madder_on(46, 50), :indigo) }
 
   rows = loom.cloth.rows
   expect rows.map(row => row.panel) == [0, 0, 0, 0, 0, 0, 0, 0, 0, 1, 1, 1]

@@ -30,7 +30,7 @@ fn world_of(page: Visit, brisk_from: Int? = none) -> World {
 fn hue(color: Rgb) -> Rgb { color / (color.r + color.g + color.b) }
 
 // Daylight and rounding move a weft's hue by about 0.02.
-fn has_hue(color: TestColor, hex: u32) -> Bool {
+fn looks_like(color: TestColor, hex: u32) -> Bool {
   gap = hue(srgb(hex_of(color))) - hue(srgb(hex))
   gap.r.abs() + gap.g.abs() + gap.b.abs() < 0.05
 }
@@ -47,7 +47,7 @@ test "on the canvas, each row's own weft shows at just the threads whose shafts 
     row = woven.rows[at]
     for thread, shaft in woven.panels[row.panel].threading.shafts {
       color = page.color(world.x_of(at) + 0.5, F32(thread) + 0.5)
-      expect has_hue(color, row.yarn.hex) != row.lift.raises(shaft)
+      expect looks_like(color, row.yarn.hex) != row.lift.raises(shaft)
     }
   }
 }
@@ -85,7 +85,7 @@ fn expect_bolt_to_match(page: Visit, world: World, view: Layout) {
       if not is_plain and floats_round(rows, at, thread, reach: 1) < 9 { continue }
       x = lying.x_of(F32(at) + 0.5) + looked_back
       y = bolt.middle_y - bolt.half_width + (F32(thread) + 0.5) * bolt.scale
-      expect has_hue(page.color(x, y), rows[at].yarn.hex) == is_plain
+      expect looks_like(page.color(x, y), rows[at].yarn.hex) == is_plain
       if is_plain { plain += 1 } else { floating += 1 }
     }
   }

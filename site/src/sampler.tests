@@ -1,4 +1,5 @@
-import ./stripes { by_hand, stripe_row, traced }
+// Tests of a sampler's plan alone: which setups it tries, and what goes on each of its rows.
+import ./world_helpers { by_hand, stripe_row, traced }
 
 test "the threadings are hers, if she drew it, and then the seven drafts on her shafts" {
   all_drafts = Draft.all.map(draft => Setup { threading: draft.threading(6), limit: 3 })

@@ -12,10 +12,10 @@ import ./layout { shaft_x }
 import ./pose { Pose }
 import ./reasons
 import ./sampler { Variable }
-import ./stripes
 import ./threading { Shaft, ShaftCount, Thread, thread_count }
 import ./tune
 import ./world { Tempo, World }
+import ./world_helpers
 
 // A pointer that's held down can go beyond the canvas.
 type Percent = Int where -50 <= it <= 150
@@ -80,7 +80,7 @@ fn Session.handle(edit self, event: Event) {
     :rinse => @world.rinse()
     :undo => @world.undo()
     :toggle_trace => @hand.toggle_trace()
-    :start_sampler(varied) => @world.start_sampler(stripes.traced(1), varied)
+    :start_sampler(varied) => @world.start_sampler(world_helpers.traced(1), varied)
     :stop_sampler => @world.stop_sampler()
     :turn_phone(is_upright) => if is_upright {
       @gaze.resize(390, 800)

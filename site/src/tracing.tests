@@ -1,6 +1,6 @@
 import ./drafts { Draft }
-import ./stripes { paint_ahead, stripe_row, weave }
 import ./world { World }
+import ./world_helpers { paint_ahead, stripe_row, weave }
 
 // The stripe starts on row 10, and has ten bare rows after it.
 fn with_stripe(length: Int) -> World {

@@ -4,11 +4,11 @@ import ../cloth { Row }
 import ../dyes { Dye }
 import ../layout { Layout }
 import ../selvedge { AnyThread }
-import ../stripes
 import ../threading { Thread }
 import ../warp { Brush }
 import ../world { World }
-import ./specimen { chart_of, has_hue }
+import ../world_helpers
+import ./shader_helpers { chart_of, four_panels, has_hue }
 
 fn thread_color(paint: Dye?) -> Rgb { paint.map(dye => srgb(dye.hex)) else palette.linen }
 
@@ -23,7 +23,7 @@ fn is_up(rows: [Row], at: Int, thread: Thread) -> Bool {
 }
 
 test "each crossing shows its row's own weft, unless its shaft rose, and then its own thread" {
-  var world = specimen.woven(), view = Layout(each(2.0, 0.5))
+  var world = four_panels(), view = Layout(each(2.0, 0.5))
   world.step(0.1)
   view.corner.x -= each(0, 130.3)
   (chart, rows) = (chart_of(world, view), world.loom.cloth.rows)
@@ -51,7 +51,7 @@ test "each crossing shows its row's own weft, unless its shaft rose, and then it
 }
 
 test "the newest row is bare warp until the reed beats it" {
-  var world = specimen.woven()
+  var world = four_panels()
   (seconds, is_beaten) = each((0.1, false), (0.23, true))
   world.step(seconds)
   (chart, at) = (chart_of(world, Layout(1.6)), world.row_count() - 1)
@@ -63,7 +63,7 @@ test "the newest row is bare warp until the reed beats it" {
 }
 
 test "unwoven paint shows where it lies, with a blush on just the threads of its shafts" {
-  world = specimen.woven()
+  world = four_panels()
   (chart, shafts) = (chart_of(world, Layout(1.6)), world.setup().threading.shafts)
   light = rgb(0.88, 0.85, 0.8)
   for ahead, paint in world.warp.rows[..60] {
@@ -140,12 +140,12 @@ test "the grain runs on unbroken at every row, along bare threads and along floa
 
 test "a sampler's unwoven rows are hatched and take no blush, while hers on each side do" {
   var world = World()
-  stripes.paint_ahead(edit world, 1, 5)
-  world.start_sampler(stripes.traced(6), :shafts)
-  stripes.paint_ahead(edit world, 52, 60)
+  world_helpers.paint_ahead(edit world, 1, 5)
+  world.start_sampler(world_helpers.traced(6), :shafts)
+  world_helpers.paint_ahead(edit world, 52, 60)
 
   // After fifteen passes, the newest row has the tracing's paint and hasn't been beaten.
-  stripes.weave(edit world, each(0, 15))
+  world_helpers.weave(edit world, each(0, 15))
   (chart, light) = (chart_of(world, Layout(1.6)), rgb(0.88, 0.85, 0.8))
   for row in max(world.row_count() - 1, 1)..=60 {
     is_samplers = 6 <= row <= 51

@@ -10,7 +10,7 @@ import ../warp { Brush }
 import ../world { World }
 import ./chart { Chart }
 import ./fabric
-import ./specimen { chart_of, has_hue }
+import ./shader_helpers { chart_of, has_hue }
 
 // A loom that's being watched. `landings` has the shuttle's y at the end of each row.
 type Watch { world: World, landings: List<F32> }

@@ -1,5 +1,5 @@
 import ../world { World }
-import ./specimen { chart_of }
+import ./shader_helpers { chart_of }
 
 test "the loose weft comes round one selvedge thread, over it, and out under the other" {
   var world = World()

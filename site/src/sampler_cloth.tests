@@ -1,12 +1,12 @@
-// Tests of the cloth that a world weaves while a sampler is under way.
+// Examples of the cloth that a world weaves during a sampler, and after one that ends early.
 import shading { vec2 }
 import ./cloth { FloatLimit, PaintRow, Setup, bare_row }
 import ./drafts { Draft }
 import ./sampler { Label }
-import ./stripes { by_hand, paint_ahead, stripe_row, traced, weave }
 import ./threading { ShaftCount }
 import ./warp { Brush }
 import ./world { World }
+import ./world_helpers { by_hand, paint_ahead, stripe_row, traced, weave }
 
 fn setup(draft: Draft, shafts: ShaftCount, limit: FloatLimit) -> Setup {
   Setup { threading: draft.threading(shafts), limit }
@@ -45,9 +45,9 @@ fn label_at(world: World, number: Int) -> Label? {
   world.labels.get(world.loom.cloth.rows[9 + number].panel)
 }
 
-fn bare(rows: Int) -> List<PaintRow> { List.filled(rows, bare_row) }
+fn bare_rows(rows: Int) -> List<PaintRow> { List.filled(rows, bare_row) }
 
-fn stripe(rows: Int) -> List<PaintRow> { List.filled(rows, stripe_row()) }
+fn stripe_rows(rows: Int) -> List<PaintRow> { List.filled(rows, stripe_row()) }
 
 test "varying the threadings weaves seven panels of 28 rows, and then starts one of hers" {
   hers = setup(:mirror, 4, 3)
@@ -63,7 +63,7 @@ test "varying the threadings weaves seven panels of 28 rows, and then starts one
   expect hems(world) == [4, 32, 60, 88, 116, 144, 172, 200]
   for k, draft in Draft.all {
     expect setup_at(world, 5 + k * 28) == setup(draft, 4, 3)
-    expect paint(world, 5 + k * 28, 32 + k * 28) == bare(4) + stripe(20) + bare(4)
+    expect paint(world, 5 + k * 28, 32 + k * 28) == bare_rows(4) + stripe_rows(20) + bare_rows(4)
     expect label_at(world, 5 + k * 28) == Label { number: k + 1, out_of: 7, varied: :threadings }
   }
 
@@ -84,7 +84,7 @@ test "no brush changes a sampler that's longer than the warp, and the weft can b
   expect hems(world) == [4, 92, 180, 268, 356, 444, 532, 620, 708]
   for k in 0..8 {
     expect setup_at(world, 5 + k * 88) == setup(:straight, 8, k + 2)
-    expect paint(world, 5 + k * 88, 92 + k * 88) == bare(4) + stripe(80) + bare(4)
+    expect paint(world, 5 + k * 88, 92 + k * 88) == bare_rows(4) + stripe_rows(80) + bare_rows(4)
   }
 
   expect [363, 364].map(at => world.loom.cloth.rows[at].yarn) == [:claret, :spruce]
@@ -96,7 +96,7 @@ test "her mark is woven first, and the last sample is hemmed though hers is set 
   paint_ahead(edit world, 91, 100)
   world.start_sampler(traced(20), :shafts)
   weave(edit world, 195)
-  expect paint(world, 90, 109) == bare(1) + stripe(10) + bare(8) + stripe(1)
+  expect paint(world, 90, 109) == bare_rows(1) + stripe_rows(10) + bare_rows(8) + stripe_rows(1)
   expect hems(world) == [104, 132, 160, 188]
   expect [100, 188, 189].all(number => setup_at(world, number) == hers)
 }
@@ -108,9 +108,9 @@ test "a stroke along the whole warp paints just the rows before and after the sa
   world.start_sampler(traced(1), :shafts)
   paint_ahead(edit world, 1, 50, paint: dot)
   weave(edit world, 50)
-  sample = bare(4) + stripe(1) + bare(4)
+  sample = bare_rows(4) + stripe_rows(1) + bare_rows(4)
   expect paint(world, 1, 50)
-    == List.filled(10, dot) + bare(4) + sample + sample + sample + List.filled(9, dot)
+    == List.filled(10, dot) + bare_rows(4) + sample + sample + sample + List.filled(9, dot)
 }
 
 test "a sampler can follow paint on the warp's very last row" {
@@ -118,7 +118,7 @@ test "a sampler can follow paint on the warp's very last row" {
   paint_ahead(edit world, 240, 240)
   world.start_sampler(traced(1), :shafts)
   weave(edit world, 275)
-  expect paint(world, 240, 249) == stripe(1) + bare(8) + stripe(1)
+  expect paint(world, 240, 249) == stripe_rows(1) + bare_rows(8) + stripe_rows(1)
   expect hems(world) == [244, 253, 262, 271]
 }
 
@@ -158,7 +158,7 @@ test "choosing a limit ten rows into the third sample hems it, and cuts it short
   world.limit_floats(5)
   weave(edit world, 60)
   expect hems(world) == [4, 32, 60, 71] and setup_at(world, 72) == setup(:mirror, 4, 5)
-  expect paint(world, 70, 130) == stripe(1) + bare(60)
+  expect paint(world, 70, 130) == stripe_rows(1) + bare_rows(60)
   expect label_at(world, 60) == Label { number: 2, out_of: 7, varied: :threadings }
   expect label_at(world, 71)
     == Label { number: 3, out_of: 7, varied: :threadings, is_cut_short: true }
@@ -168,7 +168,7 @@ test "stopping before the opening hem adds no panel" {
   var world = part_way(each(0..4))
   world.stop_sampler()
   weave(edit world, 40)
-  expect hems(world).is_empty() and paint(world, 1, 40) == bare(40) and world.labels.size == 0
+  expect hems(world).is_empty() and paint(world, 1, 40) == bare_rows(40) and world.labels.size == 0
 }
 
 test "a sample with no rows yet gets two, and one that lacks only its hem is still cut short" {
@@ -195,5 +195,6 @@ test "her paint beyond a sampler stays where it is when that's stopped, unless s
   if is_rinsed { world.rinse() } else { world.stop_sampler() }
   weave(edit world, 200)
   expect hems(world) == [4, 11]
-  expect paint(world, 11, 206) == bare(194) + (if is_rinsed { bare(2) } else { stripe(2) })
+  expect paint(world, 11, 206)
+    == bare_rows(194) + (if is_rinsed { bare_rows(2) } else { stripe_rows(2) })
 }

@@ -1,4 +1,4 @@
-// Cloth for the tests of the picture to look at, and ways to look at it.
+// Helpers for the tests that run a shader on the CPU: cloth to look at, and ways to look at it.
 import shading { Rgb, abs, vec2 }
 import ../cloth { FloatLimit }
 import ../drafts { Draft }
@@ -20,7 +20,7 @@ const panels: List<(Draft, ShaftCount, FloatLimit, Yarn)> = [
 // Four panels of 40 rows, after the world's first row. Each has slanting bands of every dye, which
 // are too broad to show whole. There's more paint waiting on the warp, and the weft and the
 // threading that are chosen now belong to none of the four.
-pub fn woven() -> World {
+pub fn four_panels() -> World {
   var world = World()
   for (draft, shafts, limit, yarn) in panels {
     paint_bands(edit world)

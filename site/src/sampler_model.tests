@@ -1,12 +1,13 @@
-// Compares the world with a plain model of samplers, which was written from the ticket's words. The
-// model lays out every row that's to come in one list, and takes them off the front.
+// Compares the world with a plain model of the rules under "Samplers" in README.md. The model lays
+// out every row that's to come in one list, and takes them off the front. Change it from those
+// rules, and never from the code that it checks.
 import ./cloth { FloatLimit, PaintRow, Setup, bare_row }
 import ./drafts { Draft }
 import ./sampler { Label, Variable }
-import ./stripes { paint_ahead, weave }
 import ./threading { ShaftCount }
 import ./tracing { Tracing }
 import ./world { World }
+import ./world_helpers { paint_ahead, weave }
 
 // `next` is the panel that starts after a sampler's hem.
 data Slot { paint: PaintRow = bare_row, is_samplers: Bool = false, next: Panel? = none }
@@ -119,7 +120,7 @@ fn take_step(edit world: World, edit model: Model, step: Step) {
     :paint(first, length) => {
       paint_ahead(edit world, first, first + length - 1)
       for edit slot in model.ahead[first - 1..first + length - 1] {
-        if not slot.is_samplers { slot.paint = stripes.stripe_row() }
+        if not slot.is_samplers { slot.paint = world_helpers.stripe_row() }
       }
     }
     :stop => {

@@ -1,10 +1,13 @@
-// Compares Undo with a plain model, which was written from the ticket's words. The model has the
-// paint of two threads, and one log of all that anyone has done to it.
+// Compares the world with a plain model of the rules under "Undo" in README.md. The model has the
+// paint of two threads, and one log of all that anyone has done to it. Change it from those rules,
+// and never from the code that it checks.
 import shading { vec2 }
 import ./cloth { bare_row }
-import ./stripes { traced, weave }
+import ./dyes { Dye }
+import ./span { Span }
 import ./warp { Brush }
 import ./world { World }
+import ./world_helpers { traced, weave }
 
 type Ahead = Int where 0 <= it <= 12
 type Few = Int where 1 <= it <= 6
@@ -123,7 +126,7 @@ fn take_step(edit world: World, edit model: Model, step: Step) {
       model.woven += rows
     }
     :start_sampler => {
-      // Where a sampler lies is left to schedule.tests.
+      // Where a sampler lies is left to sampler_model.tests.
       world.start_sampler(traced(1), :shafts)
       model.sampler = world.sampler_rows()
     }

@@ -1,4 +1,4 @@
-// Helpers for the tests of tracings and samplers. "The stripe" is madder on threads 41 to 48.
+// Helpers for the tests that work on a `World`, with no page.
 import shading { vec2 }
 import ./cloth { PaintRow, bare_row }
 import ./drafts { Draft }
@@ -7,7 +7,7 @@ import ./tracing { Tracing }
 import ./warp { Brush }
 import ./world { World }
 
-// The weaver counts threads from 1.
+// "The stripe" is madder on threads 41 to 48, which the weaver counts from 1.
 pub fn stripe_row() -> PaintRow {
   var paint = bare_row
   for thread in 40..48 { paint[thread] = :madder }
@@ -27,6 +27,7 @@ pub fn paint_ahead(edit world: World, first: Int, last: Int, paint: PaintRow = s
 // The world has to be at its steady tempo.
 pub fn weave(edit world: World, rows: Int) { world.step(F64(rows) / 4.0) }
 
+// The tracing that this many rows of the paint give, once they're woven.
 pub fn traced(rows: Int, paint: PaintRow = stripe_row()) -> Tracing {
   var world = World()
   paint_ahead(edit world, 1, rows, paint: paint)

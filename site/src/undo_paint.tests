@@ -1,15 +1,17 @@
-// Tests of what Undo leaves on the warp. Rows ahead are counted from 1, as the weaver counts them.
+// Examples of what Undo leaves on the warp. Rows ahead are counted from 1, as the weaver counts
+// them.
 import shading { vec2 }
 import ./apprentice { Apprentice }
 import ./cloth { PaintRow, bare_row }
 import ./drafts { Draft }
 import ./dyes { Dye }
-import ./stripes { by_hand, paint_ahead, stripe_row, traced, weave }
 import ./tracing { Tracing }
 import ./warp { Brush }
 import ./world { World }
+import ./world_helpers { by_hand, paint_ahead, stripe_row, traced, weave }
 
-fn paint_stripe(edit world: World, first: Int = 61, last: Int = 80) {
+// Paints the stripe in one stroke.
+fn stroke_stripe(edit world: World, first: Int = 61, last: Int = 80) {
   paint_ahead(edit world, first, last)
   world.end_stroke()
 }
@@ -36,7 +38,7 @@ fn stripe_on(first: Int, last: Int) -> List<PaintRow> {
 test "one Undo takes off a slip that doubled back, and leaves the stripe under it" {
   var world = World()
   expect not world.can_undo()
-  paint_stripe(edit world)
+  stroke_stripe(edit world)
   slip(edit world)
   expect world.warp.rows[63][44] == :woad
 
@@ -47,7 +49,7 @@ test "one Undo takes off a slip that doubled back, and leaves the stripe under i
 
 test "a wash or a rinse that changed nothing isn't counted" {
   var world = World()
-  paint_stripe(edit world)
+  stroke_stripe(edit world)
   stroke(edit world, none, [(70, 44)])
   holed = copy world.warp
   for _ in 0..20 {
@@ -64,7 +66,7 @@ test "a wash or a rinse that changed nothing isn't counted" {
 
 test "Undo follows the warp as it moves, and leaves her other choices alone" {
   var world = World()
-  paint_stripe(edit world)
+  stroke_stripe(edit world)
   slip(edit world)
   world.rethread(each(Draft.point.threading(8), by_hand()))
   world.limit_floats(4)
@@ -80,7 +82,7 @@ test "Undo follows the warp as it moves, and leaves her other choices alone" {
 
 test "it goes back as far as her last 20" {
   var world = World()
-  for row in 1..=22 { paint_stripe(edit world, first: row, last: row) }
+  for row in 1..=22 { stroke_stripe(edit world, first: row, last: row) }
   for left in reverse 2..22 {
     world.undo()
     expect world.warp.rows == stripe_on(1, left) and world.can_undo() == (left > 2)
@@ -95,7 +97,7 @@ test "it goes back as far as her last 20" {
 
 test "only the unwoven part of a stroke is taken back" {
   var world = World()
-  paint_stripe(edit world)
+  stroke_stripe(edit world)
   weave(edit world, each(70, 79))
   before = copy world.loom
   world.undo()
@@ -104,9 +106,9 @@ test "only the unwoven part of a stroke is taken back" {
 
 test "strokes that are all woven count among the 20" {
   var world = World()
-  paint_stripe(edit world)
+  stroke_stripe(edit world)
   (woven, is_in_reach) = each((19, true), (20, false))
-  for row in 1..=woven { paint_stripe(edit world, first: row, last: row) }
+  for row in 1..=woven { stroke_stripe(edit world, first: row, last: row) }
   weave(edit world, 20)
   expect world.can_undo() == is_in_reach
   for _ in 0..=woven { world.undo() }
@@ -115,7 +117,7 @@ test "strokes that are all woven count among the 20" {
 
 test "each stroke that's woven takes a press of its own, which spares the line before it" {
   var world = World()
-  paint_stripe(edit world)
+  stroke_stripe(edit world)
   for thread in [10, 20, 30] { stroke(edit world, :woad, [(5, thread)]) }
   weave(edit world, 12)
   stroke(edit world, :woad, [(90, 10)])
@@ -127,7 +129,7 @@ test "each stroke that's woven takes a press of its own, which spares the line b
   world.undo()
   expect world.warp.is_bare_from(0) and not world.can_undo()
 
-  paint_stripe(edit world)
+  stroke_stripe(edit world)
   weave(edit world, 80)
   before = copy world
   world.undo()
@@ -138,7 +140,7 @@ test "a rinse in the middle of a stroke makes it two" {
   var world = World()
   paint_ahead(edit world, 1, 10)
   world.rinse()
-  paint_stripe(edit world, first: 5, last: 15)
+  stroke_stripe(edit world, first: 5, last: 15)
   for rows in [stripe_on(0, 0), stripe_on(1, 10), stripe_on(0, 0)] {
     world.undo()
     expect world.warp.rows == rows
@@ -187,7 +189,7 @@ test "what he has painted since a rinse stays, even in the color that she had th
 
 test "his paint stays where he went over hers in the same color" {
   var world = World()
-  paint_stripe(edit world)
+  stroke_stripe(edit world)
   at = vec2(70.5, 44.5)
   world.paint_for_good(at, at, Brush { dye: :madder, radius: 0.4 })
   world.undo()
@@ -198,7 +200,7 @@ test "his paint stays where he went over hers in the same color" {
 
 test "Undo says so if he has painted over all of her stroke that isn't woven" {
   var world = World()
-  paint_stripe(edit world)
+  stroke_stripe(edit world)
   stroke(edit world, :woad, [(5, 10), (20, 10)])
   weave(edit world, each(0, 12))
   world.paint_for_good(vec2(0, 10.5), vec2(25, 10.5), Brush { dye: each(:woad, :fern), radius: 4 })
@@ -210,7 +212,7 @@ test "Undo says so if he has painted over all of her stroke that isn't woven" {
 
 test "rinsed paint comes back only beyond a sampler that has since taken its rows" {
   var world = World()
-  paint_stripe(edit world, first: 21, last: 40)
+  stroke_stripe(edit world, first: 21, last: 40)
   world.rinse()
   world.start_sampler(traced(1), :shafts)
   world.undo()
@@ -219,14 +221,14 @@ test "rinsed paint comes back only beyond a sampler that has since taken its row
 
 test "if the sampler has all of its rows, it can be brought back once that's stopped" {
   var world = World()
-  paint_stripe(edit world)
+  stroke_stripe(edit world)
   world.rinse()
   world.start_sampler(traced(20), :floats)
   expect not world.can_undo()
   world.undo()
 
   // Taking back another stroke meanwhile doesn't spoil that.
-  paint_stripe(edit world, first: 235, last: 236)
+  stroke_stripe(edit world, first: 235, last: 236)
   world.undo()
   if each(true, false) { world.stop_sampler() } else { world.rinse() }
   world.undo()
@@ -235,7 +237,7 @@ test "if the sampler has all of its rows, it can be brought back once that's sto
 
 test "a wash that Undo met under a sampler is forgotten, and what it washed off no longer shows" {
   var world = World()
-  paint_stripe(edit world)
+  stroke_stripe(edit world)
   stroke(edit world, :woad, [(100, 10)])
   stroke(edit world, none, [(100, 10)])
   world.start_sampler(traced(20), :floats)
@@ -248,7 +250,7 @@ test "a wash that Undo met under a sampler is forgotten, and what it washed off 
 
 test "undoing a rinse doesn't restart the sampler that it ended" {
   var world = World()
-  paint_stripe(edit world)
+  stroke_stripe(edit world)
   world.start_sampler(traced(20), :floats)
   world.rinse()
   world.undo()

@@ -185,7 +185,7 @@ test "the apprentice doesn't replace a threading that she drew" {
   expect page.tab.is_visible(if has_drawn { "Threading: By hand" } else { "Threading: Point" })
 }
 
-test "nor one that she kept, by a press on the shafts that moved no thread" {
+test "the apprentice keeps to her threading after a press on the shafts that moved no thread" {
   set_time_limit(16m)
   page = Visit(on: Screen { width: 800, height: 500 })
   page.drag(22, 105, 22, 105)

@@ -9,7 +9,7 @@ fn run(edit helper: Apprentice, edit running: World, passes: Size) {
   }
 }
 
-test "left alone, he paints and starts new panels" {
+test "left alone, the apprentice paints and starts new panels" {
   var helper = Apprentice(1), running = World()
   run(edit helper, edit running, 300)
   woven = running.loom.cloth
@@ -17,7 +17,7 @@ test "left alone, he paints and starts new panels" {
   expect woven.rows.count(row => row.paint.any(dye => dye is not none)) > 180
 }
 
-test "he keeps to the weaver's threading and weft" {
+test "the apprentice keeps to the weaver's threading and weft" {
   var helper = Apprentice(1), running = World()
   run(edit helper, edit running, 10)
   helper.leave_loom_alone()
@@ -26,7 +26,7 @@ test "he keeps to the weaver's threading and weft" {
   expect not running.warp.is_bare_from(0)
 }
 
-test "he still keeps to them after he's been sent away and hired again" {
+test "the apprentice keeps to her threading and weft after he's sent away and hired again" {
   var helper = Apprentice(1), running = World()
   helper.leave_loom_alone()
   helper.set_hired(false)
@@ -36,7 +36,7 @@ test "he still keeps to them after he's been sent away and hired again" {
   expect not running.warp.is_bare_from(0)
 }
 
-test "he stands back for a while after she paints" {
+test "the apprentice stands back for a while after she paints" {
   var helper = Apprentice(1), running = World()
   helper.stand_back(running)
   run(edit helper, edit running, patience - 1)
@@ -45,7 +45,7 @@ test "he stands back for a while after she paints" {
   expect not running.warp.is_bare_from(0)
 }
 
-test "he never paints over her paint" {
+test "the apprentice never paints over her paint" {
   var helper = Apprentice(each(1, 2, 3, 4)), running = World()
   running.paint(vec2(40, 48), vec2(40, 49), Brush { dye: :woad, radius: 70 })
   hers = copy running.warp.rows
@@ -66,7 +66,7 @@ fn is_woven_whole(edit helper: Apprentice, edit running: World) -> Bool {
   rows[last].yarn == yarn and rows[last + 1].panel == panel
 }
 
-test "he doesn't start a panel before the end of her picture" {
+test "the apprentice doesn't start a panel before the end of her picture" {
   var helper = Apprentice(1), running = World()
   running.paint(vec2(90, 48), vec2(100, 48), Brush { dye: :woad, radius: 3 })
   expect is_woven_whole(edit helper, edit running)
@@ -74,7 +74,7 @@ test "he doesn't start a panel before the end of her picture" {
 
 type RowAhead = Int where 0 <= it < warp.rows_ahead
 
-test "wherever she paints, it's woven before he changes the threading or the weft" (
+test "wherever she paints, it's woven before the apprentice changes the threading or the weft" (
   row: RowAhead,
   thread: Thread,
   has_stood_back: Bool,
@@ -88,7 +88,7 @@ test "wherever she paints, it's woven before he changes the threading or the wef
   expect is_woven_whole(edit helper, edit running)
 }
 
-test "he leaves his motif when a sampler starts, and paints again once it has ended" {
+test "the apprentice leaves his motif when a sampler starts, and paints again once it has ended" {
   var helper = Apprentice(1), running = World()
   run(edit helper, edit running, 10)
   his = copy running.warp.rows

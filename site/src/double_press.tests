@@ -158,7 +158,7 @@ test "whichever button goes out of sight, a second press near it does nothing" {
   }
 }
 
-test "a press that's later or further off reaches the loom, and so does one after a key" {
+test "a second press reaches the loom if it's too late, too far off, or follows a key" {
   set_time_limit(16m)
   page = quiet_page(:paused)
   page.paint_line()

@@ -37,7 +37,7 @@ test "a press that moves no thread changes nothing, whatever she chooses before 
   expect running == before
 }
 
-test "nor does a drag that puts its threads back where they were" {
+test "a drag on the shafts that puts its threads back where they were changes nothing" {
   var running = World(), looking = Gaze(), pointer = Hand()
   running.start_sampler(world_helpers.traced(20), :floats)
   before = copy running
@@ -117,7 +117,7 @@ test "a click on a long bolt goes to the row that she clicked" {
   expect row_under(running, looking, vec2(0.5, 0.5)) == 700
 }
 
-test "so does a press anywhere on it, from any view and for however long" {
+test "a press anywhere on a long bolt goes to its row, from any view and for however long" {
   var running = with_long_bolt()
   frames = each(0, 1, 6, 60)
   for distance in 0..2000 by 250 {

@@ -101,7 +101,7 @@ test "the bolt has its floats and wefts where the cloth has them, up to rows tha
   expect_bolt_to_match(page, world_of(page), Layout(F32(page.width / page.height)))
 }
 
-test "so has a bolt that's wound onto its roll, unwound to the first row, and wound again" {
+test "the bolt matches the cloth when it's wound onto its roll, unwound, and wound again" {
   set_time_limit(16m)
   page = Visit()
   page.tab.click("Brisk")

@@ -140,7 +140,7 @@ test "she can bring each of the page's controls whole into sight, and none cover
   }
 }
 
-test "and each of those in the sheet, the popover and the help" {
+test "she can bring each button of the sheet, the popover and the help whole into sight" {
   set_time_limit(16m)
   page = with_every_button(80)
   page.hurry(180)

@@ -1,7 +1,7 @@
 // Tests of a sampler's plan alone: which setups it tries, and what goes on each of its rows.
 import ./world_helpers { by_hand, stripe_row, traced }
 
-test "the threadings are hers, if she drew it, and then the seven drafts on her shafts" {
+test "a sampler of threadings tries hers, if she drew it, and then the seven drafts on her shafts" {
   all_drafts = Draft.all.map(draft => Setup { threading: draft.threading(6), limit: 3 })
   expect Variable.threadings.setups(all_drafts[2]) == all_drafts
 
@@ -19,7 +19,7 @@ test "each number of shafts starts from her threading, and not from the sample b
     == [Draft.ripple.threading(4), Draft.ripple.threading(6), Draft.ripple.threading(8)]
 }
 
-test "the floats go from 2 to 9" {
+test "a sampler of floats tries each limit from 2 to 9" {
   setups = Variable.floats.setups(Setup { threading: by_hand(), limit: 5 })
   expect setups.map(setup => Int(setup.limit)) == [2, 3, 4, 5, 6, 7, 8, 9]
 }

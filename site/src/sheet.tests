@@ -182,7 +182,7 @@ test "she can trace, weave a sampler and read all of its sheet by the keys alone
   expect page.tab.is_focused(css("#loom")) and page.tab.attribute("Trace", "aria-pressed") == "true"
 }
 
-test "and by touch on a phone, where the tray takes no room from the loom" {
+test "she can weave and read a sampler by touch on a phone, and the tray takes no room from the loom" {
   set_time_limit(16m)
   page = Visit(on: touch_phone)
   page.tap_all(["Pause", "Apprentice", "Rinse the whole warp", "Mirror", "4 shafts", "Woad"])

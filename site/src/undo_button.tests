@@ -115,7 +115,7 @@ test "Undo does nothing while she holds the brush still, and then takes off the 
   }
 }
 
-test "nor does it while she presses on the cloth, the shafts or the bolt" {
+test "Undo does nothing while she presses on the cloth, the shafts or the bolt" {
   set_time_limit(16m)
   page = quiet_page(:nothing_to_undo, on: small_window)
   page.drag(60, 30, 70, 30)
@@ -193,7 +193,7 @@ test "a late Undo says why it changed nothing, and only the next takes off her l
   expect page.caption().starts_with("Paint on the bare") and page.tab.is_disabled("Undo")
 }
 
-test "the caption says so for ten seconds after each such Undo, or until she presses on the loom" {
+test "the caption explains each late Undo for ten seconds, or until she presses on the loom" {
   set_time_limit(16m)
   page = quiet_page(:nothing_to_undo, on: small_window)
   page.paint_line()
@@ -213,7 +213,7 @@ test "the caption says so for ten seconds after each such Undo, or until she pre
   expect page.caption() != too_late
 }
 
-test "it also spares her line if a sampler has taken the rows that she washed" {
+test "Undo spares her line, and says why, if a sampler has taken the rows that she washed" {
   set_time_limit(16m)
   page = quiet_page(:paused)
   page.trace_stripe(20)

@@ -47,7 +47,7 @@ test "one Undo takes off a slip that doubled back, and leaves the stripe under i
   expect world.warp.rows == stripe_on(61, 80) and world.loom == before
 }
 
-test "a wash or a rinse that changed nothing isn't counted" {
+test "Undo doesn't count a stroke, a wash or a rinse that changed no paint" {
   var world = World()
   stroke_stripe(edit world)
   stroke(edit world, none, [(70, 44)])
@@ -80,7 +80,7 @@ test "Undo follows the warp as it moves, and leaves her other choices alone" {
   expect Tracing.of(world.loom.cloth.rows[31..]).rows == List.filled(20, stripe_row())
 }
 
-test "it goes back as far as her last 20" {
+test "Undo goes back as far as her last 20 strokes" {
   var world = World()
   for row in 1..=22 { stroke_stripe(edit world, first: row, last: row) }
   for left in reverse 2..22 {
@@ -104,7 +104,7 @@ test "only the unwoven part of a stroke is taken back" {
   expect world.warp.is_bare_from(0) and world.loom == before
 }
 
-test "strokes that are all woven count among the 20" {
+test "strokes that are all woven count among the 20 that Undo keeps" {
   var world = World()
   stroke_stripe(edit world)
   (woven, is_in_reach) = each((19, true), (20, false))
@@ -115,7 +115,7 @@ test "strokes that are all woven count among the 20" {
   expect world.warp.is_bare_from(0) == is_in_reach and not world.can_undo()
 }
 
-test "each stroke that's woven takes a press of its own, which spares the line before it" {
+test "each stroke that's woven takes an Undo of its own, which spares the line before it" {
   var world = World()
   stroke_stripe(edit world)
   for thread in [10, 20, 30] { stroke(edit world, :woad, [(5, thread)]) }
@@ -156,7 +156,7 @@ fn watch(edit world: World, edit helper: Apprentice, passes: Int) {
   }
 }
 
-test "his strokes can't be undone, but a rinse of them can" {
+test "the apprentice's strokes can't be undone, but a rinse of them can" {
   var world = World(), helper = Apprentice(1)
   watch(edit world, edit helper, 100)
   his = copy world.warp
@@ -167,7 +167,7 @@ test "his strokes can't be undone, but a rinse of them can" {
   expect world.warp == his and not world.can_undo()
 }
 
-test "what he has painted since a rinse stays, even in the color that she had there" {
+test "Undo leaves what the apprentice has painted since a rinse, even in the color that she had" {
   var world = World(), helper = Apprentice(1)
   dye = each(Dye.all)
   paint_ahead(edit world, 70, 100, paint: [dye; 96])
@@ -187,7 +187,7 @@ test "what he has painted since a rinse stays, even in the color that she had th
   expect world.warp == his
 }
 
-test "his paint stays where he went over hers in the same color" {
+test "Undo leaves the apprentice's paint where he went over hers in the same color" {
   var world = World()
   stroke_stripe(edit world)
   at = vec2(70.5, 44.5)
@@ -198,7 +198,7 @@ test "his paint stays where he went over hers in the same color" {
   expect world.warp.rows == rows
 }
 
-test "Undo says so if he has painted over all of her stroke that isn't woven" {
+test "Undo says why if the apprentice has painted over all of her stroke that isn't woven" {
   var world = World()
   stroke_stripe(edit world)
   stroke(edit world, :woad, [(5, 10), (20, 10)])
@@ -219,7 +219,7 @@ test "rinsed paint comes back only beyond a sampler that has since taken its row
   expect world.warp.rows == stripe_on(32, 40) and world.is_sampling()
 }
 
-test "if the sampler has all of its rows, it can be brought back once that's stopped" {
+test "rinsed paint whose rows a sampler has taken can be brought back once that's stopped" {
   var world = World()
   stroke_stripe(edit world)
   world.rinse()

@@ -151,4 +151,6 @@ test "whatever is painted or chosen, the weft never skips more than the limit, e
   watch.expect_short_floats()
 }
 
-test "nor does it with threads 1 to 7 painted" { painted_at_the_edge().expect_short_floats() }
+test "with threads 1 to 7 painted, the weft never skips more than the limit round a turn" {
+  painted_at_the_edge().expect_short_floats()
+}

@@ -194,6 +194,24 @@ test "the apprentice keeps to her threading after a press on the shafts that mov
   expect page.tab.is_visible("Threading: Mirror")
 }
 
+test "the apprentice still rethreads after she chooses a limit, and keeps to that limit" {
+  set_time_limit(16m)
+  page = Visit()
+  page.tab.type("Longest float", "4")
+  page.tab.click("Brisk")
+  wait(9s)
+  expect page.tab.is_visible("Threading: Point") and page.tab.is_visible("Longest float: 4")
+}
+
+test "the apprentice changes neither the threading nor the weft once she has chosen a weft" {
+  set_time_limit(16m)
+  page = Visit()
+  for control in ["Spruce", "Brisk"] { page.tab.click(control) }
+  wait(9s)
+  expect page.tab.is_visible("Threading: Mirror")
+  expect page.tab.attribute("Spruce", "aria-pressed") == "true"
+}
+
 test "her brush is drawn, with a bead on each thread of its shaft, and its paint has a faint echo" {
   set_time_limit(16m)
   page = quiet_page(:running)

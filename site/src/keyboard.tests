@@ -1,8 +1,8 @@
-// Tests that the keys can do all that a pointer can.
+// Tests that the keys can do all that a pointer can, and of the shortcuts.
 import test_tabs { css, wait }
 import ./canvas_helpers { is_red }
 import ./hand { Part }
-import ./page_helpers { Screen, Visit, laptop, phone }
+import ./page_helpers { Screen, Visit, laptop, phone, quiet_page }
 
 with test_tabs
 
@@ -87,4 +87,23 @@ test "the brush lifts if she tabs away while it's down" {
   page.look()
   expect page.count(47, 48, is_red) == 5 and page.count(56, 48, is_red) == 0
   expect page.tab.count(css(".key-cursor")) == 0
+}
+
+test "C and T go back to the first choice after the last, and from one that isn't in their list" {
+  set_time_limit(16m)
+  page = quiet_page(:nothing_to_undo)
+  for paint in ["Cochineal", "Wash paint off"] {
+    page.tab.click(paint)
+    page.tab.press("c")
+    expect page.tab.attribute("Madder", "aria-pressed") == "true"
+  }
+
+  page.tab.click("6 shafts")
+  for name in ["Summer and winter", "By hand"] {
+    if name == "By hand" { page.drag(22, 40, 22, 56) } else { page.tab.click(name) }
+    expect page.tab.is_visible("Threading: {name}")
+    page.tab.press("t")
+    expect page.tab.is_visible("Threading: Mirror")
+    expect page.tab.attribute("6 shafts", "aria-pressed") == "true"
+  }
 }

@@ -159,6 +159,8 @@ pub fn Visit.vary(self, varied: Str) {
 
 // ## What the page shows. canvas_helpers.tests says what its colors mean.
 
+pub const too_late = "Nothing was undone, because the rows of your last stroke or rinse are woven."
+
 pub fn Visit.caption(self) -> Text {
   [words] = @tab.texts(css(".caption")) else panic("the page has one caption")
   words

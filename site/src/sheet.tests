@@ -45,6 +45,28 @@ test "the sheet has just the finished samples, each as it was woven in its own w
   expect page.tab.is_visible("0 of 3 samples finished") and column(page, 3).is_empty()
 }
 
+test "the popover offers no second sampler, and the sheet waits for the first sample's hem" {
+  set_time_limit(16m)
+  page = quiet_page(:nothing_to_undo)
+  page.trace_stripe(20)
+  page.vary("Floats")
+  page.tab.click("Sampler")
+  expect page.tab.count(css(".planner button")) == 0
+  expect page.tab.is_visible(
+    "A sampler is under way. Let it end or stop it, and you can weave another."
+  )
+  page.tab.press("escape")
+
+  for (rows, finished) in [(0, 0), (31, 0), (1, 1)] {
+    page.weave(rows)
+    page.tab.click("Sheet")
+    expect page.tab.is_visible("{finished} of 8 samples finished")
+    expect page.tab.is_visible("A sample is shown here once its hem has been woven.")
+      == (finished == 0)
+    page.tab.press("escape")
+  }
+}
+
 test "Use this brings back a threading that she drew" {
   set_time_limit(16m)
   page = quiet_page(:paused)

@@ -1,7 +1,7 @@
 // Tests of Undo as the weaver meets it on the page, where the paint is read from the canvas.
 import test_tabs { css, wait }
 import ./canvas_helpers { line_crossings, miniature_hex, paint_on, stripe_crossings }
-import ./page_helpers { Screen, Visit, quiet_page, touch_phone }
+import ./page_helpers { Screen, Visit, quiet_page, too_late, touch_phone }
 
 with test_tabs
 
@@ -175,8 +175,6 @@ test "undoing a rinse leaves what the apprentice has painted since, and he stand
 
 // ## When her latest stroke has nothing left to take back
 
-const too_late = "Nothing was undone, because the rows of your last stroke or rinse are woven."
-
 test "a late Undo says why it changed nothing, and only the next takes off her line" {
   set_time_limit(16m)
   page = quiet_page(:nothing_to_undo, on: small_window)
@@ -228,6 +226,22 @@ test "Undo spares her line, and says why, if a sampler has taken the rows that s
 
   page.tab.click("Stop")
   expect paint_on(page) == line_crossings(61, 70)
+}
+
+test "Undo doesn't count a stroke that's all on a sampler's rows, and takes off the one before" {
+  set_time_limit(16m)
+  page = quiet_page(:nothing_to_undo)
+  page.trace_stripe(20)
+  page.paint_line()
+  page.vary("Floats")
+  page.tab.click("Woad")
+  page.drag(90.5, 44.5, 100.5, 44.5)
+  expect paint_on(page, last: 80) == line_crossings(61, 80)
+
+  page.tab.click("Undo")
+  expect paint_on(page, last: 80).is_empty()
+  expect page.caption().starts_with("A sampler is under way.")
+  expect page.tab.is_disabled("Undo") and page.tab.is_visible("Stop")
 }
 
 // ## On a phone

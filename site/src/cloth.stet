@@ -59,6 +59,8 @@ spec fn warp_is_tied(rows: [Row], at: Int, shed: Shed, limit: FloatLimit) -> Boo
 
 pub fn Cloth.new(setup: Setup) -> Cloth { Cloth { panels: [setup] } }
 
+pub fn Cloth.newest_panel(self) -> Int { @panels.size - 1 }
+
 // The setup of the panel that's being woven.
 pub fn Cloth.setup(self) -> read Setup { @panels[@panels.size - 1] }
 

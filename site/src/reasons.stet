@@ -31,7 +31,7 @@ pub fn explain(cloth: Cloth, at: Crossing) -> Text {
 }
 
 fn is_hem(cloth: Cloth, row: Size) -> Bool {
-  cloth.rows[row].panel != (cloth.rows.get(row + 1)?.panel else (cloth.panels.size - 1))
+  cloth.rows[row].panel != (cloth.rows.get(row + 1)?.panel else cloth.newest_panel())
 }
 
 fn had_reached_limit(cloth: Cloth, at: Size, thread: Thread, limit: Int) -> Bool {

@@ -10,11 +10,14 @@ pub fn World.choose(edit self, setup: Setup) {
   @stop_sampler()
 
   // Her own rows never share a sample's panel, even if she sets hers up the same.
-  if @labels.has(@newest_panel()) { @loom.end_panel(setup) } else { @loom.rethread(setup) }
+  if @labels.has(@loom.cloth.newest_panel()) {
+    @loom.end_panel(setup)
+  } else {
+    @loom.rethread(setup)
+  }
+
   @chosen = setup
 }
-
-fn World.newest_panel(self) -> Int { @loom.cloth.panels.size - 1 }
 
 pub fn World.rethread(edit self, threading: Threading) {
   claim @setup().threading == threading and @setup().limit == old @setup().limit

@@ -23,7 +23,7 @@ pub fn World.stop_sampler(edit self) {
   claim not @is_sampling() and @setup() == old @setup()
 
   if not @is_sampling() { return }
-  (row, panel) = (@row_count(), @newest_panel())
+  (row, panel) = (@row_count(), @loom.cloth.newest_panel())
   if edit @sampler is some(sampler) { sampler.stop_at(row) }
   if edit @labels.get(panel) is some(label) {
     label.is_cut_short = true

@@ -51,7 +51,7 @@ fn World.start_pass(edit self) {
   (row, paint) = (@row_count(), @warp.advance())
   if @sampler is some(sampler) and sampler.rows.has(row) {
     sampler.weave(edit @loom, @yarn, @chosen)
-    if sampler.label_after(row) is some(label) { @labels[@loom.cloth.panels.size - 1] = label }
+    if sampler.label_after(row) is some(label) { @labels[@loom.cloth.newest_panel()] = label }
   } else {
     @loom.weave(paint, @yarn)
   }

@@ -186,7 +186,7 @@ fn Apprentice.move_brush(edit self, edit world: World, distance: F32) {
     needed = (move.to - @tip).length()
     reached = if needed <= left { move.to } else { @tip.mix(move.to, left / needed) }
     if move.is_down {
-      world.paint_for_good(@tip + offset, reached + offset, move.brush)
+      world.paint_as_apprentice(@tip + offset, reached + offset, move.brush)
     }
 
     if needed > left { @moves.push_front(move) }

@@ -225,8 +225,37 @@ pub fn History.note_rinse(edit self, before: Warp, first: Size) {
   @end_stroke()
 }
 
-// No Undo will change this crossing, until she changes it again herself.
-pub fn History.forget(edit self, row: Int, thread: Thread) {
+// No Undo will change these crossings, until she changes them again herself. They're given as
+// `Warp.stroke` gives them, so their rows are counted from `first`.
+pub fn History.forget_all(edit self, crossings: [(Int, Thread)], first: Size) {
+  claim @has_forgotten(old self, crossings, first)
+
+  for done, (ahead, thread) in crossings {
+    invariant @has_forgotten(old self, crossings[..done], first)
+
+    @forget(first + ahead, thread)
+  }
+}
+
+// Each change has lost just these crossings.
+spec fn History.has_forgotten(
+  self,
+  earlier: History,
+  crossings: [(Int, Thread)],
+  first: Size,
+) -> Bool {
+  @changes.size == earlier.changes.size and every k, change in @changes {
+    every row: Int {
+      every thread in 0..thread_count {
+        is_gone = any (ahead, one) in crossings { first + ahead == row and one == thread }
+        change.at(row, thread)
+          == if is_gone { Former.unchanged } else { earlier.changes[k].at(row, thread) }
+      }
+    }
+  }
+}
+
+fn History.forget(edit self, row: Int, thread: Thread) {
   claim @changes.size == old @changes.size
   claim every k, change in @changes {
     every other: Int {

@@ -91,7 +91,7 @@ fn draw(edit world: World, edit model: Model, line: Line, is_hers: Bool) {
   from = vec2(F32(line.first + 1), F32(line.thread)) + 0.5
   to = from + vec2(F32(line.length - 1), 0)
   brush = Brush { dye: dye_of(line.color), radius: 0.4 }
-  if is_hers { world.paint(from, to, brush) } else { world.paint_for_good(from, to, brush) }
+  if is_hers { world.paint(from, to, brush) } else { world.paint_as_apprentice(from, to, brush) }
   for row in model.woven + line.first..model.woven + line.first + line.length {
     model.put(row, line.thread, brush.dye, is_hers)
   }

@@ -191,7 +191,7 @@ test "Undo leaves the apprentice's paint where he went over hers in the same col
   var world = World()
   stroke_stripe(edit world)
   at = vec2(70.5, 44.5)
-  world.paint_for_good(at, at, Brush { dye: :madder, radius: 0.4 })
+  world.paint_as_apprentice(at, at, Brush { dye: :madder, radius: 0.4 })
   world.undo()
   var rows = stripe_on(0, 0)
   rows[69][44] = :madder
@@ -203,7 +203,11 @@ test "Undo says why if the apprentice has painted over all of her stroke that is
   stroke_stripe(edit world)
   stroke(edit world, :woad, [(5, 10), (20, 10)])
   weave(edit world, each(0, 12))
-  world.paint_for_good(vec2(0, 10.5), vec2(25, 10.5), Brush { dye: each(:woad, :fern), radius: 4 })
+  world.paint_as_apprentice(vec2(0, 10.5), vec2(25, 10.5), Brush {
+    dye: each(:woad, :fern),
+    radius: 4,
+  })
+
   before = copy world.warp
   expect world.undo() == :apprentice and world.warp == before
 }

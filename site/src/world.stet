@@ -3,7 +3,7 @@
 import shading { Vec2, vec2 }
 import ./cloth { FloatLimit, PaintRow, Setup, bare_row }
 import ./drafts { Draft }
-import ./dyes { Yarn }
+import ./dyes { Dye, Yarn }
 import ./history { Change, Hindrance, History }
 import ./layout { any_thread_at }
 import ./loom { Loom }
@@ -36,11 +36,17 @@ pub type World {
   // Only the passing of time weaves a row or takes yarn from the shuttle.
   claim every method except [step, start_pass] { @loom.has_rested_since(old @loom) }
   // Only a brush, a rinse or Undo changes the paint, which time just moves along.
-  claim every method except [step, start_pass, apply_brush, paint, paint_for_good, rinse, undo] {
-    identical(@warp, old @warp)
-  }
+  claim every method except [
+    step,
+    start_pass,
+    apply_brush,
+    paint,
+    paint_as_apprentice,
+    rinse,
+    undo,
+  ] { identical(@warp, old @warp) }
   // What Undo can take back stays as it is while time passes, and whatever she chooses.
-  claim every method except [paint, end_stroke, paint_for_good, rinse, undo] {
+  claim every method except [paint, end_stroke, paint_as_apprentice, rinse, undo] {
     identical(@history, old @history)
   }
   // Nothing alters what a sampler is to weave, and the cloth has what it has woven so far.

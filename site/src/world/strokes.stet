@@ -32,42 +32,30 @@ pub fn World.end_stroke(edit self) {
   @history.end_stroke()
 }
 
-// This is how the apprentice paints. Undoing something that came before won't take it off.
-pub fn World.paint_for_good(edit self, from: Vec2, to: Vec2, brush: Brush) {
-  claim @history.changes.size == old @history.changes.size
+// Undoing something that came before won't take his paint off.
+pub fn World.paint_as_apprentice(edit self, from: Vec2, to: Vec2, brush: Brush) {
+  claim @gives_way_to_apprentice(old self, brush.dye)
 
-  // Each of her changes lets go of the crossings that he changes. It keeps the rest, unless they
-  // have his color.
-  claim every k, change in @history.changes {
+  touched = @apply_brush(from, to, brush)
+  @history.forget_all(touched, @row_count())
+}
+
+// Each of her changes has let go of the crossings that he changed. It keeps the rest, unless they
+// have his `dye`.
+spec fn World.gives_way_to_apprentice(self, earlier: World, dye: Dye?) -> Bool {
+  @history.changes.size == earlier.history.changes.size and every k, change in @history.changes {
     every row: Int {
       every thread in 0..thread_count {
         ahead = row - @row_count()
-        is_kept = change.at(row, thread) == old @history.changes[k].at(row, thread)
+        is_kept = change.at(row, thread) == earlier.history.changes[k].at(row, thread)
         if 0 <= ahead < rows_ahead {
-          (is_kept and @warp.rows[ahead][thread] == old @warp.rows[ahead][thread])
-            or (change.at(row, thread) == :unchanged and @warp.rows[ahead][thread] == brush.dye)
+          (is_kept and @warp.rows[ahead][thread] == earlier.warp.rows[ahead][thread])
+            or (change.at(row, thread) == :unchanged and @warp.rows[ahead][thread] == dye)
         } else {
           is_kept
         }
       }
     }
-  }
-
-  touched = @apply_brush(from, to, brush)
-  for done, (ahead, thread) in touched {
-    invariant @history.changes.size == old @history.changes.size
-    invariant every k, change in @history.changes {
-      every row: Int {
-        every one in 0..thread_count {
-          is_his =
-            0 <= row - @row_count() < rows_ahead and touched[..done].has((row - @row_count(), one))
-          change.at(row, one)
-            == if is_his { history.Former.unchanged } else { old @history.changes[k].at(row, one) }
-        }
-      }
-    }
-
-    @history.forget(@row_count() + ahead, thread)
   }
 }
 

@@ -16,6 +16,9 @@ type FormerRow = [Former; thread_count]
 
 const unchanged_row: FormerRow = [:unchanged; thread_count]
 
+// The warp as Undo finds it. Its first row is number `first`, and Undo spares the `sampler_rows`.
+pub data Unwoven { warp: read Warp, first: Size, sampler_rows: Span }
+
 // One stroke or rinse.
 pub type Change { rows: Map<Int, FormerRow> = Map() }
 
@@ -28,12 +31,12 @@ pub spec fn Change.gives_back(self, row: Int, thread: Thread, paint: Dye?) -> Dy
   if @at(row, thread) is :had(dye) { dye } else { paint }
 }
 
-// Taking this back would change some crossing that's on the warp, outside the `spared` rows.
-pub spec fn Change.can_be_undone(self, warp: Warp, first: Size, spared: Span) -> Bool {
-  any ahead, paint in warp.rows {
-    not spared.has(first + ahead) and any thread in 0..thread_count {
-      @gives_back(first + ahead, thread, paint[thread]) != paint[thread]
-    }
+// Taking this back would change some crossing that's on the warp, outside a sampler's rows.
+pub spec fn Change.can_be_undone(self, unwoven: Unwoven) -> Bool {
+  any ahead, paint in unwoven.warp.rows {
+    row = unwoven.first + ahead
+    not unwoven.sampler_rows.has(row)
+      and any thread in 0..thread_count { @gives_back(row, thread, paint[thread]) != paint[thread] }
   }
 }
 
@@ -108,12 +111,13 @@ fn Change.restored(self, row: Int, take paint: PaintRow) -> PaintRow {
   paint
 }
 
-fn Change.has_anything_left(self, warp: Warp, first: Size, spared: Span) -> Bool {
-  claim result == @can_be_undone(warp, first, spared)
+fn Change.has_anything_left(self, unwoven: Unwoven) -> Bool {
+  claim result == @can_be_undone(unwoven)
 
-  for ahead, paint in warp.rows {
-    row = first + ahead
-    if @rows.has(row) and not spared.has(row) and @restored(row, paint) != paint { return true }
+  for ahead, paint in unwoven.warp.rows {
+    row = unwoven.first + ahead
+    if not @rows.has(row) or unwoven.sampler_rows.has(row) { continue }
+    if @restored(row, paint) != paint { return true }
   }
 
   false
@@ -127,30 +131,37 @@ pub table Hindrance | reason: Str {
   as_before         | "your last stroke or rinse no longer shows on the warp"
 }
 
-// If only a part of the change is woven, this goes by the rest.
-fn Change.hindrance(self, first: Size, spared: Span) -> Hindrance {
-  if @rows.all((row, _) => row < first) { return :woven }
-  if @rows.any((row, _) => row >= first and spared.has(row)) { return :sampler }
+// This is none if it has something left. If only a part of it is woven, this goes by the rest.
+pub fn Change.hindrance(self, unwoven: Unwoven) -> Hindrance? {
+  if @has_anything_left(unwoven) { return none }
+  if @rows.all((row, _) => row < unwoven.first) { return :woven }
+  if @rows.any((row, _) => row >= unwoven.first and unwoven.sampler_rows.has(row)) {
+    return :sampler
+  }
 
   // Only `forget` leaves a row with nothing noted.
-  is_all_his = @rows.all((row, formers) => row < first or formers == unchanged_row)
+  is_all_his = @rows.all((row, formers) => row < unwoven.first or formers == unchanged_row)
   if is_all_his { :apprentice } else { :as_before }
 }
 
-fn Change.take_back(self, edit warp: Warp, first: Size, spared: Span) {
+// The warp with this change taken back.
+pub fn Change.taken_back(self, unwoven: Unwoven) -> Warp {
   claim every ahead in 0..rows_ahead {
     every thread in 0..thread_count {
-      paint = old warp.rows[ahead][thread]
-      warp.rows[ahead][thread]
-        == if spared.has(first + ahead) { paint } else { @gives_back(first + ahead, thread, paint) }
+      (row, paint) = (unwoven.first + ahead, unwoven.warp.rows[ahead][thread])
+      result.rows[ahead][thread]
+        == if unwoven.sampler_rows.has(row) { paint } else { @gives_back(row, thread, paint) }
     }
   }
 
-  for ahead in 0..rows_ahead {
-    if spared.has(first + ahead) { continue }
-    paint = @restored(first + ahead, warp.rows[ahead])
-    warp.set_row(ahead, paint)
+  var warp = copy unwoven.warp
+  for ahead, paint in unwoven.warp.rows {
+    row = unwoven.first + ahead
+    if not @rows.has(row) or unwoven.sampler_rows.has(row) { continue }
+    warp.set_row(ahead, @restored(row, paint))
   }
+
+  warp
 }
 
 // The latest of the `changes` is last. While `is_mid_stroke`, she's still adding to it.
@@ -275,16 +286,12 @@ fn History.forget(edit self, row: Int, thread: Thread) {
   }
 }
 
-// Whether any change has anything left to take back, outside the `spared` rows.
-pub fn History.can_undo(self, warp: Warp, first: Size, spared: Span) -> Bool {
-  @changes.any(change => change.has_anything_left(warp, first, spared))
+pub fn History.can_undo(self, unwoven: Unwoven) -> Bool {
+  @changes.any(change => change.has_anything_left(unwoven))
 }
 
-// Takes back the latest change and forgets it. If it had nothing left, this says why.
-pub fn History.undo(edit self, edit warp: Warp, first: Size, spared: Span) -> Hindrance? {
+// Gives up the latest change, for Undo to deal with.
+pub fn History.take_latest(edit self) -> Change? {
   @end_stroke()
-  latest = try @changes.pop()
-  if not latest.has_anything_left(warp, first, spared) { return latest.hindrance(first, spared) }
-  latest.take_back(edit warp, first, spared)
-  none
+  @changes.pop()
 }

@@ -41,7 +41,8 @@ pub fn Warp.painted_length(self) -> Size {
   (@rows.find_last_where(row => row != bare_row) else return 0) + 1
 }
 
-// Returns the row and the thread of each crossing that the brush touched, whatever was on it.
+// Returns the row and the thread of each crossing that the brush touched, whatever was on it. Those
+// rows, and the ones that are `spared`, are counted from the first unwoven row.
 pub fn Warp.stroke(
   edit self,
   from: Vec2,

@@ -4,7 +4,7 @@ import shading { Vec2, vec2 }
 import ./cloth { FloatLimit, PaintRow, Setup, bare_row }
 import ./drafts { Draft }
 import ./dyes { Dye, Yarn }
-import ./history { Change, Hindrance, History }
+import ./history { Change, Hindrance, History, Unwoven }
 import ./layout { any_thread_at }
 import ./loom { Loom }
 import ./reasons { Crossing }

@@ -4,26 +4,21 @@ part of world
 pub fn World.can_undo(self) -> Bool {
   claim result == any change in @history.changes { @has_left_to_undo(change) }
 
-  @history.can_undo(@warp, @row_count(), @sampler_rows())
+  @history.can_undo(@unwoven())
 }
 
 spec fn World.has_left_to_undo(self, change: Change) -> Bool {
-  change.can_be_undone(@warp, @row_count(), @sampler_rows())
+  change.can_be_undone(Unwoven { warp: @warp, first: @row_count(), sampler_rows: @sampler_rows() })
+}
+
+fn World.unwoven(self) -> Unwoven {
+  Unwoven { warp: @warp, first: @row_count(), sampler_rows: @sampler_rows() }
 }
 
 // Takes back her latest stroke or rinse, except from rows that are woven or that a sampler has. If
 // that leaves nothing of it, this says why.
 pub fn World.undo(edit self) -> ignorable Hindrance? {
   spec changes = old @history.changes
-
-  // No paint is ever lost or changed outside the crossings of her latest stroke or rinse.
-  claim every ahead in 0..rows_ahead {
-    every thread in 0..thread_count {
-      @warp.rows[ahead][thread] == old @warp.rows[ahead][thread]
-        or (changes.last() is some(latest)
-          and latest.at(@row_count() + ahead, thread) != :unchanged)
-    }
-  }
 
   // Only the paint and the history change. Unless the button is dimmed, just the latest change is
   // forgotten.
@@ -34,7 +29,8 @@ pub fn World.undo(edit self) -> ignorable Hindrance? {
     identical(self, old self)
   }
 
-  // Each crossing that it changed gets back what it had.
+  // Each crossing that her latest stroke or rinse changed gets back what it had. No other paint is
+  // lost or changed.
   claim if changes.last() is some(taken) {
     every ahead in 0..rows_ahead {
       every thread in 0..thread_count {
@@ -49,8 +45,10 @@ pub fn World.undo(edit self) -> ignorable Hindrance? {
   claim (result is not none) == (old @can_undo() and @warp == old @warp)
 
   if not @can_undo() { return none }
-  (first, spared) = (@row_count(), @sampler_rows())
-  @history.undo(edit @warp, first, spared)
+  latest = try @history.take_latest()
+  hindrance = latest.hindrance(@unwoven())
+  if hindrance is none { @warp = latest.taken_back(@unwoven()) }
+  hindrance
 }
 
 // Nothing calls this. It's here to claim that, whatever came before, one Undo mends a stray rinse

@@ -18,47 +18,72 @@ pub fn part_at(world: World, at: Vec2) -> Part {
   if at.x < 0 { :cloth } else { :warp }
 }
 
-// `at` is a place in the scene, or none while the pointer is elsewhere. `held` is the part that she
-// pressed on, until she lets go. `sketch` is a threading that she hasn't finished drawing.
-// `wound` is how many rows were on the bolt's roll when she pressed, and `travel` is the world's
-// when the hand was last placed. While `is_tracing`, a drag along the cloth marks rows, starting
-// with `first_marked`.
+// What she's doing from press to release, with all that only that kind of drag needs.
+type Drag =
+  | painting
+  | threading(sketch: Threading?)  // There's no sketch until a thread moves.
+  | pulling
+  | marking(first_row: Int)
+  | browsing(wound: F32?)  // This many rows were on the bolt's roll.
+
+// `at` is a place in the scene, or none while the pointer is elsewhere, and `travel` is the world's
+// when she put it there. While `is_tracing`, a drag along the cloth marks rows.
 pub type Hand {
   pub readonly at: Vec2? = none,
-  pub readonly held: Part? = none,
-  pub readonly sketch: Threading? = none,
-  pub readonly is_tracing: Bool = false,
-  first_marked: Int? = none,
-  wound: F32? = none,
   travel: F64 = 0.0,
+  drag: Drag? = none,
+  pub readonly is_tracing: Bool = false,
   glass: Crossing? = none,
   pub brush: Brush = Brush { dye: :madder, radius: 2.6 },
 }
-  claim @first_marked is none or @held == :cloth
 
 pub fn Hand.new() -> Hand { Hand {} }
 
+pub fn Hand.is_down(self) -> Bool { @drag is not none }
+
+// The part that she pressed on, until she lets go.
+pub fn Hand.held(self) -> Part? {
+  match try @drag {
+    :painting => :warp
+    :threading(_) => :shafts
+    :pulling | :marking(_) => :cloth
+    :browsing(_) => :bolt
+  }
+}
+
 // The part that she's holding, or else pointing at.
-pub fn Hand.part(self, world: World) -> Part? { @held else part_at(world, try @at) }
+pub fn Hand.part(self, world: World) -> Part? { @held() else part_at(world, try @at) }
 
 pub fn Hand.held_brush(self, world: World) -> HeldBrush? {
   if @part(world) != :warp { return none }
-  HeldBrush { brush: @brush, tip: try @at, is_down: @held is not none }
+  HeldBrush { brush: @brush, tip: try @at, is_down: @is_down() }
+}
+
+// A threading that she hasn't finished drawing.
+pub fn Hand.sketch(self) -> Threading? {
+  if @drag is some(:threading(sketch)) { sketch } else { none }
 }
 
 pub fn Hand.press(edit self, world: World, at: Vec2) {
   (@at, @travel) = (at, world.travel())
-  (@held, @sketch, @wound) = (part_at(world, at), none, none)
-  @first_marked = if @held == :cloth and @is_tracing { world.row_at(at.x) } else { none }
+  @drag = match part_at(world, at) {
+    :warp => :painting
+    :shafts => :threading(none)
+    :cloth if @is_tracing => :marking(world.row_at(at.x))
+    :cloth => :pulling
+    :bolt => :browsing(none)
+  }
 }
 
 pub fn Hand.toggle_trace(edit self) {
-  (@is_tracing, @first_marked, @glass) = (not @is_tracing, none, none)
+  (@is_tracing, @glass) = (not @is_tracing, none)
+  if @drag is some(:marking(_)) { @drag = :pulling }
 }
 
 // The woven rows from where she pressed to where she is now, while she's tracing.
 pub fn Hand.marked(self, world: World) -> Span? {
-  (from, to) = (try @first_marked, world.row_at((try @at).x))
+  some(:marking(from)) = @drag else return none
+  to = world.row_at((try @at).x)
   Span {
     first: min(from, to).clamp(0, world.row_count()),
     end: (max(from, to) + 1).clamp(0, world.row_count()),
@@ -70,7 +95,7 @@ pub fn Hand.move(edit self, edit world: World, edit gaze: Gaze, uv: Vec2) {
   claim identical(world.loom, old world.loom) and identical(world.sampler, old world.sampler)
 
   // Marking rows neither paints nor moves the view.
-  claim if old @first_marked is not none {
+  claim if old @drag is some(:marking(_)) {
     identical(world, old world) and identical(gaze, old gaze)
   }
 
@@ -79,14 +104,13 @@ pub fn Hand.move(edit self, edit world: World, edit gaze: Gaze, uv: Vec2) {
 
   // The row that was under her hand has since moved on to here.
   carried = from - vec2(F32(world.travel() - @travel), 0)
-  match @held {
-    some(:warp) => world.paint(carried, to, @brush)
-    some(:shafts) => @draw_threading(world, from, to)
-    some(:cloth) if @first_marked is not none => {}
-    some(:cloth) if gaze.follows_cloth() => gaze.pull(world, to.x - carried.x)
-    some(:cloth) => gaze.pull(world, to.x - from.x)
-    some(:bolt) => @look_along_bolt(world, edit gaze, to.x)
-    none => {}
+  match edit @drag {
+    some(:painting) => world.paint(carried, to, @brush)
+    some(:threading(sketch)) => draw_threading(edit sketch, world, from, to)
+    some(:pulling) if gaze.follows_cloth() => gaze.pull(world, to.x - carried.x)
+    some(:pulling) => gaze.pull(world, to.x - from.x)
+    some(:browsing(wound)) => look_along_bolt(edit wound, world, edit gaze, to.x)
+    some(:marking(_)) | none => {}
   }
 
   (@at, @travel) = (gaze.layout().to_scene(uv), world.travel())
@@ -94,19 +118,19 @@ pub fn Hand.move(edit self, edit world: World, edit gaze: Gaze, uv: Vec2) {
 
 // A long bolt slides as the view moves, so this goes by where it lay when she pressed, or the view
 // would chase it. But holding the far side of the roll goes on unwinding it.
-fn Hand.look_along_bolt(edit self, world: World, edit gaze: Gaze, x: F32) {
+fn look_along_bolt(edit wound: F32?, world: World, edit gaze: Gaze, x: F32) {
   var lying = Bolt(world, gaze.layout())
-  if x > lying.left and @wound is some(rows) { lying.first = rows }
-  @wound = lying.first
+  if x > lying.left and wound is some(rows) { lying.first = rows }
+  wound = lying.first
   gaze.center_on(world, world.x_of(0) + lying.row_at(x))
 }
 
-// There's no sketch until a thread moves, so a press that moves none has nothing to choose.
-fn Hand.draw_threading(edit self, world: World, from: Vec2, to: Vec2) {
-  so_far = @sketch else world.setup().threading
+// A press that moves no thread leaves no sketch, and so has nothing to choose.
+fn draw_threading(edit sketch: Threading?, world: World, from: Vec2, to: Vec2) {
+  so_far = sketch else world.setup().threading
   var drawn = copy so_far
   thread_along(edit drawn, from, to)
-  if drawn != so_far { @sketch = drawn }
+  if drawn != so_far { sketch = drawn }
 }
 
 // Moves the threads that a line crosses to the shafts where it crosses them.
@@ -132,9 +156,11 @@ pub fn Hand.release(edit self, edit world: World) {
   }
 
   world.end_stroke()
-  if @sketch.take() is some(sketch) and sketch != world.setup().threading { world.rethread(sketch) }
-  if @first_marked.take() is not none { @is_tracing = false }
-  @held = none
+  match @drag.take() {
+    some(:threading(some(sketch))) if sketch != world.setup().threading => world.rethread(sketch)
+    some(:marking(_)) => @is_tracing = false
+    else => {}
+  }
 }
 
 pub fn Hand.leave(edit self) { @at = none }

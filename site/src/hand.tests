@@ -45,7 +45,7 @@ test "a drag on the shafts that puts its threads back where they were changes no
   pointer.press(running, away)
   for at in [away, home] {
     pointer.move(edit running, edit looking, Gaze().layout().to_canvas(at))
-    expect (pointer.sketch == running.setup().threading) == (at == home)
+    expect (pointer.sketch() == running.setup().threading) == (at == home)
   }
 
   pointer.release(edit running)
@@ -238,4 +238,18 @@ test "Trace waits for a drag along the cloth, and she can paint meanwhile" {
   expect pointer.marked(running) is none
   pointer.release(edit running)
   expect pointer.is_tracing and not running.warp.is_bare_from(0)
+}
+
+test "a press of Trace in the middle of a drag along the cloth leaves it an ordinary drag" {
+  var running = World(), looking = Gaze(), pointer = Hand()
+  running.step(60.0)
+  was_tracing = each(false, true)
+  if was_tracing { pointer.toggle_trace() }
+  pointer.press(running, vec2(-50, 30))
+  pointer.toggle_trace()
+  pointer.move(edit running, edit looking, Gaze().layout().to_canvas(vec2(-20, 30)))
+  expect pointer.marked(running) is none and looking.is_looking_back()
+
+  pointer.release(edit running)
+  expect pointer.is_tracing != was_tracing
 }

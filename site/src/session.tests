@@ -97,7 +97,7 @@ fn Session.frame(edit self) {
   passes = @world.passes_in(0.25)
   @apprentice.work(edit @world, passes)
 
-  _ = Chart(@world, @gaze.layout(), Pose(@world), @hand.sketch else @world.setup().threading)
+  _ = Chart(@world, @gaze.layout(), Pose(@world), @hand.sketch() else @world.setup().threading)
   _ = tune.notes_for(@world.loom.cloth, @world.row_count() - 1)
   if @hand.glass_in_view(@world, @gaze.layout()) is some(crossing) {
     expect not reasons.explain(@world.loom.cloth, crossing).is_empty()

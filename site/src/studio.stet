@@ -46,7 +46,7 @@ pub live key_cursor = if @finger is none { @pointer } else { none }
 pub live layout = @gaze.layout()
 pub live setup = bench.world.setup()
 pub live draft = Draft.of(@setup.threading)
-pub live can_undo = @hand.held is none and bench.world.can_undo()
+pub live can_undo = not @hand.is_down() and bench.world.can_undo()
 
 pub fn open() {
   claim bench.world.loom.cloth.continues(old bench.world.loom.cloth)
@@ -77,13 +77,13 @@ fn place_of(event: PointerEvent) -> Vec2 {
 fn follow_pointer() {
   uv = @pointer else return
   bench.adjust((edit world) => @hand.move(edit world, edit @gaze, uv))
-  if @hand.held == :warp { @apprentice.stand_back(bench.world) }
-  if @hand.held == :shafts { @apprentice.leave_loom_alone() }
-  if @hand.held is some(:warp | :shafts) { @has_own_work = true }
+  if @hand.held() == :warp { @apprentice.stand_back(bench.world) }
+  if @hand.held() == :shafts { @apprentice.leave_loom_alone() }
+  if @hand.held() is some(:warp | :shafts) { @has_own_work = true }
 }
 
 // While one finger is down, the others are ignored, or the brush would leap between them.
-fn is_ignored(event: PointerEvent) -> Bool { @hand.held is not none and event.id != @finger }
+fn is_ignored(event: PointerEvent) -> Bool { @hand.is_down() and event.id != @finger }
 
 pub fn press(event: PointerEvent) {
   claim bench.world.loom.has_rested_since(old bench.world.loom)
@@ -142,7 +142,7 @@ task forget_notice {
 }
 
 pub fn leave(event: PointerEvent) {
-  if @hand.held is not none { return }
+  if @hand.is_down() { return }
   @pointer = none
   @hand.leave()
 
@@ -169,7 +169,7 @@ pub fn return_to_loom() { @gaze.return_to_loom() }
 // The hand starts on the middle thread, a little way ahead of the shafts.
 fn place_for_keys() -> Vec2 { @pointer else @gaze.home().to_canvas(vec2(60, 48.5)) }
 
-fn is_held_by_pointer() -> Bool { @hand.held is not none and @finger is not none }
+fn is_held_by_pointer() -> Bool { @hand.is_down() and @finger is not none }
 
 // `threads` is how far to go across the canvas and down it.
 pub fn nudge(threads: Vec2) {
@@ -183,7 +183,7 @@ pub fn nudge(threads: Vec2) {
 pub fn press_by_key() {
   claim bench.world.loom.has_rested_since(old bench.world.loom)
 
-  if @hand.held is not none { return }
+  if @hand.is_down() { return }
   @finger = none
   press_at(place_for_keys())
 }
@@ -220,7 +220,7 @@ pub fn rinse() {
 
 pub fn undo() {
   claim bench.world.loom.has_rested_since(old bench.world.loom)
-  claim @hand.held is none or identical(bench.world, old bench.world)
+  claim not @hand.is_down() or identical(bench.world, old bench.world)
   claim bench.world.history.changes.size >= old bench.world.history.changes.size - 1
 
   if not @can_undo { return }

@@ -32,7 +32,7 @@ pub fn draw(
 
   frame = Frame.new(canvas)
   blur = layout.size.x / F32(max(frame.width, frame.height))
-  threaded = hand.sketch else world.setup().threading
+  threaded = hand.sketch() else world.setup().threading
   posed = Pose(world)
   rows = Chart(world, layout, posed, threaded)
   frame.render_to_screen(black, (edit pass) => {

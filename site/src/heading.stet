@@ -3,6 +3,7 @@ import icons { Icon }
 import ./bench
 import ./hand { Part }
 import ./help
+import ./messages
 import ./reasons
 import ./shuttle { pass_length, spacing }
 import ./sound
@@ -16,10 +17,9 @@ table advice(part: Part, is_sampling: Bool) -> Str {
   else           => "Paint on the bare threads. Threads that share a shaft rise together, so your marks are echoed."
 }
 
-live caption = if studio.hindrance is some(hindrance) {
-  "Nothing was undone, because {hindrance.reason}."
-} else if studio.notice is some(notice) {
-  notice
+// The first of these that applies is shown.
+live caption = if messages.shown is some(words) {
+  words
 } else if studio.hand.marked(bench.world) is some(rows) {
   "You've marked {rows.size().with_noun("row", "rows")}. Let go to trace the paint."
 } else if studio.hand.is_tracing {

@@ -8,7 +8,7 @@ import ./drafts { Draft }
 import ./dyes { Dye, Yarn }
 import ./gaze { Gaze }
 import ./hand { Hand }
-import ./history { Hindrance }
+import ./messages
 import ./sampler { Variable }
 import ./span { Span }
 import ./threading { ShaftCount }
@@ -23,13 +23,6 @@ pub var apprentice = Apprentice(seed: 1)
 pub var gaze = Gaze()
 
 pub var tracing: Tracing? = none
-
-// What came of the rows that she has just marked.
-pub var notice: Text? = none
-
-// Why the Undo that she has just pressed changed nothing.
-pub var hindrance: Hindrance? = none
-var undo_presses = 0
 
 // Whether she has painted or threaded anything herself.
 pub var has_own_work = false
@@ -94,7 +87,7 @@ pub fn press(event: PointerEvent) {
 }
 
 fn press_at(uv: Vec2) {
-  (@notice, @hindrance) = (none, none)
+  messages.clear_after(:press_on_loom)
   @hand.press(bench.world, @layout.to_scene(uv))
   point_at(uv)
 }
@@ -126,19 +119,12 @@ fn let_go() {
 
 fn take_tracing(rows: Span) {
   traced = Tracing.of(bench.world.loom.cloth.rows[rows.first..rows.end]) catch refusal {
-    @notice = refusal.reason()
+    messages.say(:tracing, refusal.reason())
     return
   }
 
-  @notice = "You've traced {traced.summary()}. Press Sampler to weave it."
+  messages.say(:tracing, "You've traced {traced.summary()}. Press Sampler to weave it.")
   @tracing = traced
-}
-
-task forget_notice {
-  run while @notice is not none
-
-  await sleep(10s)
-  @notice = none
 }
 
 pub fn leave(event: PointerEvent) {
@@ -225,16 +211,10 @@ pub fn undo() {
 
   if not @can_undo { return }
   @apprentice.stand_back(bench.world)
-  bench.adjust((edit world) => @hindrance = world.undo())
-  @undo_presses += 1
-}
-
-task forget_hindrance {
-  run while @hindrance is not none
-  restart on @undo_presses
-
-  await sleep(10s)
-  @hindrance = none
+  messages.clear_after(:undo)
+  bench.adjust((edit world) => if world.undo() is some(hindrance) {
+    messages.say(:undo, "Nothing was undone, because {hindrance.reason}.")
+  })
 }
 
 pub fn choose_yarn(yarn: Yarn) {
@@ -289,7 +269,7 @@ pub fn toggle_pause() {
 }
 
 pub fn toggle_trace() {
-  @notice = none
+  messages.clear_after(:toggle_trace)
   @hand.toggle_trace()
 }
 
@@ -298,7 +278,7 @@ pub fn start_sampler(varied: Variable) {
   claim @tracing is none or not @apprentice.may_rethread
 
   traced = @tracing else return
-  @notice = none
+  messages.clear_after(:start_sampler)
   @apprentice.leave_loom_alone()
   bench.adjust((edit world) => world.start_sampler(traced, varied))
 }

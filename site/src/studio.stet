@@ -30,11 +30,13 @@ pub var has_own_work = false
 // This runs from (0, 0) to (1, 1) across the canvas.
 var pointer: Vec2? = none
 
-// The pointer that last moved the hand, or none if the keys did.
-var finger: Int? = 0
+// What last moved the hand. The mouse and each finger are pointers with their own ids.
+type Mover = nothing_yet | keys | pointer(id: Int)
+
+var mover = Mover.nothing_yet
 
 // Where the keys have put the hand, which has no cursor of its own.
-pub live key_cursor = if @finger is none { @pointer } else { none }
+pub live key_cursor = if @mover == :keys { @pointer } else { none }
 
 pub live layout = @gaze.layout()
 pub live setup = bench.world.setup()
@@ -76,13 +78,13 @@ fn follow_pointer() {
 }
 
 // While one finger is down, the others are ignored, or the brush would leap between them.
-fn is_ignored(event: PointerEvent) -> Bool { @hand.is_down() and event.id != @finger }
+fn is_ignored(event: PointerEvent) -> Bool { @hand.is_down() and @mover != :pointer(event.id) }
 
 pub fn press(event: PointerEvent) {
   claim bench.world.loom.has_rested_since(old bench.world.loom)
 
   if event.button != 0 or is_ignored(event) { return }
-  @finger = event.id
+  @mover = :pointer(event.id)
   press_at(place_of(event))
 }
 
@@ -96,7 +98,7 @@ pub fn move(event: PointerEvent) {
   claim bench.world.loom.has_rested_since(old bench.world.loom)
 
   if is_ignored(event) { return }
-  @finger = event.id
+  @mover = :pointer(event.id)
   point_at(place_of(event))
 }
 
@@ -155,14 +157,14 @@ pub fn return_to_loom() { @gaze.return_to_loom() }
 // The hand starts on the middle thread, a little way ahead of the shafts.
 fn place_for_keys() -> Vec2 { @pointer else @gaze.home().to_canvas(vec2(60, 48.5)) }
 
-fn is_held_by_pointer() -> Bool { @hand.is_down() and @finger is not none }
+fn is_held_by_pointer() -> Bool { @hand.is_down() and @mover != :keys }
 
 // `threads` is how far to go across the canvas and down it.
 pub fn nudge(threads: Vec2) {
   claim bench.world.loom.has_rested_since(old bench.world.loom)
 
   if is_held_by_pointer() { return }
-  @finger = none
+  @mover = :keys
   point_at((place_for_keys() + threads / @layout.canvas_size()).map(saturate))
 }
 
@@ -170,21 +172,21 @@ pub fn press_by_key() {
   claim bench.world.loom.has_rested_since(old bench.world.loom)
 
   if @hand.is_down() { return }
-  @finger = none
+  @mover = :keys
   press_at(place_for_keys())
 }
 
 pub fn release_by_key() {
   claim bench.world.loom.has_rested_since(old bench.world.loom)
 
-  if @finger is none { let_go() }
+  if @mover == :keys { let_go() }
 }
 
 // A key that's let go after the focus has moved on is never reported.
 pub fn lose_focus() {
   claim bench.world.loom.has_rested_since(old bench.world.loom)
 
-  if @finger is not none { return }
+  if @mover != :keys { return }
   release_by_key()
   @pointer = none
   @hand.leave()

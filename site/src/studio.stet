@@ -1,4 +1,7 @@
 // The page's state, and the ways in which the weaver can change it. The world is in bench.stet.
+//
+// No control here needs to claim that it leaves the cloth and the shuttle alone. It can only change
+// the world by `bench.adjust`, which claims that, since `Page` claims never to use `bench.step`.
 import shading { Vec2, saturate, vec2 }
 import extra/gestures
 import ./apprentice { Apprentice }
@@ -81,8 +84,6 @@ fn follow_pointer() {
 fn is_ignored(event: PointerEvent) -> Bool { @hand.is_down() and @mover != :pointer(event.id) }
 
 pub fn press(event: PointerEvent) {
-  claim bench.world.loom.has_rested_since(old bench.world.loom)
-
   if event.button != 0 or is_ignored(event) { return }
   @mover = :pointer(event.id)
   press_at(place_of(event))
@@ -95,8 +96,6 @@ fn press_at(uv: Vec2) {
 }
 
 pub fn move(event: PointerEvent) {
-  claim bench.world.loom.has_rested_since(old bench.world.loom)
-
   if is_ignored(event) { return }
   @mover = :pointer(event.id)
   point_at(place_of(event))
@@ -109,8 +108,6 @@ fn point_at(uv: Vec2) {
 }
 
 pub fn release(event: PointerEvent) {
-  claim bench.world.loom.has_rested_since(old bench.world.loom)
-
   if not is_ignored(event) { let_go() }
 }
 
@@ -161,31 +158,23 @@ fn is_held_by_pointer() -> Bool { @hand.is_down() and @mover != :keys }
 
 // `threads` is how far to go across the canvas and down it.
 pub fn nudge(threads: Vec2) {
-  claim bench.world.loom.has_rested_since(old bench.world.loom)
-
   if is_held_by_pointer() { return }
   @mover = :keys
   point_at((place_for_keys() + threads / @layout.canvas_size()).map(saturate))
 }
 
 pub fn press_by_key() {
-  claim bench.world.loom.has_rested_since(old bench.world.loom)
-
   if @hand.is_down() { return }
   @mover = :keys
   press_at(place_for_keys())
 }
 
 pub fn release_by_key() {
-  claim bench.world.loom.has_rested_since(old bench.world.loom)
-
   if @mover == :keys { let_go() }
 }
 
 // A key that's let go after the focus has moved on is never reported.
 pub fn lose_focus() {
-  claim bench.world.loom.has_rested_since(old bench.world.loom)
-
   if @mover != :keys { return }
   release_by_key()
   @pointer = none
@@ -200,14 +189,11 @@ pub fn choose_dye(dye: Dye?) { @hand.brush.dye = dye }
 pub fn choose_brush(radius: F32) { @hand.brush.radius = radius }
 
 pub fn rinse() {
-  claim bench.world.loom.has_rested_since(old bench.world.loom)
-
   @apprentice.stand_back(bench.world)
   bench.adjust((edit world) => world.rinse())
 }
 
 pub fn undo() {
-  claim bench.world.loom.has_rested_since(old bench.world.loom)
   claim not @hand.is_down() or identical(bench.world, old bench.world)
   claim bench.world.history.changes.size >= old bench.world.history.changes.size - 1
 
@@ -220,7 +206,6 @@ pub fn undo() {
 }
 
 pub fn choose_yarn(yarn: Yarn) {
-  claim bench.world.loom.has_rested_since(old bench.world.loom)
   claim bench.world.yarn == yarn and not @apprentice.may_rethread
 
   @apprentice.leave_loom_alone()
@@ -228,7 +213,6 @@ pub fn choose_yarn(yarn: Yarn) {
 }
 
 pub fn choose_draft(chosen: Draft) {
-  claim bench.world.loom.has_rested_since(old bench.world.loom)
   claim not @apprentice.may_rethread
 
   @apprentice.leave_loom_alone()
@@ -237,21 +221,15 @@ pub fn choose_draft(chosen: Draft) {
 }
 
 pub fn choose_shafts(count: ShaftCount) {
-  claim bench.world.loom.has_rested_since(old bench.world.loom)
   claim not @apprentice.may_rethread
 
   @apprentice.leave_loom_alone()
   bench.adjust((edit world) => world.use_shafts(count))
 }
 
-pub fn choose_limit(limit: FloatLimit) {
-  claim bench.world.loom.has_rested_since(old bench.world.loom)
-
-  bench.adjust((edit world) => world.limit_floats(limit))
-}
+pub fn choose_limit(limit: FloatLimit) { bench.adjust((edit world) => world.limit_floats(limit)) }
 
 pub fn choose_setup(chosen: Setup) {
-  claim bench.world.loom.has_rested_since(old bench.world.loom)
   claim bench.world.setup() == chosen and not @apprentice.may_rethread
 
   @apprentice.leave_loom_alone()
@@ -259,14 +237,10 @@ pub fn choose_setup(chosen: Setup) {
 }
 
 pub fn choose_tempo(tempo: Tempo) {
-  claim bench.world.loom.has_rested_since(old bench.world.loom)
-
   bench.adjust((edit world) => (world.tempo, world.is_paused) = (tempo, false))
 }
 
 pub fn toggle_pause() {
-  claim bench.world.loom.has_rested_since(old bench.world.loom)
-
   bench.adjust((edit world) => world.is_paused = not world.is_paused)
 }
 
@@ -276,7 +250,6 @@ pub fn toggle_trace() {
 }
 
 pub fn start_sampler(varied: Variable) {
-  claim bench.world.loom.has_rested_since(old bench.world.loom)
   claim @tracing is none or not @apprentice.may_rethread
 
   traced = @tracing else return

@@ -21,7 +21,8 @@ var messages: List<Message> = []
 
 pub live shown = @messages.min_by(message => Int(message.topic))?.words
 
-pub fn say(topic: Topic, words: Text) {
+// This is inline so that the proofs of `studio.undo` can see that it changes no other var.
+pub inline fn say(topic: Topic, words: Text) {
   @messages.retain(message => message.topic != topic)
   @messages.push(Message { topic, words, until: Clock.monotonic() + time_shown })
 }

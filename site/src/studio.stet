@@ -194,7 +194,7 @@ pub fn rinse() {
 }
 
 pub fn undo() {
-  claim not @hand.is_down() or identical(bench.world, old bench.world)
+  claim if old @hand.is_down() { identical(bench.world, old bench.world) }
   claim bench.world.history.changes.size >= old bench.world.history.changes.size - 1
 
   if not @can_undo { return }

@@ -25,7 +25,7 @@ canvas:focus-visible ~ .key-hint { display: block; }
   position: absolute; width: 1.1rem; height: 1.1rem; translate: -50% -50%; pointer-events: none;
   border: 2px solid #fff; border-radius: 50%; box-shadow: 0 0 0 1.5px #000, inset 0 0 0 1px #000;
 }
-.notice { position: absolute; inset: 40% 1rem auto; text-align: center; }
+.no-gpu { position: absolute; inset: 40% 1rem auto; text-align: center; }
 
 /* The buttons that lie over the loom share a row, which wraps so that none can cover another. */
 .overlay { position: absolute; inset: 0 0 auto; display: flex; flex-wrap: wrap; align-items: start; pointer-events: none; }

@@ -85,7 +85,7 @@ view Page() {
   // No control, key or pointer weaves a row.
   claim never uses bench.step
 
-  <main class="dark" on.mount={double_press.listen()} on.keydown={help.press_key(event)}>
+  <main class="dark" on.mount={double_press.listen()} on.keydown={keyboard.run_shortcut(event)}>
     <Heading/>
     <div class="stage">
       <canvas
@@ -118,7 +118,7 @@ view Page() {
         }
       </div>
       if @has_gpu == false {
-        <p class="notice">"This loom needs a browser with WebGPU."</p>
+        <p class="no-gpu">"This loom needs a browser with WebGPU."</p>
       }
     </div>
     <Toolbar/>

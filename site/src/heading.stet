@@ -1,6 +1,7 @@
 // The title, a caption for whatever is under the pointer, and the loom's running figures.
 import icons { Icon }
 import ./bench
+import ./choice_button { Choice }
 import ./hand { Part }
 import ./help
 import ./messages
@@ -8,7 +9,6 @@ import ./reasons
 import ./shuttle { pass_length, spacing }
 import ./sound
 import ./studio
-import ./toolbar { Choice }
 
 table advice(part: Part, is_sampling: Bool) -> Str {
   :shafts | _    => "Drag along the shafts to thread them your own way. That starts a new panel."

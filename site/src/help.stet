@@ -1,47 +1,10 @@
-// The page that explains the loom, and the keyboard's shortcuts.
+// The dialog that explains the loom, and lists the shortcuts.
 import widgets/dialog
-import widgets/shortcuts { Command }
-import ./drafts { Draft }
-import ./dyes { Dye }
-import ./studio
-import ./tray
+import ./keyboard { ShortcutList }
 
-type Shortcut = undo | pause | next_dye | next_draft | trace | look_back | return_to_loom | help
-
-const commands: List<Command<Shortcut>> = [
-  Command { id: :undo, label: "Undo a stroke or a rinse", keys: "mod+z" },
-  Command { id: :pause, label: "Pause or go on", keys: "p" },
-  Command { id: :next_dye, label: "Next color of paint", keys: "c" },
-  Command { id: :next_draft, label: "Next threading", keys: "t" },
-  Command { id: :trace, label: "Trace a motif", keys: "r" },
-  Command { id: :look_back, label: "Look back along the cloth", keys: "b" },
-  Command { id: :return_to_loom, label: "Return to the loom", keys: "l" },
-  Command { id: :help, label: "Show this page", keys: "?" },
-]
-
-var listener = shortcuts.Listener()
 var is_open = false
 
 pub fn open() { @is_open = true }
-
-pub fn press_key(event: KeyEvent) {
-  shortcut = @listener.press(event, commands) else return
-  match shortcut {
-    :undo => studio.undo()
-    :pause => studio.toggle_pause()
-    :next_dye => studio.choose_dye(following(Dye.all, studio.hand.brush.dye))
-    :next_draft => studio.choose_draft(following(Draft.all, studio.draft))
-    :trace => tray.toggle_trace()
-    :look_back => studio.look_back()
-    :return_to_loom => studio.return_to_loom()
-    :help => open()
-  }
-}
-
-fn following<T: Equal + Copy>(choices: [T], current: T?) -> T {
-  position = choices.find_where(choice => current == choice) else -1
-  choices[(position + 1) % choices.size]
-}
 
 pub view Help() {
   if not @is_open { return }
@@ -80,7 +43,7 @@ pub view Help() {
       <b>"Undo"</b>
       " takes back your latest stroke or rinse, and then the one before, as far as your last 20. It leaves woven rows as they are, and a sampler's rows, and anything that the apprentice has painted since. If that leaves nothing to take back, the caption says why, and your next press goes on to the one before."
     </p>
-    <shortcuts.Sheet commands={commands}/>
+    <ShortcutList/>
     <button class="primary" on.click={@is_open = false}>"Back to weaving"</button>
   </dialog.Dialog>
 }

@@ -6,7 +6,7 @@ import ./findings { Findings }
 import ./miniature
 import ./sampler { Sample, Sampler }
 import ./studio
-import ./tags { Wording }
+import ./wording { Wording }
 
 var is_open = false
 

@@ -247,6 +247,9 @@ pub fn toggle_pause() {
 pub fn toggle_trace() {
   messages.clear_after(:toggle_trace)
   @hand.toggle_trace()
+
+  // The keys only move her hand while the loom has the focus.
+  if @hand.is_tracing { Window.focus("loom") }
 }
 
 pub fn start_sampler(varied: Variable) {

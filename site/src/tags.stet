@@ -2,11 +2,11 @@
 import browser
 import ./bench
 import ./cloth { Setup }
-import ./drafts { Draft }
 import ./layout { Layout, warp_width }
-import ./sampler { Label, Variable }
+import ./sampler { Label }
 import ./studio
 import ./threading { thread_count }
+import ./wording { Wording, in_usual_order, with_varied_first }
 import ./world { World }
 
 // `start` and `length` are percentages of the way along the canvas.
@@ -94,7 +94,7 @@ view SampleTag(place: Place, label: Label, setup: Setup) {
   }
 
   name = "{label.number} of {label.out_of}{if label.is_cut_short { ", cut short" } else { "" }}: "
-  words = words_for(setup, first: if @has_room { :threadings } else { label.varied })
+  words = if @has_room { in_usual_order(setup) } else { with_varied_first(setup, label.varied) }
 
   <Hung place={place} class="tag sample" class.cut-short={label.is_cut_short}>
     <span class="lead">"{name}{words[0]},"</span>
@@ -104,7 +104,7 @@ view SampleTag(place: Place, label: Label, setup: Setup) {
     place={place}
     class="gauge sample"
     class.cut-short={label.is_cut_short}
-    data-words={name + words_for(setup).join(", ")}
+    data-words={name + in_usual_order(setup).join(", ")}
     on.mount={watch(element)}
   ></Hung>
 }
@@ -113,16 +113,3 @@ view SampleTag(place: Place, label: Label, setup: Setup) {
 fn holds_its_words(box: HTMLElement) -> Bool {
   max(box.scroll_width - box.client_width, box.scroll_height - box.client_height) < 6
 }
-
-// The limit only comes first where room is short, so there it has fewer words.
-fn words_for(setup: Setup, first: Variable = :threadings) -> [Text; 3] {
-  title = "{Draft.of(setup.threading)?.title else "By hand"}"
-  (shafts, floats) = ("{setup.threading.shaft_count} shafts", "floats to {setup.limit}")
-  match first {
-    :threadings => [title, shafts, floats]
-    :shafts => [shafts, title, floats]
-    :floats => ["limit {setup.limit}", title, shafts]
-  }
-}
-
-pub view Wording(setup: Setup) { {words_for(setup).join(", ")} }

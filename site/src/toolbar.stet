@@ -1,11 +1,13 @@
 // The controls for the brush and the loom.
 import icons { Icon }
 import ./bench
+import ./choice_button { Choice }
 import ./cloth { longest_limit }
 import ./drafts { Draft }
 import ./dyes { Dye, Yarn }
 import ./studio
 import ./threading { shaft_counts }
+import ./wording
 import ./world { Tempo }
 
 table BrushSize | title: Str     | radius: F32 {
@@ -87,7 +89,7 @@ view Wefts() {
 }
 
 view Threadings() {
-  <Group title="Threading: {studio.draft?.title else "By hand"}">
+  <Group title="Threading: {wording.threading_name(studio.draft)}">
     for draft in Draft.all {
       <Choice
         title={draft.title}
@@ -149,24 +151,6 @@ view Group(title: Str, children: view()) {
     <legend>{title}</legend>
     <div class="choices">children()</div>
   </fieldset>
-}
-
-pub view Choice(
-  title: Str,
-  is_chosen: Bool? = none,
-  tip: Str? = none,
-  children: view(),
-  ...button,
-) {
-  <button
-    class="plain choice"
-    aria-label={title}
-    aria-pressed={is_chosen}
-    data-tip={if tip is some(more) { "{title}: {more}" } else { title }}
-    ...
-  >
-    children()
-  </button>
 }
 
 view Swatch(hex: u32, radius: F64 = 10.0) {

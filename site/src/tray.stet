@@ -2,12 +2,12 @@
 import icons { Icon }
 import widgets/menus
 import ./bench
+import ./choice_button { Choice }
 import ./easel { Easel }
 import ./miniature
 import ./sampler { Variable }
 import ./sheet
 import ./studio
-import ./toolbar { Choice }
 import ./tracing { Tracing }
 
 pub view Tray() {
@@ -17,7 +17,7 @@ pub view Tray() {
       title="Trace"
       tip="Drag along the cloth to copy a motif"
       is_chosen={studio.hand.is_tracing}
-      on.click={toggle_trace()}
+      on.click={studio.toggle_trace()}
     >
       <Icon name={icons.square_dashed}/>
       "Trace"
@@ -71,10 +71,4 @@ view Planner(traced: Tracing) {
 fn start(varied: Variable) {
   menus.close_popover()
   studio.start_sampler(varied)
-}
-
-// The keys only move her hand while the loom has the focus.
-pub fn toggle_trace() {
-  studio.toggle_trace()
-  if studio.hand.is_tracing { Window.focus("loom") }
 }

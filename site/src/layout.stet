@@ -8,6 +8,11 @@ import ./threading { Thread, thread_count }
 
 pub const warp_width: F32 = F32(thread_count)
 
+// The middles of the frame's two rails, which run along the warp. The tags hang on the near one.
+const rail_gap: F32 = 6.5
+pub const far_rail_y: F32 = -rail_gap
+pub const near_rail_y: F32 = warp_width + rail_gap
+
 // The shuttle flies between the fell and the reed, and the shafts stand behind the reed.
 pub const race_x: F32 = 5.5
 pub const reed_x: F32 = 11

@@ -2,22 +2,31 @@
 import browser
 import ./bench
 import ./cloth { Setup }
-import ./layout { Layout, warp_width }
+import ./layout { Layout, near_rail_y }
 import ./sampler { Label }
+import ./span { Span }
 import ./studio
 import ./threading { thread_count }
 import ./wording { Wording, in_usual_order, with_varied_first }
 import ./world { World }
 
+// These are in rows. A tag keeps clear of the beam at each end of the view, and of the next tag.
+const beam_margin: F32 = 6
+const tag_gap: F32 = 1
+
+// A tag is left out unless it has more rows than this to hang along.
+const least_room: F32 = 5
+
 // `start` and `length` are percentages of the way along the canvas.
 data Place { start: F32, length: F32 }
 data Tag { key panel: Int, place: Place }
 
-// Where the tag for some rows goes, if it has more room than `least`.
-fn place_for(world: World, layout: Layout, first: Int, end: Int, least: F32 = 5) -> Place? {
-  from = max(world.x_of(first), layout.left() + 6)
-  to = min(world.x_of(end) - 1, layout.right() - 6)
-  if to - from <= least { return none }
+// Where the tag for some rows goes, if it has room. A sample that's cut short may have only two
+// rows, so any room will do for that.
+fn place_for(world: World, layout: Layout, rows: Span, is_cut_short: Bool = false) -> Place? {
+  from = max(world.x_of(rows.first), layout.left() + beam_margin)
+  to = min(world.x_of(rows.end) - tag_gap, layout.right() - beam_margin)
+  if to - from <= (if is_cut_short { 0 } else { least_room }) { return none }
   percent = 100 / layout.size.x
   Place { start: (from - layout.left()) * percent, length: (to - from) * percent }
 }
@@ -29,13 +38,9 @@ fn tags_in_view(world: World, layout: Layout) -> List<Tag> {
   while row < min(rows.size, world.row_at(layout.right())) {
     panel = rows[row].panel
     end = rows.partition_point(woven => woven.panel <= panel)
-
-    // A sample that's cut short may have only two rows.
-    least: F32 = if world.labels.get(panel)?.is_cut_short == true { 0 } else { 5 }
-    if place_for(world, layout, row, end, least: least) is some(place) {
-      tags.push(Tag { panel, place })
-    }
-
+    is_cut_short = world.labels.get(panel)?.is_cut_short == true
+    room = place_for(world, layout, Span { first: row, end }, is_cut_short: is_cut_short)
+    if room is some(place) { tags.push(Tag { panel, place }) }
     row = end
   }
 
@@ -45,7 +50,7 @@ fn tags_in_view(world: World, layout: Layout) -> List<Tag> {
 // The tag for a sampler's rows that are still to be woven.
 fn place_for_sampler(world: World, layout: Layout) -> Place? {
   rows = world.sampler_rows()
-  place_for(world, layout, max(rows.first, world.row_count() + 1), rows.end)
+  place_for(world, layout, Span { ..rows, first: max(rows.first, world.row_count() + 1) })
 }
 
 pub view Tags() {
@@ -72,7 +77,7 @@ pub view Tags() {
 }
 
 view Hung(place: Place, children: view(), ...span) {
-  rail = (warp_width + 6.5 - studio.layout.corner.y) / studio.layout.size.y * 100
+  rail = (near_rail_y - studio.layout.corner.y) / studio.layout.size.y * 100
 
   <span
     style.inset-inline-start="{place.start}%"
@@ -110,6 +115,9 @@ view SampleTag(place: Place, label: Label, setup: Setup) {
 }
 
 // A tall font may stick out by a pixel or two, but a line that's cut off takes at least twelve.
+const half_a_line_in_pixels = 6
+
 fn holds_its_words(box: HTMLElement) -> Bool {
-  max(box.scroll_width - box.client_width, box.scroll_height - box.client_height) < 6
+  overflow = max(box.scroll_width - box.client_width, box.scroll_height - box.client_height)
+  overflow < half_a_line_in_pixels
 }

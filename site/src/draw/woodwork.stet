@@ -2,7 +2,7 @@
 import gpu
 import graphics { RenderPass }
 import shading { Rgb, Rgba, Vec2, mix, noise, smoothstep, srgb, vec2 }
-import ../layout { Layout, warp_width }
+import ../layout { Layout, far_rail_y, near_rail_y, warp_width }
 import ./shapes { box_distance, coverage, over_shadow, roundness, shadow_slant, soft_shadow }
 
 pub const maple = srgb(0xdcac6a)
@@ -16,7 +16,7 @@ pub data Timber { center: Vec2, reach: Vec2, color: Rgb, bevel: F32, height: F32
 pub fn draw(edit pass: RenderPass, layout: Layout, blur: F32) {
   middle = warp_width / 2
   var timbers = List<Timber>()
-  for y in [-6.5, warp_width + 6.5] {
+  for y in [far_rail_y, near_rail_y] {
     center = vec2(layout.left() + layout.size.x / 2, y)
     timbers.push(Timber {
       center,

@@ -132,10 +132,10 @@ A *tracing* is a motif that you copy from the cloth. A *sampler* weaves it sever
 ## The code
 
     stet prove --thorough            # proves the rules, in a few minutes
-    stet test --thorough --scripts   # takes about half an hour on four cores
+    stet test --thorough --scripts   # takes about 25 minutes on four cores
     stet test site/src/loom.tests    # runs one file's tests, in seconds if they open no page
 
-The tests are slow because those of the page run in Chromium, which draws in software.
+The tests are slow because those of the page run in Chromium, which draws in software. Now and then one fails with "waited 30000 ms for load", before any of its own steps. It has been a different test each time, and the cause hasn't been found.
 
 Everything is in site/src, and x.tests has the tests of x.stet.
 
